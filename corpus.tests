@@ -1,0 +1,16 @@
+test "a word's counts are added up" {
+  var corpus = Corpus.new()
+  corpus.add_word("walk", 2)
+  corpus.add_word("Walk")
+  corpus.add_word("walk", 3)
+  expect corpus.counts == Map.of_pairs([("walk", 5), ("Walk", 1)])
+}
+
+test "a word that's refused changes nothing" {
+  var corpus = Corpus.new()
+  corpus.add_word("the", Int.max_value())
+  expect corpus.add_word("") fails :empty_word
+  expect corpus.add_word("walk", -1) fails :negative_count("walk")
+  expect corpus.add_word("walk", 1) fails :counts_too_large
+  expect corpus.counts.keys() == ["the"]
+}

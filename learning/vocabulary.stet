@@ -1,0 +1,16 @@
+// The words that are learned from. The rest of the learner refers to a word by its position here.
+
+// The words are sorted, so that nothing depends on the order in which they were added.
+pub type Vocabulary { pub readonly words: Set<Text>, pub readonly counts: List<Int> }
+
+pub fn Vocabulary.new(counts: Map<Text, Int>, min_count: Int) -> Vocabulary {
+  var kept = counts.keys()
+  kept.retain(word => counts[word] >= min_count)
+  kept.sort()
+  Vocabulary { words: Set.of(kept), counts: kept.map(word => counts[word]) }
+}
+
+// Returns how often a word was used, or 0 if it isn't in the vocabulary.
+pub fn Vocabulary.count_of(self, word: Str) -> Int {
+  if @words.position(word) is some(position) { @counts[position] } else { 0 }
+}
