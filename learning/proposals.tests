@@ -1,0 +1,39 @@
+import ./partition { Pair, Partition }
+import ./vocabulary { Vocabulary }
+
+const verbs = "climb climbs climbed jump jumps jumped walk walks walked"
+
+// Returns the affixes and the stems of the pattern that grows from a seed.
+fn grown(text: Str, seed: Str, apart: [(Str, Str)] = []) -> (Text, Text)? {
+  options = Options { min_stems: 3 }
+  vocabulary = Vocabulary(Map<Text, Int>.of(text.words().list(), word => (word, 1)), 1)
+  candidates = Candidates(vocabulary, options)
+  var partition = Partition(vocabulary.words.size)
+  for (first, second) in apart {
+    partition.keep_apart(Pair {
+      first: try vocabulary.words.position(first),
+      second: try vocabulary.words.position(second),
+    })
+  }
+
+  at = try candidates.affixes.find_where(candidate => candidate.affix.text == seed)
+  evidence = Evidence { candidates, spelling: Spelling(vocabulary.words), options }
+  proposal = try propose(at, evidence, Grouping(vocabulary, partition))
+  affixes = proposal.affixes.map(affix => "-{candidates.affixes[affix].affix.text}")
+  stems = proposal.links.map(link => candidates.stems[link.stem].text)
+  (affixes.sorted().join(" "), stems.join(" "))
+}
+
+test "a pattern grows from its rarest affix" {
+  expect grown("{verbs} glass", "ed") == ("- -ed -s", "climb jump walk")
+  expect grown("{verbs} glass", "s") == ("- -s", "climb jump walk")
+  expect grown("{verbs} glass", "") is none
+}
+
+test "a pattern stops growing when it would have too few stems" {
+  expect grown("{verbs} glass", "ed", [("walk", "walks")]) == ("- -ed", "climb jump walk")
+}
+
+test "a family is in only one link" {
+  expect grown("{verbs} walkss", "s") == ("- -s", "climb jump walk")
+}
