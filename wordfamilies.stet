@@ -4,6 +4,20 @@
 pub module
 
 import ./corpus
+import ./learning/cuts
+import ./learning/options
+import ./learning/search
+import ./model
 
 pub type Corpus = corpus.Corpus
 pub type Problem = corpus.Problem
+pub type Options = options.Options
+pub type Sides = options.Sides
+pub type StemCount = options.StemCount
+pub type Positive = options.Positive
+
+pub type Model = model.Model
+pub type Family = model.Family
+pub type Pattern = search.Pattern
+pub type Side = cuts.Side
+pub type Pieces = cuts.Pieces

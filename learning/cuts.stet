@@ -18,7 +18,7 @@ pub data Pieces { prefix: Text, stem: Text, suffix: Text }
 // One way to read a word as a stem with a single affix.
 pub data Cut { stem: Str, affix: Affix }
 
-pub fn Pieces.new(word: Str, stem: Span) -> Pieces {
+pub fn pieces_of(word: Str, stem: Span) -> Pieces {
   claim result.prefix + result.stem + result.suffix == word
 
   Pieces { prefix: word[..stem.start], stem: word[stem.start..stem.end], suffix: word[stem.end..] }

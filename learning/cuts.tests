@@ -19,7 +19,7 @@ test "every cut joins back into its word" (word: Text, side: Side, options: Opti
     expect cut.affix.text.char_count() <= options.max_affix_size
 
     start = cut.affix.stem_start()
-    expect Pieces(word, Span { start, end: start + cut.stem.size }).stem == cut.stem
+    expect pieces_of(word, Span { start, end: start + cut.stem.size }).stem == cut.stem
   }
 }
 

@@ -1,4 +1,4 @@
-import ./cuts { Pieces }
+import ./cuts { Pieces, pieces_of }
 
 fn anchor(word: Size, start: Int, end: Int) -> Anchor { Anchor { word, stem: Span { start, end } } }
 
@@ -10,6 +10,6 @@ test "a shorter stem is passed on to every relative" {
   grouping.unite([anchor(1, 0, 5), anchor(0, 0, 5)])
 
   expect grouping.partition.group_of == [1, 1, 1]
-  expect Pieces("recreate", grouping.stems[2])
+  expect pieces_of("recreate", grouping.stems[2])
     == Pieces { prefix: "re", stem: "creat", suffix: "e" }
 }

@@ -1,0 +1,68 @@
+// Accepts patterns one at a time, best first, until none would shorten the description.
+
+import ./cuts { Side }
+import ./grouping { Grouping }
+import ./proposals { Evidence, Proposal, propose }
+
+// Each of the stems makes a word with each of the affixes, and a stem's words are in one family.
+pub data Pattern {
+  side: Side,
+  // These are sorted. An empty one stands for the bare stem.
+  affixes: List<Text>,
+  stems: Set<Text>,
+  // An estimate of how much shorter this pattern made the description of the vocabulary.
+  saved_bits: F64,
+}
+
+// An affix to grow patterns from, and the priority of the best one when it was last tried.
+data Seed { affix: Size, priority: F64 }
+
+// Returns the patterns in the order that they were accepted, and unites the families that they
+// link.
+pub fn find_patterns(evidence: Evidence, edit grouping: Grouping) -> List<Pattern> {
+  var seeds = Heap<Seed>()
+  for affix in 0..evidence.candidates.affixes.size {
+    seeds.push(Seed { affix, priority: F64.infinity() }, goes_first)
+  }
+
+  var patterns = List<Pattern>()
+  while seeds.pop(goes_first) is some(seed) {
+    proposal = propose(seed.affix, evidence, grouping) else continue
+
+    // Accepting a pattern seldom makes another one better, so a seed only has to be tried again
+    // when it reaches the top. It's tried again after it succeeds too, since it may have more.
+    priority = proposal.worth.priority
+    is_best = seeds.peek() is not some(rival) or rival.priority <= priority
+    seeds.push(Seed { affix: seed.affix, priority }, goes_first)
+    if not is_best { continue }
+
+    for link in proposal.links { grouping.unite(link.anchors) }
+    record(edit patterns, pattern_of(proposal, evidence))
+  }
+
+  patterns
+}
+
+fn goes_first(a: Seed, b: Seed) -> Bool { (-a.priority, a.affix) < (-b.priority, b.affix) }
+
+fn pattern_of(proposal: Proposal, evidence: Evidence) -> Pattern {
+  candidates = evidence.candidates
+  stems = proposal.links.map(link => candidates.stems[link.stem].text)
+  Pattern {
+    side: candidates.affixes[proposal.affixes[0]].affix.side,
+    affixes: proposal.affixes.map(affix => candidates.affixes[affix].affix.text).sorted(),
+    stems: Set.of(stems.sorted()),
+    saved_bits: proposal.worth.saved_bits,
+  }
+}
+
+// The same affixes can be accepted again, for stems that had to wait. They're still one pattern.
+fn record(edit patterns: List<Pattern>, take pattern: Pattern) {
+  at = patterns.find_where(each => each.side == pattern.side and each.affixes == pattern.affixes)
+  if at is some(earlier) {
+    patterns[earlier].stems.add_all(pattern.stems)
+    patterns[earlier].saved_bits += pattern.saved_bits
+  } else {
+    patterns.push(pattern)
+  }
+}

@@ -1,0 +1,90 @@
+// What was learned from a corpus.
+
+import ./corpus { Corpus }
+import ./learning/bits { Spelling }
+import ./learning/candidates { Candidates }
+import ./learning/cuts { Affix, Pieces, Span, pieces_of }
+import ./learning/grouping { Grouping }
+import ./learning/options { Options }
+import ./learning/partition { Partition }
+import ./learning/proposals { Evidence }
+import ./learning/search { Pattern, find_patterns }
+import ./learning/vocabulary { Vocabulary }
+
+pub data Family {
+  // The text that all of the words have in common. Another family may have the same stem.
+  stem: Text,
+  // The commonest word is first.
+  words: List<Text>,
+  // The patterns that brought these words together, as positions in the model's `patterns`.
+  patterns: List<Size> = [],
+}
+
+pub type Model {
+  // A word that has no relatives is a family of its own.
+  pub readonly families: List<Family>,
+  // These are in the order that they were accepted, which puts the most useful near the start.
+  pub readonly patterns: List<Pattern>,
+  family_of: Map<Text, Size>,
+  vocabulary: Vocabulary,
+  stems: List<Span>,
+}
+
+// Learns families and patterns from a corpus. The model doesn't change if the corpus does later.
+pub fn Model.learn(corpus: Corpus, options: Options = Options {}) -> Model {
+  vocabulary = Vocabulary(corpus.counts, options.min_count)
+  candidates = Candidates(vocabulary, options)
+  evidence = Evidence { candidates, spelling: Spelling(vocabulary.words), options }
+  var grouping = Grouping(vocabulary, Partition(vocabulary.words.size))
+  patterns = find_patterns(evidence, edit grouping)
+
+  var families = families_of(vocabulary, grouping)
+  family_of = index_of(families)
+  credit_patterns(edit families, patterns, family_of)
+  Model { families, patterns, family_of, vocabulary, stems: grouping.stems }
+}
+
+fn families_of(vocabulary: Vocabulary, grouping: Grouping) -> List<Family> {
+  var families = List<Family>()
+  for members in grouping.partition.members {
+    first = members.first() else continue
+    ranked = members.sorted_by(word => (-vocabulary.counts[word], word))
+    families.push(Family {
+      stem: pieces_of(vocabulary.words.key_at(first), grouping.stems[first]).stem,
+      words: ranked.map(word => vocabulary.words.key_at(word)),
+    })
+  }
+
+  families
+}
+
+fn index_of(families: [Family]) -> Map<Text, Size> {
+  var family_of = Map<Text, Size>()
+  for at, family in families {
+    for word in family.words { family_of[word] = at }
+  }
+
+  family_of
+}
+
+// Tells each family which patterns made it.
+fn credit_patterns(edit families: List<Family>, patterns: [Pattern], family_of: Map<Text, Size>) {
+  for at, pattern in patterns {
+    affix = Affix { side: pattern.side, text: pattern.affixes[0] }
+    for stem in pattern.stems {
+      families[family_of[affix.attach(stem)]].patterns.push_unique(at)
+    }
+  }
+}
+
+// Returns the family of a word that was learned from, or none for any other word.
+pub fn Model.family(self, word: Str) -> read Family? { @families[try @family_of.get(word)] }
+
+// Cuts a word around its family's stem. A word that wasn't learned from is all stem.
+pub fn Model.pieces(self, word: Str) -> Pieces {
+  claim result.prefix + result.stem + result.suffix == word
+
+  at = @vocabulary.words.position(word)
+    else return pieces_of(word, Span { start: 0, end: word.size })
+  pieces_of(word, @stems[at])
+}

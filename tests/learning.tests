@@ -1,0 +1,89 @@
+import wordfamilies { Corpus, Model, Options, Pieces }
+
+import ./samples { corpus_of, english, inflected, relatives }
+
+test "forms of a word are a family, and lookalikes aren't" {
+  model = Model.learn(corpus_of(english()))
+  expect relatives(model, "walked") == "walk walked walking walks"
+  expect relatives(model, "dance") == "dance danced dances dancing"
+  expect relatives(model, "river") == "river rivers"
+  expect relatives(model, "thing") == "thing" and relatives(model, "glass") == "glass"
+  expect model.family("swim") is none
+}
+
+test "a family has its stem, its commonest word first, and the pattern behind it" {
+  model = Model.learn(corpus_of("{english()} walking walking walks"))
+  family = model.family("walk") else panic("walk was learned from")
+  expect family.stem == "walk" and family.words == ["walking", "walks", "walk", "walked"]
+
+  [only] = family.patterns else panic("one pattern is enough for walk")
+  pattern = model.patterns[only]
+  expect pattern.side == :suffix and pattern.affixes == ["", "ed", "ing", "s"]
+  expect pattern.stems.keys() == ["climb", "jump", "paint", "print", "walk"]
+}
+
+test "a word's pieces have its family's stem" {
+  model = Model.learn(corpus_of(english()))
+  expect model.pieces("dances") == Pieces { prefix: "", stem: "danc", suffix: "es" }
+  expect model.pieces("glass") == Pieces { prefix: "", stem: "glass", suffix: "" }
+  expect model.pieces("") == Pieces { prefix: "", stem: "", suffix: "" }
+}
+
+test "a pattern needs as many stems as were asked for, however common its words are" {
+  words = inflected("garden window table", "_ _s")
+  corpus = corpus_of("{words} ".repeat(50))
+  expect Model.learn(corpus, Options { min_stems: 3 }).patterns.size == 1
+  expect Model.learn(corpus, Options { min_stems: 4 }).patterns.is_empty()
+}
+
+test "a pattern that costs more than it saves is left out" {
+  // Two letters are all that there is to save here, and the affix takes five to write down.
+  options = Options { min_stems: 2, min_stem_size: 1, caution: 1 }
+  expect Model.learn(corpus_of(inflected("a b", "_ _vwxyz")), options).patterns.is_empty()
+  expect Model.learn(corpus_of(inflected("garden table", "_ _vwxyz")), options).patterns.size == 1
+}
+
+test "a short stem isn't trusted with a pattern that seldom holds" {
+  // Of the 150 words that end in d, only 6 are words without it too.
+  pairs = inflected("arrange celebrate illustrate negotiate introduce car", "_ _d")
+  others = inflected(inflected("b c f g l m n p r s t v", "_a _e _i _o"), "_rand _ceid _toad")
+  corpus = corpus_of("{pairs} {others}")
+  model = Model.learn(corpus)
+  expect relatives(model, "arrange") == "arrange arranged"
+  expect relatives(model, "car") == "car"
+  expect relatives(Model.learn(corpus, Options { caution: 1 }), "car") == "car card"
+}
+
+test "rare words can be left out" {
+  model = Model.learn(corpus_of("{english()} {english()} kings"), Options { min_count: 2 })
+  expect relatives(model, "king") == "king" and model.family("kings") is none
+}
+
+test "prefixes and suffixes combine" {
+  corpus = corpus_of(inflected("baca tulis kirim simpan hapus", "_ di_ _kan di_kan"))
+  expect relatives(Model.learn(corpus), "baca") == "baca bacakan"
+  expect relatives(Model.learn(corpus, Options { sides: :prefixes }), "baca") == "baca dibaca"
+
+  model = Model.learn(corpus, Options { sides: :both })
+  expect relatives(model, "baca") == "baca bacakan dibaca dibacakan"
+  expect model.pieces("dibacakan") == Pieces { prefix: "di", stem: "baca", suffix: "kan" }
+}
+
+test "other scripts are cut between their letters" {
+  russian = Model.learn(corpus_of(inflected("школ комнат машин газет", "_а _ы _е _у")))
+  expect russian.pieces("школы") == Pieces { prefix: "", stem: "школ", suffix: "ы" }
+
+  // These endings are vowel signs, which are drawn as part of the stem's last letter.
+  hindi = Model.learn(corpus_of(inflected("कमर लड़क कपड़ रास्त", "_\u{93e} _\u{947} _\u{94b}\u{902}")))
+  expect hindi.pieces("कमरों") == Pieces { prefix: "", stem: "कमर", suffix: "\u{94b}\u{902}" }
+}
+
+test "numbers tell words apart" {
+  model = Model.learn(corpus_of(inflected("float signed vector buffer", "_16 _32 _64")))
+  expect model.patterns.is_empty()
+}
+
+test "an empty corpus has no families" {
+  model = Model.learn(Corpus.new())
+  expect model.families.is_empty() and model.patterns.is_empty()
+}

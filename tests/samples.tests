@@ -1,0 +1,31 @@
+// Small languages for the tests to learn.
+
+import wordfamilies { Corpus, Model }
+
+// Returns a corpus that has each word as many times as the text does.
+pub fn corpus_of(text: Str) -> Corpus {
+  var corpus = Corpus.new()
+  for word in text.words() { corpus.add_word(word) }
+  corpus
+}
+
+// Returns each stem in each of the frames, where a frame's _ stands for the stem.
+pub fn inflected(stems: Str, frames: Str) -> Text {
+  stems.words()
+    .list()
+    .flat_map(stem => frames.words().map(frame => frame.replace("_", stem)))
+    .join(" ")
+}
+
+pub fn english() -> Text {
+  verbs = inflected("walk jump climb paint print", "_ _s _ed _ing")
+  silent_e = inflected("creat danc mov smil", "_e _es _ed _ing")
+  nouns = inflected("garden window table river new", "_ _s")
+  "{verbs} {silent_e} {nouns} the and glass king thing"
+}
+
+// Returns a word's family in sorted order.
+pub fn relatives(model: Model, word: Str) -> Text {
+  family = model.family(word) else return ""
+  family.words.sorted().join(" ")
+}
