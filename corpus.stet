@@ -1,6 +1,6 @@
 // Collects what the caller knows about a language, ready to be learned from.
 
-pub type Problem = empty_word | negative_count(Text) | counts_too_large
+pub type Problem = empty_word | negative_count(Text) | counts_too_large | same_word(Text)
 
 pub Problem is Shown {
   fn text(self) -> Text {
@@ -8,6 +8,7 @@ pub Problem is Shown {
       :empty_word => "a word can't be empty"
       :negative_count(word) => "the count of \"{word}\" is negative"
       :counts_too_large => "the counts add up to more than an Int can hold"
+      :same_word(word) => "\"{word}\" can't be separated from itself"
     }
   }
 }
@@ -15,6 +16,7 @@ pub Problem is Shown {
 // Words are compared exactly as they're given. A call that fails changes nothing.
 pub type Corpus {
   internal readonly counts: Map<Text, Int> = Map(),
+  internal readonly separations: List<(Text, Text)> = [],
   // Keeping this within an Int means that no sum of counts can overflow later.
   total: Int = 0,
 }
@@ -29,4 +31,15 @@ pub fn Corpus.add_word(edit self, word: Str, count: Int = 1) fails Problem {
   if count < 0 { fail :negative_count(word) }
   @total = @total.checked_add(count) else fail :counts_too_large
   @counts.get_or_insert(word, 0) += count
+}
+
+// Keeps two words out of each other's family and expansions. Neither has to be in the corpus.
+pub fn Corpus.separate(edit self, first: Str, second: Str) fails Problem {
+  claim fails == (first.is_empty() or second.is_empty() or first == second)
+  claim if fails { identical(self, old self) }
+  claim if succeeds { @separations == old @separations + [(first, second)] }
+
+  if first.is_empty() or second.is_empty() { fail :empty_word }
+  if first == second { fail :same_word(first) }
+  @separations.push((first, second))
 }

@@ -14,3 +14,10 @@ test "a word that's refused changes nothing" {
   expect corpus.add_word("walk", 1) fails :counts_too_large
   expect corpus.counts.keys() == ["the"]
 }
+
+test "a word can't be separated from itself or from nothing" {
+  var corpus = Corpus.new()
+  expect corpus.separate("news", "news") fails :same_word("news")
+  expect corpus.separate("news", "") fails :empty_word
+  expect corpus.separations.is_empty()
+}

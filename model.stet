@@ -6,7 +6,7 @@ import ./learning/candidates { Candidates }
 import ./learning/cuts { Affix, Pieces, Span, pieces_of }
 import ./learning/grouping { Grouping }
 import ./learning/options { Options }
-import ./learning/partition { Partition }
+import ./learning/partition { Pair, Partition }
 import ./learning/proposals { Evidence }
 import ./learning/search { Pattern, find_patterns }
 import ./learning/vocabulary { Vocabulary }
@@ -35,13 +35,26 @@ pub fn Model.learn(corpus: Corpus, options: Options = Options {}) -> Model {
   vocabulary = Vocabulary(corpus.counts, options.min_count)
   candidates = Candidates(vocabulary, options)
   evidence = Evidence { candidates, spelling: Spelling(vocabulary.words), options }
-  var grouping = Grouping(vocabulary, Partition(vocabulary.words.size))
+  var grouping = Grouping(vocabulary, separated(vocabulary, corpus.separations))
   patterns = find_patterns(evidence, edit grouping)
 
   var families = families_of(vocabulary, grouping)
   family_of = index_of(families)
   credit_patterns(edit families, patterns, family_of)
   Model { families, patterns, family_of, vocabulary, stems: grouping.stems }
+}
+
+// Returns the partition to start from. A word that isn't in the vocabulary is never in a family, so
+// it needs no keeping apart.
+fn separated(vocabulary: Vocabulary, separations: [(Text, Text)]) -> Partition {
+  var partition = Partition(vocabulary.words.size)
+  for (first_word, second_word) in separations {
+    first = vocabulary.words.position(first_word) else continue
+    second = vocabulary.words.position(second_word) else continue
+    partition.keep_apart(Pair { first, second })
+  }
+
+  partition
 }
 
 fn families_of(vocabulary: Vocabulary, grouping: Grouping) -> List<Family> {
