@@ -1,5 +1,7 @@
 // Collects what the caller knows about a language, ready to be learned from.
 
+import ./learning/documents { Occurrences }
+
 pub type Problem = empty_word | negative_count(Text) | counts_too_large | same_word(Text)
 
 pub Problem is Shown {
@@ -16,6 +18,7 @@ pub Problem is Shown {
 // Words are compared exactly as they're given. A call that fails changes nothing.
 pub type Corpus {
   internal readonly counts: Map<Text, Int> = Map(),
+  internal readonly occurrences: Occurrences = Occurrences(),
   internal readonly separations: List<(Text, Text)> = [],
   // Keeping this within an Int means that no sum of counts can overflow later.
   total: Int = 0,
@@ -31,6 +34,20 @@ pub fn Corpus.add_word(edit self, word: Str, count: Int = 1) fails Problem {
   if count < 0 { fail :negative_count(word) }
   @total = @total.checked_add(count) else fail :counts_too_large
   @counts.get_or_insert(word, 0) += count
+}
+
+// Counts each of a document's words, and records that they occur together.
+pub fn Corpus.add_document(edit self, words: [Str]) fails Problem {
+  total = @total.checked_add(words.size) else fail :counts_too_large
+  @add_occurrences(words)
+  @total = total
+  for word in words { @counts.increment(word) }
+}
+
+// Records that some words occur in one document, for a caller that has counted them already.
+pub fn Corpus.add_occurrences(edit self, words: [Str]) fails Problem {
+  if words.any(word => word.is_empty()) { fail :empty_word }
+  @occurrences.add_document(words)
 }
 
 // Keeps two words out of each other's family and expansions. Neither has to be in the corpus.

@@ -12,7 +12,9 @@ test "a word that's refused changes nothing" {
   expect corpus.add_word("") fails :empty_word
   expect corpus.add_word("walk", -1) fails :negative_count("walk")
   expect corpus.add_word("walk", 1) fails :counts_too_large
-  expect corpus.counts.keys() == ["the"]
+  expect corpus.add_document(["walk"]) fails :counts_too_large
+  expect corpus.add_occurrences(["walk", ""]) fails :empty_word
+  expect corpus.counts.keys() == ["the"] and corpus.occurrences == Occurrences()
 }
 
 test "a word can't be separated from itself or from nothing" {

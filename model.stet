@@ -25,6 +25,8 @@ pub type Model {
   pub readonly families: List<Family>,
   // These are in the order that they were accepted, which puts the most useful near the start.
   pub readonly patterns: List<Pattern>,
+  // The pairs of words that the documents kept apart.
+  pub readonly lookalikes: List<(Text, Text)>,
   family_of: Map<Text, Size>,
   vocabulary: Vocabulary,
   stems: List<Span>,
@@ -35,13 +37,15 @@ pub fn Model.learn(corpus: Corpus, options: Options = Options {}) -> Model {
   vocabulary = Vocabulary(corpus.counts, options.min_count)
   candidates = Candidates(vocabulary, options)
   evidence = Evidence { candidates, spelling: Spelling(vocabulary.words), options }
-  var grouping = Grouping(vocabulary, separated(vocabulary, corpus.separations))
+  lookalikes = corpus.occurrences.lookalikes(vocabulary, evidence)
+
+  var grouping = Grouping(vocabulary, separated(vocabulary, corpus.separations + lookalikes))
   patterns = find_patterns(evidence, edit grouping)
 
   var families = families_of(vocabulary, grouping)
   family_of = index_of(families)
   credit_patterns(edit families, patterns, family_of)
-  Model { families, patterns, family_of, vocabulary, stems: grouping.stems }
+  Model { families, patterns, lookalikes, family_of, vocabulary, stems: grouping.stems }
 }
 
 // Returns the partition to start from. A word that isn't in the vocabulary is never in a family, so

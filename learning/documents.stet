@@ -1,0 +1,105 @@
+// Finds words that look related, but that the documents show are not.
+//
+// Forms of one word tend to turn up in the same documents. So two words are lookalikes if they meet
+// no more often than chance would have it, in enough documents to outweigh their common stem.
+
+import ./proposals { Evidence }
+import ./vocabulary { Vocabulary }
+
+// A word is expected to bring a true relative into this share of the documents that wouldn't have
+// had the relative by chance.
+const attraction = 0.25
+
+// How much the documents have to outweigh a stem by. Two bits are odds of four to one.
+const margin_bits = 2.0
+
+// Which documents each word is in.
+pub type Occurrences {
+  // Documents are numbered as they're added, so each list is sorted.
+  documents_of: Map<Text, List<Size>> = Map(),
+  document_count: Size = 0,
+}
+
+pub fn Occurrences.new() -> Occurrences { Occurrences {} }
+
+pub fn Occurrences.add_document(edit self, words: [Str]) {
+  // An empty document says nothing about which words go together.
+  if words.is_empty() { return }
+
+  for word in words {
+    edit documents = @documents_of.get_or_insert(word, [])
+    if documents.last() != @document_count { documents.push(@document_count) }
+  }
+
+  @document_count += 1
+}
+
+// Returns the lookalikes among the words that share a stem, in sorted order.
+pub fn Occurrences.lookalikes(
+  self,
+  vocabulary: Vocabulary,
+  evidence: Evidence,
+) -> List<(Text, Text)> {
+  var pairs = Set<(Text, Text)>()
+  for stem in evidence.candidates.stems {
+    needed_bits = max(evidence.spelling.stem_bits(stem.text), 0.0) + margin_bits
+
+    // Most words are in too few documents to count against even a word that they never meet.
+    witnesses = stem.forms.filter_map(form => {
+      word = vocabulary.words.key_at(form.word)
+      documents = try @documents_of.get(word)
+      if F64(documents.size) * miss_bits() <= needed_bits { return none }
+      letter = evidence.candidates.affixes[form.affix].affix.inner_letter()
+      Witness { word, letter, documents }
+    })
+
+    for at, first in witnesses {
+      for second in witnesses[at + 1..] {
+        // Words whose affixes start alike are judged at their longer stem.
+        if first.letter == second.letter { continue }
+        if bits_against(first.documents, second.documents, @document_count) > needed_bits {
+          pairs.add(
+            if first.word < second.word {
+              (first.word, second.word)
+            } else {
+              (second.word, first.word)
+            }
+          )
+        }
+      }
+    }
+  }
+
+  pairs.keys().sorted()
+}
+
+// A form of a stem, with the first letter of its affix and the documents that it's in.
+data Witness { word: Str, letter: Char?, documents: [Size] }
+
+// Returns the evidence against two words being related: the base-2 logarithm of how much likelier
+// their meetings are by chance than by attraction. It's 0 if they meet more often than by chance.
+fn bits_against(first: [Size], second: [Size], document_count: Size) -> F64 {
+  (rarer, commoner) = if first.size <= second.size { (first, second) } else { (second, first) }
+  meetings = count_shared(rarer, commoner)
+
+  // The extra document keeps the chance below 1.
+  chance = F64(commoner.size) / F64(document_count + 1)
+  if F64(meetings) > chance * F64(rarer.size) { return 0.0 }
+
+  meeting_bits = ((chance + (1.0 - chance) * attraction) / chance).log2()
+  F64(rarer.size - meetings) * miss_bits() - F64(meetings) * meeting_bits
+}
+
+// Returns the evidence from each document that has the rarer of two words, and not the other.
+fn miss_bits() -> F64 { -(1.0 - attraction).log2() }
+
+// Counts the numbers that are in both of two sorted lists.
+fn count_shared(first: [Size], second: [Size]) -> Int {
+  var shared = 0, at = 0
+  for document in first {
+    while at < second.size and second[at] < document { at += 1 }
+    if second.get(at) == document { shared += 1 }
+  }
+
+  shared
+}

@@ -1,0 +1,37 @@
+import wordfamilies { Corpus, Model }
+
+import ./samples { corpus_of, english, relatives }
+
+// "new" and "news" never meet, while "river" and "rivers" often do.
+fn with_documents(rounds: Int) -> Corpus {
+  var corpus = corpus_of(english())
+  for _ in 0..rounds {
+    corpus.add_occurrences(["new", "garden", "table"])
+    corpus.add_occurrences(["news", "king"])
+    corpus.add_occurrences(["river", "rivers"])
+    corpus.add_occurrences(["river", "not_a_word_of_the_corpus"])
+  }
+
+  corpus
+}
+
+test "documents separate lookalikes, and leave true relatives together" {
+  model = Model.learn(with_documents(100))
+  expect model.lookalikes == [("new", "news")]
+  expect relatives(model, "news") == "news" and relatives(model, "river") == "river rivers"
+
+  // No document has "gardens", which is no evidence either way.
+  expect relatives(model, "garden") == "garden gardens"
+  expect model.family("not_a_word_of_the_corpus") is none
+}
+
+test "a few documents aren't enough to separate words" {
+  model = Model.learn(with_documents(5))
+  expect model.lookalikes.is_empty() and relatives(model, "news") == "new news"
+}
+
+test "a document's words can be counted as it's added" {
+  var corpus = Corpus.new()
+  corpus.add_document("{english()} walked".words().list())
+  expect Model.learn(corpus).family("walk")?.words == ["walked", "walk", "walking", "walks"]
+}
