@@ -20,6 +20,16 @@ pub data Family {
   patterns: List<Size> = [],
 }
 
+// How much is known about an expansion's words.
+pub type Basis =
+  // The word was learned from, and these are its family.
+  | learned
+  // Nothing is known about the word, so it stands alone.
+  | unknown
+
+// The words to search for. The one that was asked about is first, and none is repeated.
+pub data Expansion { words: List<Text>, basis: Basis }
+
 pub type Model {
   // A word that has no relatives is a family of its own.
   pub readonly families: List<Family>,
@@ -104,4 +114,15 @@ pub fn Model.pieces(self, word: Str) -> Pieces {
   at = @vocabulary.words.position(word)
     else return pieces_of(word, Span { start: 0, end: word.size })
   pieces_of(word, @stems[at])
+}
+
+// Returns the words that a search for this one should match. Relatives come commonest first, so a
+// caller that wants only a few can take them from the start.
+pub fn Model.expand(self, word: Str) -> Expansion {
+  claim result.words.first() == word
+
+  family = @family(word) else return Expansion { words: [word], basis: :unknown }
+  var words: List<Text> = [word]
+  words.append(family.words.filter(relative => relative != word))
+  Expansion { words, basis: :learned }
 }

@@ -21,3 +21,5 @@ pub type Family = model.Family
 pub type Pattern = search.Pattern
 pub type Side = cuts.Side
 pub type Pieces = cuts.Pieces
+pub type Expansion = model.Expansion
+pub type Basis = model.Basis
