@@ -1,6 +1,7 @@
 // What was learned from a corpus.
 
 import ./corpus { Corpus }
+import ./learning/analogies { Analogies }
 import ./learning/bits { Spelling }
 import ./learning/candidates { Candidates }
 import ./learning/cuts { Affix, Pieces, Span, pieces_of }
@@ -24,6 +25,10 @@ pub data Family {
 pub type Basis =
   // The word was learned from, and these are its family.
   | learned
+  // The word is new, but a pattern links it to a known word, and these are that word's family.
+  | inferred
+  // The word is new, and so are these forms, which words with its affix usually have.
+  | guessed
   // Nothing is known about the word, so it stands alone.
   | unknown
 
@@ -40,6 +45,8 @@ pub type Model {
   family_of: Map<Text, Size>,
   vocabulary: Vocabulary,
   stems: List<Span>,
+  analogies: Analogies,
+  separated_words: Set<Text>,
 }
 
 // Learns families and patterns from a corpus. The model doesn't change if the corpus does later.
@@ -55,7 +62,18 @@ pub fn Model.learn(corpus: Corpus, options: Options = Options {}) -> Model {
   var families = families_of(vocabulary, grouping)
   family_of = index_of(families)
   credit_patterns(edit families, patterns, family_of)
-  Model { families, patterns, lookalikes, family_of, vocabulary, stems: grouping.stems }
+  analogies = Analogies(evidence, patterns)
+  separated_words = words_in(corpus.separations)
+  Model {
+    families,
+    patterns,
+    lookalikes,
+    family_of,
+    vocabulary,
+    stems: grouping.stems,
+    analogies,
+    separated_words,
+  }
 }
 
 // Returns the partition to start from. A word that isn't in the vocabulary is never in a family, so
@@ -69,6 +87,16 @@ fn separated(vocabulary: Vocabulary, separations: [(Text, Text)]) -> Partition {
   }
 
   partition
+}
+
+fn words_in(pairs: [(Text, Text)]) -> Set<Text> {
+  var words = Set<Text>()
+  for (first, second) in pairs {
+    words.add(first)
+    words.add(second)
+  }
+
+  words
 }
 
 fn families_of(vocabulary: Vocabulary, grouping: Grouping) -> List<Family> {
@@ -107,12 +135,12 @@ fn credit_patterns(edit families: List<Family>, patterns: [Pattern], family_of: 
 // Returns the family of a word that was learned from, or none for any other word.
 pub fn Model.family(self, word: Str) -> read Family? { @families[try @family_of.get(word)] }
 
-// Cuts a word around its family's stem. A word that wasn't learned from is all stem.
+// Cuts a word around its family's stem. A word that wasn't learned from is cut by the pattern that
+// its expansion comes from, and is all stem if there's none.
 pub fn Model.pieces(self, word: Str) -> Pieces {
   claim result.prefix + result.stem + result.suffix == word
 
-  at = @vocabulary.words.position(word)
-    else return pieces_of(word, Span { start: 0, end: word.size })
+  at = @vocabulary.words.position(word) else return pieces_of(word, @read_unseen(word).stem)
   pieces_of(word, @stems[at])
 }
 
@@ -121,8 +149,37 @@ pub fn Model.pieces(self, word: Str) -> Pieces {
 pub fn Model.expand(self, word: Str) -> Expansion {
   claim result.words.first() == word
 
-  family = @family(word) else return Expansion { words: [word], basis: :unknown }
+  if @family(word) is some(family) { return expansion(word, family.words, :learned) }
+  reading = @read_unseen(word)
+  expansion(word, reading.relatives, reading.basis)
+}
+
+fn expansion(word: Str, relatives: [Text], basis: Basis) -> Expansion {
   var words: List<Text> = [word]
-  words.append(family.words.filter(relative => relative != word))
-  Expansion { words, basis: :learned }
+  words.append(relatives.filter(relative => relative != word))
+  Expansion { words, basis }
+}
+
+// What the patterns make of a word that wasn't learned from.
+data Reading { basis: Basis, stem: Span, relatives: List<Text> = [] }
+
+fn Model.read_unseen(self, word: Str) -> Reading {
+  alone = Reading { basis: :unknown, stem: Span { start: 0, end: word.size } }
+
+  // The caller has said that this word's looks mislead. And if it could join a family here, so
+  // could an unseen word that it was separated from.
+  if @separated_words.has(word) { return alone }
+
+  analogies = @analogies.for_word(word)
+  known = analogies.filter(analogy => @family_of.has(analogy.form))
+  if known.max_by(analogy => analogy.spare_bits) is some(best) {
+    relatives = @families[@family_of[best.form]].words
+    return Reading { basis: :inferred, stem: best.stem, relatives }
+  }
+
+  // The longest affix is the most telling: "flurries" is likelier from "flurry" than "flurrie".
+  guesses = analogies.filter(analogy => analogy.is_usual and not @separated_words.has(analogy.form))
+  stem = guesses.min_by(guess => guess.stem.end - guess.stem.start)?.stem else return alone
+  relatives = guesses.filter(guess => guess.stem == stem).map(guess => guess.form)
+  Reading { basis: :guessed, stem, relatives }
 }

@@ -21,5 +21,5 @@ test "an empty vocabulary has a spelling too" {
 expect is_near(choice_bits(1, 3), F64(12).log2())
 expect is_near(choice_bits(3, 3), 2.0)
 
-expect is_convincing(6.5, 1, 8, 2) and not is_convincing(6.0, 1, 8, 2)
-expect is_convincing(0.5, 8, 8, 2) and not is_convincing(-0.5, 8, 8, 2)
+expect spare_bits(6.5, 1, 8, 2) == 0.5 and spare_bits(6.0, 1, 8, 2) == 0.0
+expect spare_bits(0.5, 8, 8, 2) == 0.5 and spare_bits(-0.5, 8, 8, 2) == -0.5

@@ -3,7 +3,7 @@
 // A pattern is described by its affixes, and by which of the words that have its rarest affix also
 // take the others. In return, the families that it unites spell their stem only once.
 
-import ./bits { Spelling, choice_bits, is_convincing }
+import ./bits { Spelling, choice_bits, spare_bits }
 import ./candidates { Candidates, Form }
 import ./cuts { Span }
 import ./grouping { Anchor, Grouping }
@@ -136,7 +136,9 @@ fn Growth.extensions(
   var extensions = openings.filter_map(opening => @extension(opening, evidence, grouping))
   sharing = extensions.size
   carriers = evidence.candidates.affixes[@affixes[0]].carriers
-  extensions.retain(each => is_convincing(each.bits, sharing, carriers, evidence.options.caution))
+  extensions.retain(
+    each => spare_bits(each.bits, sharing, carriers, evidence.options.caution) > 0.0
+  )
   extensions
 }
 

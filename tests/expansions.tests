@@ -1,6 +1,6 @@
-import wordfamilies { Expansion, Model }
+import wordfamilies { Expansion, Model, Options, Pieces }
 
-import ./samples { corpus_of, english }
+import ./samples { corpus_of, english, inflected }
 
 test "a known word expands to itself, and then its family with the commonest first" {
   model = Model.learn(corpus_of("{english()} walking walking walks"))
@@ -14,4 +14,56 @@ test "a word that fits no pattern stands alone" {
   model = Model.learn(corpus_of(english()))
   word = each("", "x", "zebra", "日本語")
   expect model.expand(word) == Expansion { words: [word], basis: :unknown }
+}
+
+test "a new form of a known word expands to that word's family" {
+  model = Model.learn(corpus_of("{english()} explain explains"))
+  expect model.expand("explaining")
+    == Expansion { words: ["explaining", "explain", "explains"], basis: :inferred }
+
+  expect model.pieces("explaining") == Pieces { prefix: "", stem: "explain", suffix: "ing" }
+  expect model.expand("explain").words == ["explain", "explains"]
+}
+
+test "a new stem gets only the forms that are usual for its affix" {
+  model = Model.learn(corpus_of(english()))
+
+  // Most words in -s have a bare form, but only some have one in -ed or -ing.
+  expect model.expand("zebras") == Expansion { words: ["zebras", "zebra"], basis: :guessed }
+  expect model.pieces("zebras") == Pieces { prefix: "", stem: "zebra", suffix: "s" }
+}
+
+test "a guess uses the longest affix that fits" {
+  plurals = inflected("countr famil librar memor", "_y _ies")
+  nouns = inflected("letter planet market pocket ticket", "_ _s")
+  model = Model.learn(corpus_of("{english()} {plurals} {nouns}"))
+  expect model.expand("flurries").words == ["flurries", "flurry"]
+}
+
+test "a new word's prefix is recognized" {
+  corpus = corpus_of("{inflected("baca tulis kirim simpan", "_ di_")} hapus")
+  model = Model.learn(corpus, Options { sides: :prefixes })
+  expect model.expand("dihapus") == Expansion { words: ["dihapus", "hapus"], basis: :inferred }
+  expect model.pieces("dihapus") == Pieces { prefix: "di", stem: "hapus", suffix: "" }
+}
+
+test "a word that was too rare to learn from still finds its family" {
+  model = Model.learn(corpus_of("{english()} {english()} kings"), Options { min_count: 2 })
+  expect model.expand("kings").words == ["kings", "king"] and model.expand("king").words == ["king"]
+}
+
+test "separations hold for words that were never seen" {
+  var corpus = corpus_of("{english()} explain explains")
+  corpus.separate("explaining", "explains")
+  corpus.separate("zebra", "zebras")
+  model = Model.learn(corpus)
+  expect model.expand("explaining").words == ["explaining"]
+  expect model.expand("zebras").words == ["zebras"]
+}
+
+test "a word that was separated is never offered as a guess" {
+  var corpus = corpus_of(english())
+  expect Model.learn(corpus).expand("zooming").words == ["zooming", "zoom", "zoomed", "zooms"]
+  corpus.separate("zoom", "zoomed")
+  expect Model.learn(corpus).expand("zooming").words == ["zooming", "zooms"]
 }
