@@ -19,6 +19,8 @@ pub data Pieces { prefix: Text, stem: Text, suffix: Text }
 pub data Cut { stem: Str, affix: Affix }
 
 pub fn pieces_of(word: Str, stem: Span) -> Pieces {
+  require stem.start <= stem.end, word.is_boundary(stem.start), word.is_boundary(stem.end)
+
   claim result.prefix + result.stem + result.suffix == word
 
   Pieces { prefix: word[..stem.start], stem: word[stem.start..stem.end], suffix: word[stem.end..] }

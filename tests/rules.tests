@@ -1,0 +1,176 @@
+// Checks the rules in NOTES.md on made-up languages, whose few stems and affixes overlap in awkward
+// ways: one stem is inside another, and an affix can be read as part of a stem.
+
+import random
+import wordfamilies { Corpus, Model, Options, Pattern, Sides }
+
+const stems: List<Text> = [
+  "pas", "pass", "passé", "répa", "sas", "ssss", "жук", "жуки", "x2", "tomb",
+]
+
+const prefixes: List<Text> = ["", "ré", "s"]
+const suffixes: List<Text> = ["", "s", "és", "ss", "и"]
+
+type Small = Int where 1 <= it <= 3
+
+data Trial { seed: u32, sides: Sides, min_stems: Small, min_stem_size: Small, caution: Small }
+
+data Language {
+  counts: List<(Text, Int)> = [],
+  separations: List<(Text, Text)> = [],
+  documents: List<List<Text>> = [],
+}
+
+fn Trial.options(self) -> Options {
+  Options {
+    sides: @sides,
+    min_stems: @min_stems + 1,
+    min_stem_size: @min_stem_size,
+    min_count: 2,
+    caution: @caution,
+  }
+}
+
+fn forms_of(stem: Str) -> List<Text> {
+  prefixes.flat_map(prefix => suffixes.map(suffix => "{prefix}{stem}{suffix}"))
+}
+
+fn all_forms() -> List<Text> { Set.of(stems.flat_map(stem => forms_of(stem))).keys() }
+
+fn pick(edit rng: random.Rng, words: [Text]) -> Text { words[rng.below(words.size)] }
+
+fn Trial.language(self) -> Language {
+  var rng = random.new(@seed), language = Language {}
+  forms = all_forms()
+  density = 2 + rng.below(8)
+  for word in forms {
+    if rng.below(10) < density { language.counts.push((word, 1 + rng.below(6))) }
+  }
+
+  for _ in 0..rng.below(12) {
+    relatives = forms_of(pick(edit rng, stems))
+    (first, second) = (pick(edit rng, relatives), pick(edit rng, relatives))
+    if first != second { language.separations.push((first, second)) }
+  }
+
+  // Repeating a few documents makes their words common enough to be judged.
+  for _ in 0..rng.below(4) {
+    document = List.filled_by(12, _ => pick(edit rng, forms))
+    language.documents.grow_by(60, document)
+  }
+
+  language
+}
+
+fn Language.learn(self, options: Options) -> Model {
+  var corpus = Corpus.new()
+  for (word, count) in @counts { corpus.add_word(word, count) }
+  for (first, second) in @separations { corpus.separate(first, second) }
+  for document in @documents { corpus.add_occurrences(document.map(word => word[..])) }
+  Model.learn(corpus, options)
+}
+
+fn words_made(pattern: Pattern, stem: Str) -> List<Text> {
+  pattern.affixes.map(affix => if pattern.side is :suffix { stem + affix } else { affix + stem })
+}
+
+test "each word that was learned from is in one family, and has its stem" (trial: Trial) {
+  language = trial.language()
+  model = language.learn(trial.options())
+  learned = language.counts.filter(((_, count)) => count >= 2).map(((word, _)) => word)
+  expect model.families.flat_map(family => family.words).sorted() == learned.sorted()
+
+  for family in model.families {
+    expect family.words.size == 1 or family.stem.char_count() >= trial.min_stem_size
+    for word in family.words {
+      expect model.family(word) == family and model.pieces(word).stem == family.stem
+    }
+  }
+}
+
+test "each pattern has enough stems, saves bits and makes real relatives" (trial: Trial) {
+  options = trial.options()
+  model = trial.language().learn(options)
+  expect Set.of(model.patterns.map(each => (each.side, each.affixes))).size == model.patterns.size
+
+  for at, pattern in model.patterns {
+    expect pattern.stems.size >= options.min_stems and pattern.saved_bits > 0.0
+    expect Set.of(pattern.affixes).size == pattern.affixes.size >= 2
+    for stem in pattern.stems {
+      words = words_made(pattern, stem)
+      family = model.family(words[0]) else panic("{words[0]} is in no family")
+      expect words.all(word => family.words.has(word)) and family.patterns.has(at)
+    }
+  }
+}
+
+test "a family is held together by its own patterns and nothing else" (trial: Trial) {
+  model = trial.language().learn(trial.options())
+  for family in model.families {
+    links = family.patterns.flat_map(at => {
+      model.patterns[at].stems.map(stem => words_made(model.patterns[at], stem))
+    })
+
+    var reached = Set.of(family.words[..1])
+    for _ in family.words {
+      for link in links {
+        if link.any(word => reached.has(word)) { reached.extend(link) }
+      }
+    }
+
+    expect reached == Set.of(family.words)
+  }
+}
+
+test "any word's pieces join, and its expansion has it and no separated pair" (
+  trial: Trial,
+  stranger: Text,
+) {
+  language = trial.language()
+  model = language.learn(trial.options())
+  for word in all_forms() + forms_of(stranger) {
+    pieces = model.pieces(word)
+    expect "{pieces.prefix}{pieces.stem}{pieces.suffix}" == word
+
+    words = model.expand(word).words
+    expect words[0] == word and Set.of(words).size == words.size
+    for (first, second) in language.separations + model.lookalikes {
+      expect not (words.has(first) and words.has(second))
+    }
+  }
+}
+
+test "the order of the input doesn't matter" (trial: Trial) {
+  var language = trial.language(), rng = random.new(trial.seed)
+  model = language.learn(trial.options())
+  rng.shuffle(edit language.counts)
+  rng.shuffle(edit language.documents)
+  language.separations = language.separations.reversed().map(((first, second)) => (second, first))
+
+  shuffled = language.learn(trial.options())
+  expect shuffled.families == model.families and shuffled.patterns == model.patterns
+  expect all_forms().all(word => shuffled.expand(word) == model.expand(word))
+}
+
+test "a list of arbitrary words can be learned from" (words: List<Text>, options: Options) {
+  var corpus = Corpus.new()
+  for word in words.filter(word => not word.is_empty()) {
+    for form in forms_of(word) { corpus.add_word(form) }
+  }
+
+  model = Model.learn(corpus, options)
+  expect words.all(word => model.expand(word).words.has(word))
+}
+
+// The tests above would pass if nothing were ever learned.
+test "the made-up languages have patterns, lookalikes and every kind of expansion" {
+  models = List.filled_by(8, seed => {
+    trial = Trial { seed: u32(seed), sides: :both, min_stems: 2, min_stem_size: 3, caution: 1 }
+    trial.language().learn(trial.options())
+  })
+
+  expect models.all(model => not model.patterns.is_empty())
+  expect models.any(model => not model.lookalikes.is_empty())
+  bases = models.flat_map(model => (all_forms() + ["zebras"]).map(word => model.expand(word).basis))
+  expect Set.of(bases).size == 4
+}
