@@ -51,6 +51,10 @@ pub type Model {
 
 // Learns families and patterns from a corpus. The model doesn't change if the corpus does later.
 pub fn Model.learn(corpus: Corpus, options: Options = Options {}) -> Model {
+  claim every pattern in result.patterns {
+    pattern.stems.size >= options.min_stems and pattern.saved_bits > 0.0
+  }
+
   vocabulary = Vocabulary(corpus.counts, options.min_count)
   candidates = Candidates(vocabulary, options)
   evidence = Evidence { candidates, spelling: Spelling(vocabulary.words), options }

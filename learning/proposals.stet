@@ -12,11 +12,12 @@ import ./options { Options }
 // All that the search reads and never changes.
 pub data Evidence { candidates: Candidates, spelling: Spelling, options: Options }
 
-// A stem that takes a pattern, and the families that this would unite.
-pub data Link { stem: Size, anchors: List<Anchor> }
+// The families that one stem would unite, and what each reuse of their stem saves.
+pub data Link { anchors: List<Anchor>, bits: F64 }
 
-// No family is in two of the links, so each can be made whatever the others do.
-pub data Proposal { affixes: List<Size>, links: List<Link>, worth: Worth }
+// There's a link for each stem that takes the pattern. No family is in two of them, so each can be
+// made whatever the others do.
+pub data Proposal { affixes: List<Size>, links: Map<Text, Link>, worth: Worth }
 
 // `priority` decides which pattern is taken first.
 pub data Worth { saved_bits: F64, priority: F64 }
@@ -37,6 +38,10 @@ data Growth { affixes: List<Size>, drafts: List<Draft>, priority: F64 = 0.0 }
 
 // Returns the best pattern that can be found whose rarest affix is `seed`, if any is worth having.
 pub fn propose(seed: Size, evidence: Evidence, grouping: Grouping) -> Proposal? {
+  claim if result is some(proposal) {
+    proposal.links.size >= evidence.options.min_stems and proposal.worth.saved_bits > 0.0
+  }
+
   drafts =
     evidence.candidates.affixes[seed].forms.map(form => first_draft(form, evidence, grouping))
   var growth = Growth { affixes: [seed], drafts }
@@ -46,8 +51,8 @@ pub fn propose(seed: Size, evidence: Evidence, grouping: Grouping) -> Proposal? 
     if growth.affixes.size == 1 and starts_alike(seed, partner, evidence) { continue }
 
     extensions = growth.extensions(openings, evidence, grouping)
-    worth =
-      evidence.worth(growth.affixes + [partner], extensions.map(each => each.bits)) else continue
+    worth = evidence.worth(copy growth.affixes + [partner], extensions.map(each => each.bits))
+      else continue
 
     if worth.priority > growth.priority {
       growth.add(partner, extensions, grouping)
@@ -172,15 +177,15 @@ fn Growth.finish(self, evidence: Evidence) -> Proposal? {
 
   // Each draft was checked alone, so two that have a family in common can't both be kept. Together
   // they might unite words that have to stay apart, or that have no stem in common.
-  var taken = Set<Size>(), links = List<Link>(), stem_bits = List<F64>()
+  var taken = Set<Size>(), links = Map<Text, Link>()
   for draft in @drafts {
     if draft.forms.size < @affixes.size or draft.groups.any(group => taken.has(group)) { continue }
     taken.add_all(draft.groups)
-    links.push(draft.link(evidence))
-    stem_bits.push(draft.bits)
+    links[evidence.candidates.stems[draft.stem].text] = draft.link(evidence)
   }
 
-  Proposal { affixes: @affixes, links, worth: try evidence.worth(@affixes, stem_bits) }
+  worth = try evidence.worth(@affixes, links.map((_, link) => link.bits))
+  Proposal { affixes: @affixes, links, worth }
 }
 
 fn Draft.link(self, evidence: Evidence) -> Link {
@@ -192,5 +197,5 @@ fn Draft.link(self, evidence: Evidence) -> Link {
     }
   })
 
-  Link { stem: @stem, anchors }
+  Link { anchors, bits: @bits }
 }

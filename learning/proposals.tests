@@ -20,8 +20,7 @@ fn grown(text: Str, seed: Str, apart: [(Str, Str)] = []) -> (Text, Text)? {
   evidence = Evidence { candidates, spelling: Spelling(vocabulary.words), options }
   proposal = try propose(at, evidence, Grouping(vocabulary, partition))
   affixes = proposal.affixes.map(affix => "-{candidates.affixes[affix].affix.text}")
-  stems = proposal.links.map(link => candidates.stems[link.stem].text)
-  (affixes.sorted().join(" "), stems.join(" "))
+  (affixes.sorted().join(" "), proposal.links.keys().join(" "))
 }
 
 test "a pattern grows from its rarest affix" {

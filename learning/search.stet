@@ -14,12 +14,20 @@ pub data Pattern {
   saved_bits: F64,
 }
 
+pub spec fn is_justified(pattern: Pattern, min_stems: Int) -> Bool {
+  pattern.stems.size >= min_stems and pattern.saved_bits > 0.0
+}
+
 // An affix to grow patterns from, and the priority of the best one when it was last tried.
 data Seed { affix: Size, priority: F64 }
 
 // Returns the patterns in the order that they were accepted, and unites the families that they
 // link.
 pub fn find_patterns(evidence: Evidence, edit grouping: Grouping) -> List<Pattern> {
+  claim every pattern in result { is_justified(pattern, evidence.options.min_stems) }
+  claim grouping.partition.apart == old grouping.partition.apart
+  claim grouping.partition.group_of.size == old grouping.partition.group_of.size
+
   var seeds = Heap<Seed>()
   for affix in 0..evidence.candidates.affixes.size {
     seeds.push(Seed { affix, priority: F64.infinity() }, goes_first)
@@ -27,6 +35,8 @@ pub fn find_patterns(evidence: Evidence, edit grouping: Grouping) -> List<Patter
 
   var patterns = List<Pattern>()
   while seeds.pop(goes_first) is some(seed) {
+    invariant every pattern in patterns { is_justified(pattern, evidence.options.min_stems) }
+
     proposal = propose(seed.affix, evidence, grouping) else continue
 
     // Accepting a pattern seldom makes another one better, so a seed only has to be tried again
@@ -36,7 +46,7 @@ pub fn find_patterns(evidence: Evidence, edit grouping: Grouping) -> List<Patter
     seeds.push(Seed { affix: seed.affix, priority }, goes_first)
     if not is_best { continue }
 
-    for link in proposal.links { grouping.unite(link.anchors) }
+    for _, link in proposal.links { grouping.unite(link.anchors) }
     record(edit patterns, pattern_of(proposal, evidence))
   }
 
@@ -46,18 +56,27 @@ pub fn find_patterns(evidence: Evidence, edit grouping: Grouping) -> List<Patter
 fn goes_first(a: Seed, b: Seed) -> Bool { (-a.priority, a.affix) < (-b.priority, b.affix) }
 
 fn pattern_of(proposal: Proposal, evidence: Evidence) -> Pattern {
+  claim result.stems.size == proposal.links.size
+  claim identical(result.saved_bits, proposal.worth.saved_bits)
+
   candidates = evidence.candidates
-  stems = proposal.links.map(link => candidates.stems[link.stem].text)
   Pattern {
     side: candidates.affixes[proposal.affixes[0]].affix.side,
     affixes: proposal.affixes.map(affix => candidates.affixes[affix].affix.text).sorted(),
-    stems: Set.of(stems.sorted()),
+    stems: Set.of(proposal.links.keys()),
     saved_bits: proposal.worth.saved_bits,
   }
 }
 
 // The same affixes can be accepted again, for stems that had to wait. They're still one pattern.
 fn record(edit patterns: List<Pattern>, take pattern: Pattern) {
+  claim every min_stems: Int {
+    if is_justified(old pattern, min_stems)
+        and (old patterns).all(each => is_justified(each, min_stems)) {
+      every each in patterns { is_justified(each, min_stems) }
+    }
+  }
+
   at = patterns.find_where(each => each.side == pattern.side and each.affixes == pattern.affixes)
   if at is some(earlier) {
     patterns[earlier].stems.add_all(pattern.stems)
