@@ -23,6 +23,7 @@ pub type Corpus {
   // Keeping this within an Int means that no sum of counts can overflow later.
   total: Int = 0,
 }
+  claim every (first, second) in @separations { first != second }
 
 pub fn Corpus.new() -> Corpus { Corpus {} }
 

@@ -42,15 +42,40 @@ pub type Model {
   pub readonly patterns: List<Pattern>,
   // The pairs of words that the documents kept apart.
   pub readonly lookalikes: List<(Text, Text)>,
+  // The pairs of words that the caller separated.
+  pub readonly separations: List<(Text, Text)>,
   family_of: Map<Text, Size>,
   vocabulary: Vocabulary,
   stems: List<Span>,
   analogies: Analogies,
   separated_words: Set<Text>,
 }
+  // Words that the caller separated never share a family.
+  claim every (first, second) in @separations {
+    every family in @families { not (family.words.has(first) and family.words.has(second)) }
+  }
+
+  claim every (first, second) in @separations {
+    first != second and @separated_words.has(first) and @separated_words.has(second)
+  }
+  claim is_index(@family_of, @families)
+
+// The index finds each word in its family, so no word is in two families.
+spec fn is_index(family_of: Map<Text, Size>, families: [Family]) -> Bool {
+  (every word, at in family_of { at < families.size and families[at].words.has(word) })
+    and every at, family in families {
+      every word in family.words { family_of.get(word) == at }
+    }
+}
 
 // Learns families and patterns from a corpus. The model doesn't change if the corpus does later.
 pub fn Model.learn(corpus: Corpus, options: Options = Options {}) -> Model {
+  claim result.separations == corpus.separations
+  claim every word: Text {
+    (result.family(word) is not none)
+      == (corpus.counts.get(word) is some(count) and count >= options.min_count)
+  }
+
   claim every pattern in result.patterns {
     pattern.stems.size >= options.min_stems and pattern.saved_bits > 0.0
   }
@@ -72,6 +97,7 @@ pub fn Model.learn(corpus: Corpus, options: Options = Options {}) -> Model {
     families,
     patterns,
     lookalikes,
+    separations: corpus.separations,
     family_of,
     vocabulary,
     stems: grouping.stems,
@@ -83,6 +109,11 @@ pub fn Model.learn(corpus: Corpus, options: Options = Options {}) -> Model {
 // Returns the partition to start from. A word that isn't in the vocabulary is never in a family, so
 // it needs no keeping apart.
 fn separated(vocabulary: Vocabulary, separations: [(Text, Text)]) -> Partition {
+  claim result.group_of.size == vocabulary.words.size
+  claim every (first, second) in separations {
+    is_kept_apart(first, second, vocabulary, result.apart)
+  }
+
   var partition = Partition(vocabulary.words.size)
   for (first_word, second_word) in separations {
     first = vocabulary.words.position(first_word) else continue
@@ -93,7 +124,15 @@ fn separated(vocabulary: Vocabulary, separations: [(Text, Text)]) -> Partition {
   partition
 }
 
+spec fn is_kept_apart(first: Text, second: Text, vocabulary: Vocabulary, apart: [Pair]) -> Bool {
+  a = vocabulary.words.position(first) else return true
+  b = vocabulary.words.position(second) else return true
+  any pair in apart { pair.first == a and pair.second == b }
+}
+
 fn words_in(pairs: [(Text, Text)]) -> Set<Text> {
+  claim every (first, second) in pairs { result.has(first) and result.has(second) }
+
   var words = Set<Text>()
   for (first, second) in pairs {
     words.add(first)
@@ -104,20 +143,82 @@ fn words_in(pairs: [(Text, Text)]) -> Set<Text> {
 }
 
 fn families_of(vocabulary: Vocabulary, grouping: Grouping) -> List<Family> {
+  proved require grouping.partition.group_of.size == vocabulary.words.size
+
+  claim every word in vocabulary.words {
+    any family in result { family.words.has(word) }
+  }
+
+  claim every family in result {
+    every word in family.words { vocabulary.words.has(word) }
+  }
+
+  // Two words are in the same family exactly when they're in the same group.
+  claim every i, family in result {
+    every j, other in result {
+      every a in family.words {
+        every b in other.words {
+          (i == j) == (group_of(a, vocabulary, grouping) == group_of(b, vocabulary, grouping))
+        }
+      }
+    }
+  }
+
   var families = List<Family>()
-  for members in grouping.partition.members {
-    first = members.first() else continue
-    ranked = members.sorted_by(word => (-vocabulary.counts[word], word))
-    families.push(Family {
-      stem: pieces_of(vocabulary.words.key_at(first), grouping.stems[first]).stem,
-      words: ranked.map(word => vocabulary.words.key_at(word)),
-    })
+  for group, members in grouping.partition.members {
+    invariant every word in vocabulary.words {
+      if group_of(word, vocabulary, grouping) < group {
+        any family in families { family.words.has(word) }
+      }
+    }
+
+    invariant every family in families {
+      every word in family.words { 0 <= group_of(word, vocabulary, grouping) < group }
+    }
+
+    invariant every i, family in families {
+      every j, other in families {
+        every a in family.words {
+          every b in other.words {
+            (i == j) == (group_of(a, vocabulary, grouping) == group_of(b, vocabulary, grouping))
+          }
+        }
+      }
+    }
+
+    if not members.is_empty() { families.push(family_from(group, vocabulary, grouping)) }
   }
 
   families
 }
 
+// Returns a word's group, or -1 if it has none.
+spec fn group_of(word: Text, vocabulary: Vocabulary, grouping: Grouping) -> Int {
+  at = vocabulary.words.position(word) else return -1
+  grouping.partition.group_of.get(at) else -1
+}
+
+fn family_from(group: Size, vocabulary: Vocabulary, grouping: Grouping) -> Family {
+  claim every word: Text {
+    result.words.has(word) == (group_of(word, vocabulary, grouping) == group)
+  }
+
+  ranked = grouping.partition.members[group].sorted_by(word => (-vocabulary.counts[word], word))
+  Family {
+    stem: pieces_of(vocabulary.words.key_at(ranked[0]), grouping.stems[ranked[0]]).stem,
+    words: ranked.map(word => vocabulary.words.key_at(word)),
+  }
+}
+
 fn index_of(families: [Family]) -> Map<Text, Size> {
+  proved require every i, family in families {
+    every j in 0..i {
+      every word in family.words { not families[j].words.has(word) }
+    }
+  }
+
+  claim is_index(result, families)
+
   var family_of = Map<Text, Size>()
   for at, family in families {
     for word in family.words { family_of[word] = at }
@@ -128,6 +229,9 @@ fn index_of(families: [Family]) -> Map<Text, Size> {
 
 // Tells each family which patterns made it.
 fn credit_patterns(edit families: List<Family>, patterns: [Pattern], family_of: Map<Text, Size>) {
+  claim families.size == old families.size
+  claim every at, family in families { family.words == (old families)[at].words }
+
   for at, pattern in patterns {
     affix = Affix { side: pattern.side, text: pattern.affixes[0] }
     for stem in pattern.stems {
@@ -152,6 +256,13 @@ pub fn Model.pieces(self, word: Str) -> Pieces {
 // caller that wants only a few can take them from the start.
 pub fn Model.expand(self, word: Str) -> Expansion {
   claim result.words.first() == word
+  claim if @family(word) is some(family) {
+    every other: Text { result.words.has(other) == family.words.has(other) }
+  }
+
+  claim every (first, second) in @separations {
+    not (result.words.has(first) and result.words.has(second))
+  }
 
   if @family(word) is some(family) { return expansion(word, family.words, :learned) }
   reading = @read_unseen(word)

@@ -4,6 +4,10 @@
 pub type Vocabulary { pub readonly words: Set<Text>, pub readonly counts: List<Int> }
 
 pub fn Vocabulary.new(counts: Map<Text, Int>, min_count: Int) -> Vocabulary {
+  claim every word: Text {
+    result.words.has(word) == (counts.get(word) is some(count) and count >= min_count)
+  }
+
   var kept = counts.keys()
   kept.retain(word => counts[word] >= min_count)
   kept.sort()
