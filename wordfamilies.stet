@@ -5,6 +5,7 @@ pub module
 
 import ./corpus
 import ./learning/cuts
+import ./learning/family_list
 import ./learning/options
 import ./learning/search
 import ./model
@@ -17,7 +18,7 @@ pub type StemCount = options.StemCount
 pub type Positive = options.Positive
 
 pub type Model = model.Model
-pub type Family = model.Family
+pub type Family = family_list.Family
 pub type Pattern = search.Pattern
 pub type Side = cuts.Side
 pub type Pieces = cuts.Pieces

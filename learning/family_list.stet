@@ -1,0 +1,125 @@
+// Turns the groups of numbered words into the families that a caller sees.
+
+import ./cuts { Affix, pieces_of }
+import ./grouping { Grouping }
+import ./search { Pattern }
+import ./vocabulary { Vocabulary }
+
+pub data Family {
+  // The text that all of the words have in common. Another family may have the same stem.
+  stem: Text,
+  // The commonest word is first.
+  words: List<Text>,
+  // The patterns that brought these words together, as positions in the model's `patterns`.
+  patterns: List<Size> = [],
+}
+
+// The index finds each word in its family, so no word is in two families.
+pub spec fn is_index(family_of: Map<Text, Size>, families: [Family]) -> Bool {
+  (every word, at in family_of { at < families.size and families[at].words.has(word) })
+    and every at, family in families {
+      every word in family.words { family_of.get(word) == at }
+    }
+}
+
+pub fn families_of(vocabulary: Vocabulary, grouping: Grouping) -> List<Family> {
+  proved require grouping.partition.group_of.size == vocabulary.words.size
+
+  claim every word in vocabulary.words {
+    any family in result { family.words.has(word) }
+  }
+
+  claim every family in result {
+    every word in family.words { vocabulary.words.has(word) }
+  }
+
+  // Two words are in the same family exactly when they're in the same group.
+  claim every i, family in result {
+    every j, other in result {
+      every a in family.words {
+        every b in other.words {
+          (i == j) == (group_of(a, vocabulary, grouping) == group_of(b, vocabulary, grouping))
+        }
+      }
+    }
+  }
+
+  var families = List<Family>()
+  for group, members in grouping.partition.members {
+    invariant every word in vocabulary.words {
+      if group_of(word, vocabulary, grouping) < group {
+        any family in families { family.words.has(word) }
+      }
+    }
+
+    invariant every family in families {
+      every word in family.words { 0 <= group_of(word, vocabulary, grouping) < group }
+    }
+
+    invariant every i, family in families {
+      every j, other in families {
+        every a in family.words {
+          every b in other.words {
+            (i == j) == (group_of(a, vocabulary, grouping) == group_of(b, vocabulary, grouping))
+          }
+        }
+      }
+    }
+
+    if not members.is_empty() { families.push(family_from(group, vocabulary, grouping)) }
+  }
+
+  families
+}
+
+// Returns a word's group, or -1 if it has none.
+spec fn group_of(word: Text, vocabulary: Vocabulary, grouping: Grouping) -> Int {
+  at = vocabulary.words.position(word) else return -1
+  grouping.partition.group_of.get(at) else -1
+}
+
+fn family_from(group: Size, vocabulary: Vocabulary, grouping: Grouping) -> Family {
+  claim every word: Text {
+    result.words.has(word) == (group_of(word, vocabulary, grouping) == group)
+  }
+
+  ranked = grouping.partition.members[group].sorted_by(word => (-vocabulary.counts[word], word))
+  Family {
+    stem: pieces_of(vocabulary.words.key_at(ranked[0]), grouping.stems[ranked[0]]).stem,
+    words: ranked.map(word => vocabulary.words.key_at(word)),
+  }
+}
+
+pub fn index_of(families: [Family]) -> Map<Text, Size> {
+  proved require every i, family in families {
+    every j in 0..i {
+      every word in family.words { not families[j].words.has(word) }
+    }
+  }
+
+  claim is_index(result, families)
+
+  var family_of = Map<Text, Size>()
+  for at, family in families {
+    for word in family.words { family_of[word] = at }
+  }
+
+  family_of
+}
+
+// Tells each family which patterns made it.
+pub fn credit_patterns(
+  edit families: List<Family>,
+  patterns: [Pattern],
+  family_of: Map<Text, Size>,
+) {
+  claim families.size == old families.size
+  claim every at, family in families { family.words == (old families)[at].words }
+
+  for at, pattern in patterns {
+    affix = Affix { side: pattern.side, text: pattern.affixes[0] }
+    for stem in pattern.stems {
+      families[family_of[affix.attach(stem)]].patterns.push_unique(at)
+    }
+  }
+}
