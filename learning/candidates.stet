@@ -19,8 +19,8 @@ pub data AffixCandidate {
   forms: List<Form> = [],
 }
 
-// The affixes are in order of their carriers, fewest first. All the forms of a stem have their
-// affixes on the same side.
+// The affixes are in order of their carriers, fewest first, and a stem's forms are in that order
+// too. All the forms of a stem have their affixes on the same side.
 pub data Candidates { stems: List<StemCandidate> = [], affixes: List<AffixCandidate> = [] }
 
 // What's known about an affix from the words that have it.

@@ -9,6 +9,11 @@ import ./cuts { Span }
 import ./grouping { Anchor, Grouping }
 import ./options { Options }
 
+// A seed is tried with this many of each stem's commonest affixes. Any affix can still be a seed
+// and join a family. Without this, a list of codes that has thousands of endings on one stem would
+// take minutes.
+const partners_per_stem = 256
+
 // All that the search reads and never changes.
 pub data Evidence { candidates: Candidates, spelling: Spelling, options: Options }
 
@@ -110,7 +115,7 @@ fn Growth.partners(self, evidence: Evidence, grouping: Grouping) -> List<(Size, 
   seed = @affixes[0]
   var openings = Map<Size, List<Opening>>()
   for at, draft in @drafts {
-    for form in evidence.candidates.stems[draft.stem].forms {
+    for form in evidence.candidates.stems[draft.stem].forms.last_items(partners_per_stem) {
       if form.affix > seed {
         openings.get_or_insert(form.affix, []).push(Opening { draft: at, form })
       }

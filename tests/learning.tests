@@ -87,3 +87,10 @@ test "an empty corpus has no families" {
   model = Model.learn(Corpus.new())
   expect model.families.is_empty() and model.patterns.is_empty()
 }
+
+test "a stem with more endings than the search tries at once is still one family" {
+  pairs = inflected("a b c d e f g h i j k l m n o p q", "_a _b _c _d _e _f _g _h")
+  endings = pairs.words().list().flat_map(ending => ["_{ending}", "_{ending}z"]).join(" ")
+  model = Model.learn(corpus_of(inflected("genome marker sample plasmid", endings)))
+  expect model.families.map(family => family.words.size) == [272, 272, 272, 272]
+}
