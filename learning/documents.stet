@@ -1,7 +1,8 @@
 // Finds words that look related, but that the documents show are not.
 //
 // Forms of one word tend to turn up in the same documents. So two words are lookalikes if they meet
-// no more often than chance would have it, in enough documents to outweigh their common stem.
+// no more often than chance would have it, in enough documents to outweigh their common stem,
+// and no other form of that stem goes with both.
 
 import ./proposals { Evidence }
 import ./vocabulary { Vocabulary }
@@ -57,15 +58,24 @@ pub fn Occurrences.lookalikes(
       for second in witnesses[at + 1..] {
         // Words whose affixes start alike are judged at their longer stem.
         if first.letter == second.letter { continue }
-        if bits_against(first.documents, second.documents, @document_count) > needed_bits {
-          pairs.add(
-            if first.word < second.word {
-              (first.word, second.word)
-            } else {
-              (second.word, first.word)
-            }
-          )
-        }
+        if @bits_against(first, second) <= needed_bits { continue }
+
+        // Two forms can be used in different ways, and still both go with a third.
+        has_go_between = witnesses.any(third => {
+          third.word != first.word
+            and third.word != second.word
+            and @bits_against(third, first) < -margin_bits
+            and @bits_against(third, second) < -margin_bits
+        })
+
+        if has_go_between { continue }
+        pairs.add(
+          if first.word < second.word {
+            (first.word, second.word)
+          } else {
+            (second.word, first.word)
+          }
+        )
       }
     }
   }
@@ -76,18 +86,23 @@ pub fn Occurrences.lookalikes(
 // A form of a stem, with the first letter of its affix and the documents that it's in.
 data Witness { word: Str, letter: Char?, documents: [Size] }
 
+fn Occurrences.bits_against(self, first: Witness, second: Witness) -> F64 {
+  weigh_meetings(first.documents, second.documents, @document_count)
+}
+
 // Returns the evidence against two words being related: the base-2 logarithm of how much likelier
-// their meetings are by chance than by attraction. It's 0 if they meet more often than by chance.
-fn bits_against(first: [Size], second: [Size], document_count: Size) -> F64 {
+// their meetings are by chance than by attraction. It's negative if attraction is likelier.
+fn weigh_meetings(first: [Size], second: [Size], document_count: Size) -> F64 {
   (rarer, commoner) = if first.size <= second.size { (first, second) } else { (second, first) }
   meetings = count_shared(rarer, commoner)
 
   // The extra document keeps the chance below 1.
   chance = F64(commoner.size) / F64(document_count + 1)
-  if F64(meetings) > chance * F64(rarer.size) { return 0.0 }
-
   meeting_bits = ((chance + (1.0 - chance) * attraction) / chance).log2()
-  F64(rarer.size - meetings) * miss_bits() - F64(meetings) * meeting_bits
+  bits = F64(rarer.size - meetings) * miss_bits() - F64(meetings) * meeting_bits
+
+  // Even a weak attraction is no evidence against them.
+  if F64(meetings) > chance * F64(rarer.size) { min(bits, 0.0) } else { bits }
 }
 
 // Returns the evidence from each document that has the rarer of two words, and not the other.

@@ -15,7 +15,8 @@ test "a word is in a document once, however often it's used there" {
 fn run(start: Size, size: Size) -> List<Size> { List.filled_by(size, at => start + at) }
 
 test "each miss counts against two words, and meeting more than by chance clears them" {
-  expect (bits_against(run(0, 20), run(20, 50), 99) - 20.0 * F64(4.0 / 3.0).log2()).abs() < 1e-9
-  expect bits_against(run(0, 20), run(10, 50), 99) > 0.0
-  expect bits_against(run(0, 20), run(9, 50), 99) == 0.0
+  expect (weigh_meetings(run(0, 20), run(20, 50), 99) - 20.0 * F64(4.0 / 3.0).log2()).abs() < 1e-9
+  expect weigh_meetings(run(0, 20), run(10, 50), 99) > 0.0
+  expect weigh_meetings(run(0, 20), run(9, 50), 99) == 0.0
+  expect weigh_meetings(run(0, 20), run(0, 50), 99) < 0.0
 }

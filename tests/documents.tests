@@ -35,3 +35,13 @@ test "a document's words can be counted as it's added" {
   corpus.add_document("{english()} walked".words().list())
   expect Model.learn(corpus).family("walk")?.words == ["walked", "walk", "walking", "walks"]
 }
+
+test "two forms that never meet stay together if each goes with a third" {
+  var corpus = with_documents(100)
+  for _ in 0..100 {
+    corpus.add_occurrences(["walk", "walked"])
+    corpus.add_occurrences(["walk", "walking"])
+  }
+
+  expect Model.learn(corpus).lookalikes == [("new", "news")]
+}
