@@ -2,7 +2,8 @@
 
 ## Open questions
 - The spec doesn't say which end of a word affixes are on. Only suffixes are learned unless the caller asks for prefixes, because in most languages that were tried a prefix changes the meaning (lock, unlock).
-- It doesn't say how many stems are "enough". That's an option.
+- It doesn't say how many stems are "enough". That's an option, and 4 by default.
+- It doesn't ask for a model to be saved, so a program learns again each time that it starts.
 
 ## Rules that must always hold
 1. A word's pieces join back into exactly that word, whether or not it was in my list.
@@ -12,3 +13,16 @@
 5. Every expansion includes the word that I asked about.
 6. Every word that was learned from is in exactly one family.
 7. The same words, documents and separations give the same result, in whatever order I add them.
+
+## Other rules
+- A word with a count of 0 is accepted, and treated as never seen.
+- A common word counts as one stem, like any other. Counts order a family, apply `min_count` and tell compounds from affixes.
+- A text of three letters or more isn't an affix if it's used more as a word than as an affix, like the "name" of "filename". Other cuts of such a compound may still be learned.
+- An affix never has a digit, so sha256 and sha512 aren't relatives.
+- Words are cut between code points, so a vowel sign or a combining accent can be an affix.
+- Two families can have the same stem, so a stem isn't a key for a family.
+- A pattern lists the stems that it was used for. A stem that takes a larger pattern isn't listed again under a smaller one, and doesn't count toward that one's `min_stems`.
+- Documents only ever keep words apart, and do nothing for a word that's in just a few. Empty documents are ignored.
+- A new word is linked to at most one family, and doesn't become part of it. Its pieces come from the pattern that linked it, so its stem may differ from the family's.
+- A separated word that wasn't learned from expands only to itself, and is never offered as a guess.
+- Guessed forms have no counts, so their order means nothing.

@@ -1,3 +1,116 @@
 # wordfamilies
 
-A Stet package that learns stems and affixes from a counted word list, so that a search can treat related forms alike. SPEC.md describes it.
+A Stet package that learns stems and affixes from a counted word list, so that a search can treat
+related forms alike in a language that it has no stemmer for. It needs no rules about the language,
+and uses no files, clock or network.
+
+## Using it
+
+Add this folder to your project with `stet add FOLDER local/wordfamilies`.
+
+```stet
+import local/wordfamilies { Corpus, Model }
+
+fn main() {
+  var corpus = Corpus.new()
+  for stem in ["walk", "jump", "climb", "paint"] {
+    for ending in ["", "s", "ed", "ing"] { corpus.add_word(stem + ending, 10) }
+  }
+
+  for stem in ["explain", "garden", "river", "table", "new"] {
+    for ending in ["", "s"] { corpus.add_word(stem + ending, 3) }
+  }
+
+  corpus.separate("new", "news")
+
+  model = Model.learn(corpus)
+  for query in ["walked", "explaining", "zooming", "news"] {
+    expansion = model.expand(query)
+    Console.print("{expansion.basis.name}: {expansion.words.join(" ")}")
+  }
+}
+```
+```text
+learned: walked walk walking walks
+inferred: explaining explain explains
+guessed: zooming zoom zoomed zooms
+learned: news
+```
+
+Words are compared exactly, so fold the case and accents of your words and your queries in the same
+way. demo/main.stet does that. Build it with `stet build demo/main.stet -o tmp/demo`, and run
+`tmp/demo` for a sample, or `tmp/demo FILE WORD…` to learn from a text with a document on each line.
+
+| Call | What it does |
+|-|-|
+| `corpus.add_word(word, count)` | Adds to a word's count. |
+| `corpus.add_document(words)` | Counts each word, and records that they occur together. |
+| `corpus.add_occurrences(words)` | Only records that they occur together, if you have counted them already. |
+| `corpus.separate(a, b)` | Keeps two words out of each other's family and expansions. |
+| `Model.learn(corpus, options)` | Learns a model. The options can be left out. |
+| `model.expand(word)` | Returns the word, then its relatives with the commonest first, and their basis. |
+| `model.pieces(word)` | Returns a prefix, a stem and a suffix. |
+| `model.family(word)` | Returns a learned word's family: its stem, its words and the patterns behind it. |
+| `model.families`, `model.patterns` | All that was learned. A pattern has its affixes, its stems and the bits that it saved. |
+| `model.lookalikes` | The pairs of words that the documents kept apart. |
+
+A corpus refuses an empty word, a negative count, counts whose total overflows, and a word that's
+separated from itself. A refused call fails with a `Problem`, and changes nothing.
+
+An expansion's basis says how far to trust it, so a search can weigh or drop the weaker ones:
+
+| Basis | Meaning |
+|-|-|
+| `learned` | The word was learned from, and these are its family. |
+| `inferred` | The word is new, and a pattern links it to this family. |
+| `guessed` | The word is new, and so are these forms. At least half of the words with its affix have each. |
+| `unknown` | Only the word itself. |
+
+| Option | Default | Meaning |
+|-|-|-|
+| `sides` | `:suffixes` | Or `:prefixes` or `:both`, for a language such as Swahili or Indonesian. |
+| `min_stems` | 4 | How many different stems have to share a pattern. At least 2. |
+| `min_stem_size` | 3 | The shortest stem, in code points. |
+| `max_affix_size` | 5 | The longest affix of one pattern. A word can have several. |
+| `min_count` | 1 | A rarer word is treated as never seen, which keeps typos out of families. |
+| `caution` | 2 | Higher gives smaller and surer families, and 1 gives larger ones. |
+
+## How it learns
+
+The vocabulary starts as a list in which every word is spelled out. A pattern such as
+`~ ~ed ~ing ~s` costs bits to write down, and more to say which stems take it, but each of those
+stems is then spelled once and not four times. The learner accepts the most useful pattern, and
+repeats until none saves anything. A later pattern can unite whole families, if they still have a
+stem in common. A short stem saves little, so only a pattern that usually holds can claim it, and
+that's what keeps "car" from "card". Documents keep apart two common words that meet no more often
+than chance would have it, such as "port" and "portion".
+
+It only sees spelling. So it misses "went" for "go", and can join "university" to "universe".
+Use `separate` for the mistakes that matter to you.
+
+Here is how its families compared with Snowball's hand-written stemmers, on 8,000 to 20,000 words of
+software manuals and messages, with no documents. Snowball makes mistakes too, and leaves many
+derived words apart, which counts against the first row.
+
+| | English | Spanish | Russian | German | Finnish | Turkish | Indonesian (`:both`) |
+|-|-|-|-|-|-|-|-|
+| Our relatives that Snowball agrees with | 80% | 82% | 67% | 64% | 49% | 34% | 59% |
+| Snowball's relatives that we find | 90% | 79% | 88% | 92% | 75% | 76% | 69% |
+
+Each of those took about a tenth of a second or less, and all 88,000 words together half a second.
+A million made-up words took 20 seconds and 600 MB.
+
+## What's proved
+
+These hold for every call that returns:
+- A word's pieces join back into exactly that word, whether or not it was learned from.
+- Every pattern has at least `min_stems` different stems, and an estimated saving above zero.
+- Separated words never share a family or an expansion. The one function that merges families also
+  checks this on every call, and would panic sooner than break it.
+- Every expansion starts with the word that was asked about. A learned word's has exactly its family.
+- A word is in a family exactly when its count reaches `min_count`, and it's never in two.
+
+The rest is only tested, on examples, on generated languages and on one of 100,000 words: that good
+families are found at all, that a pattern's stems really take its affixes, the estimate of bits, the
+use of documents, which relatives a new word gets, that the order of the input doesn't matter, and
+that learning ends without a panic. Many indexes are checked at run time.

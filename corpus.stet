@@ -29,7 +29,11 @@ pub fn Corpus.new() -> Corpus { Corpus {} }
 
 // Adds `count` uses of a word to those that it already has.
 pub fn Corpus.add_word(edit self, word: Str, count: Int = 1) fails Problem {
+  claim fails == (word.is_empty() or count < 0 or old @total + count > Int.max_value())
   claim if fails { identical(self, old self) }
+  claim if succeeds {
+    @counts.get(word) == ((old @counts).get(word) else 0) + count
+  }
 
   if word.is_empty() { fail :empty_word }
   if count < 0 { fail :negative_count(word) }

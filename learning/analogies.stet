@@ -6,6 +6,10 @@ import ./options { Options }
 import ./proposals { Evidence }
 import ./search { Pattern }
 
+// A new word has a single link to go on, and no documents to catch a mistake. So it needs this many
+// bits more than a word that was learned from, or "forest" would be a form of "for".
+const margin_bits = 3.0
+
 // Another form that a word would have, if it follows a pattern.
 pub data Analogy {
   form: Text,
@@ -47,7 +51,7 @@ pub fn Analogies.new(evidence: Evidence, patterns: [Pattern]) -> Analogies {
   Analogies { spelling: evidence.spelling, options: evidence.options, affixes, patterns: paradigms }
 }
 
-// Returns the forms that a word may have. Each passes the test that the learner gives a stem.
+// Returns the forms that a word may have. Each passes the learner's test of a stem, with a margin.
 pub fn Analogies.for_word(self, word: Str) -> List<Analogy> {
   allowed_sides(@options.sides)
     .flat_map(side => { cuts_of(word, side, @options).flat_map(cut => @for_cut(cut)) })
@@ -71,7 +75,7 @@ fn Analogies.for_cut(self, cut: Cut) -> List<Analogy> {
   stems_shared.filter_map((other, shared) => {
     carriers = min(own.carriers, @affixes[other].carriers)
     spare = spare_bits(stem_bits, shared, carriers, @options.caution)
-    if spare <= 0.0 { return none }
+    if spare <= margin_bits { return none }
 
     Analogy {
       form: other.attach(cut.stem),

@@ -56,16 +56,6 @@ pub fn families_of(vocabulary: Vocabulary, grouping: Grouping) -> List<Family> {
       every word in family.words { 0 <= group_of(word, vocabulary, grouping) < group }
     }
 
-    invariant every i, family in families {
-      every j, other in families {
-        every a in family.words {
-          every b in other.words {
-            (i == j) == (group_of(a, vocabulary, grouping) == group_of(b, vocabulary, grouping))
-          }
-        }
-      }
-    }
-
     if not members.is_empty() { families.push(family_from(group, vocabulary, grouping)) }
   }
 

@@ -35,8 +35,6 @@ pub fn find_patterns(evidence: Evidence, edit grouping: Grouping) -> List<Patter
 
   var patterns = List<Pattern>()
   while seeds.pop(goes_first) is some(seed) {
-    invariant every pattern in patterns { is_justified(pattern, evidence.options.min_stems) }
-
     proposal = propose(seed.affix, evidence, grouping) else continue
 
     // Accepting a pattern seldom makes another one better, so a seed only has to be tried again

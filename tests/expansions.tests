@@ -67,3 +67,11 @@ test "a word that was separated is never offered as a guess" {
   corpus.separate("zoom", "zoomed")
   expect Model.learn(corpus).expand("zooming").words == ["zooming", "zooms"]
 }
+
+test "a new word that barely passes the learner's test doesn't join a family" {
+  model = Model.learn(corpus_of("{english()} ten explain"), Options { caution: 7 })
+
+  // Every word in -ing has a form in -ed, but only some have a bare form.
+  expect model.expand("tening") == Expansion { words: ["tening", "tened"], basis: :guessed }
+  expect model.expand("explaining").words == ["explaining", "explain"]
+}
