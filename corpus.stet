@@ -1,5 +1,7 @@
 // Collects what the caller knows about a language, ready to be learned from.
 
+must only panic explicitly
+
 import ./learning/documents { Occurrences }
 
 pub type Problem = empty_word | negative_count(Text) | counts_too_large | same_word(Text)
@@ -24,6 +26,11 @@ pub type Corpus {
   total: Int = 0,
 }
   claim every (first, second) in @separations { first != second }
+  claim every _, count in @counts { 0 <= count <= @total }
+  claim @total == @counts.values().sum()
+
+  // No call loses a separation.
+  claim every method { (old @separations).is_prefix_of(@separations) }
 
 pub fn Corpus.new() -> Corpus { Corpus {} }
 
@@ -35,6 +42,10 @@ pub fn Corpus.add_word(edit self, word: Str, count: Int = 1) fails Problem {
     @counts.get(word) == ((old @counts).get(word) else 0) + count
   }
 
+  claim every other: Text {
+    other == word or @counts.get(other) == (old @counts).get(other)
+  }
+
   if word.is_empty() { fail :empty_word }
   if count < 0 { fail :negative_count(word) }
   @total = @total.checked_add(count) else fail :counts_too_large
@@ -43,14 +54,35 @@ pub fn Corpus.add_word(edit self, word: Str, count: Int = 1) fails Problem {
 
 // Counts each of a document's words, and records that they occur together.
 pub fn Corpus.add_document(edit self, words: [Str]) fails Problem {
+  claim fails == (words.any(word => word.is_empty()) or old @total + words.size > Int.max_value())
+  claim if fails { identical(self, old self) }
+  claim if succeeds {
+    every word: Text {
+      (@counts.get(word) else 0) == ((old @counts).get(word) else 0) + words.count_of(word)
+    }
+  }
+
   total = @total.checked_add(words.size) else fail :counts_too_large
   @add_occurrences(words)
+  for at, word in words {
+    invariant every _, count in @counts { 0 <= count <= @total + at }
+    invariant @counts.values().sum() == @total + at
+    invariant every other: Text {
+      (@counts.get(other) else 0) == ((old @counts).get(other) else 0) + words[..at].count_of(other)
+    }
+
+    @counts.increment(word)
+  }
+
   @total = total
-  for word in words { @counts.increment(word) }
 }
 
 // Records that some words occur in one document, for a caller that has counted them already.
 pub fn Corpus.add_occurrences(edit self, words: [Str]) fails Problem {
+  claim fails == words.any(word => word.is_empty())
+  claim if fails { identical(self, old self) }
+  claim identical(@counts, old @counts) and @total == old @total
+
   if words.any(word => word.is_empty()) { fail :empty_word }
   @occurrences.add_document(words)
 }

@@ -17,6 +17,12 @@ test "a word that's refused changes nothing" {
   expect corpus.counts.keys() == ["the"] and corpus.occurrences == Occurrences()
 }
 
+test "a document with an empty word is refused whole" {
+  var corpus = Corpus.new()
+  expect corpus.add_document(["walk", "", "walks"]) fails :empty_word
+  expect corpus == Corpus.new()
+}
+
 test "a word can't be separated from itself or from nothing" {
   var corpus = Corpus.new()
   expect corpus.separate("news", "news") fails :same_word("news")
