@@ -5,7 +5,9 @@ import ./learning/analogies { Analogies }
 import ./learning/bits { Spelling }
 import ./learning/candidates { Candidates }
 import ./learning/cuts { Pieces, Span, pieces_of }
-import ./learning/family_list { Family, credit_patterns, families_of, index_of, is_index }
+import ./learning/family_list {
+  Family, credit_patterns, families_of, has_no_repeats, index_of, is_index,
+}
 import ./learning/grouping { Grouping }
 import ./learning/options { Options }
 import ./learning/partition { Pair, Partition }
@@ -51,6 +53,7 @@ pub type Model {
     first != second and @separated_words.has(first) and @separated_words.has(second)
   }
   claim is_index(@family_of, @families)
+  claim every family in @families { has_no_repeats(family.words) }
 
 // Learns families and patterns from a corpus. The model doesn't change if the corpus does later.
 pub fn Model.learn(corpus: Corpus, options: Options = Options {}) -> Model {
@@ -142,6 +145,7 @@ pub fn Model.pieces(self, word: Str) -> Pieces {
 // caller that wants only a few can take them from the start.
 pub fn Model.expand(self, word: Str) -> Expansion {
   claim result.words.first() == word
+  claim has_no_repeats(result.words)
   claim if @family(word) is some(family) {
     every other: Text { result.words.has(other) == family.words.has(other) }
   }
@@ -156,6 +160,13 @@ pub fn Model.expand(self, word: Str) -> Expansion {
 }
 
 fn expansion(word: Str, relatives: [Text], basis: Basis) -> Expansion {
+  claim result.words.first() == word and result.basis == basis
+  claim every other: Text {
+    result.words.has(other) == (other == word or relatives.has(other))
+  }
+
+  claim if has_no_repeats(relatives) { has_no_repeats(result.words) }
+
   var words: List<Text> = [word]
   words.append(relatives.filter(relative => relative != word))
   Expansion { words, basis }
@@ -165,6 +176,13 @@ fn expansion(word: Str, relatives: [Text], basis: Basis) -> Expansion {
 data Reading { basis: Basis, stem: Span, relatives: List<Text> = [] }
 
 fn Model.read_unseen(self, word: Str) -> Reading {
+  claim has_no_repeats(result.relatives)
+  claim every (first, second) in @separations {
+    not (result.relatives.has(first) and result.relatives.has(second))
+  }
+
+  claim if @separated_words.has(word) { result.relatives.is_empty() }
+
   alone = Reading { basis: :unknown, stem: Span { start: 0, end: word.size } }
 
   // The caller has said that this word's looks mislead. And if it could join a family here, so
@@ -181,6 +199,11 @@ fn Model.read_unseen(self, word: Str) -> Reading {
   // The longest affix is the most telling: "flurries" is likelier from "flurry" than "flurrie".
   guesses = analogies.filter(analogy => analogy.is_usual and not @separated_words.has(analogy.form))
   stem = guesses.min_by(guess => guess.stem.end - guess.stem.start)?.stem else return alone
-  relatives = guesses.filter(guess => guess.stem == stem).map(guess => guess.form)
+  forms = guesses.filter(guess => guess.stem == stem).map(guess => guess.form)
+
+  // A prefix and a suffix could spell the same form, as "ha" does of "haha".
+  relatives = Set.of(forms).keys()
+  prove every form in forms { not @separated_words.has(form) }
+  prove every form in relatives { not @separated_words.has(form) }
   Reading { basis: :guessed, stem, relatives }
 }

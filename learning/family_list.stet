@@ -22,6 +22,8 @@ pub spec fn is_index(family_of: Map<Text, Size>, families: [Family]) -> Bool {
     }
 }
 
+pub spec fn has_no_repeats(words: [Text]) -> Bool { words.all_distinct(word => word) }
+
 pub fn families_of(vocabulary: Vocabulary, grouping: Grouping) -> List<Family> {
   proved require grouping.partition.group_of.size == vocabulary.words.size
 
@@ -32,6 +34,8 @@ pub fn families_of(vocabulary: Vocabulary, grouping: Grouping) -> List<Family> {
   claim every family in result {
     every word in family.words { vocabulary.words.has(word) }
   }
+
+  claim every family in result { has_no_repeats(family.words) }
 
   // Two words are in the same family exactly when they're in the same group.
   claim every i, family in result {
@@ -72,6 +76,8 @@ fn family_from(group: Size, vocabulary: Vocabulary, grouping: Grouping) -> Famil
   claim every word: Text {
     result.words.has(word) == (group_of(word, vocabulary, grouping) == group)
   }
+
+  claim has_no_repeats(result.words)
 
   ranked = grouping.partition.members[group].sorted_by(word => (-vocabulary.counts[word], word))
   Family {

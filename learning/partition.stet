@@ -19,6 +19,8 @@ pub type Partition {
     every word in words { word < @group_of.size and @group_of[word] == group }
   }
 
+  claim every words in @members { words.all_distinct(word => word) }
+
   claim every pair in @apart {
     pair.first < @group_of.size
       and pair.second < @group_of.size
