@@ -54,29 +54,8 @@ pub fn Occurrences.lookalikes(
       Witness { word, letter, documents }
     })
 
-    for at, first in witnesses {
-      for second in witnesses[at + 1..] {
-        // Words whose affixes start alike are judged at their longer stem.
-        if first.letter == second.letter { continue }
-        if @bits_against(first, second) <= needed_bits { continue }
-
-        // Two forms can be used in different ways, and still both go with a third.
-        has_go_between = witnesses.any(third => {
-          third.word != first.word
-            and third.word != second.word
-            and @bits_against(third, first) < -margin_bits
-            and @bits_against(third, second) < -margin_bits
-        })
-
-        if has_go_between { continue }
-        pairs.add(
-          if first.word < second.word {
-            (first.word, second.word)
-          } else {
-            (second.word, first.word)
-          }
-        )
-      }
+    for (first, second) in @strangers(witnesses, needed_bits) {
+      pairs.add(if first < second { (first, second) } else { (second, first) })
     }
   }
 
@@ -86,8 +65,29 @@ pub fn Occurrences.lookalikes(
 // A form of a stem, with the first letter of its affix and the documents that it's in.
 data Witness { word: Str, letter: Char?, documents: [Size] }
 
-fn Occurrences.bits_against(self, first: Witness, second: Witness) -> F64 {
-  weigh_meetings(first.documents, second.documents, @document_count)
+// Returns the pairs of one stem's forms that have more than `needed_bits` against them, and no
+// go-between. Each pair is weighed only once, since a stem can have hundreds of forms.
+fn Occurrences.strangers(self, witnesses: [Witness], needed_bits: F64) -> List<(Str, Str)> {
+  // For each form, the positions of those that it goes with, in order.
+  var companions = List.filled(witnesses.size, List<Size>())
+  var suspects = List<(Size, Size)>()
+  for at, first in witnesses {
+    for other in at + 1..witnesses.size {
+      second = witnesses[other]
+      bits = weigh_meetings(first.documents, second.documents, @document_count)
+      if bits < -margin_bits {
+        companions[at].push(other)
+        companions[other].push(at)
+      }
+
+      // Words whose affixes start alike are judged at their longer stem.
+      if bits > needed_bits and first.letter != second.letter { suspects.push((at, other)) }
+    }
+  }
+
+  // Two forms can be used in different ways, and still both go with a third.
+  suspects.retain(((first, second)) => count_shared(companions[first], companions[second]) == 0)
+  suspects.map(((first, second)) => (witnesses[first].word, witnesses[second].word))
 }
 
 // Returns the evidence against two words being related: the base-2 logarithm of how much likelier

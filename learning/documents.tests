@@ -20,3 +20,54 @@ test "each miss counts against two words, and meeting more than by chance clears
   expect weigh_meetings(run(0, 20), run(9, 50), 99) == 0.0
   expect weigh_meetings(run(0, 20), run(0, 50), 99) < 0.0
 }
+
+// Documents are about one of three topics, and a form is in some of the documents of its topics.
+data DrawnForm { topics: Set<Topic>, letter: Topic, stride: Stride }
+
+type Topic = Int where 0 <= it < 3
+type Stride = Int where 1 <= it <= 4
+
+fn DrawnForm.documents(self) -> List<Size> {
+  run(0, 120).filter(document => @topics.has(document / 40) and document % @stride == 0)
+}
+
+// Follows the comment at the top of documents.stet, and weighs each pair as often as it comes up.
+fn plain_strangers(
+  witnesses: [Witness],
+  needed_bits: F64,
+  document_count: Size,
+) -> List<(Str, Str)> {
+  var pairs = List<(Str, Str)>()
+  for at, first in witnesses {
+    for second in witnesses[at + 1..] {
+      has_go_between = witnesses.any(third => {
+        third.word != first.word
+          and third.word != second.word
+          and weigh_meetings(third.documents, first.documents, document_count) < -2.0
+          and weigh_meetings(third.documents, second.documents, document_count) < -2.0
+      })
+
+      if first.letter != second.letter
+          and weigh_meetings(first.documents, second.documents, document_count) > needed_bits
+          and not has_go_between {
+        pairs.push((first.word, second.word))
+      }
+    }
+  }
+
+  pairs
+}
+
+test "weighing each pair once finds the same strangers" (forms: List<DrawnForm>, needed: Stride) {
+  words = List.filled_by(forms.size, at => "form{at}")
+  documents = forms.map(form => form.documents())
+  witnesses = List.filled_by(forms.size, at => Witness {
+    word: words[at],
+    letter: Char("abc"[forms[at].letter]),
+    documents: documents[at],
+  })
+
+  needed_bits = F64(2 * needed)
+  expect Occurrences { document_count: 120 }.strangers(witnesses, needed_bits)
+    == plain_strangers(witnesses, needed_bits, 120)
+}
