@@ -54,6 +54,15 @@ test "a short stem isn't trusted with a pattern that seldom holds" {
   expect relatives(Model.learn(corpus, Options { caution: 1 }), "car") == "car card"
 }
 
+test "an affix can be as long as was asked for, and no longer" {
+  corpus = corpus_of(inflected("garden window table river", "_ _ssímos"))
+  expect Model.learn(corpus, Options { max_affix_size: 5 }).patterns.is_empty()
+
+  model = Model.learn(corpus, Options { max_affix_size: each(6, 7, Int.max_value()) })
+  expect model.patterns.map(pattern => pattern.affixes) == [["", "ssímos"]]
+  expect model.expand("zebrassímos").words == ["zebrassímos", "zebra"]
+}
+
 test "rare words can be left out" {
   model = Model.learn(corpus_of("{english()} {english()} kings"), Options { min_count: 2 })
   expect relatives(model, "king") == "king" and model.family("kings") is none

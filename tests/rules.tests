@@ -1,83 +1,15 @@
-// Checks the rules in NOTES.md on made-up languages, whose few stems and affixes overlap in awkward
-// ways: one stem is inside another, and an affix can be read as part of a stem.
+// Checks the rules in NOTES.md on made-up languages.
 
 import random
-import wordfamilies { Corpus, Model, Options, Pattern, Sides }
+import wordfamilies { Corpus, Model, Options }
 
-const stems: List<Text> = [
-  "pas", "pass", "passé", "répa", "sas", "ssss", "жук", "жуки", "x2", "tomb",
-]
-
-const prefixes: List<Text> = ["", "ré", "s"]
-const suffixes: List<Text> = ["", "s", "és", "ss", "и"]
-
-type Small = Int where 1 <= it <= 3
-
-data Trial { seed: u32, sides: Sides, min_stems: Small, min_stem_size: Small, caution: Small }
-
-data Language {
-  counts: List<(Text, Int)> = [],
-  separations: List<(Text, Text)> = [],
-  documents: List<List<Text>> = [],
-}
-
-fn Trial.options(self) -> Options {
-  Options {
-    sides: @sides,
-    min_stems: @min_stems + 1,
-    min_stem_size: @min_stem_size,
-    min_count: 2,
-    caution: @caution,
-  }
-}
-
-fn forms_of(stem: Str) -> List<Text> {
-  prefixes.flat_map(prefix => suffixes.map(suffix => "{prefix}{stem}{suffix}"))
-}
-
-fn all_forms() -> List<Text> { Set.of(stems.flat_map(stem => forms_of(stem))).keys() }
-
-fn pick(edit rng: random.Rng, words: [Text]) -> Text { words[rng.below(words.size)] }
-
-fn Trial.language(self) -> Language {
-  var rng = random.new(@seed), language = Language {}
-  forms = all_forms()
-  density = 2 + rng.below(8)
-  for word in forms {
-    if rng.below(10) < density { language.counts.push((word, 1 + rng.below(6))) }
-  }
-
-  for _ in 0..rng.below(12) {
-    relatives = forms_of(pick(edit rng, stems))
-    (first, second) = (pick(edit rng, relatives), pick(edit rng, relatives))
-    if first != second { language.separations.push((first, second)) }
-  }
-
-  // Repeating a few documents makes their words common enough to be judged.
-  for _ in 0..rng.below(4) {
-    document = List.filled_by(12, _ => pick(edit rng, forms))
-    language.documents.grow_by(60, document)
-  }
-
-  language
-}
-
-fn Language.learn(self, options: Options) -> Model {
-  var corpus = Corpus.new()
-  for (word, count) in @counts { corpus.add_word(word, count) }
-  for (first, second) in @separations { corpus.separate(first, second) }
-  for document in @documents { corpus.add_occurrences(document.map(word => word[..])) }
-  Model.learn(corpus, options)
-}
-
-fn words_made(pattern: Pattern, stem: Str) -> List<Text> {
-  pattern.affixes.map(affix => if pattern.side is :suffix { stem + affix } else { affix + stem })
-}
+import ./languages { Trial, all_forms, forms_of, words_made }
 
 test "each word that was learned from is in one family, and has its stem" (trial: Trial) {
   language = trial.language()
   model = language.learn(trial.options())
-  learned = language.counts.filter(((_, count)) => count >= 2).map(((word, _)) => word)
+  learned =
+    language.counts.filter(((_, count)) => count >= trial.min_count).map(((word, _)) => word)
   expect model.families.flat_map(family => family.words).sorted() == learned.sorted()
 
   for family in model.families {
@@ -96,7 +28,10 @@ test "each pattern has enough stems, saves bits and makes real relatives" (trial
   for at, pattern in model.patterns {
     expect pattern.stems.size >= options.min_stems and pattern.saved_bits > 0.0
     expect Set.of(pattern.affixes).size == pattern.affixes.size >= 2
+    expect pattern.affixes.all(affix => affix.char_count() <= options.max_affix_size)
+    expect options.sides != if pattern.side is :suffix { :prefixes } else { :suffixes }
     for stem in pattern.stems {
+      expect stem.char_count() >= options.min_stem_size
       words = words_made(pattern, stem)
       family = model.family(words[0]) else panic("{words[0]} is in no family")
       expect words.all(word => family.words.has(word)) and family.patterns.has(at)
@@ -149,7 +84,11 @@ test "the order of the input doesn't matter" (trial: Trial) {
 
   shuffled = language.learn(trial.options())
   expect shuffled.families == model.families and shuffled.patterns == model.patterns
-  expect all_forms().all(word => shuffled.expand(word) == model.expand(word))
+  expect shuffled.lookalikes == model.lookalikes
+  for word in all_forms() {
+    expect shuffled.expand(word) == model.expand(word)
+      and shuffled.pieces(word) == model.pieces(word)
+  }
 }
 
 test "a list of arbitrary words can be learned from" (words: List<Text>, options: Options) {
@@ -165,7 +104,16 @@ test "a list of arbitrary words can be learned from" (words: List<Text>, options
 // The tests above would pass if nothing were ever learned.
 test "the made-up languages have patterns, lookalikes and every kind of expansion" {
   models = List.filled_by(8, seed => {
-    trial = Trial { seed: u32(seed), sides: :both, min_stems: 2, min_stem_size: 3, caution: 1 }
+    trial = Trial {
+      seed: u32(seed),
+      sides: :both,
+      min_stems: 2,
+      min_stem_size: 3,
+      max_affix_size: 5,
+      min_count: 2,
+      caution: 1,
+    }
+
     trial.language().learn(trial.options())
   })
 
