@@ -1,5 +1,7 @@
 // Says how many bits it takes to describe words, which is what the learner tries to shorten.
 
+must only panic explicitly
+
 // A code for a vocabulary's letters, in which common letters are short.
 pub type Spelling {
   letter_bits: Map<Char, F64>,
@@ -16,7 +18,7 @@ pub fn Spelling.new(words: Set<Text>) -> Spelling {
   }
 
   // Each word has an end mark. One more symbol is set aside for a letter that was never seen.
-  total = F64(uses.values().sum() + words.size + 1)
+  total = uses.values().sum(count => F64(count)) + F64(words.size + 1)
   word_count = F64(max(words.size, 1))
   Spelling {
     letter_bits: Map.of_pairs(uses.map((letter, count) => (letter, (total / F64(count)).log2()))),
@@ -41,10 +43,12 @@ pub fn Spelling.stem_bits(self, stem: Str) -> F64 { @bits(stem) - @position_bits
 pub fn choice_bits(chosen: Int, among: Int) -> F64 {
   require 0 <= chosen <= among
 
-  log2_factorial(among + 1) - log2_factorial(chosen) - log2_factorial(among - chosen)
+  log2_factorial(F64(among) + 1.0)
+    - log2_factorial(F64(chosen))
+    - log2_factorial(F64(among - chosen))
 }
 
-fn log2_factorial(n: Int) -> F64 { F64(n + 1).ln_gamma() / F64(2).ln() }
+fn log2_factorial(n: F64) -> F64 { (n + 1.0).ln_gamma() / F64(2).ln() }
 
 // Returns what a stem has left after it pays for a pattern that holds for only `chosen` of the
 // `among` words that it could hold for. A stem is trusted with the pattern only if that's above 0,

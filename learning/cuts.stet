@@ -1,5 +1,7 @@
 // Cuts a word into a stem and its affixes.
 
+must only panic explicitly
+
 import unicode
 
 import ./options { Options, Sides }
@@ -18,16 +20,39 @@ pub data Pieces { prefix: Text, stem: Text, suffix: Text }
 // One way to read a word as a stem with a single affix.
 pub data Cut { stem: Str, affix: Affix }
 
+// Whether a span is inside a text, and cuts none of its letters in two.
+pub spec fn Span.fits(self, text: [u8]) -> Bool {
+  0 <= @start <= @end <= text.size and text.is_boundary(@start) and text.is_boundary(@end)
+}
+
+pub spec fn joined(stem: [u8], side: Side, affix: [u8]) -> [u8] {
+  if side is :suffix { stem + affix } else { affix + stem }
+}
+
+pub spec fn Affix.makes(self, stem: [u8], word: [u8]) -> Bool { word == joined(stem, @side, @text) }
+
+// A span of a stem is a span of any word that's made from it.
+pub proof fn span_in_word(affix: Affix, stem: Str, word: Str, span: Span, moved: Span) {
+  require affix.makes(stem, word), 0 <= span.start <= span.end <= stem.size
+  require moved.start == span.start + affix.stem_start(), moved.end == span.end + affix.stem_start()
+
+  claim moved.fits(word) == span.fits(stem)
+  claim word.bytes[moved.start..moved.end] == stem.bytes[span.start..span.end]
+}
+
 pub fn pieces_of(word: Str, stem: Span) -> Pieces {
   require stem.start <= stem.end, word.is_boundary(stem.start), word.is_boundary(stem.end)
 
   claim result.prefix + result.stem + result.suffix == word
+  claim result.stem == word.bytes[stem.start..stem.end]
 
   Pieces { prefix: word[..stem.start], stem: word[stem.start..stem.end], suffix: word[stem.end..] }
 }
 
 // Returns the word that this affix makes of a stem.
 pub fn Affix.attach(self, stem: Str) -> Text {
+  claim @makes(stem, result)
+
   match @side {
     :suffix => stem + @text
     :prefix => @text + stem
@@ -64,14 +89,27 @@ pub fn allowed_sides(sides: Sides) -> List<Side> {
 // Cuts fall between code points, and not between graphemes, because in scripts such as Devanagari
 // an ending is often a vowel sign on the stem's last letter.
 pub fn cuts_of(word: Str, side: Side, options: Options) -> List<Cut> {
+  claim every cut in result { cut.affix.side == side and cut.affix.makes(cut.stem, word) }
+  claim result.all_distinct(cut => cut.affix.text.size)
+
   var cuts = List<Cut>(), stem = word
   for _ in 0..=min(options.max_affix_size, word.char_count() - options.min_stem_size) {
+    invariant stem.size <= word.size
+    invariant if side is :suffix {
+      stem == word.bytes[..stem.size] and word.is_boundary(stem.size)
+    } else {
+      stem == word.bytes[word.size - stem.size..] and word.is_boundary(word.size - stem.size)
+    }
+
+    invariant every cut in cuts { cut.affix.text.size + stem.size < word.size }
+
     text = if side is :suffix { word[stem.size..] } else { word[..word.size - stem.size] }
     cuts.push(Cut { stem, affix: Affix { side, text } })
     letter = if side is :suffix { stem.next_back() } else { stem.next_char() }
+    removed = letter else break
 
     // A number is never an affix, since someone who searches for sha256 doesn't want sha512.
-    if letter is some(removed) and unicode.is_digit(removed) { break }
+    if unicode.is_digit(removed) { break }
   }
 
   cuts

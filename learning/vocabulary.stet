@@ -1,9 +1,14 @@
 // The words that are learned from. The rest of the learner refers to a word by its position here.
 
+must only panic explicitly
+
+import ./options { Positive }
+
 // The words are sorted, so that nothing depends on the order in which they were added.
 pub type Vocabulary { pub readonly words: Set<Text>, pub readonly counts: List<Int> }
+  claim @counts.size == @words.size and every count in @counts { count >= 1 }
 
-pub fn Vocabulary.new(counts: Map<Text, Int>, min_count: Int) -> Vocabulary {
+pub fn Vocabulary.new(counts: Map<Text, Int>, min_count: Positive) -> Vocabulary {
   claim every word: Text {
     result.words.has(word) == (counts.get(word) is some(count) and count >= min_count)
   }
