@@ -4,6 +4,9 @@
 // no more often than chance would have it, in enough documents to outweigh their common stem,
 // and no other form of that stem goes with both.
 
+must only panic explicitly
+
+import ./candidates { Candidates, StemCandidate }
 import ./proposals { Evidence }
 import ./vocabulary { Vocabulary }
 
@@ -41,20 +44,20 @@ pub fn Occurrences.lookalikes(
   vocabulary: Vocabulary,
   evidence: Evidence,
 ) -> List<(Text, Text)> {
+  proved require identical(evidence.candidates.words, vocabulary.words)
+
+  claim every (first, second) in result { first != second }
+
   var pairs = Set<(Text, Text)>()
   for stem in evidence.candidates.stems {
+    invariant every (a, b) in pairs { a != b }
+
     needed_bits = max(evidence.spelling.stem_bits(stem.text), 0.0) + margin_bits
 
-    // Most words are in too few documents to count against even a word that they never meet.
-    witnesses = stem.forms.filter_map(form => {
-      word = vocabulary.words.key_at(form.word)
-      documents = try @documents_of.get(word)
-      if F64(documents.size) * miss_bits() <= needed_bits { return none }
-      letter = evidence.candidates.affixes[form.affix].affix.inner_letter()
-      Witness { word, letter, documents }
-    })
-
+    witnesses = @witnesses(stem, needed_bits, vocabulary, evidence.candidates)
     for (first, second) in @strangers(witnesses, needed_bits) {
+      invariant every (a, b) in pairs { a != b }
+
       pairs.add(if first < second { (first, second) } else { (second, first) })
     }
   }
@@ -65,14 +68,66 @@ pub fn Occurrences.lookalikes(
 // A form of a stem, with the first letter of its affix and the documents that it's in.
 data Witness { word: Str, letter: Char?, documents: [Size] }
 
+spec fn has_one_letter_each(witnesses: [Witness]) -> Bool {
+  every first in witnesses {
+    every second in witnesses { first.word != second.word or first.letter == second.letter }
+  }
+}
+
+spec fn differ(witnesses: [Witness], first: Int, second: Int) -> Bool {
+  0 <= first < second < witnesses.size and witnesses[first].letter != witnesses[second].letter
+}
+
+// Most words are in too few documents to count against even a word that they never meet. This
+// returns the stem's other forms.
+fn Occurrences.witnesses(
+  self,
+  stem: StemCandidate,
+  needed_bits: F64,
+  vocabulary: Vocabulary,
+  candidates: Candidates,
+) -> List<Witness> {
+  proved require identical(candidates.words, vocabulary.words)
+  proved require every form in stem.forms {
+    candidates.is_real(form) and form.stem == stem.forms[0].stem
+  }
+
+  claim has_one_letter_each(result)
+
+  prove every first in stem.forms {
+    every second in stem.forms {
+      if vocabulary.words.key_at(first.word) == vocabulary.words.key_at(second.word) {
+        candidates.affixes[first.affix].affix == candidates.affixes[second.affix].affix
+      }
+    }
+  }
+
+  stem.forms.filter_map(form => {
+    word = vocabulary.words.key_at(form.word)
+    documents = try @documents_of.get(word)
+    if F64(documents.size) * miss_bits() <= needed_bits { return none }
+    Witness { word, letter: candidates.affixes[form.affix].affix.inner_letter(), documents }
+  })
+}
+
 // Returns the pairs of one stem's forms that have more than `needed_bits` against them, and no
 // go-between. Each pair is weighed only once, since a stem can have hundreds of forms.
 fn Occurrences.strangers(self, witnesses: [Witness], needed_bits: F64) -> List<(Str, Str)> {
+  claim if has_one_letter_each(witnesses) {
+    every (first, second) in result { first != second }
+  }
+
   // For each form, the positions of those that it goes with, in order.
   var companions = List.filled(witnesses.size, List<Size>())
   var suspects = List<(Size, Size)>()
   for at, first in witnesses {
+    invariant companions.size == witnesses.size
+      and every (a, b) in suspects { differ(witnesses, a, b) }
+
     for other in at + 1..witnesses.size {
+      invariant companions.size == witnesses.size
+        and every (a, b) in suspects { differ(witnesses, a, b) }
+
       second = witnesses[other]
       bits = weigh_meetings(first.documents, second.documents, @document_count)
       if bits < -margin_bits {
@@ -87,6 +142,7 @@ fn Occurrences.strangers(self, witnesses: [Witness], needed_bits: F64) -> List<(
 
   // Two forms can be used in different ways, and still both go with a third.
   suspects.retain(((first, second)) => count_shared(companions[first], companions[second]) == 0)
+  prove every (a, b) in suspects { differ(witnesses, a, b) }
   suspects.map(((first, second)) => (witnesses[first].word, witnesses[second].word))
 }
 
