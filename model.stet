@@ -75,7 +75,15 @@ pub fn Model.learn(corpus: Corpus, options: Options = Options {}) -> Model {
   var grouping = Grouping(vocabulary, separated(vocabulary, corpus.separations + lookalikes))
   patterns = find_patterns(evidence, edit grouping)
 
+  prove every (first, second) in corpus.separations {
+    is_kept_apart(first, second, vocabulary, grouping.partition.apart)
+  }
+
   var families = families_of(vocabulary, grouping)
+  prove every (first, second) in corpus.separations {
+    every family in families { not (family.words.has(first) and family.words.has(second)) }
+  }
+
   family_of = index_of(families)
   credit_patterns(edit families, patterns, family_of)
   analogies = Analogies(evidence, patterns)
@@ -96,7 +104,10 @@ pub fn Model.learn(corpus: Corpus, options: Options = Options {}) -> Model {
 // Returns the partition to start from. A word that isn't in the vocabulary is never in a family, so
 // it needs no keeping apart.
 fn separated(vocabulary: Vocabulary, separations: [(Text, Text)]) -> Partition {
+  proved require every (first, second) in separations { first != second }
+
   claim result.group_of.size == vocabulary.words.size
+  claim every word, group in result.group_of { group == word }
   claim every (first, second) in separations {
     is_kept_apart(first, second, vocabulary, result.apart)
   }

@@ -4,7 +4,7 @@ must only panic explicitly
 
 import ./cuts { Affix, Side, allowed_sides, cuts_of }
 import ./options { Options }
-import ./vocabulary { Vocabulary }
+import ./vocabulary { Vocabulary, text_at }
 
 // Shorter affixes are often words by coincidence, as "a" is in Spanish.
 const shortest_compound_part = 3
@@ -55,7 +55,7 @@ pub spec fn is_reading(
   0 <= word < words.size
     and 0 <= stem < stems.size
     and stems[stem].side == affix.side
-    and affix.makes(stems[stem].text, words.key_at(word))
+    and affix.makes(stems[stem].text, text_at(words, word))
 }
 
 // What's known about an affix from the words that have it. A form is a word and a stem.
@@ -158,11 +158,11 @@ fn Candidates.add_affix(edit self, affix: Affix, tally: Tally) {
 
   prove @words.keys().all_distinct(word => word)
   prove every i, form in forms {
-    every j in 0..i { @words.key_at(form.word) != @words.key_at(forms[j].word) }
+    every j in 0..i { text_at(@words, form.word) != text_at(@words, forms[j].word) }
   }
 
   prove every form in forms {
-    affix.makes(@stems[form.stem].text, @words.key_at(form.word))
+    affix.makes(@stems[form.stem].text, text_at(@words, form.word))
   }
 
   prove forms.all_distinct(form => form.stem)

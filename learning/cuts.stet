@@ -20,9 +20,27 @@ pub data Pieces { prefix: Text, stem: Text, suffix: Text }
 // One way to read a word as a stem with a single affix.
 pub data Cut { stem: Str, affix: Affix }
 
-// Whether a span is inside a text, and cuts none of its letters in two.
-pub spec fn Span.fits(self, text: [u8]) -> Bool {
-  0 <= @start <= @end <= text.size and text.is_boundary(@start) and text.is_boundary(@end)
+// Whether a part of a text is inside it, and cuts none of its letters in two.
+pub spec fn fits(text: [u8], start: Int, end: Int) -> Bool {
+  0 <= start <= end <= text.size and text.is_boundary(start) and text.is_boundary(end)
+}
+
+pub spec fn between(text: [u8], start: Int, end: Int) -> [u8] {
+  if 0 <= start <= end <= text.size { text[start..end] } else { [] }
+}
+
+pub spec fn Span.fits(self, text: [u8]) -> Bool { fits(text, @start, @end) }
+
+pub spec fn Span.of(self, text: [u8]) -> [u8] { between(text, @start, @end) }
+
+// If two words have the same stem, a part of it in one is at the same place in the other's.
+pub proof fn part_of_same_stem(word: [u8], stem: Span, other: [u8], other_stem: Span, part: Span) {
+  require stem.fits(word), other_stem.fits(other), stem.of(word) == other_stem.of(other)
+  require part.fits(word), stem.start <= part.start, part.end <= stem.end
+
+  spec shift = other_stem.start - stem.start
+  claim fits(other, part.start + shift, part.end + shift)
+  claim between(other, part.start + shift, part.end + shift) == part.of(word)
 }
 
 pub spec fn joined(stem: [u8], side: Side, affix: [u8]) -> [u8] {

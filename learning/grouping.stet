@@ -1,36 +1,183 @@
 // The families that have been found so far, and the stem of each.
 
-import ./cuts { Span }
+must only panic explicitly
+
+import ./cuts { Span, between, fits, part_of_same_stem }
 import ./partition { Partition }
-import ./vocabulary { Vocabulary }
+import ./vocabulary { Vocabulary, text_at }
 
 // For each word, `stems` says where in it the stem of its family is.
-pub type Grouping { pub readonly partition: Partition, pub readonly stems: List<Span> }
+pub type Grouping {
+  pub readonly partition: Partition,
+  pub readonly stems: List<Span>,
+  pub readonly words: ProofOnly<Set<Text>>,
+}
+  claim @stems.size == @words.size and @partition.group_of.size == @words.size
+  claim every word, stem in @stems { stem.fits(@word_at(word)) }
+
+  // The words of a family have the same stem.
+  claim every a in 0..@stems.size {
+    every b in 0..@stems.size {
+      if @group(a) == @group(b) { @stem_of(a) == @stem_of(b) }
+    }
+  }
 
 // A word, and where in it a family's new stem is.
 pub data Anchor { word: Size, stem: Span }
 
-// Each word starts as a family of its own, and is its own stem.
-pub fn Grouping.new(vocabulary: Vocabulary, take partition: Partition) -> Grouping {
-  stems = vocabulary.words.map(word => Span { start: 0, end: word.size })
-  Grouping { partition, stems }
+pub spec fn Grouping.word_at(self, word: Int) -> [u8] { text_at(@words, word) }
+
+pub spec fn Grouping.group(self, word: Int) -> Int { @partition.group_of.get(word) else -1 }
+
+pub spec fn Grouping.stem_of(self, word: Int) -> [u8] {
+  stem = @stems.get(word) else return []
+  stem.of(@word_at(word))
 }
 
-// Makes one family of the anchors' families. Each anchor's stem has to be the same text, and to lie
-// inside the stem that its word has now, so that the word's relatives all contain it too.
-pub fn Grouping.unite(edit self, anchors: [Anchor]) {
-  claim @partition.apart == old @partition.apart
-  claim @partition.group_of.size == old @partition.group_of.size
+// Whether an anchor's stem lies inside the stem that its word has now, so that the word's relatives
+// all contain it too.
+pub spec fn Grouping.can_narrow(self, anchor: Anchor) -> Bool {
+  anchor.word < @stems.size
+    and anchor.stem.fits(@word_at(anchor.word))
+    and @stems[anchor.word].start <= anchor.stem.start
+    and anchor.stem.end <= @stems[anchor.word].end
+}
 
-  for anchor in anchors {
-    group = @partition.group_of[anchor.word]
-    shift = anchor.stem.start - @stems[anchor.word].start
-    for word in @partition.members[group] {
-      start = @stems[word].start + shift
-      @stems[word] = Span { start, end: start + anchor.stem.end - anchor.stem.start }
+pub spec fn Grouping.text_of(self, anchor: Anchor) -> [u8] { anchor.stem.of(@word_at(anchor.word)) }
+
+// Whether the anchors have the same stem, and are in different families that may all be merged.
+pub spec fn Grouping.can_unite(self, anchors: [Anchor]) -> Bool {
+  (every anchor in anchors {
+    @can_narrow(anchor) and @text_of(anchor) == @text_of(anchors[0])
+  })
+    and every i, anchor in anchors {
+      every j in 0..i {
+        @partition.may_merge(@group(anchor.word), @group(anchors[j].word))
+      }
+    }
+}
+
+pub spec fn Grouping.has_anchor(self, group: Int, anchors: [Anchor]) -> Bool {
+  any anchor in anchors { @group(anchor.word) == group }
+}
+
+// Whether the anchors' families are just as they were before.
+pub spec fn Grouping.leaves_alone(self, before: Grouping, anchors: [Anchor]) -> Bool {
+  every anchor in anchors {
+    @stems.get(anchor.word) == before.stems.get(anchor.word)
+      and @group(anchor.word) == before.group(anchor.word)
+      and every word in 0..@stems.size {
+        (@group(word) == @group(anchor.word)) == (before.group(word) == @group(anchor.word))
+      }
+  }
+}
+
+// Each word starts as a family of its own, and is its own stem.
+pub fn Grouping.new(vocabulary: Vocabulary, take partition: Partition) -> Grouping {
+  proved require partition.group_of.size == vocabulary.words.size
+  proved require every word, group in partition.group_of { group == word }
+
+  claim identical(result.words, vocabulary.words) and result.partition.apart == old partition.apart
+
+  stems = vocabulary.words.map(word => Span { start: 0, end: word.size })
+  Grouping { partition, stems, words: proof_only(vocabulary.words) }
+}
+
+// Makes one family of the anchors' families.
+pub fn Grouping.unite(edit self, anchors: [Anchor]) {
+  proved require anchors.size > 0 and @can_unite(anchors)
+
+  claim identical(@words, old @words) and @partition.apart == old @partition.apart
+  claim @partition.group_count() == (old @partition).group_count() - (anchors.size - 1)
+  claim every word in 0..@stems.size {
+    if (old self).has_anchor((old self).group(word), anchors) {
+      @group(word) == (old self).group(anchors[0].word)
+    } else {
+      @group(word) == (old self).group(word) and @stems[word] == (old @stems)[word]
+    }
+  }
+
+  into = @partition.group_of[anchors[0].word]
+  @narrow(anchors[0])
+  for at in 1..anchors.size {
+    invariant identical(@words, old @words) and @partition.apart == old @partition.apart
+    invariant @partition.group_count() == (old @partition).group_count() - (at - 1)
+    invariant @group(anchors[0].word) == into
+      and @stem_of(anchors[0].word) == (old self).text_of(anchors[0])
+    invariant every word in 0..@stems.size {
+      if any i in 0..at { (old self).group(anchors[i].word) == (old self).group(word) } {
+        @group(word) == into
+      } else {
+        @group(word) == (old self).group(word) and @stems[word] == (old @stems)[word]
+      }
     }
 
-    into = @partition.group_of[anchors[0].word]
-    if group != into { @partition.merge(group, into) }
+    anchor = anchors[at]
+    prove @group(anchor.word) == (old self).group(anchor.word)
+      and @stems[anchor.word] == (old @stems)[anchor.word]
+    prove @partition.may_merge(@group(anchor.word), into)
+    @narrow(anchor)
+    @merge(anchor.word, anchors[0].word)
   }
+}
+
+// Shortens the stem of the anchor's family.
+fn Grouping.narrow(edit self, anchor: Anchor) {
+  proved require @can_narrow(anchor)
+
+  claim identical(@words, old @words) and identical(@partition, old @partition)
+  claim @stem_of(anchor.word) == (old self).text_of(anchor)
+  claim every word, stem in @stems {
+    @group(word) == @group(anchor.word) or stem == (old @stems)[word]
+  }
+
+  shift = anchor.stem.start - @stems[anchor.word].start
+  size = anchor.stem.end - anchor.stem.start
+  members = @partition.members[@partition.group_of[anchor.word]]
+  prove every word in members {
+    fits(@word_at(word), @stems[word].start + shift, @stems[word].start + shift + size)
+      and between(@word_at(word), @stems[word].start + shift, @stems[word].start + shift + size)
+        == @text_of(anchor)
+  } by {
+    part_of_same_stem(
+      @word_at(anchor.word),
+      @stems[anchor.word],
+      @word_at(word),
+      @stems[word],
+      anchor.stem,
+    )
+  }
+
+  for at, word in members {
+    invariant @stems.size == old @stems.size
+    invariant every other, stem in @stems {
+      if members[..at].has(other) {
+        stem.start == (old @stems)[other].start + shift and stem.end == stem.start + size
+      } else {
+        stem == (old @stems)[other]
+      }
+    }
+
+    start = @stems[word].start + shift
+    @stems[word] = Span { start, end: start + size }
+  }
+}
+
+// Moves one word's family into another's.
+fn Grouping.merge(edit self, word: Size, into: Size) {
+  proved require word < @stems.size and into < @stems.size
+  proved require @stem_of(word) == @stem_of(into)
+    and @partition.may_merge(@group(word), @group(into))
+
+  claim identical(@words, old @words)
+    and @stems == old @stems
+    and @partition.apart == old @partition.apart
+  claim @partition.group_count() == (old @partition).group_count() - 1
+  claim every other in 0..@stems.size {
+    @group(other) == (old self).group(
+      if (old self).group(other) == (old self).group(word) { into } else { other }
+    )
+  }
+
+  @partition.merge(@partition.group_of[word], @partition.group_of[into])
 }

@@ -3,6 +3,10 @@
 // A pattern is described by its affixes, and by which of the words that have its rarest affix also
 // take the others. In return, the families that it unites spell their stem only once.
 
+must only panic explicitly
+
+part proofs/growth
+
 import ./bits { Spelling, choice_bits, spare_bits }
 import ./candidates { Candidates, Form }
 import ./cuts { Span }
@@ -34,6 +38,9 @@ data Draft { stem: Size, forms: List<Form>, groups: Set<Size>, shared: Span, bit
 // A form that could be added to a draft.
 data Opening { draft: Size, form: Form }
 
+// An affix to try with the seed, and the priority of the two as a pair.
+data Partner { affix: Size, openings: List<Opening>, starts_alike: Bool, priority: F64 }
+
 // What a draft would become with one more form.
 data Extension { opening: Opening, shared: Span, bits: F64 }
 
@@ -41,35 +48,97 @@ data Extension { opening: Opening, shared: Span, bits: F64 }
 // affixes has dropped out.
 data Growth { affixes: List<Size>, drafts: List<Draft>, priority: F64 = 0.0 }
 
+pub spec fn Evidence.is_about(self, grouping: Grouping) -> Bool {
+  identical(@candidates.words, grouping.words)
+}
+
+// Whether a link has, for each of the affixes, the word that it makes of the stem.
+pub spec fn Link.spells(
+  self,
+  stem: [u8],
+  affixes: [Size],
+  evidence: Evidence,
+  grouping: Grouping,
+) -> Bool {
+  candidates = evidence.candidates.affixes
+  @anchors.size == affixes.size and every at, affix in affixes {
+    affix < candidates.size
+      and candidates[affix].affix.side == candidates[affixes[0]].affix.side
+      and candidates[affix].affix.makes(stem, grouping.word_at(@anchors[at].word))
+  }
+}
+
+pub spec fn Link.is_apart_from(self, other: Link, grouping: Grouping) -> Bool {
+  every a in @anchors {
+    every b in other.anchors { grouping.group(a.word) != grouping.group(b.word) }
+  }
+}
+
+pub spec fn can_all_be_made(links: Map<Text, Link>, grouping: Grouping) -> Bool {
+  (every _, link in links { link.anchors.size >= 2 and grouping.can_unite(link.anchors) })
+    and every stem, link in links {
+      every other_stem, other in links { stem == other_stem or link.is_apart_from(other, grouping) }
+    }
+}
+
+spec fn are_sound(
+  links: Map<Text, Link>,
+  affixes: [Size],
+  evidence: Evidence,
+  grouping: Grouping,
+) -> Bool {
+  can_all_be_made(links, grouping)
+    and every stem, link in links { link.spells(stem, affixes, evidence, grouping) }
+}
+
+pub spec fn Proposal.is_sound(self, evidence: Evidence, grouping: Grouping) -> Bool {
+  @affixes.size >= 2
+    and (every affix in @affixes { affix < evidence.candidates.affixes.size })
+    and @links.size >= evidence.options.min_stems
+    and @worth.saved_bits > 0.0
+    and are_sound(@links, @affixes, evidence, grouping)
+}
+
 // Returns the best pattern that can be found whose rarest affix is `seed`, if any is worth having.
 pub fn propose(seed: Size, evidence: Evidence, grouping: Grouping) -> Proposal? {
-  claim if result is some(proposal) {
-    proposal.links.size >= evidence.options.min_stems and proposal.worth.saved_bits > 0.0
-  }
+  proved require seed < evidence.candidates.affixes.size and evidence.is_about(grouping)
+
+  claim if result is some(proposal) { proposal.is_sound(evidence, grouping) }
 
   drafts =
     evidence.candidates.affixes[seed].forms.map(form => first_draft(form, evidence, grouping))
   var growth = Growth { affixes: [seed], drafts }
-  for (partner, openings) in growth.partners(evidence, grouping) {
+  partners = growth.partners(evidence, grouping)
+  for partner in partners {
+    invariant growth.is_sound(evidence, grouping) and growth.affixes[0] == seed
+    invariant every each in partners { growth.can_try(each, evidence) }
+
     // Affixes that all start alike belong to a longer stem: "create" with -d and -s, and not
     // "creat" with -ed and -es.
-    if growth.affixes.size == 1 and starts_alike(seed, partner, evidence) { continue }
+    if growth.affixes.size == 1 and partner.starts_alike { continue }
 
-    extensions = growth.extensions(openings, evidence, grouping)
-    worth = evidence.worth(copy growth.affixes + [partner], extensions.map(each => each.bits))
+    extensions = growth.extensions(partner.openings, evidence, grouping)
+    worth = evidence.worth(copy growth.affixes + [partner.affix], extensions.map(each => each.bits))
       else continue
 
     if worth.priority > growth.priority {
-      growth.add(partner, extensions, grouping)
+      growth.add(partner.affix, extensions, proof_only(evidence), grouping)
       growth.priority = worth.priority
     }
   }
 
-  growth.finish(evidence)
+  growth.finish(evidence, proof_only(grouping))
 }
 
 // Returns what a pattern is worth, given what each of its stems saves for one reuse.
 fn Evidence.worth(self, affixes: [Size], stem_bits: [F64]) -> Worth? {
+  proved require affixes.size >= 1 and every affix in affixes { affix < @candidates.affixes.size }
+  proved require stem_bits.size <= @candidates.affixes[affixes[0]].carriers
+
+  claim if result is some(worth) {
+    stem_bits.size >= @options.min_stems and worth.saved_bits > 0.0
+  }
+
   if stem_bits.size < @options.min_stems { return none }
 
   reuses = F64(affixes.size - 1)
@@ -85,11 +154,17 @@ fn Evidence.worth(self, affixes: [Size], stem_bits: [F64]) -> Worth? {
 }
 
 fn starts_alike(first: Size, second: Size, evidence: Evidence) -> Bool {
+  proved require max(first, second) < evidence.candidates.affixes.size
+
   affixes = evidence.candidates.affixes
   affixes[first].affix.inner_letter() == affixes[second].affix.inner_letter()
 }
 
 fn first_draft(form: Form, evidence: Evidence, grouping: Grouping) -> Draft {
+  proved require evidence.candidates.is_real(form) and evidence.is_about(grouping)
+
+  claim result.is_sound([form.affix], evidence, grouping)
+
   text = evidence.candidates.stems[form.stem].text
   shared = overlap(Span { start: 0, end: text.size }, form, evidence, grouping)
   Draft {
@@ -103,6 +178,13 @@ fn first_draft(form: Form, evidence: Evidence, grouping: Grouping) -> Draft {
 
 // Returns the part of a span of the form's stem that all of its word's family has. It may be empty.
 fn overlap(span: Span, form: Form, evidence: Evidence, grouping: Grouping) -> Span {
+  proved require evidence.candidates.is_real(form) and evidence.is_about(grouping)
+  proved require span.fits(evidence.candidates.stems[form.stem].text)
+
+  claim result.fits(evidence.candidates.stems[form.stem].text)
+  claim result.start == result.end or span.start <= result.start and result.end <= span.end
+  claim is_in_family_stem(result, form, evidence, grouping)
+
   offset = evidence.candidates.affixes[form.affix].affix.stem_start()
   family_stem = grouping.stems[form.word]
   start = max(span.start, family_stem.start - offset)
@@ -111,29 +193,76 @@ fn overlap(span: Span, form: Form, evidence: Evidence, grouping: Grouping) -> Sp
 }
 
 // Returns the commoner affixes that make a worthwhile pair with the seed, in the order to try them.
-fn Growth.partners(self, evidence: Evidence, grouping: Grouping) -> List<(Size, List<Opening>)> {
+fn Growth.partners(self, evidence: Evidence, grouping: Grouping) -> List<Partner> {
+  proved require @is_sound(evidence, grouping)
+
+  claim every partner in result { @can_try(partner, evidence) }
+
+  seed = @affixes[0]
+  var partners = List<Partner>()
+  for (partner, list) in take @openings(evidence, proof_only(grouping)).into_list() {
+    invariant every each in partners { @can_try(each, evidence) }
+
+    if list.size < evidence.options.min_stems { continue }
+    stem_bits = @extensions(list, evidence, grouping).map(extension => extension.bits)
+    worth = evidence.worth([seed, partner], stem_bits) else continue
+    partners.push(Partner {
+      affix: partner,
+      openings: list,
+      starts_alike: starts_alike(seed, partner, evidence),
+      priority: worth.priority,
+    })
+  }
+
+  partners.sort_by(partner => (partner.starts_alike, -partner.priority))
+  partners
+}
+
+// Returns the forms of the drafts' stems, for each affix that's commoner than the seed.
+fn Growth.openings(
+  self,
+  evidence: Evidence,
+  grouping: ProofOnly<Grouping>,
+) -> Map<Size, List<Opening>> {
+  proved require @is_sound(evidence, grouping)
+
+  claim every affix, list in result {
+    affix < evidence.candidates.affixes.size and @are_open(list, affix, evidence)
+  }
+
   seed = @affixes[0]
   var openings = Map<Size, List<Opening>>()
   for at, draft in @drafts {
-    for form in evidence.candidates.stems[draft.stem].forms.last_items(partners_per_stem) {
+    invariant every affix, list in openings {
+      affix < evidence.candidates.affixes.size
+        and @are_open(list, affix, evidence)
+        and every opening in list { opening.draft < at }
+    }
+
+    forms = evidence.candidates.stems[draft.stem].forms.last_items(partners_per_stem)
+    prove forms.all_distinct(form => form.affix)
+    prove every form in forms {
+      evidence.candidates.is_real(form) and form.stem == draft.stem
+    }
+
+    for done, form in forms {
+      invariant every affix, list in openings {
+        affix < evidence.candidates.affixes.size and @are_open(list, affix, evidence)
+      }
+
+      invariant every affix, list in openings {
+        every opening in list {
+          opening.draft < at or opening.draft == at and any i in 0..done { forms[i].affix == affix }
+        }
+      }
+
       if form.affix > seed {
         openings.get_or_insert(form.affix, []).push(Opening { draft: at, form })
       }
     }
   }
 
-  var priorities = Map<Size, F64>()
-  for partner, list in openings {
-    if list.size < evidence.options.min_stems { continue }
-    stem_bits = @extensions(list, evidence, grouping).map(extension => extension.bits)
-    worth = evidence.worth([seed, partner], stem_bits) else continue
-    priorities[partner] = worth.priority
-  }
-
-  openings.retain((partner, _) => priorities.has(partner))
-  var partners = openings.into_list()
-  partners.sort_by(((partner, _)) => (starts_alike(seed, partner, evidence), -priorities[partner]))
-  partners
+  openings
 }
 
 // Returns the drafts that would stay in the pattern if it had one more affix.
@@ -143,7 +272,26 @@ fn Growth.extensions(
   evidence: Evidence,
   grouping: Grouping,
 ) -> List<Extension> {
-  var extensions = openings.filter_map(opening => @extension(opening, evidence, grouping))
+  proved require @is_sound(evidence, grouping)
+  proved require openings.is_empty() or @are_open(openings, openings[0].form.affix, evidence)
+
+  claim result.size <= @drafts.size and result.all_distinct(each => each.opening.draft)
+  claim every each in result {
+    openings.size > 0 and @can_take(each, openings[0].form.affix, evidence, grouping)
+  }
+
+  proof pigeonhole_in_range(openings, opening => opening.draft, 0, @drafts.size)
+  var extensions = List<Extension>()
+  for done, opening in openings {
+    invariant extensions.size <= done and extensions.all_distinct(each => each.opening.draft)
+    invariant every each in extensions {
+      @can_take(each, openings[0].form.affix, evidence, grouping)
+        and any i in 0..done { openings[i] == each.opening }
+    }
+
+    if @extension(opening, evidence, grouping) is some(extension) { extensions.push(extension) }
+  }
+
   sharing = extensions.size
   carriers = evidence.candidates.affixes[@affixes[0]].carriers
   extensions.retain(
@@ -153,6 +301,12 @@ fn Growth.extensions(
 }
 
 fn Growth.extension(self, opening: Opening, evidence: Evidence, grouping: Grouping) -> Extension? {
+  proved require @is_sound(evidence, grouping) and @is_open(opening, opening.form.affix, evidence)
+
+  claim if result is some(extension) {
+    extension.opening == opening and @can_take(extension, opening.form.affix, evidence, grouping)
+  }
+
   draft = @drafts[opening.draft]
   group = grouping.partition.group_of[opening.form.word]
   if draft.forms.size < @affixes.size { return none }
@@ -166,9 +320,30 @@ fn Growth.extension(self, opening: Opening, evidence: Evidence, grouping: Groupi
   Extension { opening, shared, bits }
 }
 
-fn Growth.add(edit self, affix: Size, extensions: [Extension], grouping: Grouping) {
+fn Growth.add(
+  edit self,
+  affix: Size,
+  extensions: [Extension],
+  evidence: ProofOnly<Evidence>,
+  grouping: Grouping,
+) {
+  proved require @is_sound(evidence, grouping) and affix < evidence.candidates.affixes.size
+  proved require extensions.all_distinct(each => each.opening.draft)
+  proved require every each in extensions { @can_take(each, affix, evidence, grouping) }
+
+  claim @is_sound(evidence, grouping) and @affixes == old @affixes + [affix]
+  claim @drafts.size == old @drafts.size
+    and every at, draft in @drafts { draft.stem == (old @drafts)[at].stem }
+
   @affixes.push(affix)
-  for extension in extensions {
+  for done, extension in extensions {
+    invariant @drafts.size == old @drafts.size
+      and every at, draft in @drafts { draft.stem == (old @drafts)[at].stem }
+    invariant every draft in @drafts { draft.is_sound(@affixes, evidence, grouping) }
+    invariant every i in done..extensions.size {
+      identical(@drafts[extensions[i].opening.draft], (old @drafts)[extensions[i].opening.draft])
+    }
+
     edit draft = @drafts[extension.opening.draft]
     draft.forms.push(extension.opening.form)
     draft.groups.add(grouping.partition.group_of[extension.opening.form.word])
@@ -177,23 +352,45 @@ fn Growth.add(edit self, affix: Size, extensions: [Extension], grouping: Groupin
   }
 }
 
-fn Growth.finish(self, evidence: Evidence) -> Proposal? {
+fn Growth.finish(self, evidence: Evidence, grouping: ProofOnly<Grouping>) -> Proposal? {
+  proved require @is_sound(evidence, grouping)
+
+  claim if result is some(proposal) { proposal.is_sound(evidence, grouping) }
+
   if @affixes.size < 2 { return none }
 
   // Each draft was checked alone, so two that have a family in common can't both be kept. Together
   // they might unite words that have to stay apart, or that have no stem in common.
   var taken = Set<Size>(), links = Map<Text, Link>()
-  for draft in @drafts {
+  for at, draft in @drafts {
+    invariant links.size <= at and are_sound(links, @affixes, evidence, grouping)
+    invariant every _, link in links {
+      every anchor in link.anchors { taken.has(grouping.group(anchor.word)) }
+    }
+
     if draft.forms.size < @affixes.size or draft.groups.any(group => taken.has(group)) { continue }
     taken.add_all(draft.groups)
-    links[evidence.candidates.stems[draft.stem].text] = draft.link(evidence)
+    links[evidence.candidates.stems[draft.stem].text] =
+      draft.link(proof_only(@affixes), evidence, grouping)
   }
 
   worth = try evidence.worth(@affixes, links.map((_, link) => link.bits))
   Proposal { affixes: @affixes, links, worth }
 }
 
-fn Draft.link(self, evidence: Evidence) -> Link {
+fn Draft.link(
+  self,
+  affixes: ProofOnly<List<Size>>,
+  evidence: Evidence,
+  grouping: ProofOnly<Grouping>,
+) -> Link {
+  proved require evidence.is_about(grouping) and @is_sound(affixes, evidence, grouping)
+  proved require @forms.size == affixes.size >= 2
+
+  claim result.spells(evidence.candidates.stems[@stem].text, affixes, evidence, grouping)
+  claim grouping.can_unite(result.anchors)
+  claim every anchor in result.anchors { @groups.has(grouping.group(anchor.word)) }
+
   anchors = @forms.map(form => {
     offset = evidence.candidates.affixes[form.affix].affix.stem_start()
     Anchor {

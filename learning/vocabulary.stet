@@ -23,3 +23,8 @@ pub fn Vocabulary.new(counts: Map<Text, Int>, min_count: Positive) -> Vocabulary
 pub fn Vocabulary.count_of(self, word: Str) -> Int {
   if @words.position(word) is some(position) { @counts[position] } else { 0 }
 }
+
+// Returns the word at a position.
+pub spec fn text_at(words: Set<Text>, position: Int) -> [u8] {
+  if 0 <= position < words.size { words.items()[position].key } else { [] }
+}
