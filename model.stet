@@ -6,7 +6,8 @@ import ./learning/bits { Spelling }
 import ./learning/candidates { Candidates }
 import ./learning/cuts { Pieces, Span, pieces_of }
 import ./learning/family_list {
-  Family, credit_patterns, families_of, has_no_repeats, index_of, is_index,
+  Family, credit_patterns, families_of, has_no_repeats, index_of, is_followed, is_index,
+  shared_is_followed,
 }
 import ./learning/grouping { Grouping }
 import ./learning/options { Options }
@@ -55,6 +56,9 @@ pub type Model {
   claim is_index(@family_of, @families)
   claim every family in @families { has_no_repeats(family.words) }
 
+  // A pattern's stems share it: each makes a word with each of its affixes, all in one family.
+  claim every pattern in @patterns { is_followed(pattern, @families) }
+
 // Learns families and patterns from a corpus. The model doesn't change if the corpus does later.
 pub fn Model.learn(corpus: Corpus, options: Options = Options {}) -> Model {
   claim result.separations == corpus.separations
@@ -82,6 +86,10 @@ pub fn Model.learn(corpus: Corpus, options: Options = Options {}) -> Model {
   var families = families_of(vocabulary, grouping)
   prove every (first, second) in corpus.separations {
     every family in families { not (family.words.has(first) and family.words.has(second)) }
+  }
+
+  prove every pattern in patterns { is_followed(pattern, families) } by {
+    shared_is_followed(pattern, grouping, families)
   }
 
   family_of = index_of(families)

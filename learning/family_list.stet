@@ -1,8 +1,8 @@
 // Turns the groups of numbered words into the families that a caller sees.
 
-import ./cuts { Affix, pieces_of }
+import ./cuts { Affix, joined, pieces_of }
 import ./grouping { Grouping }
-import ./search { Pattern }
+import ./search { Pattern, is_shared }
 import ./vocabulary { Vocabulary }
 
 pub data Family {
@@ -22,11 +22,60 @@ pub spec fn is_index(family_of: Map<Text, Size>, families: [Family]) -> Bool {
     }
 }
 
+pub spec fn Family.has(self, text: [u8]) -> Bool {
+  any word in @words { word == text }
+}
+
+// Whether a family has the word that each of a pattern's affixes makes of a stem.
+pub spec fn Family.follows(self, pattern: Pattern, stem: [u8]) -> Bool {
+  every affix in pattern.affixes { @has(joined(stem, pattern.side, affix)) }
+}
+
+// Whether a pattern has two or more different affixes, and each of its stems does take them all.
+pub spec fn is_followed(pattern: Pattern, families: [Family]) -> Bool {
+  pattern.affixes.size >= 2 and has_no_repeats(pattern.affixes) and every stem in pattern.stems {
+    any family in families { family.follows(pattern, stem) }
+  }
+}
+
+// Whether each word's family has all the words of its group.
+pub spec fn lists_groups(families: [Family], grouping: Grouping) -> Bool {
+  (every word in 0..grouping.stems.size {
+    any family in families { family.has(grouping.word_at(word)) }
+  })
+    and every family in families {
+      every a in 0..grouping.stems.size {
+        every b in 0..grouping.stems.size {
+          if family.has(grouping.word_at(a)) and grouping.group(a) == grouping.group(b) {
+            family.has(grouping.word_at(b))
+          }
+        }
+      }
+    }
+}
+
+pub proof fn shared_is_followed(pattern: Pattern, grouping: Grouping, families: [Family]) {
+  require is_shared(pattern, grouping), lists_groups(families, grouping)
+
+  claim is_followed(pattern, families)
+
+  prove every stem in pattern.stems {
+    any family in families { family.follows(pattern, stem) }
+  } by {
+    spec first = joined(stem, pattern.side, pattern.affixes[0])
+    prove any family in families { family.has(first) }
+    prove every family in families {
+      if family.has(first) { family.follows(pattern, stem) }
+    }
+  }
+}
+
 pub spec fn has_no_repeats(words: [Text]) -> Bool { words.all_distinct(word => word) }
 
 pub fn families_of(vocabulary: Vocabulary, grouping: Grouping) -> List<Family> {
-  proved require grouping.partition.group_of.size == vocabulary.words.size
+  proved require identical(grouping.words, vocabulary.words)
 
+  claim lists_groups(result, grouping)
   claim every word in vocabulary.words {
     any family in result { family.words.has(word) }
   }
@@ -61,6 +110,11 @@ pub fn families_of(vocabulary: Vocabulary, grouping: Grouping) -> List<Family> {
     }
 
     if not members.is_empty() { families.push(family_from(group, vocabulary, grouping)) }
+  }
+
+  prove every word in 0..vocabulary.words.size {
+    vocabulary.words.position(vocabulary.words.key_at(word)) == word
+      and grouping.word_at(word) == vocabulary.words.key_at(word)
   }
 
   families

@@ -61,6 +61,32 @@ pub spec fn Grouping.has_anchor(self, group: Int, anchors: [Anchor]) -> Bool {
   any anchor in anchors { @group(anchor.word) == group }
 }
 
+// Whether two texts are words of one family.
+pub spec fn Grouping.relates(self, first: [u8], second: [u8]) -> Bool {
+  any a in 0..@stems.size {
+    any b in 0..@stems.size {
+      @word_at(a) == first and @word_at(b) == second and @group(a) == @group(b)
+    }
+  }
+}
+
+// Whether the words are the same as before, and none has left a relative.
+pub spec fn Grouping.grew_from(self, before: Grouping) -> Bool {
+  identical(@words, before.words)
+    and @stems.size == before.stems.size
+    and every a in 0..@stems.size {
+      every b in 0..@stems.size {
+        if before.group(a) == before.group(b) { @group(a) == @group(b) }
+      }
+    }
+}
+
+pub spec fn Grouping.has_united(self, anchors: [Anchor]) -> Bool {
+  every anchor in anchors {
+    anchor.word < @stems.size and @group(anchor.word) == @group(anchors[0].word)
+  }
+}
+
 // Whether the anchors' families are just as they were before.
 pub spec fn Grouping.leaves_alone(self, before: Grouping, anchors: [Anchor]) -> Bool {
   every anchor in anchors {
@@ -87,7 +113,7 @@ pub fn Grouping.new(vocabulary: Vocabulary, take partition: Partition) -> Groupi
 pub fn Grouping.unite(edit self, anchors: [Anchor]) {
   proved require anchors.size > 0 and @can_unite(anchors)
 
-  claim identical(@words, old @words) and @partition.apart == old @partition.apart
+  claim @grew_from(old self) and @has_united(anchors) and @partition.apart == old @partition.apart
   claim @partition.group_count() == (old @partition).group_count() - (anchors.size - 1)
   claim every word in 0..@stems.size {
     if (old self).has_anchor((old self).group(word), anchors) {

@@ -2,9 +2,10 @@
 
 must only panic explicitly
 
-import ./cuts { Side }
+import ./cuts { Side, joined }
 import ./grouping { Grouping }
 import ./proposals { Evidence, Link, Proposal, can_all_be_made, propose }
+import ./vocabulary { texts_differ }
 
 // Each of the stems makes a word with each of the affixes, and a stem's words are in one family.
 pub data Pattern {
@@ -20,6 +21,27 @@ pub spec fn is_justified(pattern: Pattern, min_stems: Int) -> Bool {
   pattern.stems.size >= min_stems and pattern.saved_bits > 0.0
 }
 
+// Whether each stem makes a word with each of two or more different affixes, all in one family.
+pub spec fn is_shared(pattern: Pattern, grouping: Grouping) -> Bool {
+  pattern.affixes.size >= 2
+    and pattern.affixes.all_distinct(affix => affix)
+    and every stem in pattern.stems { takes(stem, pattern.side, pattern.affixes, grouping) }
+}
+
+pub spec fn takes(stem: [u8], side: Side, affixes: [Text], grouping: Grouping) -> Bool {
+  every first in affixes {
+    every second in affixes {
+      grouping.relates(joined(stem, side, first), joined(stem, side, second))
+    }
+  }
+}
+
+proof fn stays_shared(pattern: Pattern, before: Grouping, after: Grouping) {
+  require after.grew_from(before), is_shared(pattern, before)
+
+  claim is_shared(pattern, after)
+}
+
 // An affix to grow patterns from, and the priority of the best one when it was last tried.
 data Seed { affix: Size, priority: F64 }
 
@@ -29,6 +51,7 @@ pub fn find_patterns(evidence: Evidence, edit grouping: Grouping) -> List<Patter
   proved require evidence.is_about(grouping)
 
   claim every pattern in result { is_justified(pattern, evidence.options.min_stems) }
+  claim every pattern in result { is_shared(pattern, grouping) }
   claim evidence.is_about(grouping) and grouping.partition.apart == old grouping.partition.apart
 
   var seeds = Heap<Seed>()
@@ -44,6 +67,7 @@ pub fn find_patterns(evidence: Evidence, edit grouping: Grouping) -> List<Patter
     invariant evidence.is_about(grouping)
       and grouping.partition.apart == old grouping.partition.apart
     invariant every pattern in patterns { is_justified(pattern, evidence.options.min_stems) }
+    invariant every pattern in patterns { is_shared(pattern, grouping) }
 
     proposal = propose(seed.affix, evidence, grouping) else continue
 
@@ -54,8 +78,15 @@ pub fn find_patterns(evidence: Evidence, edit grouping: Grouping) -> List<Patter
     seeds.push(Seed { affix: seed.affix, priority }, goes_first)
     if not is_best { continue }
 
+    spec before = grouping
     make_links(proposal.links, edit grouping)
-    record(edit patterns, pattern_of(proposal, evidence))
+    prove every pattern in patterns { is_shared(pattern, grouping) } by {
+      stays_shared(pattern, before, grouping)
+    }
+
+    pattern = pattern_of(proposal, evidence)
+    proof is_shared_once_linked(proposal, pattern, evidence, before, grouping)
+    record(edit patterns, pattern, proof_only(grouping))
   }
 
   patterns
@@ -64,14 +95,19 @@ pub fn find_patterns(evidence: Evidence, edit grouping: Grouping) -> List<Patter
 fn make_links(links: Map<Text, Link>, edit grouping: Grouping) {
   proved require can_all_be_made(links, grouping)
 
-  claim identical(grouping.words, old grouping.words)
+  claim grouping.grew_from(old grouping)
     and grouping.partition.apart == old grouping.partition.apart
+  claim every _, link in links { grouping.has_united(link.anchors) }
 
   for _, link in links {
-    invariant identical(grouping.words, old grouping.words)
+    invariant grouping.grew_from(old grouping)
       and grouping.partition.apart == old grouping.partition.apart
     invariant every stem, waiting in links {
-      if _rest.has(stem) { grouping.leaves_alone(old grouping, waiting.anchors) }
+      if _rest.has(stem) {
+        grouping.leaves_alone(old grouping, waiting.anchors)
+      } else {
+        grouping.has_united(waiting.anchors)
+      }
     }
 
     prove grouping.leaves_alone(old grouping, link.anchors)
@@ -82,10 +118,63 @@ fn make_links(links: Map<Text, Link>, edit grouping: Grouping) {
 
 fn goes_first(a: Seed, b: Seed) -> Bool { (-a.priority, a.affix) < (-b.priority, b.affix) }
 
+spec fn Pattern.is_made_of(self, proposal: Proposal, evidence: Evidence) -> Bool {
+  candidates = evidence.candidates.affixes
+  proposal.affixes.size >= 1
+    and (every affix in proposal.affixes { affix < candidates.size })
+    and @side == candidates[proposal.affixes[0]].affix.side
+    and is_permutation(@affixes, texts_of(proposal.affixes, evidence))
+    and every stem in @stems { proposal.links.has(stem) }
+}
+
+spec fn texts_of(affixes: [Size], evidence: Evidence) -> [Text] {
+  affixes.map(affix => evidence.candidates.affixes.get(affix)?.affix.text else "")
+}
+
+proof fn is_shared_once_linked(
+  proposal: Proposal,
+  pattern: Pattern,
+  evidence: Evidence,
+  before: Grouping,
+  after: Grouping,
+) {
+  require proposal.is_sound(evidence, before), pattern.is_made_of(proposal, evidence)
+  require after.grew_from(before),
+    every _, link in proposal.links { after.has_united(link.anchors) }
+
+  claim is_shared(pattern, after)
+
+  spec texts = texts_of(proposal.affixes, evidence)
+  prove every stem, link in proposal.links {
+    every at, text in texts {
+      after.word_at(link.anchors[at].word) == joined(stem, pattern.side, text)
+    }
+  }
+
+  prove every stem, _ in proposal.links { takes(stem, pattern.side, texts, after) }
+
+  // The words of any one link are in different families, so their affixes differ.
+  spec link = proposal.links.entry_list()[0].value
+  prove every i in 0..texts.size {
+    every j in 0..i { link.anchors[i].word != link.anchors[j].word }
+  }
+
+  prove every i in 0..texts.size {
+    every j in 0..i {
+      after.word_at(link.anchors[i].word) != after.word_at(link.anchors[j].word)
+    }
+  } by {
+    texts_differ(after.words, link.anchors[i].word, link.anchors[j].word)
+  }
+
+  prove texts.all_distinct(text => text)
+}
+
 fn pattern_of(proposal: Proposal, evidence: Evidence) -> Pattern {
   proved require proposal.affixes.size >= 1
     and every affix in proposal.affixes { affix < evidence.candidates.affixes.size }
 
+  claim result.is_made_of(proposal, evidence)
   claim result.stems.size == proposal.links.size
   claim identical(result.saved_bits, proposal.worth.saved_bits)
 
@@ -99,7 +188,11 @@ fn pattern_of(proposal: Proposal, evidence: Evidence) -> Pattern {
 }
 
 // The same affixes can be accepted again, for stems that had to wait. They're still one pattern.
-fn record(edit patterns: List<Pattern>, take pattern: Pattern) {
+fn record(edit patterns: List<Pattern>, take pattern: Pattern, grouping: ProofOnly<Grouping>) {
+  proved require is_shared(pattern, grouping)
+    and every each in patterns { is_shared(each, grouping) }
+
+  claim every each in patterns { is_shared(each, grouping) }
   claim every min_stems: Int {
     if is_justified(old pattern, min_stems)
         and (old patterns).all(each => is_justified(each, min_stems)) {
