@@ -3,6 +3,8 @@
 
 pub module
 
+must terminate
+
 import ./corpus
 import ./learning/cuts
 import ./learning/family_list

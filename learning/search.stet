@@ -42,14 +42,18 @@ proof fn stays_shared(pattern: Pattern, before: Grouping, after: Grouping) {
   claim is_shared(pattern, after)
 }
 
-// An affix to grow patterns from, and the priority of the best one when it was last tried.
-data Seed { affix: Size, priority: F64 }
+// An affix to grow patterns from, and the priority of the best one when it was last tried. That's
+// still its priority if `round` is the number of patterns that have been accepted so far.
+data Seed { affix: Size, priority: F64, round: Int? = none }
+
+spec fn stale_count(seeds: [Seed], round: Int) -> Int { seeds.count(seed => seed.round != round) }
 
 // Returns the patterns in the order that they were accepted, and unites the families that they
 // link.
 pub fn find_patterns(evidence: Evidence, edit grouping: Grouping) -> List<Pattern> {
   proved require evidence.is_about(grouping)
 
+  claim terminates
   claim every pattern in result { is_justified(pattern, evidence.options.min_stems) }
   claim every pattern in result { is_shared(pattern, grouping) }
   claim evidence.is_about(grouping) and grouping.partition.apart == old grouping.partition.apart
@@ -61,8 +65,10 @@ pub fn find_patterns(evidence: Evidence, edit grouping: Grouping) -> List<Patter
     seeds.push(Seed { affix, priority: F64.infinity() }, goes_first)
   }
 
-  var patterns = List<Pattern>()
+  var patterns = List<Pattern>(), round = 0
   while seeds.pop(goes_first) is some(seed) {
+    // Each pass unites families, drops a seed or brings one up to date.
+    decreases (grouping.partition.group_count(), seeds.size, stale_count(seeds.items(), round))
     invariant every each in seeds.items() { each.affix < evidence.candidates.affixes.size }
     invariant evidence.is_about(grouping)
       and grouping.partition.apart == old grouping.partition.apart
@@ -74,8 +80,10 @@ pub fn find_patterns(evidence: Evidence, edit grouping: Grouping) -> List<Patter
     // Accepting a pattern seldom makes another one better, so a seed only has to be tried again
     // when it reaches the top. It's tried again after it succeeds too, since it may have more.
     priority = proposal.worth.priority
-    is_best = seeds.peek() is not some(rival) or rival.priority <= priority
-    seeds.push(Seed { affix: seed.affix, priority }, goes_first)
+    is_best = seed.round == round or seeds.peek() is not some(rival) or rival.priority <= priority
+    spec stale = stale_count(seeds.items(), round)
+    seeds.push(Seed { affix: seed.affix, priority, round }, goes_first)
+    prove stale_count(seeds.items(), round) == stale
     if not is_best { continue }
 
     spec before = grouping
@@ -84,9 +92,11 @@ pub fn find_patterns(evidence: Evidence, edit grouping: Grouping) -> List<Patter
       stays_shared(pattern, before, grouping)
     }
 
+    prove 0 <= grouping.partition.group_count() < before.partition.group_count()
     pattern = pattern_of(proposal, evidence)
     proof is_shared_once_linked(proposal, pattern, evidence, before, grouping)
     record(edit patterns, pattern, proof_only(grouping))
+    round += 1
   }
 
   patterns
@@ -98,10 +108,13 @@ fn make_links(links: Map<Text, Link>, edit grouping: Grouping) {
   claim grouping.grew_from(old grouping)
     and grouping.partition.apart == old grouping.partition.apart
   claim every _, link in links { grouping.has_united(link.anchors) }
+  claim grouping.partition.group_count() <= (old grouping.partition).group_count() - links.size
 
   for _, link in links {
     invariant grouping.grew_from(old grouping)
       and grouping.partition.apart == old grouping.partition.apart
+    invariant grouping.partition.group_count()
+      <= (old grouping.partition).group_count() - (links.size - _rest.size())
     invariant every stem, waiting in links {
       if _rest.has(stem) {
         grouping.leaves_alone(old grouping, waiting.anchors)
