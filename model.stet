@@ -14,7 +14,7 @@ import ./learning/options { Options }
 import ./learning/partition { Pair, Partition }
 import ./learning/proposals { Evidence }
 import ./learning/search { Pattern, find_patterns }
-import ./learning/vocabulary { Vocabulary }
+import ./learning/vocabulary { Vocabulary, text_at }
 
 // How much is known about an expansion's words.
 pub type Basis =
@@ -55,6 +55,13 @@ pub type Model {
   }
   claim is_index(@family_of, @families)
   claim every family in @families { has_no_repeats(family.words) }
+
+  claim @stems.size == @vocabulary.words.size
+    and every at, stem in @stems { stem.fits(text_at(@vocabulary.words, at)) }
+  claim every family in @families { family.has_stems(@vocabulary, @stems) }
+  claim every family in @families {
+    every at in family.patterns { at < @patterns.size }
+  }
 
   // A pattern's stems share it: each makes a word with each of its affixes, all in one family.
   claim every pattern in @patterns { is_followed(pattern, @families) }
@@ -155,6 +162,7 @@ pub fn Model.family(self, word: Str) -> read Family? { @families[try @family_of.
 // its expansion comes from, and is all stem if there's none.
 pub fn Model.pieces(self, word: Str) -> Pieces {
   claim result.prefix + result.stem + result.suffix == word
+  claim if @family(word) is some(family) { result.stem == family.stem }
 
   at = @vocabulary.words.position(word) else return pieces_of(word, @read_unseen(word).stem)
   pieces_of(word, @stems[at])

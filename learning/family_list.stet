@@ -1,6 +1,8 @@
 // Turns the groups of numbered words into the families that a caller sees.
 
-import ./cuts { Affix, joined, pieces_of }
+must only panic explicitly
+
+import ./cuts { Affix, Span, joined, pieces_of }
 import ./grouping { Grouping }
 import ./search { Pattern, is_shared }
 import ./vocabulary { Vocabulary }
@@ -70,6 +72,13 @@ pub proof fn shared_is_followed(pattern: Pattern, grouping: Grouping, families: 
   }
 }
 
+// Whether the family's stem is at each word's span.
+pub spec fn Family.has_stems(self, vocabulary: Vocabulary, stems: [Span]) -> Bool {
+  every word in @words {
+    vocabulary.words.position(word) is some(at) and at < stems.size and stems[at].of(word) == @stem
+  }
+}
+
 pub spec fn has_no_repeats(words: [Text]) -> Bool { words.all_distinct(word => word) }
 
 pub fn families_of(vocabulary: Vocabulary, grouping: Grouping) -> List<Family> {
@@ -84,7 +93,8 @@ pub fn families_of(vocabulary: Vocabulary, grouping: Grouping) -> List<Family> {
     every word in family.words { vocabulary.words.has(word) }
   }
 
-  claim every family in result { has_no_repeats(family.words) }
+  claim every family in result { has_no_repeats(family.words) and family.patterns.is_empty() }
+  claim every family in result { family.has_stems(vocabulary, grouping.stems) }
 
   // Two words are in the same family exactly when they're in the same group.
   claim every i, family in result {
@@ -127,13 +137,24 @@ spec fn group_of(word: Text, vocabulary: Vocabulary, grouping: Grouping) -> Int 
 }
 
 fn family_from(group: Size, vocabulary: Vocabulary, grouping: Grouping) -> Family {
+  proved require identical(grouping.words, vocabulary.words)
+  proved require group < grouping.partition.members.size
+    and grouping.partition.members[group].size > 0
+
   claim every word: Text {
     result.words.has(word) == (group_of(word, vocabulary, grouping) == group)
   }
 
-  claim has_no_repeats(result.words)
+  claim has_no_repeats(result.words) and result.patterns.is_empty()
+  claim result.has_stems(vocabulary, grouping.stems)
 
-  ranked = grouping.partition.members[group].sorted_by(word => (-vocabulary.counts[word], word))
+  members = grouping.partition.members[group]
+  var keys = members.map(word => (-vocabulary.counts[word], word))
+  keys.sort()
+  ranked = keys.map(key => key.1)
+  prove ranked.size == members.size and ranked.all_distinct(word => word)
+  prove every word in ranked { members.has(word) }
+  prove every word in members { ranked.has(word) }
   Family {
     stem: pieces_of(vocabulary.words.key_at(ranked[0]), grouping.stems[ranked[0]]).stem,
     words: ranked.map(word => vocabulary.words.key_at(word)),
@@ -157,19 +178,38 @@ pub fn index_of(families: [Family]) -> Map<Text, Size> {
   family_of
 }
 
+// Whether the families differ only in their patterns, which are all positions below the count.
+pub spec fn are_credited(families: [Family], before: [Family], pattern_count: Int) -> Bool {
+  families.size == before.size and every at, family in families {
+    family.words == before[at].words
+      and family.stem == before[at].stem
+      and every pattern in family.patterns { pattern < pattern_count }
+  }
+}
+
 // Tells each family which patterns made it.
 pub fn credit_patterns(
   edit families: List<Family>,
   patterns: [Pattern],
   family_of: Map<Text, Size>,
 ) {
-  claim families.size == old families.size
-  claim every at, family in families { family.words == (old families)[at].words }
+  proved require is_index(family_of, families)
+  proved require every pattern in patterns { is_followed(pattern, families) }
+  proved require every family in families { family.patterns.is_empty() }
+
+  claim are_credited(families, old families, patterns.size)
 
   for at, pattern in patterns {
+    invariant are_credited(families, old families, patterns.size)
+
     affix = Affix { side: pattern.side, text: pattern.affixes[0] }
     for stem in pattern.stems {
-      families[family_of[affix.attach(stem)]].patterns.push_unique(at)
+      invariant are_credited(families, old families, patterns.size)
+
+      word = affix.attach(stem)
+      prove any family in old families { family.follows(pattern, stem) }
+      prove any family in old families { family.words.has(word) }
+      families[family_of[word]].patterns.push_unique(at)
     }
   }
 }
