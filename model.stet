@@ -203,6 +203,7 @@ fn expansion(word: Str, relatives: [Text], basis: Basis) -> Expansion {
 data Reading { basis: Basis, stem: Span, relatives: List<Text> = [] }
 
 fn Model.read_unseen(self, word: Str) -> Reading {
+  claim result.stem.fits(word)
   claim has_no_repeats(result.relatives)
   claim every (first, second) in @separations {
     not (result.relatives.has(first) and result.relatives.has(second))

@@ -4,6 +4,7 @@
 pub module
 
 must terminate
+must only panic explicitly
 
 import ./corpus
 import ./learning/cuts

@@ -53,6 +53,6 @@ fn log2_factorial(n: F64) -> F64 { (n + 1.0).ln_gamma() / F64(2).ln() }
 // Returns what a stem has left after it pays for a pattern that holds for only `chosen` of the
 // `among` words that it could hold for. A stem is trusted with the pattern only if that's above 0,
 // so the rarer the pattern, the longer the stem has to be.
-pub fn spare_bits(stem_bits: F64, chosen: Int, among: Int, caution: Int) -> F64 {
+pub fn spare_bits(stem_bits: F64, chosen: i128, among: Int, caution: Int) -> F64 {
   stem_bits - F64(caution) * (F64(among) / F64(chosen)).log2()
 }

@@ -36,6 +36,15 @@ pub spec fn takes(stem: [u8], side: Side, affixes: [Text], grouping: Grouping) -
   }
 }
 
+// Whether each of a pattern's affixes is one of the candidates.
+pub spec fn has_candidates(pattern: Pattern, evidence: Evidence) -> Bool {
+  every text in pattern.affixes {
+    any candidate in evidence.candidates.affixes {
+      candidate.affix.side == pattern.side and candidate.affix.text == text
+    }
+  }
+}
+
 proof fn stays_shared(pattern: Pattern, before: Grouping, after: Grouping) {
   require after.grew_from(before), is_shared(pattern, before)
 
@@ -55,7 +64,10 @@ pub fn find_patterns(evidence: Evidence, edit grouping: Grouping) -> List<Patter
 
   claim terminates
   claim every pattern in result { is_justified(pattern, evidence.options.min_stems) }
-  claim every pattern in result { is_shared(pattern, grouping) }
+  claim every pattern in result {
+    is_shared(pattern, grouping) and has_candidates(pattern, evidence)
+  }
+
   claim evidence.is_about(grouping) and grouping.partition.apart == old grouping.partition.apart
 
   var seeds = Heap<Seed>()
@@ -74,6 +86,7 @@ pub fn find_patterns(evidence: Evidence, edit grouping: Grouping) -> List<Patter
       and grouping.partition.apart == old grouping.partition.apart
     invariant every pattern in patterns { is_justified(pattern, evidence.options.min_stems) }
     invariant every pattern in patterns { is_shared(pattern, grouping) }
+    invariant every pattern in patterns { has_candidates(pattern, evidence) }
 
     proposal = propose(seed.affix, evidence, grouping) else continue
 
@@ -155,7 +168,7 @@ proof fn is_shared_once_linked(
   require after.grew_from(before),
     every _, link in proposal.links { after.has_united(link.anchors) }
 
-  claim is_shared(pattern, after)
+  claim is_shared(pattern, after) and has_candidates(pattern, evidence)
 
   spec texts = texts_of(proposal.affixes, evidence)
   prove every stem, link in proposal.links {
@@ -200,12 +213,20 @@ fn pattern_of(proposal: Proposal, evidence: Evidence) -> Pattern {
   }
 }
 
+spec fn Pattern.has_affixes_of(self, other: Pattern) -> Bool {
+  @side == other.side and @affixes == other.affixes
+}
+
 // The same affixes can be accepted again, for stems that had to wait. They're still one pattern.
 fn record(edit patterns: List<Pattern>, take pattern: Pattern, grouping: ProofOnly<Grouping>) {
   proved require is_shared(pattern, grouping)
     and every each in patterns { is_shared(each, grouping) }
 
   claim every each in patterns { is_shared(each, grouping) }
+  claim every each in patterns {
+    each.has_affixes_of(old pattern) or any earlier in old patterns { each.has_affixes_of(earlier) }
+  }
+
   claim every min_stems: Int {
     if is_justified(old pattern, min_stems)
         and (old patterns).all(each => is_justified(each, min_stems)) {
