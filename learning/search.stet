@@ -51,18 +51,18 @@ proof fn stays_shared(pattern: Pattern, before: Grouping, after: Grouping) {
   claim is_shared(pattern, after)
 }
 
-// An affix to grow patterns from, and the priority of the best one when it was last tried. That's
-// still its priority if `round` is the number of patterns that have been accepted so far.
-data Seed { affix: Size, priority: F64, round: Int? = none }
+// An affix to grow patterns from, and the priority of the best one when it was last tried.
+data Seed { affix: Size, priority: F64 }
 
-spec fn stale_count(seeds: [Seed], round: Int) -> Int { seeds.count(seed => seed.round != round) }
+spec fn are_candidates(seeds: [Seed], evidence: Evidence) -> Bool {
+  every seed in seeds { seed.affix < evidence.candidates.affixes.size }
+}
 
 // Returns the patterns in the order that they were accepted, and unites the families that they
 // link.
 pub fn find_patterns(evidence: Evidence, edit grouping: Grouping) -> List<Pattern> {
   proved require evidence.is_about(grouping)
 
-  claim terminates
   claim every pattern in result { is_justified(pattern, evidence.options.min_stems) }
   claim every pattern in result {
     is_shared(pattern, grouping) and has_candidates(pattern, evidence)
@@ -72,47 +72,79 @@ pub fn find_patterns(evidence: Evidence, edit grouping: Grouping) -> List<Patter
 
   var seeds = Heap<Seed>()
   for affix in 0..evidence.candidates.affixes.size {
-    invariant every seed in seeds.items() { seed.affix < evidence.candidates.affixes.size }
+    invariant are_candidates(seeds.items(), evidence)
 
     seeds.push(Seed { affix, priority: F64.infinity() }, goes_first)
   }
 
-  var patterns = List<Pattern>(), round = 0
-  while seeds.pop(goes_first) is some(seed) {
-    // Each pass unites families, drops a seed or brings one up to date.
-    decreases (grouping.partition.group_count(), seeds.size, stale_count(seeds.items(), round))
-    invariant every each in seeds.items() { each.affix < evidence.candidates.affixes.size }
+  var patterns = List<Pattern>()
+  word_count = grouping.stems.size
+  for round in 0..word_count {
+    // Each round unites families, so the proposals always run out before the rounds do.
+    invariant grouping.partition.group_count() <= word_count - round
+    invariant are_candidates(seeds.items(), evidence)
     invariant evidence.is_about(grouping)
       and grouping.partition.apart == old grouping.partition.apart
     invariant every pattern in patterns { is_justified(pattern, evidence.options.min_stems) }
     invariant every pattern in patterns { is_shared(pattern, grouping) }
     invariant every pattern in patterns { has_candidates(pattern, evidence) }
 
-    proposal = propose(seed.affix, evidence, grouping) else continue
-
-    // Accepting a pattern seldom makes another one better, so a seed only has to be tried again
-    // when it reaches the top. It's tried again after it succeeds too, since it may have more.
-    priority = proposal.worth.priority
-    is_best = seed.round == round or seeds.peek() is not some(rival) or rival.priority <= priority
-    spec stale = stale_count(seeds.items(), round)
-    seeds.push(Seed { affix: seed.affix, priority, round }, goes_first)
-    prove stale_count(seeds.items(), round) == stale
-    if not is_best { continue }
-
+    proposal = best_proposal(edit seeds, evidence, grouping) else break
     spec before = grouping
     make_links(proposal.links, edit grouping)
     prove every pattern in patterns { is_shared(pattern, grouping) } by {
       stays_shared(pattern, before, grouping)
     }
 
-    prove 0 <= grouping.partition.group_count() < before.partition.group_count()
     pattern = pattern_of(proposal, evidence)
     proof is_shared_once_linked(proposal, pattern, evidence, before, grouping)
     record(edit patterns, pattern, proof_only(grouping))
-    round += 1
   }
 
   patterns
+}
+
+// Accepting a pattern seldom makes another one better, so a seed only has to be tried again when it
+// reaches the top. One that has no pattern left is dropped. The winner stays, since it may have
+// more.
+fn best_proposal(edit seeds: Heap<Seed>, evidence: Evidence, grouping: Grouping) -> Proposal? {
+  proved require evidence.is_about(grouping) and are_candidates(seeds.items(), evidence)
+
+  claim are_candidates(seeds.items(), evidence)
+  claim if result is some(proposal) { proposal.is_sound(evidence, grouping) }
+
+  var set_aside = List<Seed>(), best: (Seed, Proposal)? = none
+  while seeds.pop(goes_first) is some(seed) {
+    decreases seeds.size
+    invariant are_candidates(seeds.items(), evidence) and are_candidates(set_aside, evidence)
+    invariant if best is some((_, leading)) { leading.is_sound(evidence, grouping) }
+
+    leader = best?.0
+    if leader is some(rival) and goes_first(rival, seed) {
+      set_aside.push(seed)
+      break
+    }
+
+    proposal = propose(seed.affix, evidence, grouping) else continue
+    tried = Seed { affix: seed.affix, priority: proposal.worth.priority }
+    set_aside.push(tried)
+    is_best = is_no_better(leader, tried) and is_no_better(seeds.peek(), tried)
+    if is_best or leader is not some(rival) or goes_first(tried, rival) { best = (tried, proposal) }
+    if is_best { break }
+  }
+
+  for seed in set_aside {
+    invariant are_candidates(seeds.items(), evidence)
+
+    seeds.push(seed, goes_first)
+  }
+
+  (_, proposal) = try take best
+  proposal
+}
+
+fn is_no_better(rival: Seed?, seed: Seed) -> Bool {
+  rival is not some(other) or other.priority <= seed.priority
 }
 
 fn make_links(links: Map<Text, Link>, edit grouping: Grouping) {
