@@ -26,3 +26,13 @@ test "a common word isn't an affix" {
   expect found(words) == ["-name 2: file host", "- 5: file host"]
   expect found("{words} name") == ["- 5: file host"]
 }
+
+test "an affix's uses are those of its words" {
+  expect found("file filename filename host hostname name name name")
+    == ["-name 2: file host", "- 5: file host"]
+}
+
+test "a word of three letters can be part of a compound, and one of two can't" {
+  expect found("file fileset host hostset set set set") == ["- 5: file host"]
+  expect found("дом домик стол столик ик ик ик") == ["-ик 2: дом стол", "- 4: дом стол"]
+}

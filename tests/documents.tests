@@ -36,6 +36,26 @@ test "a document's words can be counted as it's added" {
   expect Model.learn(corpus).family("walk")?.words == ["walked", "walk", "walking", "walks"]
 }
 
+test "documents that are counted separate lookalikes too" {
+  var corpus = corpus_of(english())
+  for _ in 0..100 {
+    corpus.add_document(["new", "garden"])
+    corpus.add_document(["news", "king"])
+  }
+
+  expect Model.learn(corpus).lookalikes == [("new", "news")]
+}
+
+test "lookalikes are listed in order" {
+  var corpus = corpus_of(english())
+  for word in ["walks", "walked", "walk", "new", "news"] {
+    for _ in 0..100 { corpus.add_occurrences([word]) }
+  }
+
+  expect Model.learn(corpus).lookalikes
+    == [("new", "news"), ("walk", "walked"), ("walk", "walks"), ("walked", "walks")]
+}
+
 test "two forms that never meet stay together if each goes with a third" {
   var corpus = with_documents(100)
   for _ in 0..100 {

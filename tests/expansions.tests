@@ -25,6 +25,16 @@ test "a new form of a known word expands to that word's family" {
   expect model.expand("explain").words == ["explain", "explains"]
 }
 
+test "a new word that could join two families joins the likelier" {
+  plurals = inflected("countr famil librar memor", "_y _ies")
+  expect Model.learn(corpus_of("{english()} {plurals} flurry")).expand("flurries").words
+    == ["flurries", "flurry"]
+
+  // This one shares two more letters.
+  model = Model.learn(corpus_of("{english()} {plurals} flurry flurrie"))
+  expect model.expand("flurries") == Expansion { words: ["flurries", "flurrie"], basis: :inferred }
+}
+
 test "a new stem gets only the forms that are usual for its affix" {
   model = Model.learn(corpus_of(english()))
 

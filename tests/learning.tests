@@ -54,6 +54,12 @@ test "a short stem isn't trusted with a pattern that seldom holds" {
   expect relatives(Model.learn(corpus, Options { caution: 1 }), "car") == "car card"
 }
 
+test "a pattern has to repay its list of stems as many times over as the caution says" {
+  corpus = corpus_of(inflected("abc def ghi jkl", "_ _s"))
+  expect Model.learn(corpus, Options { caution: 2 }).patterns.size == 1
+  expect Model.learn(corpus, Options { caution: 100 }).patterns.is_empty()
+}
+
 test "an affix can be as long as was asked for, and no longer" {
   corpus = corpus_of(inflected("garden window table river", "_ _ssímos"))
   expect Model.learn(corpus, Options { max_affix_size: 5 }).patterns.is_empty()
@@ -76,6 +82,20 @@ test "prefixes and suffixes combine" {
   model = Model.learn(corpus, Options { sides: :both })
   expect relatives(model, "baca") == "baca bacakan dibaca dibacakan"
   expect model.pieces("dibacakan") == Pieces { prefix: "di", stem: "baca", suffix: "kan" }
+}
+
+test "a prefix and a suffix don't wear a stem down below its shortest size" {
+  // Each long word has a relative without its first letter, and one without its last.
+  corpus = corpus_of(inflected("бв гд жз кл мн пр ст фх", "а_о а_ _о"))
+  loose = Model.learn(corpus, Options { sides: :both, min_stem_size: 2, caution: 1 })
+  expect relatives(loose, "абво") == "абв абво бво" and loose.pieces("абво").stem == "бв"
+
+  strict = Model.learn(corpus, Options { sides: :both, min_stem_size: 3, caution: 1 })
+  expect strict.family("абво")?.words.size == 2
+
+  // The second pattern mirrors the first, but has only two letters of each stem left to save.
+  [first, second] = loose.patterns else panic("there's a pattern for each side")
+  expect second.saved_bits < first.saved_bits - 8.0
 }
 
 test "other scripts are cut between their letters" {

@@ -42,6 +42,7 @@ test "each pattern has enough stems, saves bits and makes real relatives" (trial
 test "a family is held together by its own patterns and nothing else" (trial: Trial) {
   model = trial.language().learn(trial.options())
   for family in model.families {
+    expect Set.of(family.patterns).size == family.patterns.size
     links = family.patterns.flat_map(at => {
       model.patterns[at].stems.map(stem => words_made(model.patterns[at], stem))
     })
@@ -84,7 +85,7 @@ test "the order of the input doesn't matter" (trial: Trial) {
 
   shuffled = language.learn(trial.options())
   expect shuffled.families == model.families and shuffled.patterns == model.patterns
-  expect shuffled.lookalikes == model.lookalikes
+  expect shuffled.lookalikes == model.lookalikes and model.lookalikes.is_sorted()
   for word in all_forms() {
     expect shuffled.expand(word) == model.expand(word)
       and shuffled.pieces(word) == model.pieces(word)

@@ -1,0 +1,58 @@
+import /tests/languages { Trial }
+
+import ./bits { Spelling }
+import ./candidates { Candidates }
+import ./cuts { pieces_of }
+import ./partition { Partition }
+import ./vocabulary { Vocabulary }
+
+// Keeps every seed in one list, and tries the first again until it's still the best.
+fn plain_patterns(evidence: Evidence, edit grouping: Grouping) -> List<Pattern> {
+  var seeds = List.filled_by(evidence.candidates.affixes.size, affix => (F64.infinity(), affix))
+  var accepted = List<Pattern>()
+  while seeds.find_min_by(((priority, affix)) => (-priority, affix)) is some(first) {
+    (_, affix) = seeds.remove(first)
+    proposal = propose(affix, evidence, grouping) else continue
+    if seeds.all(((priority, _)) => priority <= proposal.worth.priority) {
+      for _, link in proposal.links { grouping.unite(link.anchors) }
+      accepted.push(pattern_of(proposal, evidence))
+    }
+
+    seeds.push((proposal.worth.priority, affix))
+  }
+
+  accepted.group_by(pattern => (pattern.side, copy pattern.affixes)).map((_, repeats) => Pattern {
+    ..repeats[0],
+    stems: Set.of(repeats.flat_map(pattern => pattern.stems.keys())),
+    saved_bits: repeats.sum(pattern => pattern.saved_bits),
+  })
+}
+
+fn Trial.start(self) -> (Vocabulary, Evidence, Grouping) {
+  options = @options()
+  vocabulary = Vocabulary(Map.of_pairs(@language().counts), options.min_count)
+  candidates = Candidates(vocabulary, options)
+  evidence = Evidence { candidates, spelling: Spelling(vocabulary.words), options }
+  (vocabulary, evidence, Grouping(vocabulary, Partition(vocabulary.words.size)))
+}
+
+test "the search accepts the same patterns as a plain one" (trial: Trial) {
+  (_, evidence, start) = trial.start()
+  var grouping = copy start, plain = copy start
+  expect find_patterns(evidence, edit grouping) == plain_patterns(evidence, edit plain)
+  expect grouping.partition == plain.partition and grouping.stems == plain.stems
+}
+
+test "a link takes credit only for the stem that its families have in common" (trial: Trial) {
+  (vocabulary, evidence, start) = trial.start()
+  var grouping = copy start
+  for seed in 0..evidence.candidates.affixes.size {
+    proposal = propose(seed, evidence, grouping) else continue
+    make_links(proposal.links, edit grouping)
+    for _, link in proposal.links {
+      word = link.anchors[0].word
+      stem = pieces_of(vocabulary.words.key_at(word), grouping.stems[word]).stem
+      expect link.bits == evidence.spelling.stem_bits(stem)
+    }
+  }
+}
