@@ -45,10 +45,8 @@ pub type Model {
   analogies: Analogies,
   separated_words: Set<Text>,
 }
-  // Words that the caller separated never share a family.
-  claim every (first, second) in @separations {
-    every family in @families { not (family.words.has(first) and family.words.has(second)) }
-  }
+  // Words that the caller or the documents separated never share a family.
+  claim are_apart(@separations, @families) and are_apart(@lookalikes, @families)
 
   claim every (first, second) in @separations {
     first != second and @separated_words.has(first) and @separated_words.has(second)
@@ -65,6 +63,12 @@ pub type Model {
 
   // A pattern's stems share it: each makes a word with each of its affixes, all in one family.
   claim every pattern in @patterns { is_followed(pattern, @families) }
+
+spec fn are_apart(pairs: [(Text, Text)], families: [Family]) -> Bool {
+  every (first, second) in pairs {
+    every family in families { not (family.words.has(first) and family.words.has(second)) }
+  }
+}
 
 // Learns families and patterns from a corpus. The model doesn't change if the corpus does later.
 pub fn Model.learn(corpus: Corpus, options: Options = Options {}) -> Model {
@@ -83,18 +87,16 @@ pub fn Model.learn(corpus: Corpus, options: Options = Options {}) -> Model {
   evidence = Evidence { candidates, spelling: Spelling(vocabulary.words), options }
   lookalikes = corpus.occurrences.lookalikes(vocabulary, evidence)
 
-  var grouping = Grouping(vocabulary, separated(vocabulary, corpus.separations + lookalikes))
+  pairs = corpus.separations + lookalikes
+  var grouping = Grouping(vocabulary, separated(vocabulary, pairs))
   patterns = find_patterns(evidence, edit grouping)
-
-  prove every (first, second) in corpus.separations {
+  prove every (first, second) in pairs {
     is_kept_apart(first, second, vocabulary, grouping.partition.apart)
   }
 
   var families = families_of(vocabulary, grouping)
-  prove every (first, second) in corpus.separations {
-    every family in families { not (family.words.has(first) and family.words.has(second)) }
-  }
-
+  prove are_apart(pairs, families)
+  prove are_apart(corpus.separations, families) and are_apart(lookalikes, families)
   prove every pattern in patterns { is_followed(pattern, families) } by {
     shared_is_followed(pattern, grouping, families)
   }
@@ -156,7 +158,12 @@ fn words_in(pairs: [(Text, Text)]) -> Set<Text> {
 }
 
 // Returns the family of a word that was learned from, or none for any other word.
-pub fn Model.family(self, word: Str) -> read Family? { @families[try @family_of.get(word)] }
+pub fn Model.family(self, word: Str) -> read Family? {
+  claim (result is not none) == any family in @families { family.words.has(word) }
+  claim if result is some(family) { family.words.has(word) and @families.has(family) }
+
+  @families[try @family_of.get(word)]
+}
 
 // Cuts a word around its family's stem. A word that wasn't learned from is cut by the pattern that
 // its expansion comes from, and is all stem if there's none.
@@ -173,6 +180,7 @@ pub fn Model.pieces(self, word: Str) -> Pieces {
 pub fn Model.expand(self, word: Str) -> Expansion {
   claim result.words.first() == word
   claim has_no_repeats(result.words)
+  claim (result.basis is :learned) == (@family(word) is not none)
   claim if @family(word) is some(family) {
     every other: Text { result.words.has(other) == family.words.has(other) }
   }
@@ -203,7 +211,7 @@ fn expansion(word: Str, relatives: [Text], basis: Basis) -> Expansion {
 data Reading { basis: Basis, stem: Span, relatives: List<Text> = [] }
 
 fn Model.read_unseen(self, word: Str) -> Reading {
-  claim result.stem.fits(word)
+  claim result.stem.fits(word) and result.basis is not :learned
   claim has_no_repeats(result.relatives)
   claim every (first, second) in @separations {
     not (result.relatives.has(first) and result.relatives.has(second))
