@@ -22,7 +22,7 @@ pub type Corpus {
   internal readonly counts: Map<Text, Int> = Map(),
   internal readonly occurrences: Occurrences = Occurrences(),
   internal readonly separations: List<(Text, Text)> = [],
-  // Keeping this within an Int means that no sum of counts can overflow later.
+  // Keeping this within an Int means that no word's count can overflow.
   total: Int = 0,
 }
   claim every (first, second) in @separations { first != second }

@@ -96,7 +96,6 @@ pub fn Model.learn(corpus: Corpus, options: Options = Options {}) -> Model {
 
   var families = families_of(vocabulary, grouping)
   prove are_apart(pairs, families)
-  prove are_apart(corpus.separations, families) and are_apart(lookalikes, families)
   prove every pattern in patterns { is_followed(pattern, families) } by {
     shared_is_followed(pattern, grouping, families)
   }

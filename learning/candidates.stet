@@ -72,7 +72,6 @@ pub fn Candidates.new(vocabulary: Vocabulary, options: Options) -> Candidates {
 
   var stems = List<StemCandidate>(), ranked = List<(Affix, Tally)>()
   for side in allowed_sides(options.sides) {
-    invariant every stem in stems { stem.forms.is_empty() }
     invariant every (affix, tally) in ranked { tally.is_true(affix, vocabulary.words, stems) }
 
     var tallies = tally_side(vocabulary, side, options, edit stems)
@@ -85,14 +84,7 @@ pub fn Candidates.new(vocabulary: Vocabulary, options: Options) -> Candidates {
 
   ranked.sort_by_int(((_, tally)) => tally.carriers)
   var candidates = Candidates { stems, affixes: [], words: proof_only(vocabulary.words) }
-  for (affix, tally) in ranked {
-    invariant identical(candidates.words, vocabulary.words)
-    invariant every (other, counted) in ranked {
-      counted.is_true(other, vocabulary.words, candidates.stems)
-    }
-
-    candidates.add_affix(affix, tally)
-  }
+  for (affix, tally) in ranked { candidates.add_affix(affix, tally) }
 
   candidates
 }

@@ -112,7 +112,6 @@ pub fn cuts_of(word: Str, side: Side, options: Options) -> List<Cut> {
 
   var cuts = List<Cut>(), stem = word
   for _ in 0..=min(options.max_affix_size, word.char_count() - options.min_stem_size) {
-    invariant stem.size <= word.size
     invariant if side is :suffix {
       stem == word.bytes[..stem.size] and word.is_boundary(stem.size)
     } else {

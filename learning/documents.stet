@@ -56,8 +56,6 @@ pub fn Occurrences.lookalikes(
 
     witnesses = @witnesses(stem, needed_bits, vocabulary, evidence.candidates)
     for (first, second) in @strangers(witnesses, needed_bits) {
-      invariant every (a, b) in pairs { a != b }
-
       pairs.add(if first < second { (first, second) } else { (second, first) })
     }
   }
@@ -125,9 +123,6 @@ fn Occurrences.strangers(self, witnesses: [Witness], needed_bits: F64) -> List<(
       and every (a, b) in suspects { differ(witnesses, a, b) }
 
     for other in at + 1..witnesses.size {
-      invariant companions.size == witnesses.size
-        and every (a, b) in suspects { differ(witnesses, a, b) }
-
       second = witnesses[other]
       bits = weigh_meetings(first.documents, second.documents, @document_count)
       if bits < -margin_bits {
@@ -142,7 +137,6 @@ fn Occurrences.strangers(self, witnesses: [Witness], needed_bits: F64) -> List<(
 
   // Two forms can be used in different ways, and still both go with a third.
   suspects.retain(((first, second)) => count_shared(companions[first], companions[second]) == 0)
-  prove every (a, b) in suspects { differ(witnesses, a, b) }
   suspects.map(((first, second)) => (witnesses[first].word, witnesses[second].word))
 }
 

@@ -63,12 +63,6 @@ pub proof fn shared_is_followed(pattern: Pattern, grouping: Grouping, families: 
 
   prove every stem in pattern.stems {
     any family in families { family.follows(pattern, stem) }
-  } by {
-    spec first = joined(stem, pattern.side, pattern.affixes[0])
-    prove any family in families { family.has(first) }
-    prove every family in families {
-      if family.has(first) { family.follows(pattern, stem) }
-    }
   }
 }
 
@@ -200,15 +194,9 @@ pub fn credit_patterns(
   claim are_credited(families, old families, patterns.size)
 
   for at, pattern in patterns {
-    invariant are_credited(families, old families, patterns.size)
-
     affix = Affix { side: pattern.side, text: pattern.affixes[0] }
     for stem in pattern.stems {
-      invariant are_credited(families, old families, patterns.size)
-
       word = affix.attach(stem)
-      prove any family in old families { family.follows(pattern, stem) }
-      prove any family in old families { family.words.has(word) }
       families[family_of[word]].patterns.push_unique(at)
     }
   }

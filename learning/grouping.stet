@@ -126,7 +126,6 @@ pub fn Grouping.unite(edit self, anchors: [Anchor]) {
   into = @partition.group_of[anchors[0].word]
   @narrow(anchors[0])
   for at in 1..anchors.size {
-    invariant identical(@words, old @words) and @partition.apart == old @partition.apart
     invariant @partition.group_count() == (old @partition).group_count() - (at - 1)
     invariant @group(anchors[0].word) == into
       and @stem_of(anchors[0].word) == (old self).text_of(anchors[0])

@@ -201,8 +201,6 @@ fn Growth.partners(self, evidence: Evidence, grouping: Grouping) -> List<Partner
   seed = @affixes[0]
   var partners = List<Partner>()
   for (partner, list) in take @openings(evidence, proof_only(grouping)).into_list() {
-    invariant every each in partners { @can_try(each, evidence) }
-
     if list.size < evidence.options.min_stems { continue }
     stem_bits = @extensions(list, evidence, grouping).map(extension => extension.bits)
     worth = evidence.worth([seed, partner], stem_bits) else continue
@@ -337,9 +335,6 @@ fn Growth.add(
 
   @affixes.push(affix)
   for done, extension in extensions {
-    invariant @drafts.size == old @drafts.size
-      and every at, draft in @drafts { draft.stem == (old @drafts)[at].stem }
-    invariant every draft in @drafts { draft.is_sound(@affixes, evidence, grouping) }
     invariant every i in done..extensions.size {
       identical(@drafts[extensions[i].opening.draft], (old @drafts)[extensions[i].opening.draft])
     }

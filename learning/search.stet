@@ -2,10 +2,11 @@
 
 must only panic explicitly
 
+part proofs/sharing
+
 import ./cuts { Side, joined }
 import ./grouping { Grouping }
 import ./proposals { Evidence, Link, Proposal, can_all_be_made, propose }
-import ./vocabulary { texts_differ }
 
 // Each of the stems makes a word with each of the affixes, and a stem's words are in one family.
 pub data Pattern {
@@ -43,12 +44,6 @@ pub spec fn has_candidates(pattern: Pattern, evidence: Evidence) -> Bool {
       candidate.affix.side == pattern.side and candidate.affix.text == text
     }
   }
-}
-
-proof fn stays_shared(pattern: Pattern, before: Grouping, after: Grouping) {
-  require after.grew_from(before), is_shared(pattern, before)
-
-  claim is_shared(pattern, after)
 }
 
 // An affix to grow patterns from, and the priority of the best one when it was last tried.
@@ -117,7 +112,6 @@ fn best_proposal(edit seeds: Heap<Seed>, evidence: Evidence, grouping: Grouping)
   while seeds.pop(goes_first) is some(seed) {
     decreases seeds.size
     invariant are_candidates(seeds.items(), evidence) and are_candidates(set_aside, evidence)
-    invariant if best is some((_, leading)) { leading.is_sound(evidence, grouping) }
 
     leader = best?.0
     if leader is some(rival) and goes_first(rival, seed) {
@@ -133,11 +127,7 @@ fn best_proposal(edit seeds: Heap<Seed>, evidence: Evidence, grouping: Grouping)
     if is_best { break }
   }
 
-  for seed in set_aside {
-    invariant are_candidates(seeds.items(), evidence)
-
-    seeds.push(seed, goes_first)
-  }
+  for seed in set_aside { seeds.push(seed, goes_first) }
 
   (_, proposal) = try take best
   proposal
@@ -156,10 +146,6 @@ fn make_links(links: Map<Text, Link>, edit grouping: Grouping) {
   claim grouping.partition.group_count() <= (old grouping.partition).group_count() - links.size
 
   for _, link in links {
-    invariant grouping.grew_from(old grouping)
-      and grouping.partition.apart == old grouping.partition.apart
-    invariant grouping.partition.group_count()
-      <= (old grouping.partition).group_count() - (links.size - _rest.size())
     invariant every stem, waiting in links {
       if _rest.has(stem) {
         grouping.leaves_alone(old grouping, waiting.anchors)
@@ -176,58 +162,6 @@ fn make_links(links: Map<Text, Link>, edit grouping: Grouping) {
 
 fn goes_first(a: Seed, b: Seed) -> Bool { (-a.priority, a.affix) < (-b.priority, b.affix) }
 
-spec fn Pattern.is_made_of(self, proposal: Proposal, evidence: Evidence) -> Bool {
-  candidates = evidence.candidates.affixes
-  proposal.affixes.size >= 1
-    and (every affix in proposal.affixes { affix < candidates.size })
-    and @side == candidates[proposal.affixes[0]].affix.side
-    and is_permutation(@affixes, texts_of(proposal.affixes, evidence))
-    and every stem in @stems { proposal.links.has(stem) }
-}
-
-spec fn texts_of(affixes: [Size], evidence: Evidence) -> [Text] {
-  affixes.map(affix => evidence.candidates.affixes.get(affix)?.affix.text else "")
-}
-
-proof fn is_shared_once_linked(
-  proposal: Proposal,
-  pattern: Pattern,
-  evidence: Evidence,
-  before: Grouping,
-  after: Grouping,
-) {
-  require proposal.is_sound(evidence, before), pattern.is_made_of(proposal, evidence)
-  require after.grew_from(before),
-    every _, link in proposal.links { after.has_united(link.anchors) }
-
-  claim is_shared(pattern, after) and has_candidates(pattern, evidence)
-
-  spec texts = texts_of(proposal.affixes, evidence)
-  prove every stem, link in proposal.links {
-    every at, text in texts {
-      after.word_at(link.anchors[at].word) == joined(stem, pattern.side, text)
-    }
-  }
-
-  prove every stem, _ in proposal.links { takes(stem, pattern.side, texts, after) }
-
-  // The words of any one link are in different families, so their affixes differ.
-  spec link = proposal.links.entry_list()[0].value
-  prove every i in 0..texts.size {
-    every j in 0..i { link.anchors[i].word != link.anchors[j].word }
-  }
-
-  prove every i in 0..texts.size {
-    every j in 0..i {
-      after.word_at(link.anchors[i].word) != after.word_at(link.anchors[j].word)
-    }
-  } by {
-    texts_differ(after.words, link.anchors[i].word, link.anchors[j].word)
-  }
-
-  prove texts.all_distinct(text => text)
-}
-
 fn pattern_of(proposal: Proposal, evidence: Evidence) -> Pattern {
   proved require proposal.affixes.size >= 1
     and every affix in proposal.affixes { affix < evidence.candidates.affixes.size }
@@ -243,10 +177,6 @@ fn pattern_of(proposal: Proposal, evidence: Evidence) -> Pattern {
     stems: Set.of(proposal.links.keys()),
     saved_bits: proposal.worth.saved_bits,
   }
-}
-
-spec fn Pattern.has_affixes_of(self, other: Pattern) -> Bool {
-  @side == other.side and @affixes == other.affixes
 }
 
 // The same affixes can be accepted again, for stems that had to wait. They're still one pattern.

@@ -28,9 +28,3 @@ pub fn Vocabulary.count_of(self, word: Str) -> Int {
 pub spec fn text_at(words: Set<Text>, position: Int) -> [u8] {
   if 0 <= position < words.size { words.items()[position].key } else { [] }
 }
-
-pub proof fn texts_differ(words: Set<Text>, first: Int, second: Int) {
-  require 0 <= first < words.size, 0 <= second < words.size, first != second
-
-  claim text_at(words, first) != text_at(words, second)
-}

@@ -1,0 +1,61 @@
+// Why a pattern's stems share it once its links are made, and go on sharing it.
+
+part of search
+
+proof fn stays_shared(pattern: Pattern, before: Grouping, after: Grouping) {
+  require after.grew_from(before), is_shared(pattern, before)
+
+  claim is_shared(pattern, after)
+}
+
+spec fn Pattern.is_made_of(self, proposal: Proposal, evidence: Evidence) -> Bool {
+  candidates = evidence.candidates.affixes
+  proposal.affixes.size >= 1
+    and (every affix in proposal.affixes { affix < candidates.size })
+    and @side == candidates[proposal.affixes[0]].affix.side
+    and is_permutation(@affixes, texts_of(proposal.affixes, evidence))
+    and every stem in @stems { proposal.links.has(stem) }
+}
+
+spec fn texts_of(affixes: [Size], evidence: Evidence) -> [Text] {
+  affixes.map(affix => evidence.candidates.affixes.get(affix)?.affix.text else "")
+}
+
+proof fn is_shared_once_linked(
+  proposal: Proposal,
+  pattern: Pattern,
+  evidence: Evidence,
+  before: Grouping,
+  after: Grouping,
+) {
+  require proposal.is_sound(evidence, before), pattern.is_made_of(proposal, evidence)
+  require after.grew_from(before),
+    every _, link in proposal.links { after.has_united(link.anchors) }
+
+  claim is_shared(pattern, after) and has_candidates(pattern, evidence)
+
+  spec texts = texts_of(proposal.affixes, evidence)
+  prove every stem, link in proposal.links {
+    every at, text in texts {
+      after.word_at(link.anchors[at].word) == joined(stem, pattern.side, text)
+    }
+  }
+
+  prove every stem, _ in proposal.links { takes(stem, pattern.side, texts, after) }
+
+  // The words of any one link are in different families, so their affixes differ.
+  spec link = proposal.links.entry_list()[0].value
+  prove every i in 0..texts.size {
+    every j in 0..i { link.anchors[i].word != link.anchors[j].word }
+  }
+
+  prove every i in 0..texts.size {
+    every j in 0..i {
+      after.word_at(link.anchors[i].word) != after.word_at(link.anchors[j].word)
+    }
+  }
+}
+
+spec fn Pattern.has_affixes_of(self, other: Pattern) -> Bool {
+  @side == other.side and @affixes == other.affixes
+}
