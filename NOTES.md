@@ -3,16 +3,19 @@
 ## Open questions
 - The spec doesn't say which end of a word affixes are on. Only suffixes are learned unless the caller asks for prefixes, because in most languages that were tried a prefix changes the meaning (lock, unlock).
 - It doesn't say how many stems are "enough". That's an option, and 4 by default.
+- It doesn't say when a pattern has to shorten the description. That's judged as the pattern is accepted, by the learner's estimate, and isn't judged again after later patterns.
 - It doesn't ask for a model to be saved, so a program learns again each time that it starts.
 
 ## Rules that must always hold
 1. A word's pieces join back into exactly that word, whether or not it was in my list.
-2. A pattern is accepted only if at least as many different stems share it as I asked for.
+2. A pattern is accepted only if at least as many different stems share it as I asked for: each makes a word of my list with each of its affixes.
 3. A pattern is kept only if it shortens the description of my vocabulary.
 4. Two words that I separated are never in one family, or in one expansion.
-5. Every expansion includes the word that I asked about.
+5. Every expansion includes the word that I asked about, and repeats no word.
 6. Every word that was learned from is in exactly one family.
 7. The same words, documents and separations give the same result, in whatever order I add them.
+8. A word, a document or a separation that's refused changes nothing.
+9. Learning and looking up always end, and no input makes them panic unless there's no room for it.
 
 ## Other rules
 - A word with a count of 0 is accepted, and treated as never seen.

@@ -98,19 +98,48 @@ derived words apart, which counts against the first row.
 | Snowball's relatives that we find | 90% | 79% | 88% | 92% | 75% | 76% | 69% |
 
 Each of those took about a tenth of a second or less, and all 88,000 words together half a second.
-A million made-up words took 20 seconds and 600 MB.
+A million made-up words took 20 seconds and 600 MB. With documents, every two common forms of a stem
+are weighed against each other, so the time grows at least with the square of a stem's endings. Four
+stems with 196 endings each, in 4,000 documents, took 0.3 seconds.
 
 ## What's proved
 
-These hold for every call that returns:
-- A word's pieces join back into exactly that word, whether or not it was learned from.
-- Every pattern has at least `min_stems` different stems, and an estimated saving above zero.
-- Separated words never share a family or an expansion. The one function that merges families also
-  checks this on every call, and would panic sooner than break it.
-- Every expansion starts with the word that was asked about. A learned word's has exactly its family.
-- A word is in a family exactly when its count reaches `min_count`, and it's never in two.
+For every corpus, every option and every word that's asked about:
+- A word's pieces join back into exactly that word, whether or not it was learned from. A learned
+  word's pieces have its family's stem.
+- Every pattern has two or more different affixes, and at least `min_stems` different stems. Each
+  stem makes a learned word with each of the affixes, and those words are all in one family.
+- The learner's own figure for what a pattern saves is above zero. Whether that figure is right is
+  only tested.
+- Separated words never share a family or an expansion. The pairs in `model.lookalikes` never share
+  a family.
+- Every expansion starts with the word that was asked about, and repeats no word. A learned word's
+  has exactly its family, and only a learned word's has the basis `learned`.
+- A word is in a family exactly when its count reaches `min_count`. It's in only one, and only once.
+- A corpus refuses a call exactly for the reasons above, and a refused call changes nothing. An
+  accepted word or document adds just its own uses to the counts, and no call loses a separation.
+- Every call ends, and no index, cut or sum in the package's own code can panic, apart from four
+  counters that would have to pass 2^56.
 
-The rest is only tested, on examples, on generated languages and on one of 100,000 words: that good
-families are found at all, that a pattern's stems really take its affixes, the estimate of bits, the
-use of documents, which relatives a new word gets, that the order of the input doesn't matter, and
-that learning ends without a panic. Many indexes are checked at run time.
+The last proof doesn't cover running out of memory, or a panic inside the standard library, such as
+a map that's given 2^32 entries. Nor does it say how long a call takes. `stet add` lists the four
+counters as guards. A program's first `stet prove` also checks the claims that rule out the other
+guards, which takes about a minute.
+
+None of the rules relies on a check at run time. But a learner that found no patterns would keep
+them all, so the rest is left to tests.
+
+## What's only tested
+
+- **That a pattern shortens the description.** tests/description.tests measures the description with
+  and without each pattern, using none of the learner's code. On made-up languages each pattern saves
+  at least the learner's figure, and still saves something once all the others are accepted. The
+  measure counts ideal bits for spelled words and for patterns. It isn't the size of an encoded file.
+- **That good families are found,** on examples and on a made-up language of 100,000 words. The order
+  in which patterns are accepted is compared with a plain version of the search.
+- **That a family is held together by its own patterns,** and that stems and affixes keep to
+  `sides`, `min_stem_size` and `max_affix_size`.
+- **Which words the documents keep apart,** on examples and against a plain version.
+- **Which relatives a new word gets,** and the order of a family's words.
+- **That the order of the input doesn't matter.**
+- **Speed with many documents.** test/crowded.stet fails if its 4,000 documents take 5 seconds.
