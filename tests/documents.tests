@@ -65,3 +65,14 @@ test "two forms that never meet stay together if each goes with a third" {
 
   expect Model.learn(corpus).lookalikes == [("new", "news")]
 }
+
+test "short messages don't split forms that they have no room to bring together" {
+  var corpus = corpus_of(english())
+  for _ in 0..100 {
+    corpus.add_occurrences(["cannot", "print", "file"])
+    corpus.add_occurrences(["nothing", "was", "printed"])
+    corpus.add_occurrences(["prints", "the", "version"])
+  }
+
+  expect relatives(Model.learn(corpus), "print") == "print printed printing prints"
+}
