@@ -1,6 +1,6 @@
 import wordfamilies { Corpus, Model }
 
-import ./samples { corpus_of, english, relatives }
+import ./samples { add_copies, corpus_of, english, padded, relatives }
 
 // "new" and "news" never meet, while "river" and "rivers" often do.
 fn with_documents(rounds: Int) -> Corpus {
@@ -75,4 +75,41 @@ test "short messages don't split forms that they have no room to bring together"
   }
 
   expect relatives(Model.learn(corpus), "print") == "print printed printing prints"
+}
+
+type UpTo200 = Int where 1 <= it <= 200
+
+// Documents of one size, anywhere from a query to a page. Each word of a pair is in `count`.
+data Batch { size: UpTo200, count: UpTo200 }
+
+fn Batch.add_to(self, edit corpus: Corpus, first: Str, second: Str, meetings: Int) {
+  add_copies(edit corpus, meetings, padded([first, second], @size))
+  add_copies(edit corpus, @count - meetings, padded([first], @size))
+  add_copies(edit corpus, @count - meetings, padded([second], @size))
+  add_copies(edit corpus, 20 * @count, ["about", "others"])
+}
+
+test "forms that meet as often as real ones do stay together, in documents of any size" (
+  batches: [Batch; 2],
+) {
+  var corpus = corpus_of(english())
+  for batch in batches {
+    // In Spanish and Russian messages, about 1 in 500 of the words beside a form is its relative.
+    // They meet more often than that in English and Finnish ones.
+    meetings = batch.count * (batch.size - 1) / 500
+    batch.add_to(edit corpus, "river", "rivers", meetings)
+  }
+
+  expect relatives(Model.learn(corpus), "river") == "river rivers"
+}
+
+test "words that never meet in long documents are split, whatever other ones they're in" (
+  batch: Batch,
+) {
+  var corpus = corpus_of(english())
+  for each in [Batch { size: 200, count: 100 }, batch] {
+    each.add_to(edit corpus, "new", "news", meetings: 0)
+  }
+
+  expect Model.learn(corpus).lookalikes == [("new", "news")]
 }

@@ -24,6 +24,16 @@ pub fn english() -> Text {
   "{verbs} {silent_e} {nouns} the and glass king thing"
 }
 
+// Returns a document that has these words, and enough numbers beside them to reach a size.
+pub fn padded(words: [Str], size: Size) -> List<Text> {
+  List.filled_by(max(size, words.size), at => if at < words.size { words[at] } else { "{at}" })
+}
+
+pub fn add_copies(edit corpus: Corpus, copies: Int, document: [Text]) {
+  words = document.map(word => word[..])
+  for _ in 0..copies { corpus.add_occurrences(words) }
+}
+
 // Returns a word's family in sorted order.
 pub fn relatives(model: Model, word: Str) -> Text {
   family = model.family(word) else return ""
