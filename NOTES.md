@@ -25,7 +25,7 @@
 - Words are cut between code points, so a vowel sign or a combining accent can be an affix.
 - Two families can have the same stem, so a stem isn't a key for a family.
 - A pattern lists the stems that it was used for. A stem that takes a larger pattern isn't listed again under a smaller one, and doesn't count toward that one's `min_stems`.
-- Documents only ever keep words apart, and do nothing for a word that's in just a few. Empty documents are ignored.
+- Documents only ever keep words apart, and do nothing for a word that's in just a few. One with fewer than two different words is ignored, though `add_document` still counts its words.
 - A new word is linked to at most one family, and doesn't become part of it. Its pieces come from the pattern that linked it, so its stem may differ from the family's.
 - A separated word that wasn't learned from expands only to itself, and is never offered as a guess.
 - Guessed forms have no counts, so their order means nothing.

@@ -83,7 +83,9 @@ stems is then spelled once and not four times. The learner accepts the most usef
 repeats until none saves anything. A later pattern can unite whole families, if they still have a
 stem in common. A short stem saves little, so only a pattern that usually holds can claim it, and
 that's what keeps "car" from "card". Documents keep apart two common words that meet no more often
-than chance would have it, such as "port" and "portion".
+than chance would have it, such as "port" and "portion". A document counts in full if a word has 128
+others beside it, and a shorter one counts in proportion, since even true relatives seldom meet in a
+title or a message. So pass whole pages if you have them, with all of their words.
 
 It only sees spelling. So it misses "went" for "go", and can join "university" to "universe".
 Use `separate` for the mistakes that matter to you.
@@ -118,11 +120,11 @@ For every corpus, every option and every word that's asked about:
 - A word is in a family exactly when its count reaches `min_count`. It's in only one, and only once.
 - A corpus refuses a call exactly for the reasons above, and a refused call changes nothing. An
   accepted word or document adds just its own uses to the counts, and no call loses a separation.
-- Every call ends, and no index, cut or sum in the package's own code can panic, apart from four
+- Every call ends, and no index, cut or sum in the package's own code can panic, apart from three
   counters that would have to pass 2^56.
 
 The last proof doesn't cover running out of memory, or a panic inside the standard library, such as
-a map that's given 2^32 entries. Nor does it say how long a call takes. `stet add` lists the four
+a map that's given 2^32 entries. Nor does it say how long a call takes. `stet add` lists the three
 counters as guards. A program's first `stet prove` also checks the claims that rule out the other
 guards, which takes about a minute.
 

@@ -2,7 +2,7 @@
 //
 // Forms of one word tend to turn up in the same documents. So two words are lookalikes if they meet
 // no more often than chance would have it, in enough documents to outweigh their common stem,
-// and no other form of that stem goes with both.
+// and no other common form of that stem goes with both.
 
 must only panic explicitly
 
@@ -10,9 +10,13 @@ import ./candidates { Candidates, StemCandidate }
 import ./proposals { Evidence }
 import ./vocabulary { Vocabulary }
 
-// A word is expected to bring a true relative into this share of the documents that wouldn't have
-// had the relative by chance.
-const attraction = 0.25
+// A word is expected to bring a true relative into this share of the long documents that wouldn't
+// have had the relative by chance.
+const full_attraction = 0.25
+
+// A document is long if a word has this many others beside it. A shorter one has less room for a
+// relative, and its attraction is less in proportion. Both numbers fit real manuals and messages.
+const full_room = 128
 
 // How much the documents have to outweigh a stem by. Two bits are odds of four to one.
 const margin_bits = 2.0
@@ -21,21 +25,23 @@ const margin_bits = 2.0
 pub type Occurrences {
   // Documents are numbered as they're added, so each list is sorted.
   documents_of: Map<Text, List<Size>> = Map(),
-  document_count: Size = 0,
+  // For each document, how many other words a word has beside it, up to `full_room`.
+  rooms: List<Size> = [],
 }
+  claim every _, documents in @documents_of {
+    every document in documents { document < @rooms.size }
+  }
 
 pub fn Occurrences.new() -> Occurrences { Occurrences {} }
 
 pub fn Occurrences.add_document(edit self, words: [Str]) {
-  // An empty document says nothing about which words go together.
-  if words.is_empty() { return }
+  // It takes two words to say anything about which go together.
+  different = Set.of(words)
+  if different.size < 2 { return }
 
-  for word in words {
-    edit documents = @documents_of.get_or_insert(word, [])
-    if documents.last() != @document_count { documents.push(@document_count) }
-  }
-
-  @document_count += 1
+  document = @rooms.size
+  @rooms.push(min(different.size - 1, full_room))
+  for word in different { @documents_of.get_or_insert(word, []).push(document) }
 }
 
 // Returns the lookalikes among the words that share a stem, in sorted order.
@@ -55,7 +61,7 @@ pub fn Occurrences.lookalikes(
     needed_bits = max(evidence.spelling.stem_bits(stem.text), 0.0) + margin_bits
 
     witnesses = @witnesses(stem, needed_bits, vocabulary, evidence.candidates)
-    for (first, second) in @strangers(witnesses, needed_bits) {
+    for (first, second) in strangers(witnesses, needed_bits, @rooms.size) {
       pairs.add(if first < second { (first, second) } else { (second, first) })
     }
   }
@@ -63,8 +69,11 @@ pub fn Occurrences.lookalikes(
   pairs.keys().sorted()
 }
 
-// A form of a stem, with the first letter of its affix and the documents that it's in.
-data Witness { word: Str, letter: Char?, documents: [Size] }
+// The documents that a word is in, and its mean attraction in them.
+data Presence { documents: [Size], attraction: F64 }
+
+// A form of a stem, with the first letter of its affix.
+data Witness { word: Str, letter: Char?, presence: Presence }
 
 spec fn has_one_letter_each(witnesses: [Witness]) -> Bool {
   every first in witnesses {
@@ -103,14 +112,21 @@ fn Occurrences.witnesses(
   stem.forms.filter_map(form => {
     word = vocabulary.words.key_at(form.word)
     documents = try @documents_of.get(word)
-    if F64(documents.size) * miss_bits() <= needed_bits { return none }
-    Witness { word, letter: candidates.affixes[form.affix].affix.inner_letter(), documents }
+    if F64(documents.size) * miss_bits(full_attraction) <= needed_bits { return none }
+
+    // These are whole numbers, so their sum doesn't depend on the order of the documents.
+    mean_room = documents.sum(document => F64(@rooms[document])) / F64(documents.size)
+    Witness {
+      word,
+      letter: candidates.affixes[form.affix].affix.inner_letter(),
+      presence: Presence { documents, attraction: full_attraction * mean_room / F64(full_room) },
+    }
   })
 }
 
 // Returns the pairs of one stem's forms that have more than `needed_bits` against them, and no
 // go-between. Each pair is weighed only once, since a stem can have hundreds of forms.
-fn Occurrences.strangers(self, witnesses: [Witness], needed_bits: F64) -> List<(Str, Str)> {
+fn strangers(witnesses: [Witness], needed_bits: F64, document_count: Size) -> List<(Str, Str)> {
   claim if has_one_letter_each(witnesses) {
     every (first, second) in result { first != second }
   }
@@ -124,7 +140,7 @@ fn Occurrences.strangers(self, witnesses: [Witness], needed_bits: F64) -> List<(
 
     for other in at + 1..witnesses.size {
       second = witnesses[other]
-      bits = weigh_meetings(first.documents, second.documents, @document_count)
+      bits = weigh_meetings(first.presence, second.presence, document_count)
       if bits < -margin_bits {
         companions[at].push(other)
         companions[other].push(at)
@@ -142,21 +158,27 @@ fn Occurrences.strangers(self, witnesses: [Witness], needed_bits: F64) -> List<(
 
 // Returns the evidence against two words being related: the base-2 logarithm of how much likelier
 // their meetings are by chance than by attraction. It's negative if attraction is likelier.
-fn weigh_meetings(first: [Size], second: [Size], document_count: Size) -> F64 {
-  (rarer, commoner) = if first.size <= second.size { (first, second) } else { (second, first) }
-  meetings = count_shared(rarer, commoner)
+fn weigh_meetings(first: Presence, second: Presence, document_count: Size) -> F64 {
+  (rarer, commoner) = if first.documents.size <= second.documents.size {
+    (first, second)
+  } else {
+    (second, first)
+  }
+
+  meetings = count_shared(rarer.documents, commoner.documents)
+  misses = rarer.documents.size - meetings
 
   // The extra document keeps the chance below 1.
-  chance = F64(commoner.size) / F64(document_count + 1)
-  meeting_bits = ((chance + (1.0 - chance) * attraction) / chance).log2()
-  bits = F64(rarer.size - meetings) * miss_bits() - F64(meetings) * meeting_bits
+  chance = F64(commoner.documents.size) / F64(document_count + 1)
+  meeting_bits = ((chance + (1.0 - chance) * rarer.attraction) / chance).log2()
+  bits = F64(misses) * miss_bits(rarer.attraction) - F64(meetings) * meeting_bits
 
   // Even a weak attraction is no evidence against them.
-  if F64(meetings) > chance * F64(rarer.size) { min(bits, 0.0) } else { bits }
+  if F64(meetings) > chance * F64(rarer.documents.size) { min(bits, 0.0) } else { bits }
 }
 
 // Returns the evidence from each document that has the rarer of two words, and not the other.
-fn miss_bits() -> F64 { -(1.0 - attraction).log2() }
+fn miss_bits(attraction: F64) -> F64 { -(1.0 - attraction).log2() }
 
 // Counts the numbers that are in both of two sorted lists.
 fn count_shared(first: [Size], second: [Size]) -> Int {

@@ -6,19 +6,39 @@ fn numbers(set: Set<u8>) -> List<Size> { set.map(number => Size(number)).sorted(
 
 test "a word is in a document once, however often it's used there" {
   var occurrences = Occurrences.new()
-  occurrences.add_document(["new", "new"])
-  occurrences.add_document([])
+  occurrences.add_document(["new", "old", "new"])
   occurrences.add_document(["news", "new"])
   expect occurrences.documents_of["new"] == [0, 1] and occurrences.documents_of["news"] == [1]
+  expect occurrences.rooms == [1, 1]
+}
+
+test "a document needs two different words" {
+  var occurrences = Occurrences.new()
+  occurrences.add_document("new new".words().list().first_items(each(0, 1, 2)))
+  expect occurrences == Occurrences.new()
 }
 
 fn run(start: Size, size: Size) -> List<Size> { List.filled_by(size, at => start + at) }
 
+// Weighs a word that's in the first 20 of 99 documents against one that's in 50 from `start` on.
+fn weighed(start: Size, attraction: F64 = full_attraction) -> F64 {
+  (rarer, commoner) = (run(0, 20), run(start, 50))
+  weigh_meetings(
+    Presence { documents: rarer, attraction },
+    Presence { documents: commoner, attraction: full_attraction },
+    99,
+  )
+}
+
 test "each miss counts against two words, and meeting more than by chance clears them" {
-  expect (weigh_meetings(run(0, 20), run(20, 50), 99) - 20.0 * F64(4.0 / 3.0).log2()).abs() < 1e-9
-  expect weigh_meetings(run(0, 20), run(10, 50), 99) > 0.0
-  expect weigh_meetings(run(0, 20), run(9, 50), 99) == 0.0
-  expect weigh_meetings(run(0, 20), run(0, 50), 99) < 0.0
+  expect (weighed(20) - 20.0 * F64(4.0 / 3.0).log2()).abs() < 1e-9
+  expect weighed(10) > 0.0
+  expect weighed(9) == 0.0
+  expect weighed(0) < 0.0
+}
+
+test "a miss counts for less where the rarer word has less attraction" {
+  expect (weighed(20, attraction: 0.01) - 20.0 * F64(100.0 / 99.0).log2()).abs() < 1e-9
 }
 
 // Documents are about one of three topics, and a form is in some of the documents of its topics.
@@ -43,12 +63,12 @@ fn plain_strangers(
       has_go_between = witnesses.any(third => {
         third.word != first.word
           and third.word != second.word
-          and weigh_meetings(third.documents, first.documents, document_count) < -2.0
-          and weigh_meetings(third.documents, second.documents, document_count) < -2.0
+          and weigh_meetings(third.presence, first.presence, document_count) < -2.0
+          and weigh_meetings(third.presence, second.presence, document_count) < -2.0
       })
 
       if first.letter != second.letter
-          and weigh_meetings(first.documents, second.documents, document_count) > needed_bits
+          and weigh_meetings(first.presence, second.presence, document_count) > needed_bits
           and not has_go_between {
         pairs.push((first.word, second.word))
       }
@@ -64,10 +84,9 @@ test "weighing each pair once finds the same strangers" (forms: List<DrawnForm>,
   witnesses = List.filled_by(forms.size, at => Witness {
     word: words[at],
     letter: Char("abc"[forms[at].letter]),
-    documents: documents[at],
+    presence: Presence { documents: documents[at], attraction: full_attraction },
   })
 
   needed_bits = F64(2 * needed)
-  expect Occurrences { document_count: 120 }.strangers(witnesses, needed_bits)
-    == plain_strangers(witnesses, needed_bits, 120)
+  expect strangers(witnesses, needed_bits, 120) == plain_strangers(witnesses, needed_bits, 120)
 }

@@ -16,12 +16,15 @@ fn forms_of(stem: Str) -> List<Text> {
   letters.flat_map(first => letters.map(second => "{stem}{first}{second}"))
 }
 
-// Each document draws its words from one of the topics.
+// Each document draws its words from one of the topics, and has enough others to be a long one.
 fn learn(topics: [List<Text>]) -> Model {
   var rng = random.new(1), corpus = Corpus.new()
+  others = List.filled_by(128, at => "{at}")
   for _ in 0..4_000 {
-    words = topics[rng.below(topics.size)]
-    corpus.add_document(List.filled_by(39, _ => words[rng.below(words.size)][..]))
+    topic = topics[rng.below(topics.size)]
+    words = List.filled_by(39, _ => topic[rng.below(topic.size)][..])
+    for word in words { corpus.add_word(word) }
+    corpus.add_occurrences(words + others.map(word => word[..]))
   }
 
   start = Clock.monotonic()

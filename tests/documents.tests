@@ -2,16 +2,15 @@ import wordfamilies { Corpus, Model }
 
 import ./samples { add_copies, corpus_of, english, padded, relatives }
 
+fn page(words: [Str]) -> List<Text> { padded(words, 150) }
+
 // "new" and "news" never meet, while "river" and "rivers" often do.
 fn with_documents(rounds: Int) -> Corpus {
   var corpus = corpus_of(english())
-  for _ in 0..rounds {
-    corpus.add_occurrences(["new", "garden", "table"])
-    corpus.add_occurrences(["news", "king"])
-    corpus.add_occurrences(["river", "rivers"])
-    corpus.add_occurrences(["river", "not_a_word_of_the_corpus"])
-  }
-
+  add_copies(edit corpus, rounds, page(["new", "garden", "table"]))
+  add_copies(edit corpus, rounds, page(["news", "king"]))
+  add_copies(edit corpus, rounds, page(["river", "rivers"]))
+  add_copies(edit corpus, rounds, page(["river", "not_a_word_of_the_corpus"]))
   corpus
 }
 
@@ -38,9 +37,8 @@ test "a document's words can be counted as it's added" {
 
 test "documents that are counted separate lookalikes too" {
   var corpus = corpus_of(english())
-  for _ in 0..100 {
-    corpus.add_document(["new", "garden"])
-    corpus.add_document(["news", "king"])
+  for document in [page(["new", "garden"]), page(["news", "king"])] {
+    for _ in 0..100 { corpus.add_document(document.map(word => word[..])) }
   }
 
   expect Model.learn(corpus).lookalikes == [("new", "news")]
@@ -49,7 +47,7 @@ test "documents that are counted separate lookalikes too" {
 test "lookalikes are listed in order" {
   var corpus = corpus_of(english())
   for word in ["walks", "walked", "walk", "new", "news"] {
-    for _ in 0..100 { corpus.add_occurrences([word]) }
+    add_copies(edit corpus, 100, page([word]))
   }
 
   expect Model.learn(corpus).lookalikes
@@ -58,11 +56,8 @@ test "lookalikes are listed in order" {
 
 test "two forms that never meet stay together if each goes with a third" {
   var corpus = with_documents(100)
-  for _ in 0..100 {
-    corpus.add_occurrences(["walk", "walked"])
-    corpus.add_occurrences(["walk", "walking"])
-  }
-
+  add_copies(edit corpus, 100, page(["walk", "walked"]))
+  add_copies(edit corpus, 100, page(["walk", "walking"]))
   expect Model.learn(corpus).lookalikes == [("new", "news")]
 }
 

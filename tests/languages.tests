@@ -4,6 +4,8 @@
 import random
 import wordfamilies { Corpus, Model, Options, Pattern, Sides }
 
+import ./samples { padded }
+
 const stems: List<Text> = [
   "pas", "pass", "passé", "répa", "sas", "ssss", "жук", "жуки", "x2", "tomb",
 ]
@@ -68,7 +70,7 @@ pub fn Trial.language(self) -> Language {
   // Repeating a few documents makes their words common enough to be judged.
   for _ in 0..rng.below(4) {
     document = List.filled_by(12, _ => pick(edit rng, forms))
-    language.documents.grow_by(60, document)
+    language.documents.grow_by(60, padded(document.map(word => word[..]), rng.below(250)))
   }
 
   language
