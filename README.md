@@ -116,10 +116,12 @@ For every corpus, every option and every word that's asked about:
 - Separated words never share a family or an expansion. The pairs in `model.lookalikes` never share
   a family.
 - Every expansion starts with the word that was asked about, and repeats no word. A learned word's
-  has exactly its family, and only a learned word's has the basis `learned`.
+  has exactly its family, and only a learned word's has the basis `learned`. An `inferred` one adds
+  exactly one family, a `guessed` one has no learned word, and an `unknown` one has only the word.
 - A word is in a family exactly when its count reaches `min_count`. It's in only one, and only once.
 - A corpus refuses a call exactly for the reasons above, and a refused call changes nothing. An
-  accepted word or document adds just its own uses to the counts, and no call loses a separation.
+  accepted word or document adds just its own uses to the counts, and a separation changes none.
+  No call loses a separation, and only `separate` adds one.
 - Every call ends, and no index, cut or sum in the package's own code can panic, apart from three
   counters that would have to pass 2^56.
 

@@ -29,8 +29,9 @@ pub type Corpus {
   claim every _, count in @counts { 0 <= count <= @total }
   claim @total == @counts.values().sum()
 
-  // No call loses a separation.
+  // No call loses a separation, and only `separate` adds one.
   claim every method { (old @separations).is_prefix_of(@separations) }
+  claim every method except [separate] { @separations == old @separations }
 
 pub fn Corpus.new() -> Corpus { Corpus {} }
 
@@ -92,6 +93,7 @@ pub fn Corpus.separate(edit self, first: Str, second: Str) fails Problem {
   claim fails == (first.is_empty() or second.is_empty() or first == second)
   claim if fails { identical(self, old self) }
   claim if succeeds { @separations == old @separations + [(first, second)] }
+  claim identical(self, Corpus { ..old self, separations: @separations })
 
   if first.is_empty() or second.is_empty() { fail :empty_word }
   if first == second { fail :same_word(first) }

@@ -184,6 +184,19 @@ pub fn Model.expand(self, word: Str) -> Expansion {
     every other: Text { result.words.has(other) == family.words.has(other) }
   }
 
+  // A new word brings in one whole family or no learned word at all, as its basis says.
+  claim if result.basis is :inferred {
+    any family in @families { result.words[1..] == family.words }
+  }
+
+  claim if result.basis is :guessed {
+    every family in @families {
+      every other in result.words { not family.words.has(other) }
+    }
+  }
+
+  claim if result.basis is :unknown { result.words.size == 1 }
+
   claim every (first, second) in @separations {
     not (result.words.has(first) and result.words.has(second))
   }
@@ -212,6 +225,10 @@ data Reading { basis: Basis, stem: Span, relatives: List<Text> = [] }
 fn Model.read_unseen(self, word: Str) -> Reading {
   claim result.stem.fits(word) and result.basis is not :learned
   claim has_no_repeats(result.relatives)
+  claim if result.basis is :guessed {
+    every form in result.relatives { not @family_of.has(form) }
+  }
+
   claim every (first, second) in @separations {
     not (result.relatives.has(first) and result.relatives.has(second))
   }
@@ -238,7 +255,8 @@ fn Model.read_unseen(self, word: Str) -> Reading {
 
   // A prefix and a suffix could spell the same form, as "ha" does of "haha".
   relatives = Set.of(forms).keys()
-  prove every form in forms { not @separated_words.has(form) }
-  prove every form in relatives { not @separated_words.has(form) }
+  prove every analogy in analogies { not @family_of.has(analogy.form) }
+  prove every form in forms { not @separated_words.has(form) and not @family_of.has(form) }
+  prove every form in relatives { not @separated_words.has(form) and not @family_of.has(form) }
   Reading { basis: :guessed, stem, relatives }
 }
