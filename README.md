@@ -143,7 +143,9 @@ them all, so the rest is left to tests.
   in which patterns are accepted is compared with a plain version of the search.
 - **That a family is held together by its own patterns,** and that stems and affixes keep to
   `sides`, `min_stem_size` and `max_affix_size`.
-- **Which words the documents keep apart,** on examples and against a plain version.
-- **Which relatives a new word gets,** and the order of a family's words.
+- **Which words the documents keep apart,** on examples and against a plain version. Forms that meet
+  as often as real ones do stay together, in documents of 1 to 200 words.
+- **Which relatives a new word gets,** that half of the words with its affix have each guessed form,
+  and the order of a family's words.
 - **That the order of the input doesn't matter.**
 - **Speed with many documents.** test/crowded.stet fails if its 4,000 documents take 5 seconds.

@@ -76,6 +76,32 @@ test "any word's pieces join, and its expansion has it and no separated pair" (
   }
 }
 
+// Returns the stem of each learned word that has just this prefix and suffix around it.
+fn stems_between(model: Model, prefix: Str, suffix: Str, min_stem_size: Int) -> List<Text> {
+  model.families
+    .flat_map(family => family.words)
+    .filter_map(word => Text(try (try word.strip_prefix(prefix)).strip_suffix(suffix)))
+    .filter(stem => stem.char_count() >= min_stem_size)
+}
+
+test "at least half of the words with a new word's affix have each guessed form" (trial: Trial) {
+  model = trial.language().learn(trial.options())
+  for word in forms_of("zebra") {
+    expansion = model.expand(word)
+    if expansion.basis is not :guessed { continue }
+    expect expansion.words.size >= 2
+
+    pieces = model.pieces(word)
+    stems = stems_between(model, pieces.prefix, pieces.suffix, trial.min_stem_size)
+    for form in expansion.words[1..] {
+      (prefix, after) = form.cut_text(pieces.stem)
+      suffix = after else panic("{form} doesn't have the stem of {word}")
+      having = stems.count(stem => model.family("{prefix}{stem}{suffix}") is not none)
+      expect 2 * having >= stems.size > 0
+    }
+  }
+}
+
 test "the order of the input doesn't matter" (trial: Trial) {
   var language = trial.language(), rng = random.new(trial.seed)
   model = language.learn(trial.options())
