@@ -6,7 +6,7 @@ import ./learning/bits { Spelling }
 import ./learning/candidates { Candidates }
 import ./learning/cuts { Pieces, Span, pieces_of }
 import ./learning/family_list {
-  Family, credit_patterns, families_of, has_no_repeats, index_of, is_followed, is_index,
+  Family, credit_patterns, families_of, has_no_repeats, has_stems, index_of, is_followed, is_index,
   shared_is_followed,
 }
 import ./learning/grouping { Grouping }
@@ -56,7 +56,7 @@ pub type Model {
 
   claim @stems.size == @vocabulary.words.size
     and every at, stem in @stems { stem.fits(text_at(@vocabulary.words, at)) }
-  claim every family in @families { family.has_stems(@vocabulary, @stems) }
+  claim every family in @families { has_stems(family, @vocabulary, @stems) }
   claim every family in @families {
     every at in family.patterns { at < @patterns.size }
   }

@@ -12,11 +12,6 @@ import ./learning/family_list
 import ./learning/options
 import ./learning/search
 import ./model
-import ./learning/vocabulary
-
-pub type Span = cuts.Span
-
-pub type Vocabulary = vocabulary.Vocabulary
 
 pub type Corpus = corpus.Corpus
 pub type Problem = corpus.Problem

@@ -66,10 +66,12 @@ pub proof fn shared_is_followed(pattern: Pattern, grouping: Grouping, families: 
   }
 }
 
-// Whether the family's stem is at each word's span.
-pub spec fn Family.has_stems(self, vocabulary: Vocabulary, stems: [Span]) -> Bool {
-  every word in @words {
-    vocabulary.words.position(word) is some(at) and at < stems.size and stems[at].of(word) == @stem
+// Whether a family's stem is at each word's span.
+pub spec fn has_stems(family: Family, vocabulary: Vocabulary, stems: [Span]) -> Bool {
+  every word in family.words {
+    vocabulary.words.position(word) is some(at)
+      and at < stems.size
+      and stems[at].of(word) == family.stem
   }
 }
 
@@ -88,7 +90,7 @@ pub fn families_of(vocabulary: Vocabulary, grouping: Grouping) -> List<Family> {
   }
 
   claim every family in result { has_no_repeats(family.words) and family.patterns.is_empty() }
-  claim every family in result { family.has_stems(vocabulary, grouping.stems) }
+  claim every family in result { has_stems(family, vocabulary, grouping.stems) }
 
   // Two words are in the same family exactly when they're in the same group.
   claim every i, family in result {
@@ -140,7 +142,7 @@ fn family_from(group: Size, vocabulary: Vocabulary, grouping: Grouping) -> Famil
   }
 
   claim has_no_repeats(result.words) and result.patterns.is_empty()
-  claim result.has_stems(vocabulary, grouping.stems)
+  claim has_stems(result, vocabulary, grouping.stems)
 
   members = grouping.partition.members[group]
   var keys = members.map(word => (-vocabulary.counts[word], word))
