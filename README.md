@@ -80,12 +80,12 @@ An expansion's basis says how far to trust it, so a search can weigh or drop the
 The vocabulary starts as a list in which every word is spelled out. A pattern such as
 `~ ~ed ~ing ~s` costs bits to write down, and more to say which stems take it, but each of those
 stems is then spelled once and not four times. The learner accepts the most useful pattern, and
-repeats until none saves anything. A later pattern can unite whole families, if they still have a
-stem in common. A short stem saves little, so only a pattern that usually holds can claim it, and
-that's what keeps "car" from "card". Documents keep apart two common words that meet no more often
-than chance would have it, such as "port" and "portion". A document counts in full if a word has 128
-others beside it, and a shorter one counts in proportion, since even true relatives seldom meet in a
-title or a message. So pass whole pages if you have them, with all of their words.
+repeats until it finds none that saves anything. A later pattern can unite whole families, if they
+still have a stem in common. A short stem saves little, so only a pattern that usually holds can
+claim it, and that's what keeps "car" from "card". Documents keep apart two common words that meet
+no more often than chance would have it, such as "port" and "portion". A document counts in full if
+a word has 128 others beside it, and a shorter one counts in proportion, since even true relatives
+seldom meet in a title or a message. So pass whole pages if you have them, with all of their words.
 
 It only sees spelling. So it misses "went" for "go", and can join "university" to "universe".
 Use `separate` for the mistakes that matter to you.

@@ -60,6 +60,22 @@ test "a pattern has to repay its list of stems as many times over as the caution
   expect Model.learn(corpus, Options { caution: 100 }).patterns.is_empty()
 }
 
+test "the caution is applied again once a pattern has lost the stems that overlap" {
+  // "care" and "cares" both take -s, but only one of them can be listed.
+  corpus = corpus_of("garden gardens care cares caress")
+  expect Model.learn(corpus, Options { min_stems: 2, caution: 2 }).patterns.size == 1
+  expect Model.learn(corpus, Options { min_stems: 2, caution: 10 }).patterns.is_empty()
+}
+
+test "affixes that all start alike aren't a pattern, even if the longer stem's doesn't pay" {
+  verbs = "{inflected("creat danc smil mov", "_e _ed")} creation dancing smiling movable"
+  expect Model.learn(corpus_of(verbs)).patterns.map(pattern => pattern.affixes) == [["", "d"]]
+
+  // These make -d a poor sign of a relative, and leave -ed a good one.
+  others = inflected(inflected("b c f g l m n p r s t v", "_a _e _i _o"), "_rand _ceid _toad")
+  expect Model.learn(corpus_of("{verbs} {others}")).patterns.is_empty()
+}
+
 test "an affix can be as long as was asked for, and no longer" {
   corpus = corpus_of(inflected("garden window table river", "_ _ssímos"))
   expect Model.learn(corpus, Options { max_affix_size: 5 }).patterns.is_empty()
