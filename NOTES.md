@@ -2,8 +2,10 @@
 
 ## Open questions
 - The spec doesn't say which end of a word affixes are on. Only suffixes are learned unless the caller asks for prefixes, because in most languages that were tried a prefix changes the meaning (lock, unlock).
-- It doesn't say how many stems are "enough". That's an option, and 4 by default.
+- It doesn't say how many stems are "enough". That's an option, and 4 by default. Stems are different if they're spelled differently, even if they end up in one family, as Turkish oluştur and oluşturul do. The alternative is to count families.
 - It doesn't say when a pattern has to shorten the description. That's judged as the pattern is accepted, by the learner's estimate, and isn't judged again after later patterns.
+- It doesn't say how often relatives should meet in documents. They're expected to in a quarter of the long ones, and less in short ones, which fits manuals and messages. Forms that avoid each other are still split if there are enough documents, as a singular and a plural might be in a million titles. The alternative is to measure the rate in each corpus, which means learning twice.
+- It doesn't limit the work on documents. Every two common forms of a stem are weighed and may be listed as lookalikes, so thousands of codes on one stem take gigabytes. The alternative is to weigh only a stem's commonest forms, and leave the rest unchecked.
 - It doesn't ask for a model to be saved, so a program learns again each time that it starts.
 
 ## Rules that must always hold
@@ -26,7 +28,9 @@
 - Words are cut between code points, so a vowel sign or a combining accent can be an affix.
 - Two families can have the same stem, so a stem isn't a key for a family.
 - A pattern lists the stems that it was used for. A stem that takes a larger pattern isn't listed again under a smaller one, and doesn't count toward that one's `min_stems`.
-- Documents only ever keep words apart, and do nothing for a word that's in just a few. One with fewer than two different words is ignored, though `add_document` still counts its words.
+- Keeping two words apart, by a separation or by documents, changes which patterns pay. So other words can lose or gain relatives too.
+- Documents never link words, and don't count against a word that's in just a few. One with fewer than two different words is ignored, though `add_document` still counts its words.
+- The search tries an affix with only the 256 commonest affixes of each stem, so a stem that has thousands of endings may be left as several families.
 - A new word is linked to at most one family, and doesn't become part of it. Its pieces come from the pattern that linked it, so its stem may differ from the family's.
 - A separated word that wasn't learned from expands only to itself, and is never offered as a guess.
 - Guessed forms have no counts, so their order means nothing.

@@ -101,8 +101,9 @@ derived words apart, which counts against the first row.
 
 Each of those took about a tenth of a second or less, and all 88,000 words together half a second.
 A million made-up words took 20 seconds and 600 MB. With documents, every two common forms of a stem
-are weighed against each other, so the time grows at least with the square of a stem's endings. Four
-stems with 196 endings each, in 4,000 documents, took 0.3 seconds.
+are weighed against each other, so time and memory grow at least with the square of a stem's endings.
+Four stems with 196 endings each, in 4,000 documents, took 0.3 seconds. With 2,000 endings each, in
+8,000 documents, they took 20 seconds and 900 MB.
 
 ## What's proved
 
@@ -128,7 +129,7 @@ For every corpus, every option and every word that's asked about:
 The last proof doesn't cover running out of memory, or a panic inside the standard library, such as
 a map that's given 2^32 entries. Nor does it say how long a call takes. `stet add` lists the three
 counters as guards. A program's first `stet prove` also checks the claims that rule out the other
-guards, which takes about a minute.
+guards, which takes up to a minute.
 
 None of the rules relies on a check at run time. But a learner that found no patterns would keep
 them all, so the rest is left to tests.
