@@ -110,6 +110,7 @@ pub fn propose(seed: Size, evidence: Evidence, grouping: Grouping) -> Proposal? 
   var growth = Growth { affixes: [seed], drafts }
   partners = growth.partners(evidence, grouping)
   for partner in partners {
+    // Every draft can still be linked, whichever partners are added.
     invariant growth.is_sound(evidence, grouping) and growth.affixes[0] == seed
     invariant every each in partners { growth.can_try(each, evidence) }
 
