@@ -33,6 +33,20 @@ pub type Corpus {
   claim every method { (old @separations).is_prefix_of(@separations) }
   claim every method except [separate] { @separations == old @separations }
 
+  // Counts and separations never change what the documents show.
+  claim every method except [add_document, add_occurrences] {
+    identical(@occurrences, old @occurrences)
+  }
+
+// A short document leaves no trace among the documents, and any other is one more of them.
+spec fn keeps_only_if_long(words: [Str], before: Occurrences, after: Occurrences) -> Bool {
+  if Set.of(words).size < 32 {
+    identical(after, before)
+  } else {
+    after.document_count() == before.document_count() + 1
+  }
+}
+
 pub fn Corpus.new() -> Corpus { Corpus {} }
 
 // Adds `count` uses of a word to those that it already has.
@@ -63,6 +77,8 @@ pub fn Corpus.add_document(edit self, words: [Str]) fails Problem {
     }
   }
 
+  claim if succeeds { keeps_only_if_long(words, old @occurrences, @occurrences) }
+
   total = @total.checked_add(words.size) else fail :counts_too_large
   @add_occurrences(words)
   for at, word in words {
@@ -83,6 +99,7 @@ pub fn Corpus.add_occurrences(edit self, words: [Str]) fails Problem {
   claim fails == words.any(word => word.is_empty())
   claim if fails { identical(self, old self) }
   claim identical(@counts, old @counts) and @total == old @total
+  claim if succeeds { keeps_only_if_long(words, old @occurrences, @occurrences) }
 
   if words.any(word => word.is_empty()) { fail :empty_word }
   @occurrences.add_document(words)

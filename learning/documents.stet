@@ -32,7 +32,12 @@ pub type Occurrences {
     every document in documents { document < @rooms.size }
   }
 
+  // Every document that's weighed has at least 32 different words: any one, and 31 beside it.
+  claim every room in @rooms { room >= 31 }
+
 pub fn Occurrences.new() -> Occurrences { Occurrences {} }
+
+pub spec fn Occurrences.document_count(self) -> Int { @rooms.size }
 
 pub fn Occurrences.add_document(edit self, words: [Str]) {
   // It takes two words to say anything about which go together.

@@ -76,11 +76,15 @@ pub fn Trial.language(self) -> Language {
   language
 }
 
-pub fn Language.learn(self, options: Options) -> Model {
-  var corpus = Corpus.new()
+pub fn Language.add_to(self, edit corpus: Corpus) {
   for (word, count) in @counts { corpus.add_word(word, count) }
   for (first, second) in @separations { corpus.separate(first, second) }
   for document in @documents { corpus.add_occurrences(document.map(word => word[..])) }
+}
+
+pub fn Language.learn(self, options: Options) -> Model {
+  var corpus = Corpus.new()
+  @add_to(edit corpus)
   Model.learn(corpus, options)
 }
 
