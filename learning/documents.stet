@@ -10,11 +10,15 @@ import ./candidates { Candidates, StemCandidate }
 import ./proposals { Evidence }
 import ./vocabulary { Vocabulary }
 
-// A word is expected to bring a true relative into this share of the long documents that wouldn't
+// A document with fewer different words than this is no evidence. A title has one form of a word or
+// another, so enough titles would make any relatives look like strangers.
+const min_document_size = 32
+
+// A word is expected to bring a true relative into this share of the full documents that wouldn't
 // have had the relative by chance.
 const full_attraction = 0.25
 
-// A document is long if a word has this many others beside it. A shorter one has less room for a
+// A document is full if a word has this many others beside it. A shorter one has less room for a
 // relative, and its attraction is less in proportion. Both numbers fit real manuals and messages.
 const full_room = 128
 
@@ -40,9 +44,8 @@ pub fn Occurrences.new() -> Occurrences { Occurrences {} }
 pub spec fn Occurrences.document_count(self) -> Int { @rooms.size }
 
 pub fn Occurrences.add_document(edit self, words: [Str]) {
-  // It takes two words to say anything about which go together.
   different = Set.of(words)
-  if different.size < 2 { return }
+  if different.size < min_document_size { return }
 
   document = @rooms.size
   @rooms.push(min(different.size - 1, full_room))

@@ -81,7 +81,7 @@ fn Batch.add_to(self, edit corpus: Corpus, first: Str, second: Str, meetings: In
   add_copies(edit corpus, meetings, padded([first, second], @size))
   add_copies(edit corpus, @count - meetings, padded([first], @size))
   add_copies(edit corpus, @count - meetings, padded([second], @size))
-  add_copies(edit corpus, 20 * @count, ["about", "others"])
+  add_copies(edit corpus, 20 * @count, padded(["about", "others"], 32))
 }
 
 test "forms that meet as often as real ones do stay together, in documents of any size" (
