@@ -4,7 +4,7 @@ import random
 import wordfamilies { Corpus, Model }
 
 import ./languages { Trial, all_forms }
-import ./samples { inflected }
+import ./samples { add_copies, inflected, padded }
 
 fn shop() -> Corpus {
   var corpus = Corpus.new()
@@ -21,6 +21,24 @@ fn expect_together(corpus: Corpus) {
   expect model.lookalikes.is_empty()
 }
 
+fn expect_apart(corpus: Corpus) {
+  model = Model.learn(corpus)
+  expect model.expand("shirt").words == ["shirt"]
+  expect model.lookalikes == [("shirt", "shirts")]
+}
+
+// "shirt" and "shirts" each have their own documents, which use every word `repeats` times.
+fn never_meeting(copies: Int, filler_count: Size, repeats: Size = 1) -> Corpus {
+  var corpus = shop()
+  fillers = List.filled_by(filler_count, at => "x{at + 1}")
+  for form in ["shirt", "shirts"] {
+    document = ([Text(form)] + fillers).flat_map(word => List.filled(repeats, word))
+    add_copies(edit corpus, copies, document)
+  }
+
+  corpus
+}
+
 test "titles don't split a singular from its plural, however many there are" {
   var corpus = shop()
   for _ in 0..each(0, 1_000, 2_000, 100_000) {
@@ -29,6 +47,48 @@ test "titles don't split a singular from its plural, however many there are" {
   }
 
   expect_together(corpus)
+}
+
+test "documents of 31 different words are no evidence, however often they repeat them" {
+  expect_together(never_meeting(1_000, filler_count: 30, repeats: each(1, 10)))
+}
+
+test "documents of 32 different words are evidence, even if most aren't learned from" {
+  expect_apart(never_meeting(1_000, filler_count: 31))
+}
+
+test "meeting in short documents doesn't clear two words" {
+  var corpus = never_meeting(200, filler_count: 128)
+  add_copies(edit corpus, 5_000, ["shirt", "shirts"])
+  expect_apart(corpus)
+}
+
+test "short documents about other things don't make a meeting count for more" {
+  var corpus = shop()
+  add_copies(edit corpus, 17, padded(["shirt", "shirts"], 44))
+  for form in ["shirt", "shirts"] { add_copies(edit corpus, 182, padded([form], 44)) }
+
+  add_copies(edit corpus, 4_000, padded(["about", "others"], each(2, 31)))
+  expect_apart(corpus)
+
+  // Among this many longer documents, 17 meetings are more than chance would give.
+  add_copies(edit corpus, 4_000, padded(["about", "others"], 32))
+  expect_together(corpus)
+}
+
+test "every use of a word in a short document is counted" {
+  var corpus = shop()
+  corpus.add_document(["shirts", "linen", "shirts"])
+  model = Model.learn(corpus)
+  expect model.family("shirt")?.words == ["shirts", "shirt"]
+  expect model.expand("linen").words == ["linen"] and model.expand("linen").basis is :learned
+}
+
+test "a short document with an empty word is refused" {
+  var corpus = shop()
+  expect corpus.add_document(["linen", ""]) fails :empty_word
+  expect corpus.add_occurrences(["linen", ""]) fails :empty_word
+  expect Model.learn(corpus).family("linen") is none
 }
 
 type ShortSize = Int where 0 <= it < 32
