@@ -4,7 +4,7 @@
 - The spec doesn't say which end of a word affixes are on. Only suffixes are learned unless the caller asks for prefixes, because in most languages that were tried a prefix changes the meaning (lock, unlock).
 - It doesn't say how many stems are "enough". That's an option, and 4 by default. Stems are different if they're spelled differently, even if they end up in one family, as Turkish oluştur and oluşturul do. The alternative is to count families.
 - It doesn't say when a pattern has to shorten the description. That's judged as the pattern is accepted, by the learner's estimate, and isn't judged again after later patterns.
-- It doesn't say how often relatives should meet in documents. They're expected to in a quarter of the long ones, and less in short ones, which fits manuals and messages. Forms that avoid each other are still split if there are enough documents, as a singular and a plural might be in a million titles. The alternative is to measure the rate in each corpus, which means learning twice.
+- It doesn't say how often relatives should meet in documents. They're expected to in a quarter of the long ones, and less in short ones, which fits manuals and messages. Forms that avoid each other are still split if there are enough documents, even ones of 32 different words or more. The alternative is to measure the rate in each corpus, which means learning twice.
 - It doesn't limit the work on documents. Every two common forms of a stem are weighed and may be listed as lookalikes, so thousands of codes on one stem take gigabytes. The alternative is to weigh only a stem's commonest forms, and leave the rest unchecked.
 - It doesn't ask for a model to be saved, so a program learns again each time that it starts.
 
@@ -18,6 +18,8 @@
 7. The same words, documents and separations give the same result, in whatever order I add them.
 8. A word, a document or a separation that's refused changes nothing.
 9. Learning and looking up always end, and no input makes them panic unless there's no room for it.
+10. Documents with fewer than 32 different words, however many I add, change nothing that's learned except through the counts of their words.
+11. Longer documents keep apart exactly the words that they would if the short ones had been given only as counts.
 
 ## Other rules
 - A word with a count of 0 is accepted, and treated as never seen.
@@ -29,7 +31,7 @@
 - Two families can have the same stem, so a stem isn't a key for a family.
 - A pattern lists the stems that it was used for. A stem that takes a larger pattern isn't listed again under a smaller one, and doesn't count toward that one's `min_stems`.
 - Keeping two words apart, by a separation or by documents, changes which patterns pay. So other words can lose or gain relatives too.
-- Documents never link words, and don't count against a word that's in just a few. One with fewer than two different words is ignored, though `add_document` still counts its words.
+- Documents never link words, and don't count against a word that's in just a few.
 - The search tries an affix with only the 256 commonest affixes of each stem, so a stem that has thousands of endings may be left as several families.
 - A new word is linked to at most one family, and doesn't become part of it. Its pieces come from the pattern that linked it, so its stem may differ from the family's.
 - A separated word that wasn't learned from expands only to itself, and is never offered as a guess.

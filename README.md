@@ -83,9 +83,16 @@ stems is then spelled once and not four times. The learner accepts the most usef
 repeats until it finds none that saves anything. A later pattern can unite whole families, if they
 still have a stem in common. A short stem saves little, so only a pattern that usually holds can
 claim it, and that's what keeps "car" from "card". Documents keep apart two common words that meet
-no more often than chance would have it, such as "port" and "portion". A document counts in full if
-a word has 128 others beside it, and a shorter one counts in proportion, since even true relatives
-seldom meet in a title or a message. So pass whole pages if you have them, with all of their words.
+no more often than chance would have it, such as "port" and "portion".
+
+A document with fewer than 32 different words, such as a title, is no evidence for or against any
+two words, and has no effect on how longer ones are weighed. `add_document` still counts its words.
+Its size includes words that aren't learned from, and repeats add nothing. From 32 words on, a
+document counts in proportion to its size, and in full once a word has 128 others beside it. So pass
+whole pages if you have them, with all of their words.
+
+Those longer documents can still split true relatives that seldom meet. If `model.lookalikes` shows
+that they do, give the counts with `add_word`, and leave out the documents.
 
 It only sees spelling. So it misses "went" for "go", and can join "university" to "universe".
 Use `separate` for the mistakes that matter to you.
@@ -123,6 +130,9 @@ For every corpus, every option and every word that's asked about:
 - A corpus refuses a call exactly for the reasons above, and a refused call changes nothing. An
   accepted word or document adds just its own uses to the counts, and a separation changes none.
   No call loses a separation, and only `separate` adds one.
+- A document with fewer than 32 different words changes nothing in a corpus but the counts of its
+  words. Every longer one that's accepted adds one to the number of documents. How those are weighed
+  is only tested.
 - Every call ends, and no index, cut or sum in the package's own code can panic, apart from three
   counters that would have to pass 2^56.
 
@@ -145,7 +155,8 @@ them all, so the rest is left to tests.
 - **That a family is held together by its own patterns,** and that stems and affixes keep to
   `sides`, `min_stem_size` and `max_affix_size`.
 - **Which words the documents keep apart,** on examples and against a plain version. Forms that meet
-  as often as real ones do stay together, in documents of 1 to 200 words.
+  as often as real ones do stay together, in documents of 1 to 200 words among many about other things.
+  A model that's learned with short documents is compared with one that had only their counts.
 - **Which relatives a new word gets,** that half of the words with its affix have each guessed form,
   and the order of a family's words.
 - **That the order of the input doesn't matter.**
