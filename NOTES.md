@@ -1,12 +1,7 @@
 # Notes
 
 ## Open questions
-- The spec doesn't say which end of a word affixes are on. Only suffixes are learned unless the caller asks for prefixes, because in most languages that were tried a prefix changes the meaning (lock, unlock).
-- It doesn't say how many stems are "enough". That's an option, and 4 by default. Stems are different if they're spelled differently, even if they end up in one family, as Turkish oluştur and oluşturul do. The alternative is to count families.
-- It doesn't say when a pattern has to shorten the description. That's judged as the pattern is accepted, by the learner's estimate, and isn't judged again after later patterns.
-- It doesn't say how often relatives should meet in documents. They're expected to in a quarter of the long ones, and less in short ones, which fits manuals and messages. Forms that avoid each other are still split if there are enough documents, even ones of 32 different words or more. The alternative is to measure the rate in each corpus, which means learning twice.
-- It doesn't limit the work on documents. Every two common forms of a stem are weighed and may be listed as lookalikes, so thousands of codes on one stem take gigabytes. The alternative is to weigh only a stem's commonest forms, and leave the rest unchecked.
-- It doesn't ask for a model to be saved, so a program learns again each time that it starts.
+None.
 
 ## Rules that must always hold
 1. A word's pieces join back into exactly that word, whether or not it was in my list.
@@ -22,6 +17,12 @@
 11. Longer documents keep apart exactly the words that they would if the short ones had been given only as counts.
 
 ## Other rules
+- Only suffixes are learned unless the caller asks for prefixes, because in most languages that were tried a prefix changes the meaning (lock, unlock).
+- "Enough" stems is an option, and 4 by default. Stems are different if they're spelled differently, even if they end up in one family, as Turkish oluştur and oluşturul do.
+- A pattern's saving is judged as it's accepted, by the learner's estimate, and isn't judged again after later patterns.
+- The rate at which relatives are expected to meet is fixed, and isn't measured in each corpus. It's a quarter of the documents that count in full, and less in shorter ones.
+- Every two common forms of a stem are weighed against each other, however many it has. Nothing limits that work.
+- A model can't be saved, so a program learns again each time that it starts.
 - A word with a count of 0 is accepted, and treated as never seen.
 - A common word counts as one stem, like any other. Counts order a family, apply `min_count` and tell compounds from affixes.
 - A text of three letters or more isn't an affix if it's used more as a word than as an affix, like the "name" of "filename". Other cuts of such a compound may still be learned.
