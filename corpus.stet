@@ -33,7 +33,7 @@ pub type Corpus {
   claim every method { (old @separations).is_prefix_of(@separations) }
   claim every method except [separate] { @separations == old @separations }
 
-  // Counts and separations never change what the documents show.
+  // Adding a count or a separation leaves the documents as they were.
   claim every method except [add_document, add_occurrences] {
     identical(@occurrences, old @occurrences)
   }
