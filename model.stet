@@ -10,8 +10,8 @@ import ./learning/family_list {
   shared_is_followed,
 }
 import ./learning/grouping { Grouping }
+import ./learning/kinship { Kinship, Pair }
 import ./learning/options { Options }
-import ./learning/partition { Pair, Partition }
 import ./learning/proposals { Evidence }
 import ./learning/search { Pattern, find_patterns }
 import ./learning/vocabulary { Vocabulary, text_at }
@@ -91,7 +91,7 @@ pub fn Model.learn(corpus: Corpus, options: Options = Options {}) -> Model {
   var grouping = Grouping(vocabulary, separated(vocabulary, pairs))
   patterns = find_patterns(evidence, edit grouping)
   prove every (first, second) in pairs {
-    is_kept_apart(first, second, vocabulary, grouping.partition.apart)
+    is_kept_apart(first, second, vocabulary, grouping.kinship.apart)
   }
 
   var families = families_of(vocabulary, grouping)
@@ -117,25 +117,24 @@ pub fn Model.learn(corpus: Corpus, options: Options = Options {}) -> Model {
   }
 }
 
-// Returns the partition to start from. A word that isn't in the vocabulary is never in a family, so
+// Returns the families to start from. A word that isn't in the vocabulary is never in a family, so
 // it needs no keeping apart.
-fn separated(vocabulary: Vocabulary, separations: [(Text, Text)]) -> Partition {
+fn separated(vocabulary: Vocabulary, separations: [(Text, Text)]) -> Kinship {
   proved require every (first, second) in separations { first != second }
 
-  claim result.group_of.size == vocabulary.words.size
-  claim every word, group in result.group_of { group == word }
+  claim result.word_count() == vocabulary.words.size
   claim every (first, second) in separations {
     is_kept_apart(first, second, vocabulary, result.apart)
   }
 
-  var partition = Partition(vocabulary.words.size)
+  var kinship = Kinship(vocabulary.words.size)
   for (first_word, second_word) in separations {
     first = vocabulary.words.position(first_word) else continue
     second = vocabulary.words.position(second_word) else continue
-    partition.keep_apart(Pair { first, second })
+    kinship.keep_apart(Pair { first, second })
   }
 
-  partition
+  kinship
 }
 
 spec fn is_kept_apart(first: Text, second: Text, vocabulary: Vocabulary, apart: [Pair]) -> Bool {

@@ -92,31 +92,18 @@ pub fn families_of(vocabulary: Vocabulary, grouping: Grouping) -> List<Family> {
   claim every family in result { has_no_repeats(family.words) and family.patterns.is_empty() }
   claim every family in result { has_stems(family, vocabulary, grouping.stems) }
 
-  // Two words are in the same family exactly when they're in the same group.
+  // Two words are listed together exactly when the grouping has them in one family.
   claim every i, family in result {
     every j, other in result {
       every a in family.words {
         every b in other.words {
-          (i == j) == (group_of(a, vocabulary, grouping) == group_of(b, vocabulary, grouping))
+          (i == j) == (number_of(a, vocabulary, grouping) == number_of(b, vocabulary, grouping))
         }
       }
     }
   }
 
-  var families = List<Family>()
-  for group, members in grouping.partition.members {
-    invariant every word in vocabulary.words {
-      if group_of(word, vocabulary, grouping) < group {
-        any family in families { family.words.has(word) }
-      }
-    }
-
-    invariant every family in families {
-      every word in family.words { 0 <= group_of(word, vocabulary, grouping) < group }
-    }
-
-    if not members.is_empty() { families.push(family_from(group, vocabulary, grouping)) }
-  }
+  families = family_order(grouping).map(number => family_from(number, vocabulary, grouping))
 
   prove every word in 0..vocabulary.words.size {
     vocabulary.words.position(vocabulary.words.key_at(word)) == word
@@ -126,25 +113,42 @@ pub fn families_of(vocabulary: Vocabulary, grouping: Grouping) -> List<Family> {
   families
 }
 
-// Returns a word's group, or -1 if it has none.
-spec fn group_of(word: Text, vocabulary: Vocabulary, grouping: Grouping) -> Int {
-  at = vocabulary.words.position(word) else return -1
-  grouping.partition.group_of.get(at) else -1
+// Returns each family's number once. They come in the order of their first groups, because a
+// group's number doesn't depend on the order of the input.
+fn family_order(grouping: Grouping) -> List<Size> {
+  claim result.all_distinct(number => number)
+  claim every word in 0..grouping.stems.size { result.has(grouping.family(word)) }
+  claim every number in result {
+    number < grouping.stems.size and grouping.kinship.partition.members[number].size > 0
+  }
+
+  var numbers = Set<Size>()
+  for members in grouping.partition.members {
+    if members.first() is some(word) { numbers.add(grouping.kinship.family_of(word)) }
+  }
+
+  numbers.keys()
 }
 
-fn family_from(group: Size, vocabulary: Vocabulary, grouping: Grouping) -> Family {
+// Returns the number of a word's family, or -1 if it has none.
+pub spec fn number_of(word: Text, vocabulary: Vocabulary, grouping: Grouping) -> Int {
+  at = vocabulary.words.position(word) else return -1
+  grouping.family(at)
+}
+
+fn family_from(number: Size, vocabulary: Vocabulary, grouping: Grouping) -> Family {
   proved require identical(grouping.words, vocabulary.words)
-  proved require group < grouping.partition.members.size
-    and grouping.partition.members[group].size > 0
+  proved require number < grouping.stems.size
+    and grouping.kinship.partition.members[number].size > 0
 
   claim every word: Text {
-    result.words.has(word) == (group_of(word, vocabulary, grouping) == group)
+    result.words.has(word) == (number_of(word, vocabulary, grouping) == number)
   }
 
   claim has_no_repeats(result.words) and result.patterns.is_empty()
   claim has_stems(result, vocabulary, grouping.stems)
 
-  members = grouping.partition.members[group]
+  members = grouping.kinship.partition.members[number]
   var keys = members.map(word => (-vocabulary.counts[word], word))
   keys.sort()
   ranked = keys.map(key => key.1)

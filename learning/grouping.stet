@@ -1,41 +1,48 @@
-// The families that have been found so far, and the stem of each.
+// The families that have been found so far, and the groups in them that share a stem.
 
 must only panic explicitly
 
 import ./cuts { Span, between, fits, part_of_same_stem }
+import ./kinship { Kinship }
 import ./partition { Partition }
 import ./vocabulary { Vocabulary, text_at }
 
-// For each word, `stems` says where in it the stem of its family is.
+// A group is the words that patterns have linked. A family is one group, or several that were
+// joined.
 pub type Grouping {
   pub readonly partition: Partition,
+  pub readonly kinship: Kinship,
+  // For each word, this says where in it the stem of its group is.
   pub readonly stems: List<Span>,
   pub readonly words: ProofOnly<Set<Text>>,
 }
   claim @stems.size == @words.size and @partition.group_of.size == @words.size
+  claim @kinship.word_count() == @words.size
   claim every word, stem in @stems { stem.fits(@word_at(word)) }
 
-  // The words of a family have the same stem.
+  // The words of a group have the same stem, and are in the same family.
   claim every a in 0..@stems.size {
     every b in 0..@stems.size {
-      if @group(a) == @group(b) { @stem_of(a) == @stem_of(b) }
+      if @group(a) == @group(b) { @stem_of(a) == @stem_of(b) and @family(a) == @family(b) }
     }
   }
 
-// A word, and where in it a family's new stem is.
+// A word, and where in it a group's new stem is.
 pub data Anchor { word: Size, stem: Span }
 
 pub spec fn Grouping.word_at(self, word: Int) -> [u8] { text_at(@words, word) }
 
 pub spec fn Grouping.group(self, word: Int) -> Int { @partition.group_of.get(word) else -1 }
 
+pub spec fn Grouping.family(self, word: Int) -> Int { @kinship.family(word) }
+
 pub spec fn Grouping.stem_of(self, word: Int) -> [u8] {
   stem = @stems.get(word) else return []
   stem.of(@word_at(word))
 }
 
-// Whether an anchor's stem lies inside the stem that its word has now, so that the word's relatives
-// all contain it too.
+// Whether an anchor's stem lies inside the stem that its word has now, so that the word's whole
+// group contains it too.
 pub spec fn Grouping.can_narrow(self, anchor: Anchor) -> Bool {
   anchor.word < @stems.size
     and anchor.stem.fits(@word_at(anchor.word))
@@ -45,23 +52,28 @@ pub spec fn Grouping.can_narrow(self, anchor: Anchor) -> Bool {
 
 pub spec fn Grouping.text_of(self, anchor: Anchor) -> [u8] { anchor.stem.of(@word_at(anchor.word)) }
 
-// Whether the anchors have the same stem, and are in different families that may all be merged.
+// Whether the anchors have the same stem, and are in different groups.
 pub spec fn Grouping.can_unite(self, anchors: [Anchor]) -> Bool {
   (every anchor in anchors {
     @can_narrow(anchor) and @text_of(anchor) == @text_of(anchors[0])
   })
     and every i, anchor in anchors {
-      every j in 0..i {
-        @partition.may_merge(@group(anchor.word), @group(anchors[j].word))
-      }
+      every j in 0..i { @group(anchor.word) != @group(anchors[j].word) }
     }
+}
+
+// Whether no two of the anchors' families have to stay apart.
+pub spec fn Grouping.may_unite(self, anchors: [Anchor]) -> Bool {
+  every a in anchors {
+    every b in anchors { @kinship.may_merge(@family(a.word), @family(b.word)) }
+  }
 }
 
 pub spec fn Grouping.has_anchor(self, group: Int, anchors: [Anchor]) -> Bool {
   any anchor in anchors { @group(anchor.word) == group }
 }
 
-// Whether two texts are words of one family.
+// Whether two texts are words of one group.
 pub spec fn Grouping.relates(self, first: [u8], second: [u8]) -> Bool {
   any a in 0..@stems.size {
     any b in 0..@stems.size {
@@ -87,7 +99,7 @@ pub spec fn Grouping.has_united(self, anchors: [Anchor]) -> Bool {
   }
 }
 
-// Whether the anchors' families are just as they were before.
+// Whether the anchors' groups are just as they were before.
 pub spec fn Grouping.leaves_alone(self, before: Grouping, anchors: [Anchor]) -> Bool {
   every anchor in anchors {
     @stems.get(anchor.word) == before.stems.get(anchor.word)
@@ -98,22 +110,21 @@ pub spec fn Grouping.leaves_alone(self, before: Grouping, anchors: [Anchor]) -> 
   }
 }
 
-// Each word starts as a family of its own, and is its own stem.
-pub fn Grouping.new(vocabulary: Vocabulary, take partition: Partition) -> Grouping {
-  proved require partition.group_of.size == vocabulary.words.size
-  proved require every word, group in partition.group_of { group == word }
+// Each word starts as a group of its own, and is its own stem.
+pub fn Grouping.new(vocabulary: Vocabulary, take kinship: Kinship) -> Grouping {
+  proved require kinship.word_count() == vocabulary.words.size
 
-  claim identical(result.words, vocabulary.words) and result.partition.apart == old partition.apart
+  claim identical(result.words, vocabulary.words) and identical(result.kinship, old kinship)
 
   stems = vocabulary.words.map(word => Span { start: 0, end: word.size })
-  Grouping { partition, stems, words: proof_only(vocabulary.words) }
+  Grouping { partition: Partition(stems.size), kinship, stems, words: proof_only(vocabulary.words) }
 }
 
-// Makes one family of the anchors' families.
+// Makes one group of the anchors' groups, and one family of their families.
 pub fn Grouping.unite(edit self, anchors: [Anchor]) {
-  proved require anchors.size > 0 and @can_unite(anchors)
+  proved require anchors.size > 0 and @can_unite(anchors) and @may_unite(anchors)
 
-  claim @grew_from(old self) and @has_united(anchors) and @partition.apart == old @partition.apart
+  claim @grew_from(old self) and @has_united(anchors) and @kinship.apart == old @kinship.apart
   claim @partition.group_count() == (old @partition).group_count() - (anchors.size - 1)
   claim every word in 0..@stems.size {
     if (old self).has_anchor((old self).group(word), anchors) {
@@ -140,17 +151,17 @@ pub fn Grouping.unite(edit self, anchors: [Anchor]) {
     anchor = anchors[at]
     prove @group(anchor.word) == (old self).group(anchor.word)
       and @stems[anchor.word] == (old @stems)[anchor.word]
-    prove @partition.may_merge(@group(anchor.word), into)
     @narrow(anchor)
     @merge(anchor.word, anchors[0].word)
   }
 }
 
-// Shortens the stem of the anchor's family.
+// Shortens the stem of the anchor's group.
 fn Grouping.narrow(edit self, anchor: Anchor) {
   proved require @can_narrow(anchor)
 
   claim identical(@words, old @words) and identical(@partition, old @partition)
+  claim identical(@kinship, old @kinship)
   claim @stem_of(anchor.word) == (old self).text_of(anchor)
   claim every word, stem in @stems {
     @group(word) == @group(anchor.word) or stem == (old @stems)[word]
@@ -188,15 +199,15 @@ fn Grouping.narrow(edit self, anchor: Anchor) {
   }
 }
 
-// Moves one word's family into another's.
+// Moves one word's group into another's, and joins their families.
 fn Grouping.merge(edit self, word: Size, into: Size) {
   proved require word < @stems.size and into < @stems.size
-  proved require @stem_of(word) == @stem_of(into)
-    and @partition.may_merge(@group(word), @group(into))
+  proved require @stem_of(word) == @stem_of(into) and @group(word) != @group(into)
+  proved require @kinship.may_merge(@family(word), @family(into))
 
   claim identical(@words, old @words)
     and @stems == old @stems
-    and @partition.apart == old @partition.apart
+    and @kinship.apart == old @kinship.apart
   claim @partition.group_count() == (old @partition).group_count() - 1
   claim every other in 0..@stems.size {
     @group(other) == (old self).group(
@@ -205,4 +216,5 @@ fn Grouping.merge(edit self, word: Size, into: Size) {
   }
 
   @partition.merge(@partition.group_of[word], @partition.group_of[into])
+  @kinship.join(word, into)
 }

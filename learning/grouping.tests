@@ -5,7 +5,7 @@ fn anchor(word: Size, start: Int, end: Int) -> Anchor { Anchor { word, stem: Spa
 test "a shorter stem is passed on to every relative" {
   vocabulary =
     Vocabulary(Map<Text, Int>.of_pairs([("create", 1), ("creating", 1), ("recreate", 1)]), 1)
-  var grouping = Grouping(vocabulary, Partition(3))
+  var grouping = Grouping(vocabulary, Kinship(3))
   grouping.unite([anchor(0, 0, 6), anchor(2, 2, 8)])
   grouping.unite([anchor(1, 0, 5), anchor(0, 0, 5)])
 

@@ -1,7 +1,7 @@
 // Grows one affix into the pattern that would shorten the description most.
 //
 // A pattern is described by its affixes, and by which of the words that have its rarest affix also
-// take the others. In return, the families that it unites spell their stem only once.
+// take the others. In return, the groups that it unites spell their stem only once.
 
 must only panic explicitly
 
@@ -21,10 +21,10 @@ const partners_per_stem = 256
 // All that the search reads and never changes.
 pub data Evidence { candidates: Candidates, spelling: Spelling, options: Options }
 
-// The families that one stem would unite, and what each reuse of their stem saves.
+// The groups that one stem would unite, and what each reuse of their stem saves.
 pub data Link { anchors: List<Anchor>, bits: F64 }
 
-// There's a link for each stem that takes the pattern. No family is in two of them, so each can be
+// There's a link for each stem that takes the pattern. No group is in two of them, so each can be
 // made whatever the others do.
 pub data Proposal { affixes: List<Size>, links: Map<Text, Link>, worth: Worth }
 
@@ -32,8 +32,16 @@ pub data Proposal { affixes: List<Size>, links: Map<Text, Link>, worth: Worth }
 pub data Worth { saved_bits: F64, priority: F64 }
 
 // A stem of a pattern that's still growing. `shared` is the part of its text that would be the stem
-// of the united family, and `bits` is what each reuse of that part saves.
-data Draft { stem: Size, forms: List<Form>, groups: Set<Size>, shared: Span, bits: F64 }
+// of the united group, and `bits` is what each reuse of that part saves.
+data Draft {
+  stem: Size,
+  forms: List<Form>,
+  groups: Set<Size>,
+  // Those of the forms' families that have to be kept from some other.
+  wary_families: Set<Size>,
+  shared: Span,
+  bits: F64,
+}
 
 // A form that could be added to a draft.
 data Opening { draft: Size, form: Form }
@@ -168,28 +176,30 @@ fn first_draft(form: Form, evidence: Evidence, grouping: Grouping) -> Draft {
 
   text = evidence.candidates.stems[form.stem].text
   shared = overlap(Span { start: 0, end: text.size }, form, evidence, grouping)
+  family = grouping.kinship.family_of(form.word)
   Draft {
     stem: form.stem,
     forms: [form],
     groups: Set.of([grouping.partition.group_of[form.word]]),
+    wary_families: if grouping.kinship.avoids_any(family) { Set.of([family]) } else { Set() },
     shared,
     bits: evidence.spelling.stem_bits(text[shared.start..shared.end]),
   }
 }
 
-// Returns the part of a span of the form's stem that all of its word's family has. It may be empty.
+// Returns the part of a span of the form's stem that all of its word's group has. It may be empty.
 fn overlap(span: Span, form: Form, evidence: Evidence, grouping: Grouping) -> Span {
   proved require evidence.candidates.is_real(form) and evidence.is_about(grouping)
   proved require span.fits(evidence.candidates.stems[form.stem].text)
 
   claim result.fits(evidence.candidates.stems[form.stem].text)
   claim result.start == result.end or span.start <= result.start and result.end <= span.end
-  claim is_in_family_stem(result, form, evidence, grouping)
+  claim is_in_group_stem(result, form, evidence, grouping)
 
   offset = evidence.candidates.affixes[form.affix].affix.stem_start()
-  family_stem = grouping.stems[form.word]
-  start = max(span.start, family_stem.start - offset)
-  end = min(span.end, family_stem.end - offset)
+  group_stem = grouping.stems[form.word]
+  start = max(span.start, group_stem.start - offset)
+  end = min(span.end, group_stem.end - offset)
   if start < end { Span { start, end } } else { Span { start: 0, end: 0 } }
 }
 
@@ -309,7 +319,10 @@ fn Growth.extension(self, opening: Opening, evidence: Evidence, grouping: Groupi
   draft = @drafts[opening.draft]
   group = grouping.partition.group_of[opening.form.word]
   if draft.forms.size < @affixes.size { return none }
-  if not grouping.partition.can_merge(group, draft.groups) { return none }
+  if draft.groups.has(group) { return none }
+
+  family = grouping.kinship.family_of(opening.form.word)
+  if not grouping.kinship.can_merge(family, draft.wary_families) { return none }
 
   shared = overlap(draft.shared, opening.form, evidence, grouping)
   text = evidence.candidates.stems[draft.stem].text[shared.start..shared.end]
@@ -343,6 +356,8 @@ fn Growth.add(
     edit draft = @drafts[extension.opening.draft]
     draft.forms.push(extension.opening.form)
     draft.groups.add(grouping.partition.group_of[extension.opening.form.word])
+    family = grouping.kinship.family_of(extension.opening.form.word)
+    if grouping.kinship.avoids_any(family) { draft.wary_families.add(family) }
     draft.shared = extension.shared
     draft.bits = extension.bits
   }
@@ -355,7 +370,7 @@ fn Growth.finish(self, evidence: Evidence, grouping: ProofOnly<Grouping>) -> Pro
 
   if @affixes.size < 2 { return none }
 
-  // Each draft was checked alone, so two that have a family in common can't both be kept. Together
+  // Each draft was checked alone, so two that have a group in common can't both be kept. Together
   // they might unite words that have to stay apart, or that have no stem in common.
   var taken = Set<Size>(), links = Map<Text, Link>()
   for at, draft in @drafts {

@@ -1,4 +1,4 @@
-import ./partition { Pair, Partition }
+import ./kinship { Kinship, Pair }
 import ./vocabulary { Vocabulary }
 
 const verbs = "climb climbs climbed jump jumps jumped walk walks walked"
@@ -8,9 +8,9 @@ fn grown(text: Str, seed: Str, apart: [(Str, Str)] = []) -> (Text, Text)? {
   options = Options { min_stems: 3 }
   vocabulary = Vocabulary(Map<Text, Int>.of(text.words().list(), word => (word, 1)), 1)
   candidates = Candidates(vocabulary, options)
-  var partition = Partition(vocabulary.words.size)
+  var kinship = Kinship(vocabulary.words.size)
   for (first, second) in apart {
-    partition.keep_apart(Pair {
+    kinship.keep_apart(Pair {
       first: try vocabulary.words.position(first),
       second: try vocabulary.words.position(second),
     })
@@ -18,7 +18,7 @@ fn grown(text: Str, seed: Str, apart: [(Str, Str)] = []) -> (Text, Text)? {
 
   at = try candidates.affixes.find_where(candidate => candidate.affix.text == seed)
   evidence = Evidence { candidates, spelling: Spelling(vocabulary.words), options }
-  proposal = try propose(at, evidence, Grouping(vocabulary, partition))
+  proposal = try propose(at, evidence, Grouping(vocabulary, kinship))
   affixes = proposal.affixes.map(affix => "-{candidates.affixes[affix].affix.text}")
   (affixes.sorted().join(" "), proposal.links.keys().join(" "))
 }

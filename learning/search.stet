@@ -63,7 +63,7 @@ pub fn find_patterns(evidence: Evidence, edit grouping: Grouping) -> List<Patter
     is_shared(pattern, grouping) and has_candidates(pattern, evidence)
   }
 
-  claim evidence.is_about(grouping) and grouping.partition.apart == old grouping.partition.apart
+  claim evidence.is_about(grouping) and grouping.kinship.apart == old grouping.kinship.apart
 
   var seeds = Heap<Seed>()
   for affix in 0..evidence.candidates.affixes.size {
@@ -78,8 +78,7 @@ pub fn find_patterns(evidence: Evidence, edit grouping: Grouping) -> List<Patter
     // Each round unites families, so the proposals always run out before the rounds do.
     invariant grouping.partition.group_count() <= word_count - round
     invariant are_candidates(seeds.items(), evidence)
-    invariant evidence.is_about(grouping)
-      and grouping.partition.apart == old grouping.partition.apart
+    invariant evidence.is_about(grouping) and grouping.kinship.apart == old grouping.kinship.apart
     invariant every pattern in patterns { is_justified(pattern, evidence.options.min_stems) }
     invariant every pattern in patterns { is_shared(pattern, grouping) }
     invariant every pattern in patterns { has_candidates(pattern, evidence) }
@@ -140,8 +139,7 @@ fn is_no_better(rival: Seed?, seed: Seed) -> Bool {
 fn make_links(links: Map<Text, Link>, edit grouping: Grouping) {
   proved require can_all_be_made(links, grouping)
 
-  claim grouping.grew_from(old grouping)
-    and grouping.partition.apart == old grouping.partition.apart
+  claim grouping.grew_from(old grouping) and grouping.kinship.apart == old grouping.kinship.apart
   claim every _, link in links { grouping.has_united(link.anchors) }
   claim grouping.partition.group_count() <= (old grouping.partition).group_count() - links.size
 

@@ -3,7 +3,7 @@ import /tests/languages { Trial }
 import ./bits { Spelling }
 import ./candidates { Candidates }
 import ./cuts { pieces_of }
-import ./partition { Partition }
+import ./kinship { Kinship }
 import ./vocabulary { Vocabulary }
 
 // Keeps every seed in one list, and tries the first again until it's still the best.
@@ -33,7 +33,7 @@ fn Trial.start(self) -> (Vocabulary, Evidence, Grouping) {
   vocabulary = Vocabulary(Map.of_pairs(@language().counts), options.min_count)
   candidates = Candidates(vocabulary, options)
   evidence = Evidence { candidates, spelling: Spelling(vocabulary.words), options }
-  (vocabulary, evidence, Grouping(vocabulary, Partition(vocabulary.words.size)))
+  (vocabulary, evidence, Grouping(vocabulary, Kinship(vocabulary.words.size)))
 }
 
 test "the search accepts the same patterns as a plain one" (trial: Trial) {

@@ -2,13 +2,13 @@
 
 part of proposals
 
-// Whether a span of a form's stem is empty, or is inside the stem of its word's family.
-spec fn is_in_family_stem(span: Span, form: Form, evidence: Evidence, grouping: Grouping) -> Bool {
+// Whether a span of a form's stem is empty, or is inside the stem of its word's group.
+spec fn is_in_group_stem(span: Span, form: Form, evidence: Evidence, grouping: Grouping) -> Bool {
   candidate = evidence.candidates.affixes.get(form.affix) else return false
-  family_stem = grouping.stems.get(form.word) else return false
+  group_stem = grouping.stems.get(form.word) else return false
   offset = candidate.affix.stem_start()
   span.start == span.end
-    or family_stem.start <= span.start + offset and span.end + offset <= family_stem.end
+    or group_stem.start <= span.start + offset and span.end + offset <= group_stem.end
 }
 
 spec fn Draft.is_sound(self, affixes: [Size], evidence: Evidence, grouping: Grouping) -> Bool {
@@ -22,12 +22,10 @@ spec fn Draft.is_sound(self, affixes: [Size], evidence: Evidence, grouping: Grou
         and form.stem == @stem
         and form.affix == affixes[at]
         and @groups.has(grouping.group(form.word))
-        and is_in_family_stem(@shared, form, evidence, grouping)
+        and is_in_group_stem(@shared, form, evidence, grouping)
     })
     and every i, form in @forms {
-      every j in 0..i {
-        grouping.partition.may_merge(grouping.group(form.word), grouping.group(@forms[j].word))
-      }
+      every j in 0..i { grouping.group(form.word) != grouping.group(@forms[j].word) }
     }
 }
 
@@ -73,8 +71,6 @@ spec fn Growth.can_take(
     and draft.forms.size == @affixes.size
     and extension.shared.fits(stem.text)
     and draft.shared.start <= extension.shared.start < extension.shared.end <= draft.shared.end
-    and is_in_family_stem(extension.shared, form, evidence, grouping)
-    and every other in draft.forms {
-      grouping.partition.may_merge(grouping.group(form.word), grouping.group(other.word))
-    }
+    and is_in_group_stem(extension.shared, form, evidence, grouping)
+    and every other in draft.forms { grouping.group(form.word) != grouping.group(other.word) }
 }

@@ -43,7 +43,7 @@ proof fn is_shared_once_linked(
 
   prove every stem, _ in proposal.links { takes(stem, pattern.side, texts, after) }
 
-  // The words of any one link are in different families, so their affixes differ.
+  // The words of any one link are in different groups, so their affixes differ.
   spec link = proposal.links.entry_list()[0].value
   prove every i in 0..texts.size {
     every j in 0..i { link.anchors[i].word != link.anchors[j].word }

@@ -1,0 +1,143 @@
+// Puts numbered words into families, and keeps chosen pairs of words out of each other's.
+
+must only panic explicitly
+
+import ./partition { Partition }
+
+pub data Pair { first: Size, second: Size }
+
+// A family's number depends on the order of the calls, so nothing that a user sees may go by it.
+pub type Kinship {
+  // Each group is a family.
+  pub readonly partition: Partition,
+  pub readonly apart: List<Pair>,
+  // For each family, the families that it has to be kept from, each with a position in `apart` that
+  // says why. A list of words would be too slow to search, once a family has thousands to avoid.
+  avoided: List<Map<Size, Size>>,
+}
+  claim @avoided.size == @word_count()
+
+  claim every pair in @apart {
+    pair.first < @word_count()
+      and pair.second < @word_count()
+      and @family(pair.first) != @family(pair.second)
+      and @avoided[@family(pair.first)].has(@family(pair.second))
+      and @avoided[@family(pair.second)].has(@family(pair.first))
+  }
+
+  // A family avoids no others.
+  claim every family, others in @avoided {
+    every other, at in others {
+      at < @apart.size and @lies_between(@apart[at], family, other)
+    }
+  }
+
+pub spec fn Kinship.word_count(self) -> Int { @partition.group_of.size }
+
+pub spec fn Kinship.family(self, word: Int) -> Int { @partition.group_of.get(word) else -1 }
+
+// Whether a pair has one word in each of two families.
+pub spec fn Kinship.lies_between(self, pair: Pair, family: Int, other: Int) -> Bool {
+  @family(pair.first) == family and @family(pair.second) == other
+    or @family(pair.first) == other and @family(pair.second) == family
+}
+
+// Whether two families have no pair of words that has to stay apart.
+pub spec fn Kinship.may_merge(self, family: Int, other: Int) -> Bool {
+  every pair in @apart { not @lies_between(pair, family, other) }
+}
+
+// Each word starts as a family of its own.
+pub fn Kinship.new(word_count: Size) -> Kinship {
+  claim result.word_count() == word_count and result.apart.is_empty()
+  claim every word, family in result.partition.group_of { family == word }
+
+  Kinship {
+    partition: Partition(word_count),
+    apart: [],
+    avoided: List.filled(word_count, Map<Size, Size>()),
+  }
+}
+
+pub fn Kinship.family_of(self, word: Size) -> Size {
+  proved require word < @word_count()
+
+  claim result == @family(word) and result < @word_count()
+
+  @partition.group_of[word]
+}
+
+pub fn Kinship.keep_apart(edit self, pair: Pair) {
+  proved require pair.first < @word_count() and pair.second < @word_count()
+  proved require @family(pair.first) != @family(pair.second)
+
+  claim @apart == old @apart + [pair] and identical(@partition, old @partition)
+
+  (family, other) = (@family_of(pair.first), @family_of(pair.second))
+  @avoided[family][other] = @apart.size
+  @avoided[other][family] = @apart.size
+  @apart.push(pair)
+}
+
+// Whether a family has to be kept from any other.
+pub fn Kinship.avoids_any(self, family: Size) -> Bool {
+  proved require family < @word_count()
+
+  not @avoided[family].is_empty()
+}
+
+// Whether a family may be merged with each of the others.
+pub fn Kinship.can_merge(self, family: Size, others: Set<Size>) -> Bool {
+  proved require family < @word_count()
+
+  claim result == every other in others { @may_merge(family, other) }
+
+  avoided = @avoided[family]
+  if avoided.size <= others.size {
+    avoided.all((other, _) => not others.has(other))
+  } else {
+    others.all(other => not avoided.has(other))
+  }
+}
+
+// Makes one family of two words' families, if they aren't one already.
+pub fn Kinship.join(edit self, first: Size, second: Size) {
+  proved require first < @word_count() and second < @word_count()
+  proved require @may_merge(@family(first), @family(second))
+
+  claim @apart == old @apart and @word_count() == (old self).word_count()
+  claim @family(first) == (old self).family(first) or @family(first) == (old self).family(second)
+  claim every word, before in old @partition.group_of {
+    is_joined = before == (old self).family(first) or before == (old self).family(second)
+    @family(word) == if is_joined { @family(first) } else { before }
+  }
+
+  (family, other) = (@family_of(first), @family_of(second))
+  if family == other { return }
+
+  // Moving the smaller family keeps a long chain of joins from taking the square of its length.
+  if @partition.members[family].size <= @partition.members[other].size {
+    @merge(family, other)
+  } else {
+    @merge(other, family)
+  }
+}
+
+fn Kinship.merge(edit self, family: Size, into: Size) {
+  proved require family < @word_count() and into < @word_count()
+  proved require family != into and @may_merge(family, into)
+
+  claim @apart == old @apart and @word_count() == (old self).word_count()
+  claim every word, before in old @partition.group_of {
+    @family(word) == if before == family { into } else { before }
+  }
+
+  inherited = replace(edit @avoided[family], Map())
+  for other, at in inherited {
+    @avoided[other].swap_remove(family)
+    @avoided[other][into] = at
+    @avoided[into][other] = at
+  }
+
+  @partition.merge(family, into)
+}
