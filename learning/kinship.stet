@@ -59,6 +59,15 @@ pub fn Kinship.new(word_count: Size) -> Kinship {
   }
 }
 
+// Adds a word with the next number, in a family of its own.
+pub fn Kinship.add_word(edit self) {
+  claim @partition.group_of == old @partition.group_of + [(old self).word_count()]
+  claim @apart == old @apart
+
+  @partition.add_word()
+  @avoided.push(Map())
+}
+
 pub fn Kinship.family_of(self, word: Size) -> Size {
   proved require word < @word_count()
 
@@ -98,6 +107,38 @@ pub fn Kinship.can_merge(self, family: Size, others: Set<Size>) -> Bool {
   } else {
     others.all(other => not avoided.has(other))
   }
+}
+
+// Returns the positions in `others` of the families that this one has to be kept from.
+pub fn Kinship.places_avoided(self, family: Size, others: Set<Size>) -> List<Size> {
+  proved require family < @word_count()
+
+  avoided = @avoided[family]
+  if avoided.size <= others.size {
+    avoided.filter_map((other, _) => Size(try others.position(other)))
+  } else {
+    others.filter_map(other => if avoided.has(other) {
+      Size(try others.position(other))
+    } else {
+      none
+    })
+  }
+}
+
+// Makes one family of the words' families, unless two of those have to stay apart. Returns whether
+// it did.
+pub fn Kinship.try_join_all(edit self, words: [Size]) -> Bool {
+  proved require every word in words { word < @word_count() }
+
+  var families = Set<Size>()
+  for word in words {
+    if not @can_merge(@family_of(word), families) { return false }
+    families.add(@family_of(word))
+  }
+
+  for word in words { @join(word, words[0]) }
+
+  true
 }
 
 // Makes one family of two words' families, if they aren't one already.

@@ -30,6 +30,15 @@ pub fn Partition.new(word_count: Size) -> Partition {
   }
 }
 
+// Adds a word with the next number, in a group of its own.
+pub fn Partition.add_word(edit self) {
+  claim @group_of == old @group_of + [old @group_of.size]
+
+  word = @group_of.size
+  @group_of.push(word)
+  @members.push([word])
+}
+
 // Moves the members of `group` to the group `into`.
 pub fn Partition.merge(edit self, group: Size, into: Size) {
   proved require group < @group_of.size and into < @group_of.size and group != into

@@ -12,6 +12,7 @@ import ./candidates { Candidates, Form }
 import ./cuts { Span }
 import ./grouping { Anchor, Grouping }
 import ./options { Options }
+import ./plan { Plan }
 
 // A seed is tried with this many of each stem's commonest affixes. Any affix can still be a seed
 // and join a family. Without this, a list of codes that has thousands of endings on one stem would
@@ -24,8 +25,8 @@ pub data Evidence { candidates: Candidates, spelling: Spelling, options: Options
 // The groups that one stem would unite, and what each reuse of their stem saves.
 pub data Link { anchors: List<Anchor>, bits: F64 }
 
-// There's a link for each stem that takes the pattern. No group is in two of them, so each can be
-// made whatever the others do.
+// There's a link for each stem that takes the pattern. No group is in two of them, and even all of
+// them together bring no words into a family that have to stay apart.
 pub data Proposal { affixes: List<Size>, links: Map<Text, Link>, worth: Worth }
 
 // `priority` decides which pattern is taken first.
@@ -136,7 +137,7 @@ pub fn propose(seed: Size, evidence: Evidence, grouping: Grouping) -> Proposal? 
     }
   }
 
-  growth.finish(evidence, proof_only(grouping))
+  growth.finish(evidence, grouping)
 }
 
 // Returns what a pattern is worth, given what each of its stems saves for one reuse.
@@ -363,7 +364,7 @@ fn Growth.add(
   }
 }
 
-fn Growth.finish(self, evidence: Evidence, grouping: ProofOnly<Grouping>) -> Proposal? {
+fn Growth.finish(self, evidence: Evidence, grouping: Grouping) -> Proposal? {
   proved require @is_sound(evidence, grouping)
 
   claim if result is some(proposal) { proposal.is_sound(evidence, grouping) }
@@ -372,7 +373,7 @@ fn Growth.finish(self, evidence: Evidence, grouping: ProofOnly<Grouping>) -> Pro
 
   // Each draft was checked alone, so two that have a group in common can't both be kept. Together
   // they might unite words that have to stay apart, or that have no stem in common.
-  var taken = Set<Size>(), links = Map<Text, Link>()
+  var taken = Set<Size>(), links = Map<Text, Link>(), plan = Plan()
   for at, draft in @drafts {
     invariant links.size <= at and are_sound(links, @affixes, evidence, grouping)
     invariant every _, link in links {
@@ -380,9 +381,10 @@ fn Growth.finish(self, evidence: Evidence, grouping: ProofOnly<Grouping>) -> Pro
     }
 
     if draft.forms.size < @affixes.size or draft.groups.any(group => taken.has(group)) { continue }
+    if not plan.try_unite(draft.forms.map(form => form.word), grouping.kinship) { continue }
     taken.add_all(draft.groups)
     links[evidence.candidates.stems[draft.stem].text] =
-      draft.link(proof_only(@affixes), evidence, grouping)
+      draft.link(proof_only(@affixes), evidence, proof_only(grouping))
   }
 
   worth = try evidence.worth(@affixes, links.map((_, link) => link.bits))

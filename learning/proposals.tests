@@ -4,11 +4,20 @@ import ./vocabulary { Vocabulary }
 const verbs = "climb climbs climbed jump jumps jumped walk walks walked"
 
 // Returns the affixes and the stems of the pattern that grows from a seed.
-fn grown(text: Str, seed: Str, apart: [(Str, Str)] = []) -> (Text, Text)? {
+fn grown(
+  text: Str,
+  seed: Str,
+  apart: [(Str, Str)] = [],
+  joins: [(Str, Str)] = [],
+) -> (Text, Text)? {
   options = Options { min_stems: 3 }
   vocabulary = Vocabulary(Map<Text, Int>.of(text.words().list(), word => (word, 1)), 1)
   candidates = Candidates(vocabulary, options)
   var kinship = Kinship(vocabulary.words.size)
+  for (first, second) in joins {
+    kinship.join(try vocabulary.words.position(first), try vocabulary.words.position(second))
+  }
+
   for (first, second) in apart {
     kinship.keep_apart(Pair {
       first: try vocabulary.words.position(first),
@@ -31,6 +40,13 @@ test "a pattern grows from its rarest affix" {
 
 test "a pattern stops growing when it would have too few stems" {
   expect grown("{verbs} glass", "ed", [("walk", "walks")]) == ("- -ed", "climb jump walk")
+}
+
+test "one of two stems gives way if a join lets them bring a pair together" {
+  words = "{verbs} paint paints painted glass"
+  joins = [("jump", "walk")]
+  expect grown(words, "ed", joins: joins) == ("- -ed -s", "climb jump paint walk")
+  expect grown(words, "ed", [("jumps", "walked")], joins) == ("- -ed -s", "climb jump paint")
 }
 
 test "a family is in only one link" {
