@@ -3,8 +3,17 @@
 must only panic explicitly
 
 import ./learning/documents { Occurrences }
+import ./learning/ties { Ties }
 
-pub type Problem = empty_word | negative_count(Text) | counts_too_large | same_word(Text)
+pub type Problem =
+  | empty_word
+  | negative_count(Text)
+  | counts_too_large
+  // A word can't be separated from itself.
+  | same_word(Text)
+  | joined_to_itself(Text)
+  // These are the words of a separation, which would also count as joined.
+  | joined_and_separated(Text, Text)
 
 pub Problem is Shown {
   fn text(self) -> Text {
@@ -13,6 +22,9 @@ pub Problem is Shown {
       :negative_count(word) => "the count of \"{word}\" is negative"
       :counts_too_large => "the counts add up to more than an Int can hold"
       :same_word(word) => "\"{word}\" can't be separated from itself"
+      :joined_to_itself(word) => "\"{word}\" can't be joined to itself"
+      :joined_and_separated(first, second) =>
+        "\"{first}\" and \"{second}\" can't be both joined and separated"
     }
   }
 }
@@ -21,19 +33,24 @@ pub Problem is Shown {
 pub type Corpus {
   internal readonly counts: Map<Text, Int> = Map(),
   internal readonly occurrences: Occurrences = Occurrences(),
-  internal readonly separations: List<(Text, Text)> = [],
+  internal readonly ties: Ties = Ties(),
   // Keeping this within an Int means that no word's count can overflow.
   total: Int = 0,
 }
-  claim every (first, second) in @separations { first != second }
   claim every _, count in @counts { 0 <= count <= @total }
   claim @total == @counts.values().sum()
 
   // No call loses a separation, and only `separate` adds one.
-  claim every method { (old @separations).is_prefix_of(@separations) }
-  claim every method except [separate] { @separations == old @separations }
+  claim every method { (old @ties.separations).is_prefix_of(@ties.separations) }
+  claim every method except [separate] { @ties.separations == old @ties.separations }
 
-  // Adding a count or a separation leaves the documents as they were.
+  // The same goes for joins, and only `join` changes which words count as joined.
+  claim every method { (old @ties.joins).is_prefix_of(@ties.joins) }
+  claim every method except [join] {
+    @ties.joins == old @ties.joins and @ties.joins_alike(old @ties)
+  }
+
+  // Adding a count, a join or a separation leaves the documents as they were.
   claim every method except [add_document, add_occurrences] {
     identical(@occurrences, old @occurrences)
   }
@@ -107,12 +124,46 @@ pub fn Corpus.add_occurrences(edit self, words: [Str]) fails Problem {
 
 // Keeps two words out of each other's family and expansions. Neither has to be in the corpus.
 pub fn Corpus.separate(edit self, first: Str, second: Str) fails Problem {
-  claim fails == (first.is_empty() or second.is_empty() or first == second)
+  claim fails
+    == (first.is_empty()
+      or second.is_empty()
+      or first == second
+      or (old @ties).are_joined(first, second))
   claim if fails { identical(self, old self) }
-  claim if succeeds { @separations == old @separations + [(first, second)] }
-  claim identical(self, Corpus { ..old self, separations: @separations })
+  claim if succeeds {
+    @ties.separations == old @ties.separations + [(first, second)]
+  }
+
+  claim identical(self, Corpus { ..old self, ties: @ties })
 
   if first.is_empty() or second.is_empty() { fail :empty_word }
   if first == second { fail :same_word(first) }
-  @separations.push((first, second))
+  if @ties.are_joined(first, second) { fail :joined_and_separated(first, second) }
+  @ties.separate(first, second)
+}
+
+// Puts two words in one family, along with all that either is joined to. Neither has to be in the
+// corpus, since a joined word is always learned from.
+pub fn Corpus.join(edit self, first: Str, second: Str) fails Problem {
+  spec breaks_separation = any (a, b) in old @ties.separations {
+    (old @ties).would_join(a, b, first, second)
+  }
+
+  claim fails == (first.is_empty() or second.is_empty() or first == second or breaks_separation)
+  claim if fails { identical(self, old self) }
+  claim if succeeds { @ties.joins == old @ties.joins + [(first, second)] }
+  claim if succeeds {
+    every a: Text {
+      every b: Text {
+        @ties.are_joined(a, b) == (old @ties).would_join(a, b, first, second)
+      }
+    }
+  }
+
+  claim identical(self, Corpus { ..old self, ties: @ties })
+
+  if first.is_empty() or second.is_empty() { fail :empty_word }
+  if first == second { fail :joined_to_itself(first) }
+  if @ties.obstacle(first, second) is some((a, b)) { fail :joined_and_separated(a, b) }
+  @ties.join(first, second)
 }

@@ -35,5 +35,57 @@ test "a word can't be separated from itself or from nothing" {
   var corpus = Corpus.new()
   expect corpus.separate("news", "news") fails :same_word("news")
   expect corpus.separate("news", "") fails :empty_word
-  expect corpus.separations.is_empty()
+  expect corpus.ties.separations.is_empty()
+}
+
+test "a word can't be joined to itself or to nothing" {
+  var corpus = Corpus.new()
+  expect corpus.join("yard", "yard") fails :joined_to_itself("yard")
+  expect corpus.join("yard", "") fails :empty_word
+  expect corpus.join("", each("yard", "")) fails :empty_word
+  expect corpus == Corpus.new()
+}
+
+test "a contradiction is explained by the words of the separation" {
+  problem = Problem.joined_and_separated("new", "news")
+  expect "{problem}" == `"new" and "news" can't be both joined and separated`
+}
+
+type Letter = Int where 0 <= it < 7
+
+data Call { is_join: Bool, first: Letter, second: Letter }
+
+// Follows the joins from a word until they lead to no new one.
+fn reached(word: Str, joins: [(Text, Text)]) -> Set<Text> {
+  var words = Set<Text>.of([word])
+  for _ in joins {
+    for (first, second) in joins {
+      if words.has(first) or words.has(second) { words.extend([first, second]) }
+    }
+  }
+
+  words
+}
+
+test "a call is refused exactly when separated words would count as joined" (calls: List<Call>) {
+  var corpus = Corpus.new()
+  for call in calls.filter(call => call.first != call.second) {
+    (first, second) = ("w{call.first}", "w{call.second}")
+    var joins = copy corpus.ties.joins, separations = copy corpus.ties.separations
+    if call.is_join { joins.push((first, second)) } else { separations.push((first, second)) }
+    broken = separations.filter(((a, b)) => reached(a, joins).has(b))
+
+    before = copy corpus
+    {
+      if call.is_join { corpus.join(first, second) } else { corpus.separate(first, second) }
+    } catch problem {
+      expect problem is :joined_and_separated(a, b) and broken.has((a, b))
+      expect corpus == before
+      continue
+    }
+
+    expect broken.is_empty()
+      and corpus.ties.joins == joins
+      and corpus.ties.separations == separations
+  }
 }

@@ -72,7 +72,7 @@ spec fn are_apart(pairs: [(Text, Text)], families: [Family]) -> Bool {
 
 // Learns families and patterns from a corpus. The model doesn't change if the corpus does later.
 pub fn Model.learn(corpus: Corpus, options: Options = Options {}) -> Model {
-  claim result.separations == corpus.separations
+  claim result.separations == corpus.ties.separations
   claim every word: Text {
     (result.family(word) is not none)
       == (corpus.counts.get(word) is some(count) and count >= options.min_count)
@@ -87,7 +87,7 @@ pub fn Model.learn(corpus: Corpus, options: Options = Options {}) -> Model {
   evidence = Evidence { candidates, spelling: Spelling(vocabulary.words), options }
   lookalikes = corpus.occurrences.lookalikes(vocabulary, evidence)
 
-  pairs = corpus.separations + lookalikes
+  pairs = corpus.ties.separations + lookalikes
   var grouping = Grouping(vocabulary, separated(vocabulary, pairs))
   patterns = find_patterns(evidence, edit grouping)
   prove every (first, second) in pairs {
@@ -103,12 +103,12 @@ pub fn Model.learn(corpus: Corpus, options: Options = Options {}) -> Model {
   family_of = index_of(families)
   credit_patterns(edit families, patterns, family_of)
   analogies = Analogies(evidence, patterns)
-  separated_words = words_in(corpus.separations)
+  separated_words = words_in(corpus.ties.separations)
   Model {
     families,
     patterns,
     lookalikes,
-    separations: corpus.separations,
+    separations: corpus.ties.separations,
     family_of,
     vocabulary,
     stems: grouping.stems,

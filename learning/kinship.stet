@@ -95,6 +95,18 @@ pub fn Kinship.avoids_any(self, family: Size) -> Bool {
   not @avoided[family].is_empty()
 }
 
+// Returns the position in `apart` of a pair that keeps two families apart, if any does.
+pub fn Kinship.obstacle(self, family: Size, other: Size) -> Size? {
+  proved require family < @word_count()
+
+  claim (result is none) == @may_merge(family, other)
+  claim if result is some(at) {
+    at < @apart.size and @lies_between(@apart[at], family, other)
+  }
+
+  @avoided[family].get(other)
+}
+
 // Whether a family may be merged with each of the others.
 pub fn Kinship.can_merge(self, family: Size, others: Set<Size>) -> Bool {
   proved require family < @word_count()

@@ -1,0 +1,74 @@
+// The words that the caller joined or separated, which never contradict each other.
+
+must only panic explicitly
+
+import ./kinship { Kinship, Pair }
+
+pub type Ties {
+  pub readonly joins: List<(Text, Text)> = [],
+  pub readonly separations: List<(Text, Text)> = [],
+  // Each word of a join or a separation, at its number in `kinship`.
+  words: Set<Text> = Set(),
+  kinship: Kinship = Kinship(0),
+}
+  claim @kinship.word_count() == @words.size
+  claim @kinship.apart.size == @separations.size and every at, (first, second) in @separations {
+    @words.position(first) == @kinship.apart[at].first
+      and @words.position(second) == @kinship.apart[at].second
+  }
+
+  claim every (first, second) in @joins { @are_joined(first, second) }
+  claim every (first, second) in @separations { not @are_joined(first, second) }
+
+pub fn Ties.new() -> Ties { Ties {} }
+
+fn Ties.family_of(self, word: Str) -> Size? { @kinship.family_of(try @words.position(word)) }
+
+// Whether a chain of joins leads from one word to the other, or they're the same word.
+pub fn Ties.are_joined(self, first: Str, second: Str) -> Bool {
+  first == second or @family_of(first) is some(family) and @family_of(second) == family
+}
+
+// Whether `a` and `b` would count as joined, once `first` was joined to `second`.
+pub spec fn Ties.would_join(self, a: Str, b: Str, first: Str, second: Str) -> Bool {
+  @are_joined(a, b)
+    or @are_joined(a, first) and @are_joined(b, second)
+    or @are_joined(a, second) and @are_joined(b, first)
+}
+
+// Whether just the same words count as joined in both.
+pub spec fn Ties.joins_alike(self, other: Ties) -> Bool {
+  every a: Text {
+    every b: Text { @are_joined(a, b) == other.are_joined(a, b) }
+  }
+}
+
+// Returns a separation that joining two words would break, if there's any.
+pub fn Ties.obstacle(self, first: Str, second: Str) -> (Text, Text)? {
+  @separations[try @kinship.obstacle(try @family_of(first), try @family_of(second))]
+}
+
+pub fn Ties.join(edit self, first: Str, second: Str) {
+  proved require @obstacle(first, second) is none
+
+  pair = Pair { first: @number(first), second: @number(second) }
+  @kinship.join(pair.first, pair.second)
+  @joins.push((first, second))
+}
+
+pub fn Ties.separate(edit self, first: Str, second: Str) {
+  proved require not @are_joined(first, second)
+
+  pair = Pair { first: @number(first), second: @number(second) }
+  @kinship.keep_apart(pair)
+  @separations.push((first, second))
+}
+
+// Returns a word's number, and gives it one first if it's new.
+fn Ties.number(edit self, word: Str) -> Size {
+  if @words.position(word) is some(number) { return number }
+
+  @words.add(word)
+  @kinship.add_word()
+  @words.size - 1
+}
