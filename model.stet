@@ -6,14 +6,15 @@ import ./learning/bits { Spelling }
 import ./learning/candidates { Candidates }
 import ./learning/cuts { Pieces, Span, pieces_of }
 import ./learning/family_list {
-  Family, credit_patterns, families_of, has_no_repeats, has_stems, index_of, is_followed, is_index,
-  shared_is_followed,
+  Family, credit_patterns, families_of, has_first_stem, has_no_repeats, has_stems, index_of,
+  is_followed, is_index, shared_is_followed,
 }
 import ./learning/grouping { Grouping }
 import ./learning/kinship { Kinship, Pair }
 import ./learning/options { Options }
 import ./learning/proposals { Evidence }
 import ./learning/search { Pattern, find_patterns }
+import ./learning/ties { Ties }
 import ./learning/vocabulary { Vocabulary, text_at }
 
 // How much is known about an expansion's words.
@@ -39,6 +40,8 @@ pub type Model {
   pub readonly lookalikes: List<(Text, Text)>,
   // The pairs of words that the caller separated.
   pub readonly separations: List<(Text, Text)>,
+  // The pairs of words that the caller joined.
+  pub readonly joins: List<(Text, Text)>,
   family_of: Map<Text, Size>,
   vocabulary: Vocabulary,
   stems: List<Span>,
@@ -48,6 +51,11 @@ pub type Model {
   // Words that the caller or the documents separated never share a family.
   claim are_apart(@separations, @families) and are_apart(@lookalikes, @families)
 
+  // Words that the caller joined always do.
+  claim every (first, second) in @joins {
+    any family in @families { family.words.has(first) and family.words.has(second) }
+  }
+
   claim every (first, second) in @separations {
     first != second and @separated_words.has(first) and @separated_words.has(second)
   }
@@ -56,7 +64,11 @@ pub type Model {
 
   claim @stems.size == @vocabulary.words.size
     and every at, stem in @stems { stem.fits(text_at(@vocabulary.words, at)) }
-  claim every family in @families { has_stems(family, @vocabulary, @stems) }
+  claim every family in @families { has_first_stem(family, @vocabulary, @stems) }
+  claim every family in @families {
+    has_joined_word(family, @joins) or has_stems(family, @vocabulary, @stems)
+  }
+
   claim every family in @families {
     every at in family.patterns { at < @patterns.size }
   }
@@ -72,23 +84,26 @@ spec fn are_apart(pairs: [(Text, Text)], families: [Family]) -> Bool {
 
 // Learns families and patterns from a corpus. The model doesn't change if the corpus does later.
 pub fn Model.learn(corpus: Corpus, options: Options = Options {}) -> Model {
-  claim result.separations == corpus.ties.separations
+  claim result.separations == corpus.ties.separations and result.joins == corpus.ties.joins
   claim every word: Text {
     (result.family(word) is not none)
-      == (corpus.counts.get(word) is some(count) and count >= options.min_count)
+      == (is_in(word, corpus.ties.joins)
+        or corpus.counts.get(word) is some(count) and count >= options.min_count)
   }
 
   claim every pattern in result.patterns {
     pattern.stems.size >= options.min_stems and pattern.saved_bits > 0.0
   }
 
-  vocabulary = Vocabulary(corpus.counts, options.min_count)
+  ties = corpus.ties
+  vocabulary = Vocabulary(corpus.counts, options.min_count, words_in(ties.joins))
   candidates = Candidates(vocabulary, options)
   evidence = Evidence { candidates, spelling: Spelling(vocabulary.words), options }
-  lookalikes = corpus.occurrences.lookalikes(vocabulary, evidence)
+  var lookalikes = corpus.occurrences.lookalikes(vocabulary, evidence)
+  lookalikes.retain(((first, second)) => not ties.are_joined(first, second))
 
-  pairs = corpus.ties.separations + lookalikes
-  var grouping = Grouping(vocabulary, separated(vocabulary, pairs))
+  pairs = ties.separations + lookalikes
+  var grouping = Grouping(vocabulary, first_families(vocabulary, ties, pairs))
   patterns = find_patterns(evidence, edit grouping)
   prove every (first, second) in pairs {
     is_kept_apart(first, second, vocabulary, grouping.kinship.apart)
@@ -103,12 +118,13 @@ pub fn Model.learn(corpus: Corpus, options: Options = Options {}) -> Model {
   family_of = index_of(families)
   credit_patterns(edit families, patterns, family_of)
   analogies = Analogies(evidence, patterns)
-  separated_words = words_in(corpus.ties.separations)
+  separated_words = words_in(ties.separations)
   Model {
     families,
     patterns,
     lookalikes,
-    separations: corpus.ties.separations,
+    separations: ties.separations,
+    joins: ties.joins,
     family_of,
     vocabulary,
     stems: grouping.stems,
@@ -117,18 +133,26 @@ pub fn Model.learn(corpus: Corpus, options: Options = Options {}) -> Model {
   }
 }
 
-// Returns the families to start from. A word that isn't in the vocabulary is never in a family, so
-// it needs no keeping apart.
-fn separated(vocabulary: Vocabulary, separations: [(Text, Text)]) -> Kinship {
-  proved require every (first, second) in separations { first != second }
-
-  claim result.word_count() == vocabulary.words.size
-  claim every (first, second) in separations {
-    is_kept_apart(first, second, vocabulary, result.apart)
+// Returns the families to start from, which are those that the joins make. A word that isn't in the
+// vocabulary is never in a family, so it needs no keeping apart.
+fn first_families(vocabulary: Vocabulary, ties: Ties, apart: [(Text, Text)]) -> Kinship {
+  proved require every (first, second) in ties.joins {
+    vocabulary.words.has(first) and vocabulary.words.has(second)
   }
 
+  proved require every (first, second) in apart { not ties.are_joined(first, second) }
+
+  claim result.word_count() == vocabulary.words.size
+  claim every (first, second) in apart { is_kept_apart(first, second, vocabulary, result.apart) }
+
   var kinship = Kinship(vocabulary.words.size)
-  for (first_word, second_word) in separations {
+  for (first_word, second_word) in ties.joins {
+    first = vocabulary.words.position(first_word) else panic("a joined word is learned from")
+    second = vocabulary.words.position(second_word) else panic("a joined word is learned from")
+    kinship.join(first, second)
+  }
+
+  for (first_word, second_word) in apart {
     first = vocabulary.words.position(first_word) else continue
     second = vocabulary.words.position(second_word) else continue
     kinship.keep_apart(Pair { first, second })
@@ -143,8 +167,16 @@ spec fn is_kept_apart(first: Text, second: Text, vocabulary: Vocabulary, apart: 
   any pair in apart { pair.first == a and pair.second == b }
 }
 
+spec fn is_in(word: Text, pairs: [(Text, Text)]) -> Bool {
+  any (first, second) in pairs { first == word or second == word }
+}
+
+spec fn has_joined_word(family: Family, joins: [(Text, Text)]) -> Bool {
+  any word in family.words { is_in(word, joins) }
+}
+
 fn words_in(pairs: [(Text, Text)]) -> Set<Text> {
-  claim every (first, second) in pairs { result.has(first) and result.has(second) }
+  claim every word: Text { result.has(word) == is_in(word, pairs) }
 
   var words = Set<Text>()
   for (first, second) in pairs {
@@ -163,11 +195,15 @@ pub fn Model.family(self, word: Str) -> read Family? {
   @families[try @family_of.get(word)]
 }
 
-// Cuts a word around its family's stem. A word that wasn't learned from is cut by the pattern that
-// its expansion comes from, and is all stem if there's none.
+// Cuts a word around the stem that patterns give it. A word that wasn't learned from is cut by the
+// pattern that its expansion comes from, and is all stem if there's none.
 pub fn Model.pieces(self, word: Str) -> Pieces {
   claim result.prefix + result.stem + result.suffix == word
-  claim if @family(word) is some(family) { result.stem == family.stem }
+  claim if @family(word) is some(family) {
+    if family.words.first() == word or not has_joined_word(family, @joins) {
+      result.stem == family.stem
+    }
+  }
 
   at = @vocabulary.words.position(word) else return pieces_of(word, @read_unseen(word).stem)
   pieces_of(word, @stems[at])

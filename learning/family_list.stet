@@ -8,11 +8,12 @@ import ./search { Pattern, is_shared }
 import ./vocabulary { Vocabulary }
 
 pub data Family {
-  // The text that all of the words have in common. Another family may have the same stem.
+  // The stem of the first word, which the others have too unless some of them were joined. Another
+  // family may have the same stem.
   stem: Text,
   // The commonest word is first.
   words: List<Text>,
-  // The patterns that brought these words together, as positions in the model's `patterns`.
+  // The patterns behind any of these words, as positions in the model's `patterns`.
   patterns: List<Size> = [],
 }
 
@@ -66,13 +67,17 @@ pub proof fn shared_is_followed(pattern: Pattern, grouping: Grouping, families: 
   }
 }
 
-// Whether a family's stem is at each word's span.
+// Whether a stem is at a word's span.
+pub spec fn has_stem(word: Text, stem: Text, vocabulary: Vocabulary, stems: [Span]) -> Bool {
+  vocabulary.words.position(word) is some(at) and at < stems.size and stems[at].of(word) == stem
+}
+
+pub spec fn has_first_stem(family: Family, vocabulary: Vocabulary, stems: [Span]) -> Bool {
+  family.words.size > 0 and has_stem(family.words[0], family.stem, vocabulary, stems)
+}
+
 pub spec fn has_stems(family: Family, vocabulary: Vocabulary, stems: [Span]) -> Bool {
-  every word in family.words {
-    vocabulary.words.position(word) is some(at)
-      and at < stems.size
-      and stems[at].of(word) == family.stem
-  }
+  every word in family.words { has_stem(word, family.stem, vocabulary, stems) }
 }
 
 pub spec fn has_no_repeats(words: [Text]) -> Bool { words.all_distinct(word => word) }
@@ -90,7 +95,7 @@ pub fn families_of(vocabulary: Vocabulary, grouping: Grouping) -> List<Family> {
   }
 
   claim every family in result { has_no_repeats(family.words) and family.patterns.is_empty() }
-  claim every family in result { has_stems(family, vocabulary, grouping.stems) }
+  claim every family in result { has_first_stem(family, vocabulary, grouping.stems) }
 
   // Two words are listed together exactly when the grouping has them in one family.
   claim every i, family in result {
@@ -146,7 +151,7 @@ fn family_from(number: Size, vocabulary: Vocabulary, grouping: Grouping) -> Fami
   }
 
   claim has_no_repeats(result.words) and result.patterns.is_empty()
-  claim has_stems(result, vocabulary, grouping.stems)
+  claim has_first_stem(result, vocabulary, grouping.stems)
 
   members = grouping.kinship.partition.members[number]
   var keys = members.map(word => (-vocabulary.counts[word], word))

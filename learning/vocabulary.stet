@@ -8,15 +8,29 @@ import ./options { Positive }
 pub type Vocabulary { pub readonly words: Set<Text>, pub readonly counts: List<Int> }
   claim @counts.size == @words.size and every count in @counts { count >= 1 }
 
-pub fn Vocabulary.new(counts: Map<Text, Int>, min_count: Positive) -> Vocabulary {
+// A joined word is always kept, and is given `min_count` if it's any rarer.
+pub fn Vocabulary.new(
+  counts: Map<Text, Int>,
+  min_count: Positive,
+  joined: Set<Text> = Set(),
+) -> Vocabulary {
   claim every word: Text {
-    result.words.has(word) == (counts.get(word) is some(count) and count >= min_count)
+    result.words.has(word)
+      == (joined.has(word) or counts.get(word) is some(count) and count >= min_count)
+  }
+
+  claim every at, count in result.counts {
+    count == max(counts.get(result.words.key_at(at)) else 0, min_count)
   }
 
   var kept = counts.keys()
-  kept.retain(word => counts[word] >= min_count)
+  kept.retain(word => counts[word] >= min_count and not joined.has(word))
+  kept.append(joined.keys())
   kept.sort()
-  Vocabulary { words: Set.of(kept), counts: kept.map(word => counts[word]) }
+  Vocabulary {
+    words: Set.of(kept),
+    counts: kept.map(word => max(counts.get(word) else 0, min_count)),
+  }
 }
 
 // Returns how often a word was used, or 0 if it isn't in the vocabulary.
