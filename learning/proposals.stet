@@ -57,6 +57,9 @@ data Extension { opening: Opening, shared: Span, bits: F64 }
 // affixes has dropped out.
 data Growth { affixes: List<Size>, drafts: List<Draft>, priority: F64 = 0.0 }
 
+// What came of growing a pattern, and whether any stem had to give way to the others.
+data Attempt { proposal: Proposal?, gave_way: Bool = false }
+
 pub spec fn Evidence.is_about(self, grouping: Grouping) -> Bool {
   identical(@candidates.words, grouping.words)
 }
@@ -114,6 +117,20 @@ pub fn propose(seed: Size, evidence: Evidence, grouping: Grouping) -> Proposal? 
 
   claim if result is some(proposal) { proposal.is_sound(evidence, grouping) }
 
+  attempt = grow(seed, evidence, grouping, is_careful: false)
+  if attempt.proposal is not none or not attempt.gave_way { return attempt.proposal }
+
+  // The pattern counted on stems that it couldn't all keep. One with fewer affixes may still pay.
+  grow(seed, evidence, grouping, is_careful: true).proposal
+}
+
+// Adds each partner that makes a pattern better. To be careful is to try out all of the links each
+// time, which is slow, and not just at the end.
+fn grow(seed: Size, evidence: Evidence, grouping: Grouping, is_careful: Bool) -> Attempt {
+  proved require seed < evidence.candidates.affixes.size and evidence.is_about(grouping)
+
+  claim if result.proposal is some(proposal) { proposal.is_sound(evidence, grouping) }
+
   drafts =
     evidence.candidates.affixes[seed].forms.map(form => first_draft(form, evidence, grouping))
   var growth = Growth { affixes: [seed], drafts }
@@ -132,6 +149,12 @@ pub fn propose(seed: Size, evidence: Evidence, grouping: Grouping) -> Proposal? 
       else continue
 
     if worth.priority > growth.priority {
+      if is_careful {
+        var larger = copy growth
+        larger.add(partner.affix, extensions, proof_only(evidence), grouping)
+        if larger.finish(evidence, grouping).proposal is none { continue }
+      }
+
       growth.add(partner.affix, extensions, proof_only(evidence), grouping)
       growth.priority = worth.priority
     }
@@ -364,16 +387,16 @@ fn Growth.add(
   }
 }
 
-fn Growth.finish(self, evidence: Evidence, grouping: Grouping) -> Proposal? {
+fn Growth.finish(self, evidence: Evidence, grouping: Grouping) -> Attempt {
   proved require @is_sound(evidence, grouping)
 
-  claim if result is some(proposal) { proposal.is_sound(evidence, grouping) }
+  claim if result.proposal is some(proposal) { proposal.is_sound(evidence, grouping) }
 
-  if @affixes.size < 2 { return none }
+  if @affixes.size < 2 { return Attempt { proposal: none } }
 
   // Each draft was checked alone, so two that have a group in common can't both be kept. Together
   // they might unite words that have to stay apart, or that have no stem in common.
-  var taken = Set<Size>(), links = Map<Text, Link>(), plan = Plan()
+  var taken = Set<Size>(), links = Map<Text, Link>(), plan = Plan(), gave_way = false
   for at, draft in @drafts {
     invariant links.size <= at and are_sound(links, @affixes, evidence, grouping)
     invariant every _, link in links {
@@ -381,14 +404,19 @@ fn Growth.finish(self, evidence: Evidence, grouping: Grouping) -> Proposal? {
     }
 
     if draft.forms.size < @affixes.size or draft.groups.any(group => taken.has(group)) { continue }
-    if not plan.try_unite(draft.forms.map(form => form.word), grouping.kinship) { continue }
+    if not plan.try_unite(draft.forms.map(form => form.word), grouping.kinship) {
+      gave_way = true
+      continue
+    }
+
     taken.add_all(draft.groups)
     links[evidence.candidates.stems[draft.stem].text] =
       draft.link(proof_only(@affixes), evidence, proof_only(grouping))
   }
 
-  worth = try evidence.worth(@affixes, links.map((_, link) => link.bits))
-  Proposal { affixes: @affixes, links, worth }
+  worth = evidence.worth(@affixes, links.map((_, link) => link.bits))
+    else return Attempt { proposal: none, gave_way }
+  Attempt { proposal: Proposal { affixes: @affixes, links, worth }, gave_way }
 }
 
 fn Draft.link(

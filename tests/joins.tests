@@ -164,3 +164,13 @@ test "other lookalikes stay apart, even if a join and a pattern would link them"
   expect relatives(model, "rivers") == "gardens rivers"
   expect relatives(model, "table") == "table tables"
 }
+
+test "other stems keep their relatives when one that their pattern needed gives way" {
+  var corpus = example()
+  corpus.join("jump", "walk")
+  corpus.separate("jumps", "walks")
+
+  model = Model.learn(corpus)
+  expect relatives(model, "climb") == "climb climbed climbing climbs"
+  expect relatives(model, "walk") == "jump jumped jumping jumps walk walked walking"
+}
