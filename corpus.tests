@@ -1,3 +1,5 @@
+import /tests/languages { links_of, reached }
+
 // With these beside it, a word is in a document that's long enough to be recorded.
 const others: List<Text> = List.filled_by(31, at => "{at}")
 
@@ -55,25 +57,13 @@ type Letter = Int where 0 <= it < 7
 
 data Call { is_join: Bool, first: Letter, second: Letter }
 
-// Follows the joins from a word until they lead to no new one.
-fn reached(word: Str, joins: [(Text, Text)]) -> Set<Text> {
-  var words = Set<Text>.of([word])
-  for _ in joins {
-    for (first, second) in joins {
-      if words.has(first) or words.has(second) { words.extend([first, second]) }
-    }
-  }
-
-  words
-}
-
 test "a call is refused exactly when separated words would count as joined" (calls: List<Call>) {
   var corpus = Corpus.new()
   for call in calls.filter(call => call.first != call.second) {
     (first, second) = ("w{call.first}", "w{call.second}")
     var joins = copy corpus.ties.joins, separations = copy corpus.ties.separations
     if call.is_join { joins.push((first, second)) } else { separations.push((first, second)) }
-    broken = separations.filter(((a, b)) => reached(a, joins).has(b))
+    broken = separations.filter(((a, b)) => reached(a, links_of(joins)).has(b))
 
     before = copy corpus
     {

@@ -30,6 +30,7 @@ pub data Trial {
 
 pub data Language {
   counts: List<(Text, Int)> = [],
+  joins: List<(Text, Text)> = [],
   separations: List<(Text, Text)> = [],
   documents: List<List<Text>> = [],
 }
@@ -76,8 +77,47 @@ pub fn Trial.language(self) -> Language {
   language
 }
 
+// The same language with some joins, and some separations of words that only a join could relate.
+pub fn Trial.joined_language(self) -> Language {
+  var rng = random.new(@seed ^ 1), language = @language()
+  words = all_forms() + ["odd", "other"]
+  for _ in 0..=rng.below(30) {
+    (first, second) = (pick(edit rng, words), pick(edit rng, words))
+    joins = language.joins + [(first, second)]
+    group = reached(first, links_of(joins))
+    if first == second or language.separations.any(((a, b)) => group.has(a) and group.has(b)) {
+      continue
+    }
+
+    language.joins = joins
+    (near_first, near_second) =
+      (first + pick(edit rng, suffixes), second + pick(edit rng, suffixes))
+    if rng.below(2) == 0 and not reached(near_first, links_of(joins)).has(near_second) {
+      language.separations.push((near_first, near_second))
+    }
+  }
+
+  language
+}
+
+pub fn links_of(joins: [(Text, Text)]) -> List<List<Text>> { joins.map(((a, b)) => [a, b]) }
+
+// Returns all that a chain of links leads to from a word.
+pub fn reached(word: Str, links: [List<Text>]) -> Set<Text> {
+  var words = Set<Text>.of([word])
+  loop {
+    before = words.size
+    for link in links {
+      if link.any(each => words.has(each)) { words.extend(link) }
+    }
+
+    if words.size == before { return words }
+  }
+}
+
 pub fn Language.add_to(self, edit corpus: Corpus) {
   for (word, count) in @counts { corpus.add_word(word, count) }
+  for (first, second) in @joins { corpus.join(first, second) }
   for (first, second) in @separations { corpus.separate(first, second) }
   for document in @documents { corpus.add_occurrences(document.map(word => word[..])) }
 }

@@ -1,0 +1,140 @@
+// Checks the rules for joins on made-up languages.
+
+import random
+import wordfamilies { Corpus, Model, Pattern }
+
+import ./languages { Language, Trial, all_forms, links_of, reached, words_made }
+
+fn links_made(pattern: Pattern) -> List<List<Text>> {
+  pattern.stems.map(stem => words_made(pattern, stem))
+}
+
+// The same language with no joins, but with the counts that they give.
+fn only_counted(language: Language, min_count: Int) -> Language {
+  var counts = Map.of_pairs(language.counts)
+  for word in links_of(language.joins).flat_map(link => link) {
+    counts[word] = max(counts.get(word) else 0, min_count)
+  }
+
+  Language { ..language, counts: counts.into_list(), joins: [] }
+}
+
+test "joined words expand to each other, and separated ones are in no expansion together" (
+  trial: Trial,
+) {
+  language = trial.joined_language()
+  model = language.learn(trial.options())
+  for word in all_forms() + ["odd", "other"] {
+    pieces = model.pieces(word)
+    expect "{pieces.prefix}{pieces.stem}{pieces.suffix}" == word
+
+    expansion = model.expand(word).words
+    words = Set.of(expansion)
+    expect expansion[0] == word and words.size == expansion.size
+    expect language.joins.all(((first, second)) => words.has(first) == words.has(second))
+    for (first, second) in language.separations + model.lookalikes {
+      expect not (words.has(first) and words.has(second))
+    }
+  }
+}
+
+test "a family is all that joins and patterns lead to, and lists just those patterns" (
+  trial: Trial,
+) {
+  language = trial.joined_language()
+  model = language.learn(trial.options())
+  counts = Map.of_pairs(only_counted(language, trial.min_count).counts)
+  links = model.patterns.map(pattern => links_made(pattern))
+  all_links = links_of(language.joins) + links.flat_map(each => each)
+  expect model.patterns.all(pattern => pattern.stems.size >= trial.options().min_stems)
+
+  for family in model.families {
+    expect Set.of(family.words) == reached(family.words[0], all_links)
+    expect family.words == family.words.sorted_by(word => (-counts[word], word[..]))
+    expect family.stem == model.pieces(family.words[0]).stem
+    expect family.patterns.is_sorted()
+    for at, made in links {
+      expect family.patterns.count(each => each == at)
+        == Int(made.any(link => family.words.has(link[0])))
+    }
+  }
+}
+
+test "with nothing to keep apart, joins only add counts" (trial: Trial, has_bystander: Bool) {
+  var language = Language { ..trial.joined_language(), separations: [], documents: [] }
+
+  // No pattern or join reaches this word, so nothing has to give way to it.
+  if has_bystander {
+    language.counts.push(("7", 9))
+    language.separations = all_forms().map(word => (word, "7"))
+  }
+
+  model = language.learn(trial.options())
+  plain =
+    Language { ..only_counted(language, trial.min_count), separations: [] }.learn(trial.options())
+  expect model.patterns == plain.patterns
+  expect model.families.sum(family => family.words.size)
+    == plain.families.sum(family => family.words.size)
+  for word in plain.families.flat_map(family => family.words) {
+    expect model.pieces(word) == plain.pieces(word)
+  }
+}
+
+test "the lookalikes are those that the counts give, less the joined ones" (trial: Trial) {
+  var language = trial.joined_language()
+  language.separations = []
+  found = only_counted(language, trial.min_count).learn(trial.options()).lookalikes
+
+  // Drawn joins are seldom between lookalikes.
+  if found.first() is some((first, second)) { language.joins.push((second, first)) }
+
+  links = links_of(language.joins)
+  expect language.learn(trial.options()).lookalikes
+    == found.filter(((first, second)) => not reached(first, links).has(second))
+}
+
+test "the order of joins and separations doesn't matter, and nor do repeats" (trial: Trial) {
+  var rng = random.new(trial.seed)
+  language = trial.joined_language()
+  model = language.learn(trial.options())
+
+  var calls = language.separations.map(pair => (false, pair))
+  calls.append((language.joins + language.joins).map(pair => (true, pair)))
+  rng.shuffle(edit calls)
+
+  var corpus = Corpus.new()
+  for (is_join, (a, b)) in calls {
+    (first, second) = if rng.below(2) == 0 { (a, b) } else { (b, a) }
+    if is_join { corpus.join(first, second) } else { corpus.separate(first, second) }
+  }
+
+  Language { counts: language.counts.reversed(), documents: language.documents }.add_to(edit corpus)
+  shuffled = Model.learn(corpus, trial.options())
+  expect shuffled.families == model.families and shuffled.patterns == model.patterns
+  expect shuffled.lookalikes == model.lookalikes
+  for word in all_forms() {
+    expect shuffled.expand(word) == model.expand(word)
+      and shuffled.pieces(word) == model.pieces(word)
+  }
+}
+
+// The tests above would say little if joins and separations never got in a pattern's way.
+test "the made-up languages have patterns that give way to joins" {
+  trials = List.filled_by(8, seed => Trial {
+    seed: u32(seed),
+    sides: :both,
+    min_stems: 2,
+    min_stem_size: 3,
+    max_affix_size: 5,
+    min_count: 2,
+    caution: 1,
+  })
+
+  giving_way = trials.count(trial => {
+    language = trial.joined_language()
+    plain = only_counted(language, trial.min_count)
+    language.learn(trial.options()).patterns != plain.learn(trial.options()).patterns
+  })
+
+  expect giving_way >= 4
+}
