@@ -12,6 +12,8 @@ import ./vocabulary { Vocabulary, text_at }
 pub type Grouping {
   pub readonly partition: Partition,
   pub readonly kinship: Kinship,
+  // Without joins, each family is just one group.
+  pub readonly has_joins: Bool,
   // For each word, this says where in it the stem of its group is.
   pub readonly stems: List<Span>,
   pub readonly words: ProofOnly<Set<Text>>,
@@ -117,7 +119,14 @@ pub fn Grouping.new(vocabulary: Vocabulary, take kinship: Kinship) -> Grouping {
   claim identical(result.words, vocabulary.words) and identical(result.kinship, old kinship)
 
   stems = vocabulary.words.map(word => Span { start: 0, end: word.size })
-  Grouping { partition: Partition(stems.size), kinship, stems, words: proof_only(vocabulary.words) }
+  has_joins = kinship.partition.members.any(words => words.size > 1)
+  Grouping {
+    partition: Partition(stems.size),
+    kinship,
+    has_joins,
+    stems,
+    words: proof_only(vocabulary.words),
+  }
 }
 
 // Makes one group of the anchors' groups, and one family of their families.

@@ -6,14 +6,18 @@ import ./partition { Partition }
 
 pub data Pair { first: Size, second: Size }
 
+// Up to this size, searching a family's list of words is quicker than a lookup in a large map.
+const short_list_size = 8
+
 // A family's number depends on the order of the calls, so nothing that a user sees may go by it.
 pub type Kinship {
   // Each group is a family.
   pub readonly partition: Partition,
   pub readonly apart: List<Pair>,
-  // For each family, the families that it has to be kept from, each with a position in `apart` that
-  // says why. A list of words would be too slow to search, once a family has thousands to avoid.
-  avoided: List<Map<Size, Size>>,
+  // For each family, the words that one of its members has to be kept from.
+  avoided: List<List<Size>>,
+  // For two families that have to stay apart, the position in `apart` of a pair that says so.
+  obstacles: Map<(Size, Size), Size>,
 }
   claim @avoided.size == @word_count()
 
@@ -21,16 +25,26 @@ pub type Kinship {
     pair.first < @word_count()
       and pair.second < @word_count()
       and @family(pair.first) != @family(pair.second)
-      and @avoided[@family(pair.first)].has(@family(pair.second))
-      and @avoided[@family(pair.second)].has(@family(pair.first))
+      and @avoided[@family(pair.first)].has(pair.second)
+      and @avoided[@family(pair.second)].has(pair.first)
+      and @obstacles.has(key(@partition.group_of[pair.first], @partition.group_of[pair.second]))
   }
 
-  // A family avoids no others.
-  claim every family, others in @avoided {
-    every other, at in others {
-      at < @apart.size and @lies_between(@apart[at], family, other)
+  // Nothing else is avoided, or is an obstacle.
+  claim every family, words in @avoided {
+    every word in words {
+      any pair in @apart {
+        pair.first == word and @family(pair.second) == family
+          or pair.second == word and @family(pair.first) == family
+      }
     }
   }
+
+  claim every (family, other), at in @obstacles {
+    family < other and at < @apart.size and @lies_between(@apart[at], family, other)
+  }
+
+fn key(family: Size, other: Size) -> (Size, Size) { (min(family, other), max(family, other)) }
 
 pub spec fn Kinship.word_count(self) -> Int { @partition.group_of.size }
 
@@ -55,7 +69,8 @@ pub fn Kinship.new(word_count: Size) -> Kinship {
   Kinship {
     partition: Partition(word_count),
     apart: [],
-    avoided: List.filled(word_count, Map<Size, Size>()),
+    avoided: List.filled(word_count, List<Size>()),
+    obstacles: Map(),
   }
 }
 
@@ -65,7 +80,7 @@ pub fn Kinship.add_word(edit self) {
   claim @apart == old @apart
 
   @partition.add_word()
-  @avoided.push(Map())
+  @avoided.push([])
 }
 
 pub fn Kinship.family_of(self, word: Size) -> Size {
@@ -83,58 +98,57 @@ pub fn Kinship.keep_apart(edit self, pair: Pair) {
   claim @apart == old @apart + [pair] and identical(@partition, old @partition)
 
   (family, other) = (@family_of(pair.first), @family_of(pair.second))
-  @avoided[family][other] = @apart.size
-  @avoided[other][family] = @apart.size
+  @avoided[family].push(pair.second)
+  @avoided[other].push(pair.first)
+  @obstacles[key(family, other)] = @apart.size
   @apart.push(pair)
+}
+
+// Returns the position in `apart` of a pair that keeps two families apart, if any does.
+pub fn Kinship.obstacle(self, family: Size, other: Size) -> Size? {
+  claim (result is none) == @may_merge(family, other)
+  claim if result is some(at) {
+    at < @apart.size and @lies_between(@apart[at], family, other)
+  }
+
+  @obstacles.get(key(family, other))
 }
 
 // Whether a family has to be kept from any other.
 pub fn Kinship.avoids_any(self, family: Size) -> Bool {
   proved require family < @word_count()
 
+  claim result or every other: Int { @may_merge(family, other) }
+
   not @avoided[family].is_empty()
 }
 
-// Returns the position in `apart` of a pair that keeps two families apart, if any does.
-pub fn Kinship.obstacle(self, family: Size, other: Size) -> Size? {
+pub fn Kinship.can_merge(self, family: Size, other: Size) -> Bool {
   proved require family < @word_count()
 
-  claim (result is none) == @may_merge(family, other)
-  claim if result is some(at) {
-    at < @apart.size and @lies_between(@apart[at], family, other)
-  }
+  claim result == @may_merge(family, other)
 
-  @avoided[family].get(other)
+  if @avoided[family].size > short_list_size { return @obstacle(family, other) is none }
+  @avoided[family].all(word => @family_of(word) != other)
 }
 
-// Whether a family may be merged with each of the others.
-pub fn Kinship.can_merge(self, family: Size, others: Set<Size>) -> Bool {
-  proved require family < @word_count()
-
-  claim result == every other in others { @may_merge(family, other) }
-
-  avoided = @avoided[family]
-  if avoided.size <= others.size {
-    avoided.all((other, _) => not others.has(other))
-  } else {
-    others.all(other => not avoided.has(other))
-  }
-}
-
-// Returns the positions in `others` of the families that this one has to be kept from.
+// Returns the positions in `others` of the families that this one has to be kept from. It goes
+// through whichever list is shorter, so a position may be repeated.
 pub fn Kinship.places_avoided(self, family: Size, others: Set<Size>) -> List<Size> {
   proved require family < @word_count()
 
-  avoided = @avoided[family]
-  if avoided.size <= others.size {
-    avoided.filter_map((other, _) => Size(try others.position(other)))
+  var places = List<Size>()
+  if @avoided[family].size <= others.size {
+    for word in @avoided[family] {
+      if others.position(@family_of(word)) is some(place) { places.push(place) }
+    }
   } else {
-    others.filter_map(other => if avoided.has(other) {
-      Size(try others.position(other))
-    } else {
-      none
-    })
+    for place in 0..others.size {
+      if not @can_merge(family, others.key_at(place)) { places.push(place) }
+    }
   }
+
+  places
 }
 
 // Makes one family of the words' families, unless two of those have to stay apart. Returns whether
@@ -142,10 +156,11 @@ pub fn Kinship.places_avoided(self, family: Size, others: Set<Size>) -> List<Siz
 pub fn Kinship.try_join_all(edit self, words: [Size]) -> Bool {
   proved require every word in words { word < @word_count() }
 
-  var families = Set<Size>()
   for word in words {
-    if not @can_merge(@family_of(word), families) { return false }
-    families.add(@family_of(word))
+    family = @family_of(word)
+    if @avoids_any(family) and not words.all(other => @can_merge(family, @family_of(other))) {
+      return false
+    }
   }
 
   for word in words { @join(word, words[0]) }
@@ -185,12 +200,12 @@ fn Kinship.merge(edit self, family: Size, into: Size) {
     @family(word) == if before == family { into } else { before }
   }
 
-  inherited = replace(edit @avoided[family], Map())
-  for other, at in inherited {
-    @avoided[other].swap_remove(family)
-    @avoided[other][into] = at
-    @avoided[into][other] = at
+  inherited = replace(edit @avoided[family], [])
+  for word in inherited {
+    other = @family_of(word)
+    if @obstacles.swap_remove(key(family, other)) is some(at) { @obstacles[key(into, other)] = at }
   }
 
+  @avoided[into].append(inherited)
   @partition.merge(family, into)
 }

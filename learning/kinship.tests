@@ -5,8 +5,8 @@ test "words stay apart even when a third would link them" {
   kinship.keep_apart(Pair { first: 0, second: 2 })
   kinship.join(0, 1)
   expect kinship.partition.members == [[], [1, 0], [2]]
-  expect not kinship.can_merge(1, Set<Size>.of([2]))
-  expect not kinship.can_merge(2, Set<Size>.of([1]))
+  expect not kinship.can_merge(1, 2)
+  expect not kinship.can_merge(2, 1)
 }
 
 test "a merge is refused exactly when it would put a pair together" (
@@ -20,7 +20,8 @@ test "a merge is refused exactly when it would put a pair together" (
   for (a, b) in merges {
     merged = labels.map(label => if label == labels[a] { labels[b] } else { label })
     is_allowed = apart.all(((first, second)) => merged[first] != merged[second])
-    expect kinship.can_merge(kinship.family_of(a), Set.of([kinship.family_of(b)])) == is_allowed
+    expect kinship.can_merge(kinship.family_of(a), kinship.family_of(b)) == is_allowed
+    expect (kinship.obstacle(kinship.family_of(a), kinship.family_of(b)) is none) == is_allowed
     if is_allowed {
       kinship.join(a, b)
       labels = merged
@@ -40,4 +41,15 @@ test "the smaller family is the one that moves" {
   kinship.join(0, 1)
   kinship.join(1, 2)
   expect kinship.partition.group_of == [1, 1, 1]
+}
+
+test "a family that avoids many words passes them all on" {
+  var kinship = Kinship(24)
+  for second in 4..24 { kinship.keep_apart(Pair { first: 0, second }) }
+  kinship.join(1, 2)
+  kinship.join(0, 1)
+
+  family = kinship.family_of(0)
+  expect kinship.can_merge(family, 3) and not kinship.can_merge(family, each(4..24))
+  expect kinship.places_avoided(family, Set<Size>.of([3, 9])) == [1]
 }

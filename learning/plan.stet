@@ -22,8 +22,6 @@ pub fn Plan.new() -> Plan { Plan { families: Set(), outcome: Kinship(0) } }
 pub fn Plan.try_unite(edit self, words: [Size], kinship: Kinship) -> Bool {
   proved require every word in words { word < kinship.word_count() }
 
-  if kinship.apart.is_empty() { return true }
-
   var places = List<Size>()
   for word in words { places.push(@place_for(kinship.family_of(word), kinship)) }
 

@@ -11,6 +11,7 @@ import ./bits { Spelling, choice_bits, spare_bits }
 import ./candidates { Candidates, Form }
 import ./cuts { Span }
 import ./grouping { Anchor, Grouping }
+import ./kinship { Kinship }
 import ./options { Options }
 import ./plan { Plan }
 
@@ -34,15 +35,7 @@ pub data Worth { saved_bits: F64, priority: F64 }
 
 // A stem of a pattern that's still growing. `shared` is the part of its text that would be the stem
 // of the united group, and `bits` is what each reuse of that part saves.
-data Draft {
-  stem: Size,
-  forms: List<Form>,
-  groups: Set<Size>,
-  // Those of the forms' families that have to be kept from some other.
-  wary_families: Set<Size>,
-  shared: Span,
-  bits: F64,
-}
+data Draft { stem: Size, forms: List<Form>, groups: Set<Size>, shared: Span, bits: F64 }
 
 // A form that could be added to a draft.
 data Opening { draft: Size, form: Form }
@@ -200,12 +193,10 @@ fn first_draft(form: Form, evidence: Evidence, grouping: Grouping) -> Draft {
 
   text = evidence.candidates.stems[form.stem].text
   shared = overlap(Span { start: 0, end: text.size }, form, evidence, grouping)
-  family = grouping.kinship.family_of(form.word)
   Draft {
     stem: form.stem,
     forms: [form],
     groups: Set.of([grouping.partition.group_of[form.word]]),
-    wary_families: if grouping.kinship.avoids_any(family) { Set.of([family]) } else { Set() },
     shared,
     bits: evidence.spelling.stem_bits(text[shared.start..shared.end]),
   }
@@ -343,10 +334,7 @@ fn Growth.extension(self, opening: Opening, evidence: Evidence, grouping: Groupi
   draft = @drafts[opening.draft]
   group = grouping.partition.group_of[opening.form.word]
   if draft.forms.size < @affixes.size { return none }
-  if draft.groups.has(group) { return none }
-
-  family = grouping.kinship.family_of(opening.form.word)
-  if not grouping.kinship.can_merge(family, draft.wary_families) { return none }
+  if draft.groups.has(group) or draft.avoids(opening.form.word, grouping.kinship) { return none }
 
   shared = overlap(draft.shared, opening.form, evidence, grouping)
   text = evidence.candidates.stems[draft.stem].text[shared.start..shared.end]
@@ -354,6 +342,16 @@ fn Growth.extension(self, opening: Opening, evidence: Evidence, grouping: Groupi
 
   bits = if shared == draft.shared { draft.bits } else { evidence.spelling.stem_bits(text) }
   Extension { opening, shared, bits }
+}
+
+// Whether a word's family has to stay apart from that of one of the draft's forms.
+fn Draft.avoids(self, word: Size, kinship: Kinship) -> Bool {
+  proved require word < kinship.word_count()
+    and every form in @forms { form.word < kinship.word_count() }
+
+  family = kinship.family_of(word)
+  kinship.avoids_any(family)
+    and not @forms.all(form => kinship.can_merge(family, kinship.family_of(form.word)))
 }
 
 fn Growth.add(
@@ -380,8 +378,6 @@ fn Growth.add(
     edit draft = @drafts[extension.opening.draft]
     draft.forms.push(extension.opening.form)
     draft.groups.add(grouping.partition.group_of[extension.opening.form.word])
-    family = grouping.kinship.family_of(extension.opening.form.word)
-    if grouping.kinship.avoids_any(family) { draft.wary_families.add(family) }
     draft.shared = extension.shared
     draft.bits = extension.bits
   }
@@ -404,7 +400,10 @@ fn Growth.finish(self, evidence: Evidence, grouping: Grouping) -> Attempt {
     }
 
     if draft.forms.size < @affixes.size or draft.groups.any(group => taken.has(group)) { continue }
-    if not plan.try_unite(draft.forms.map(form => form.word), grouping.kinship) {
+
+    // Only a join can put two drafts in one family without a group in common.
+    if grouping.has_joins
+        and not plan.try_unite(draft.forms.map(form => form.word), grouping.kinship) {
       gave_way = true
       continue
     }
