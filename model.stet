@@ -7,7 +7,7 @@ import ./learning/candidates { Candidates }
 import ./learning/cuts { Pieces, Span, pieces_of }
 import ./learning/family_list {
   Family, credit_patterns, families_of, has_first_stem, has_no_repeats, has_stems, index_of,
-  is_followed, is_index, shared_is_followed,
+  is_followed, is_index, number_of, shared_is_followed,
 }
 import ./learning/grouping { Grouping }
 import ./learning/kinship { Kinship, Pair }
@@ -52,9 +52,7 @@ pub type Model {
   claim are_apart(@separations, @families) and are_apart(@lookalikes, @families)
 
   // Words that the caller joined always do.
-  claim every (first, second) in @joins {
-    any family in @families { family.words.has(first) and family.words.has(second) }
-  }
+  claim are_together(@joins, @families)
 
   claim every (first, second) in @separations {
     first != second and @separated_words.has(first) and @separated_words.has(second)
@@ -79,6 +77,12 @@ pub type Model {
 spec fn are_apart(pairs: [(Text, Text)], families: [Family]) -> Bool {
   every (first, second) in pairs {
     every family in families { not (family.words.has(first) and family.words.has(second)) }
+  }
+}
+
+spec fn are_together(pairs: [(Text, Text)], families: [Family]) -> Bool {
+  every (first, second) in pairs {
+    any family in families { family.words.has(first) and family.words.has(second) }
   }
 }
 
@@ -109,14 +113,37 @@ pub fn Model.learn(corpus: Corpus, options: Options = Options {}) -> Model {
     is_kept_apart(first, second, vocabulary, grouping.kinship.apart)
   }
 
+  prove every (first, second) in pairs {
+    number_of(first, vocabulary, grouping) < 0
+      or number_of(first, vocabulary, grouping) != number_of(second, vocabulary, grouping)
+  }
+
+  prove every word in vocabulary.words {
+    if vocabulary.words.position(word) is some(at) and grouping.was_joined.get(at) == true {
+      is_in(word, ties.joins)
+    }
+  }
+
   var families = families_of(vocabulary, grouping)
   prove are_apart(pairs, families)
+  prove every (first, second) in ties.joins {
+    vocabulary.words.has(first)
+      and vocabulary.words.has(second)
+      and number_of(first, vocabulary, grouping) == number_of(second, vocabulary, grouping)
+  }
+
+  prove are_together(ties.joins, families)
+  prove every family in families {
+    has_joined_word(family, ties.joins) or has_stems(family, vocabulary, grouping.stems)
+  }
+
   prove every pattern in patterns { is_followed(pattern, families) } by {
     shared_is_followed(pattern, grouping, families)
   }
 
   family_of = index_of(families)
   credit_patterns(edit families, patterns, family_of)
+  prove are_together(ties.joins, families)
   analogies = Analogies(evidence, patterns)
   separated_words = words_in(ties.separations)
   Model {
@@ -144,21 +171,57 @@ fn first_families(vocabulary: Vocabulary, ties: Ties, apart: [(Text, Text)]) -> 
 
   claim result.word_count() == vocabulary.words.size
   claim every (first, second) in apart { is_kept_apart(first, second, vocabulary, result.apart) }
+  claim every (first, second) in ties.joins { is_kept_together(first, second, vocabulary, result) }
+  claim has_only_joins(result, vocabulary, ties)
 
   var kinship = Kinship(vocabulary.words.size)
-  for (first_word, second_word) in ties.joins {
-    first = vocabulary.words.position(first_word) else panic("a joined word is learned from")
-    second = vocabulary.words.position(second_word) else panic("a joined word is learned from")
-    kinship.join(first, second)
+  for at, (first, second) in ties.joins {
+    invariant kinship.word_count() == vocabulary.words.size and kinship.apart.is_empty()
+    invariant has_only_joins(kinship, vocabulary, ties)
+    invariant every (a, b) in ties.joins[..at] { is_kept_together(a, b, vocabulary, kinship) }
+
+    if pair_of(first, second, vocabulary) is some(pair) { kinship.join(pair.first, pair.second) }
   }
 
-  for (first_word, second_word) in apart {
-    first = vocabulary.words.position(first_word) else continue
-    second = vocabulary.words.position(second_word) else continue
-    kinship.keep_apart(Pair { first, second })
+  spec joined = kinship.partition
+  for at, (first, second) in apart {
+    invariant identical(kinship.partition, joined)
+    invariant every (a, b) in apart[..at] { is_kept_apart(a, b, vocabulary, kinship.apart) }
+
+    if pair_of(first, second, vocabulary) is some(pair) { kinship.keep_apart(pair) }
   }
 
   kinship
+}
+
+fn pair_of(first: Str, second: Str, vocabulary: Vocabulary) -> Pair? {
+  Pair {
+    first: try vocabulary.words.position(first),
+    second: try vocabulary.words.position(second),
+  }
+}
+
+// Whether words are relatives only if they count as joined.
+spec fn has_only_joins(kinship: Kinship, vocabulary: Vocabulary, ties: Ties) -> Bool {
+  every a in 0..vocabulary.words.size {
+    every b in 0..vocabulary.words.size {
+      if a != b and kinship.family(a) == kinship.family(b) {
+        ties.are_joined(vocabulary.words.key_at(a), vocabulary.words.key_at(b))
+          and is_in(vocabulary.words.key_at(a), ties.joins)
+      }
+    }
+  }
+}
+
+spec fn is_kept_together(
+  first: Text,
+  second: Text,
+  vocabulary: Vocabulary,
+  kinship: Kinship,
+) -> Bool {
+  vocabulary.words.position(first) is some(a)
+    and vocabulary.words.position(second) is some(b)
+    and kinship.family(a) == kinship.family(b)
 }
 
 spec fn is_kept_apart(first: Text, second: Text, vocabulary: Vocabulary, apart: [Pair]) -> Bool {

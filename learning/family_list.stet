@@ -80,6 +80,17 @@ pub spec fn has_stems(family: Family, vocabulary: Vocabulary, stems: [Span]) -> 
   every word in family.words { has_stem(word, family.stem, vocabulary, stems) }
 }
 
+// Whether a family's words all have its stem, or else one of them was joined.
+pub spec fn is_uniform_or_joined(
+  family: Family,
+  vocabulary: Vocabulary,
+  grouping: Grouping,
+) -> Bool {
+  has_stems(family, vocabulary, grouping.stems) or any word in family.words {
+    vocabulary.words.position(word) is some(at) and grouping.was_joined.get(at) == true
+  }
+}
+
 pub spec fn has_no_repeats(words: [Text]) -> Bool { words.all_distinct(word => word) }
 
 pub fn families_of(vocabulary: Vocabulary, grouping: Grouping) -> List<Family> {
@@ -96,8 +107,17 @@ pub fn families_of(vocabulary: Vocabulary, grouping: Grouping) -> List<Family> {
 
   claim every family in result { has_no_repeats(family.words) and family.patterns.is_empty() }
   claim every family in result { has_first_stem(family, vocabulary, grouping.stems) }
+  claim every family in result { is_uniform_or_joined(family, vocabulary, grouping) }
 
   // Two words are listed together exactly when the grouping has them in one family.
+  claim every a in vocabulary.words {
+    every b in vocabulary.words {
+      if number_of(a, vocabulary, grouping) == number_of(b, vocabulary, grouping) {
+        any family in result { family.words.has(a) and family.words.has(b) }
+      }
+    }
+  }
+
   claim every i, family in result {
     every j, other in result {
       every a in family.words {
@@ -128,7 +148,11 @@ fn family_order(grouping: Grouping) -> List<Size> {
   }
 
   var numbers = Set<Size>()
-  for members in grouping.partition.members {
+  for group, members in grouping.partition.members {
+    invariant every word in 0..grouping.stems.size {
+      if grouping.group(word) < group { numbers.has(grouping.family(word)) }
+    }
+
     if members.first() is some(word) { numbers.add(grouping.kinship.family_of(word)) }
   }
 
@@ -152,6 +176,7 @@ fn family_from(number: Size, vocabulary: Vocabulary, grouping: Grouping) -> Fami
 
   claim has_no_repeats(result.words) and result.patterns.is_empty()
   claim has_first_stem(result, vocabulary, grouping.stems)
+  claim is_uniform_or_joined(result, vocabulary, grouping)
 
   members = grouping.kinship.partition.members[number]
   var keys = members.map(word => (-vocabulary.counts[word], word))
@@ -160,6 +185,13 @@ fn family_from(number: Size, vocabulary: Vocabulary, grouping: Grouping) -> Fami
   prove ranked.size == members.size and ranked.all_distinct(word => word)
   prove every word in ranked { members.has(word) }
   prove every word in members { ranked.has(word) }
+  prove every word in ranked {
+    vocabulary.words.position(vocabulary.words.key_at(word)) == word
+  }
+
+  prove (every word in ranked { grouping.stem_of(word) == grouping.stem_of(ranked[0]) })
+    or any word in ranked { grouping.was_joined[word] }
+  prove every word in ranked { grouping.word_at(word) == vocabulary.words.key_at(word) }
   Family {
     stem: pieces_of(vocabulary.words.key_at(ranked[0]), grouping.stems[ranked[0]]).stem,
     words: ranked.map(word => vocabulary.words.key_at(word)),

@@ -17,6 +17,8 @@ pub type Grouping {
   // For each word, this says where in it the stem of its group is.
   pub readonly stems: List<Span>,
   pub readonly words: ProofOnly<Set<Text>>,
+  // For each word, whether it had relatives before there were any patterns.
+  pub readonly was_joined: ProofOnly<List<Bool>>,
 }
   claim @stems.size == @words.size and @partition.group_of.size == @words.size
   claim @kinship.word_count() == @words.size
@@ -26,6 +28,16 @@ pub type Grouping {
   claim every a in 0..@stems.size {
     every b in 0..@stems.size {
       if @group(a) == @group(b) { @stem_of(a) == @stem_of(b) and @family(a) == @family(b) }
+    }
+  }
+
+  // Only a joined word puts several groups in a family.
+  claim @was_joined.size == @words.size and (@has_joins or not @was_joined.has(true))
+  claim every a in 0..@stems.size {
+    every b in 0..@stems.size {
+      if @family(a) == @family(b) and @group(a) != @group(b) {
+        any word in 0..@stems.size { @was_joined[word] and @family(word) == @family(a) }
+      }
     }
   }
 
@@ -64,6 +76,15 @@ pub spec fn Grouping.can_unite(self, anchors: [Anchor]) -> Bool {
     }
 }
 
+// Whether two words are in different groups, and their families don't have to stay apart.
+pub spec fn Grouping.may_link(self, word: Int, other: Int) -> Bool {
+  @group(word) != @group(other) and @kinship.may_merge(@family(word), @family(other))
+}
+
+pub spec fn Grouping.is_related_to(self, word: Int, anchors: [Anchor]) -> Bool {
+  any anchor in anchors { @family(anchor.word) == @family(word) }
+}
+
 // Whether no two of the anchors' families have to stay apart.
 pub spec fn Grouping.may_unite(self, anchors: [Anchor]) -> Bool {
   every a in anchors {
@@ -84,15 +105,22 @@ pub spec fn Grouping.relates(self, first: [u8], second: [u8]) -> Bool {
   }
 }
 
-// Whether the words are the same as before, and none has left a relative.
-pub spec fn Grouping.grew_from(self, before: Grouping) -> Bool {
+// Whether the words, and what the caller said of them, are the same as before.
+pub spec fn Grouping.has_input_of(self, before: Grouping) -> Bool {
   identical(@words, before.words)
     and @stems.size == before.stems.size
-    and every a in 0..@stems.size {
-      every b in 0..@stems.size {
-        if before.group(a) == before.group(b) { @group(a) == @group(b) }
-      }
+    and @has_joins == before.has_joins
+    and @was_joined == before.was_joined
+    and @kinship.apart == before.kinship.apart
+}
+
+// Whether the input is the same as before, and no word has left a relative.
+pub spec fn Grouping.grew_from(self, before: Grouping) -> Bool {
+  @has_input_of(before) and @kinship.grew_from(before.kinship) and every a in 0..@stems.size {
+    every b in 0..@stems.size {
+      if before.group(a) == before.group(b) { @group(a) == @group(b) }
     }
+  }
 }
 
 pub spec fn Grouping.has_united(self, anchors: [Anchor]) -> Bool {
@@ -117,6 +145,13 @@ pub fn Grouping.new(vocabulary: Vocabulary, take kinship: Kinship) -> Grouping {
   proved require kinship.word_count() == vocabulary.words.size
 
   claim identical(result.words, vocabulary.words) and identical(result.kinship, old kinship)
+  claim every word, was_joined in result.was_joined {
+    if was_joined {
+      any other in 0..vocabulary.words.size {
+        other != word and result.family(other) == result.family(word)
+      }
+    }
+  }
 
   stems = vocabulary.words.map(word => Span { start: 0, end: word.size })
   has_joins = kinship.partition.members.any(words => words.size > 1)
@@ -126,6 +161,9 @@ pub fn Grouping.new(vocabulary: Vocabulary, take kinship: Kinship) -> Grouping {
     has_joins,
     stems,
     words: proof_only(vocabulary.words),
+    was_joined: proof_only(
+      kinship.partition.group_of.map(family => kinship.partition.members[family].size > 1)
+    ),
   }
 }
 
@@ -133,7 +171,16 @@ pub fn Grouping.new(vocabulary: Vocabulary, take kinship: Kinship) -> Grouping {
 pub fn Grouping.unite(edit self, anchors: [Anchor]) {
   proved require anchors.size > 0 and @can_unite(anchors) and @may_unite(anchors)
 
-  claim @grew_from(old self) and @has_united(anchors) and @kinship.apart == old @kinship.apart
+  claim @grew_from(old self) and @has_united(anchors)
+  claim every a in 0..@stems.size {
+    every b in 0..@stems.size {
+      if @family(a) == @family(b) {
+        (old self).family(a) == (old self).family(b)
+          or (old self).is_related_to(a, anchors) and (old self).is_related_to(b, anchors)
+      }
+    }
+  }
+
   claim @partition.group_count() == (old @partition).group_count() - (anchors.size - 1)
   claim every word in 0..@stems.size {
     if (old self).has_anchor((old self).group(word), anchors) {
@@ -147,6 +194,16 @@ pub fn Grouping.unite(edit self, anchors: [Anchor]) {
   @narrow(anchors[0])
   for at in 1..anchors.size {
     invariant @partition.group_count() == (old @partition).group_count() - (at - 1)
+    invariant @has_input_of(old self) and @kinship.grew_from(old @kinship) and @may_unite(anchors)
+    invariant every a in 0..@stems.size {
+      every b in 0..@stems.size {
+        if @family(a) == @family(b) {
+          (old self).family(a) == (old self).family(b)
+            or (old self).is_related_to(a, anchors) and (old self).is_related_to(b, anchors)
+        }
+      }
+    }
+
     invariant @group(anchors[0].word) == into
       and @stem_of(anchors[0].word) == (old self).text_of(anchors[0])
     invariant every word in 0..@stems.size {
@@ -169,8 +226,8 @@ pub fn Grouping.unite(edit self, anchors: [Anchor]) {
 fn Grouping.narrow(edit self, anchor: Anchor) {
   proved require @can_narrow(anchor)
 
-  claim identical(@words, old @words) and identical(@partition, old @partition)
-  claim identical(@kinship, old @kinship)
+  claim @has_input_of(old self)
+  claim identical(@partition, old @partition) and identical(@kinship, old @kinship)
   claim @stem_of(anchor.word) == (old self).text_of(anchor)
   claim every word, stem in @stems {
     @group(word) == @group(anchor.word) or stem == (old @stems)[word]
@@ -214,9 +271,13 @@ fn Grouping.merge(edit self, word: Size, into: Size) {
   proved require @stem_of(word) == @stem_of(into) and @group(word) != @group(into)
   proved require @kinship.may_merge(@family(word), @family(into))
 
-  claim identical(@words, old @words)
-    and @stems == old @stems
-    and @kinship.apart == old @kinship.apart
+  claim @has_input_of(old self) and @stems == old @stems
+  claim every a in 0..@stems.size {
+    every b in 0..@stems.size {
+      (@family(a) == @family(b)) == (old @kinship).would_relate(a, b, word, into)
+    }
+  }
+
   claim @partition.group_count() == (old @partition).group_count() - 1
   claim every other in 0..@stems.size {
     @group(other) == (old self).group(

@@ -61,6 +61,29 @@ pub spec fn Kinship.may_merge(self, family: Int, other: Int) -> Bool {
   every pair in @apart { not @lies_between(pair, family, other) }
 }
 
+// Whether no two of some words have to stay apart, and nor do any of their relatives.
+pub spec fn Kinship.may_join_all(self, words: [Size]) -> Bool {
+  every a in words {
+    every b in words { @may_merge(@family(a), @family(b)) }
+  }
+}
+
+// Whether `a` and `b` would be in one family, once `first` was joined to `second`.
+pub spec fn Kinship.would_relate(self, a: Int, b: Int, first: Int, second: Int) -> Bool {
+  @family(a) == @family(b)
+    or @family(a) == @family(first) and @family(b) == @family(second)
+    or @family(a) == @family(second) and @family(b) == @family(first)
+}
+
+// Whether no word has left a relative.
+pub spec fn Kinship.grew_from(self, before: Kinship) -> Bool {
+  @word_count() >= before.word_count() and every a in 0..before.word_count() {
+    every b in 0..before.word_count() {
+      if before.family(a) == before.family(b) { @family(a) == @family(b) }
+    }
+  }
+}
+
 // Each word starts as a family of its own.
 pub fn Kinship.new(word_count: Size) -> Kinship {
   claim result.word_count() == word_count and result.apart.is_empty()
@@ -137,9 +160,19 @@ pub fn Kinship.can_merge(self, family: Size, other: Size) -> Bool {
 pub fn Kinship.places_avoided(self, family: Size, others: Set<Size>) -> List<Size> {
   proved require family < @word_count()
 
+  claim every place in result { place < others.size }
+  claim every place in 0..others.size {
+    result.has(place) or @may_merge(family, others.key_at(place))
+  }
+
   var places = List<Size>()
   if @avoided[family].size <= others.size {
-    for word in @avoided[family] {
+    for done, word in @avoided[family] {
+      invariant every place in places { place < others.size }
+      invariant every i in 0..done {
+        others.position(@family(@avoided[family][i])) is not some(place) or places.has(place)
+      }
+
       if others.position(@family_of(word)) is some(place) { places.push(place) }
     }
   } else {
@@ -156,6 +189,12 @@ pub fn Kinship.places_avoided(self, family: Size, others: Set<Size>) -> List<Siz
 pub fn Kinship.try_join_all(edit self, words: [Size]) -> Bool {
   proved require every word in words { word < @word_count() }
 
+  claim result == (old self).may_join_all(words)
+  claim @apart == old @apart and @word_count() == (old self).word_count() and @grew_from(old self)
+  claim if result {
+    every word in words { @family(word) == @family(words[0]) }
+  }
+
   for word in words {
     family = @family_of(word)
     if @avoids_any(family) and not words.all(other => @can_merge(family, @family_of(other))) {
@@ -163,7 +202,13 @@ pub fn Kinship.try_join_all(edit self, words: [Size]) -> Bool {
     }
   }
 
-  for word in words { @join(word, words[0]) }
+  for at, word in words {
+    invariant @apart == old @apart and @word_count() == (old self).word_count()
+    invariant @grew_from(old self) and @may_join_all(words)
+    invariant every i in 0..at { @family(words[i]) == @family(words[0]) }
+
+    @join(word, words[0])
+  }
 
   true
 }
@@ -201,11 +246,36 @@ fn Kinship.merge(edit self, family: Size, into: Size) {
   }
 
   inherited = replace(edit @avoided[family], [])
-  for word in inherited {
-    other = @family_of(word)
+  prove every word in inherited {
+    word < @partition.group_of.size
+      and @partition.group_of[word] != family
+      and @partition.group_of[word] != into
+  }
+
+  for done, word in inherited {
+    invariant every (a, b), at in @obstacles {
+      a < b
+        and at < @apart.size
+        and ((old self).lies_between(@apart[at], a, b)
+          or a == into and (old self).lies_between(@apart[at], family, b)
+          or b == into and (old self).lies_between(@apart[at], family, a))
+    }
+
+    invariant every (a, b), _ in old @obstacles {
+      @obstacles.has((a, b))
+        or a == family and @obstacles.has(key(into, b))
+        or b == family and @obstacles.has(key(into, a))
+    }
+
+    invariant every i in 0..done {
+      not @obstacles.has(key(family, @partition.group_of[inherited[i]]))
+    }
+
+    other = @partition.group_of[word]
     if @obstacles.swap_remove(key(family, other)) is some(at) { @obstacles[key(into, other)] = at }
   }
 
+  prove every (a, b), _ in @obstacles { a != family and b != family }
   @avoided[into].append(inherited)
   @partition.merge(family, into)
 }

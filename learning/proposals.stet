@@ -28,7 +28,12 @@ pub data Link { anchors: List<Anchor>, bits: F64 }
 
 // There's a link for each stem that takes the pattern. No group is in two of them, and even all of
 // them together bring no words into a family that have to stay apart.
-pub data Proposal { affixes: List<Size>, links: Map<Text, Link>, worth: Worth }
+pub data Proposal {
+  affixes: List<Size>,
+  links: Map<Text, Link>,
+  plan: ProofOnly<Plan>,
+  worth: Worth,
+}
 
 // `priority` decides which pattern is taken first.
 pub data Worth { saved_bits: F64, priority: F64 }
@@ -86,6 +91,19 @@ pub spec fn can_all_be_made(links: Map<Text, Link>, grouping: Grouping) -> Bool 
     }
 }
 
+// Whether each link is harmless alone, and is part of the plan if there are joins.
+pub spec fn are_planned(links: Map<Text, Link>, plan: Plan, grouping: Grouping) -> Bool {
+  plan.is_about(grouping.kinship) and every _, link in links {
+    grouping.may_unite(link.anchors) and (not grouping.has_joins or link.is_in(plan, grouping))
+  }
+}
+
+pub spec fn Link.is_in(self, plan: Plan, grouping: Grouping) -> Bool {
+  every anchor in @anchors {
+    plan.fate(anchor.word, grouping.kinship) == plan.fate(@anchors[0].word, grouping.kinship)
+  }
+}
+
 spec fn are_sound(
   links: Map<Text, Link>,
   affixes: [Size],
@@ -102,6 +120,7 @@ pub spec fn Proposal.is_sound(self, evidence: Evidence, grouping: Grouping) -> B
     and @links.size >= evidence.options.min_stems
     and @worth.saved_bits > 0.0
     and are_sound(@links, @affixes, evidence, grouping)
+    and are_planned(@links, @plan, grouping)
 }
 
 // Returns the best pattern that can be found whose rarest affix is `seed`, if any is worth having.
@@ -349,6 +368,10 @@ fn Draft.avoids(self, word: Size, kinship: Kinship) -> Bool {
   proved require word < kinship.word_count()
     and every form in @forms { form.word < kinship.word_count() }
 
+  claim result == any form in @forms {
+    not kinship.may_merge(kinship.family(word), kinship.family(form.word))
+  }
+
   family = kinship.family_of(word)
   kinship.avoids_any(family)
     and not @forms.all(form => kinship.can_merge(family, kinship.family_of(form.word)))
@@ -395,6 +418,7 @@ fn Growth.finish(self, evidence: Evidence, grouping: Grouping) -> Attempt {
   var taken = Set<Size>(), links = Map<Text, Link>(), plan = Plan(), gave_way = false
   for at, draft in @drafts {
     invariant links.size <= at and are_sound(links, @affixes, evidence, grouping)
+    invariant are_planned(links, plan, grouping)
     invariant every _, link in links {
       every anchor in link.anchors { taken.has(grouping.group(anchor.word)) }
     }
@@ -415,7 +439,10 @@ fn Growth.finish(self, evidence: Evidence, grouping: Grouping) -> Attempt {
 
   worth = evidence.worth(@affixes, links.map((_, link) => link.bits))
     else return Attempt { proposal: none, gave_way }
-  Attempt { proposal: Proposal { affixes: @affixes, links, worth }, gave_way }
+  Attempt {
+    proposal: Proposal { affixes: @affixes, links, plan: proof_only(plan), worth },
+    gave_way,
+  }
 }
 
 fn Draft.link(
@@ -428,7 +455,8 @@ fn Draft.link(
   proved require @forms.size == affixes.size >= 2
 
   claim result.spells(evidence.candidates.stems[@stem].text, affixes, evidence, grouping)
-  claim grouping.can_unite(result.anchors)
+  claim grouping.can_unite(result.anchors) and grouping.may_unite(result.anchors)
+  claim every at, anchor in result.anchors { anchor.word == @forms[at].word }
   claim every anchor in result.anchors { @groups.has(grouping.group(anchor.word)) }
 
   anchors = @forms.map(form => {

@@ -6,7 +6,8 @@ part proofs/sharing
 
 import ./cuts { Side, joined }
 import ./grouping { Grouping }
-import ./proposals { Evidence, Link, Proposal, can_all_be_made, propose }
+import ./plan { Plan, keeps_pairs_apart }
+import ./proposals { Evidence, Link, Proposal, are_planned, can_all_be_made, propose }
 
 // Each of the stems makes a word with each of the affixes, and a stem's words are in one family.
 pub data Pattern {
@@ -63,7 +64,7 @@ pub fn find_patterns(evidence: Evidence, edit grouping: Grouping) -> List<Patter
     is_shared(pattern, grouping) and has_candidates(pattern, evidence)
   }
 
-  claim evidence.is_about(grouping) and grouping.kinship.apart == old grouping.kinship.apart
+  claim evidence.is_about(grouping) and grouping.grew_from(old grouping)
 
   var seeds = Heap<Seed>()
   for affix in 0..evidence.candidates.affixes.size {
@@ -78,14 +79,14 @@ pub fn find_patterns(evidence: Evidence, edit grouping: Grouping) -> List<Patter
     // Each round unites families, so the proposals always run out before the rounds do.
     invariant grouping.partition.group_count() <= word_count - round
     invariant are_candidates(seeds.items(), evidence)
-    invariant evidence.is_about(grouping) and grouping.kinship.apart == old grouping.kinship.apart
+    invariant evidence.is_about(grouping) and grouping.grew_from(old grouping)
     invariant every pattern in patterns { is_justified(pattern, evidence.options.min_stems) }
     invariant every pattern in patterns { is_shared(pattern, grouping) }
     invariant every pattern in patterns { has_candidates(pattern, evidence) }
 
     proposal = best_proposal(edit seeds, evidence, grouping) else break
     spec before = grouping
-    make_links(proposal.links, edit grouping)
+    make_links(proposal.links, proposal.plan, edit grouping)
     prove every pattern in patterns { is_shared(pattern, grouping) } by {
       stays_shared(pattern, before, grouping)
     }
@@ -136,14 +137,17 @@ fn is_no_better(rival: Seed?, seed: Seed) -> Bool {
   rival is not some(other) or other.priority <= seed.priority
 }
 
-fn make_links(links: Map<Text, Link>, edit grouping: Grouping) {
-  proved require can_all_be_made(links, grouping)
+fn make_links(links: Map<Text, Link>, plan: ProofOnly<Plan>, edit grouping: Grouping) {
+  proved require can_all_be_made(links, grouping) and are_planned(links, plan, grouping)
 
-  claim grouping.grew_from(old grouping) and grouping.kinship.apart == old grouping.kinship.apart
+  claim grouping.grew_from(old grouping)
   claim every _, link in links { grouping.has_united(link.anchors) }
   claim grouping.partition.group_count() <= (old grouping.partition).group_count() - links.size
 
+  proof keeps_pairs_apart(plan, grouping.kinship)
   for _, link in links {
+    invariant grouping.grew_from(old grouping)
+    invariant if grouping.has_joins { keeps_to(plan, old grouping, grouping) }
     invariant every stem, waiting in links {
       if _rest.has(stem) {
         grouping.leaves_alone(old grouping, waiting.anchors)
@@ -154,6 +158,7 @@ fn make_links(links: Map<Text, Link>, edit grouping: Grouping) {
 
     prove grouping.leaves_alone(old grouping, link.anchors)
     prove grouping.can_unite(link.anchors)
+    prove grouping.may_unite(link.anchors) by { cases grouping.has_joins }
     grouping.unite(link.anchors)
   }
 }

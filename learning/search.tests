@@ -48,7 +48,7 @@ test "a link takes credit only for the stem that its families have in common" (t
   var grouping = copy start
   for seed in 0..evidence.candidates.affixes.size {
     proposal = propose(seed, evidence, grouping) else continue
-    make_links(proposal.links, edit grouping)
+    make_links(proposal.links, proposal.plan, edit grouping)
     for _, link in proposal.links {
       word = link.anchors[0].word
       stem = pieces_of(vocabulary.words.key_at(word), grouping.stems[word]).stem

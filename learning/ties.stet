@@ -20,7 +20,14 @@ pub type Ties {
   claim every (first, second) in @joins { @are_joined(first, second) }
   claim every (first, second) in @separations { not @are_joined(first, second) }
 
-pub fn Ties.new() -> Ties { Ties {} }
+pub fn Ties.new() -> Ties {
+  claim result.joins.is_empty() and result.separations.is_empty()
+  claim every a: Text {
+    every b: Text { result.are_joined(a, b) == (a == b) }
+  }
+
+  Ties {}
+}
 
 fn Ties.family_of(self, word: Str) -> Size? { @kinship.family_of(try @words.position(word)) }
 
@@ -45,11 +52,23 @@ pub spec fn Ties.joins_alike(self, other: Ties) -> Bool {
 
 // Returns a separation that joining two words would break, if there's any.
 pub fn Ties.obstacle(self, first: Str, second: Str) -> (Text, Text)? {
+  claim (result is none) == every (a, b) in @separations { not @would_join(a, b, first, second) }
+  claim if result is some((a, b)) {
+    @separations.has((a, b)) and @would_join(a, b, first, second)
+  }
+
   @separations[try @kinship.obstacle(try @family_of(first), try @family_of(second))]
 }
 
 pub fn Ties.join(edit self, first: Str, second: Str) {
   proved require @obstacle(first, second) is none
+
+  claim @joins == old @joins + [(first, second)] and @separations == old @separations
+  claim every a: Text {
+    every b: Text {
+      @are_joined(a, b) == (old self).would_join(a, b, first, second)
+    }
+  }
 
   pair = Pair { first: @number(first), second: @number(second) }
   @kinship.join(pair.first, pair.second)
@@ -59,6 +78,9 @@ pub fn Ties.join(edit self, first: Str, second: Str) {
 pub fn Ties.separate(edit self, first: Str, second: Str) {
   proved require not @are_joined(first, second)
 
+  claim @separations == old @separations + [(first, second)]
+  claim @joins == old @joins and @joins_alike(old self)
+
   pair = Pair { first: @number(first), second: @number(second) }
   @kinship.keep_apart(pair)
   @separations.push((first, second))
@@ -66,6 +88,10 @@ pub fn Ties.separate(edit self, first: Str, second: Str) {
 
 // Returns a word's number, and gives it one first if it's new.
 fn Ties.number(edit self, word: Str) -> Size {
+  claim @words.position(word) == result
+  claim every other in old @words { @words.position(other) == (old @words).position(other) }
+  claim @joins == old @joins and @separations == old @separations and @joins_alike(old self)
+
   if @words.position(word) is some(number) { return number }
 
   @words.add(word)

@@ -19,8 +19,8 @@ pub fn Vocabulary.new(
       == (joined.has(word) or counts.get(word) is some(count) and count >= min_count)
   }
 
-  claim every at, count in result.counts {
-    count == max(counts.get(result.words.key_at(at)) else 0, min_count)
+  claim every word in result.words {
+    result.count_of(word) == max(counts.get(word) else 0, min_count)
   }
 
   var kept = counts.keys()

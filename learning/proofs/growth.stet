@@ -25,7 +25,7 @@ spec fn Draft.is_sound(self, affixes: [Size], evidence: Evidence, grouping: Grou
         and is_in_group_stem(@shared, form, evidence, grouping)
     })
     and every i, form in @forms {
-      every j in 0..i { grouping.group(form.word) != grouping.group(@forms[j].word) }
+      every j in 0..i { grouping.may_link(form.word, @forms[j].word) }
     }
 }
 
@@ -72,5 +72,5 @@ spec fn Growth.can_take(
     and extension.shared.fits(stem.text)
     and draft.shared.start <= extension.shared.start < extension.shared.end <= draft.shared.end
     and is_in_group_stem(extension.shared, form, evidence, grouping)
-    and every other in draft.forms { grouping.group(form.word) != grouping.group(other.word) }
+    and every other in draft.forms { grouping.may_link(form.word, other.word) }
 }

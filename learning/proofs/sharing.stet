@@ -59,3 +59,14 @@ proof fn is_shared_once_linked(
 spec fn Pattern.has_affixes_of(self, other: Pattern) -> Bool {
   @side == other.side and @affixes == other.affixes
 }
+
+// Whether words are relatives only if the plan says that they will be.
+spec fn keeps_to(plan: Plan, before: Grouping, after: Grouping) -> Bool {
+  every a in 0..after.stems.size {
+    every b in 0..after.stems.size {
+      if after.family(a) == after.family(b) {
+        plan.fate(a, before.kinship) == plan.fate(b, before.kinship)
+      }
+    }
+  }
+}
