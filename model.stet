@@ -4,16 +4,17 @@ import ./corpus { Corpus }
 import ./learning/analogies { Analogies }
 import ./learning/bits { Spelling }
 import ./learning/candidates { Candidates }
+import ./learning/chains { are_on_one_side, pairs_respect }
 import ./learning/cuts { Pieces, Span, pieces_of }
 import ./learning/family_list {
-  Family, credit_patterns, families_of, has_first_stem, has_no_repeats, has_stems, index_of,
-  is_followed, is_index, number_of, shared_is_followed,
+  Family, credit_patterns, families_of, families_respect, has_first_stem, has_no_repeats, has_stems,
+  index_of, is_followed, is_index, number_of, shared_is_followed,
 }
 import ./learning/grouping { Grouping }
 import ./learning/kinship { Kinship, Pair }
 import ./learning/options { Options }
 import ./learning/proposals { Evidence }
-import ./learning/search { Pattern, find_patterns }
+import ./learning/search { Pattern, find_patterns, patterns_respect }
 import ./learning/ties { Ties }
 import ./learning/vocabulary { Vocabulary, text_at }
 
@@ -99,6 +100,13 @@ pub fn Model.learn(corpus: Corpus, options: Options = Options {}) -> Model {
     pattern.stems.size >= options.min_stems and pattern.saved_bits > 0.0
   }
 
+  // Only a chain of joins and patterns puts two words in one family, as chains.stet explains.
+  claim every boundary: List<Text> {
+    if pairs_respect(result.joins, boundary) and patterns_respect(result.patterns, boundary) {
+      families_respect(result.families, boundary)
+    }
+  }
+
   ties = corpus.ties
   vocabulary = Vocabulary(corpus.counts, options.min_count, words_in(ties.joins))
   candidates = Candidates(vocabulary, options)
@@ -108,6 +116,10 @@ pub fn Model.learn(corpus: Corpus, options: Options = Options {}) -> Model {
 
   pairs = ties.separations + lookalikes
   var grouping = Grouping(vocabulary, first_families(vocabulary, ties, pairs))
+  prove every boundary: List<Text> {
+    if pairs_respect(ties.joins, boundary) { grouping.respects(boundary) }
+  }
+
   patterns = find_patterns(evidence, edit grouping)
   prove every (first, second) in pairs {
     is_kept_apart(first, second, vocabulary, grouping.kinship.apart)
@@ -172,15 +184,20 @@ fn first_families(vocabulary: Vocabulary, ties: Ties, apart: [(Text, Text)]) -> 
   claim result.word_count() == vocabulary.words.size
   claim every (first, second) in apart { is_kept_apart(first, second, vocabulary, result.apart) }
   claim every (first, second) in ties.joins { is_kept_together(first, second, vocabulary, result) }
-  claim has_only_joins(result, vocabulary, ties)
+  claim has_only_joins(result, vocabulary, ties) and follows_joins(result, vocabulary, ties)
 
   var kinship = Kinship(vocabulary.words.size)
   for at, (first, second) in ties.joins {
     invariant kinship.word_count() == vocabulary.words.size and kinship.apart.is_empty()
     invariant has_only_joins(kinship, vocabulary, ties)
+    invariant follows_joins(kinship, vocabulary, ties)
     invariant every (a, b) in ties.joins[..at] { is_kept_together(a, b, vocabulary, kinship) }
 
-    if pair_of(first, second, vocabulary) is some(pair) { kinship.join(pair.first, pair.second) }
+    if pair_of(first, second, vocabulary) is some(pair) {
+      prove text_at(vocabulary.words, pair.first) == first
+        and text_at(vocabulary.words, pair.second) == second
+      kinship.join(pair.first, pair.second)
+    }
   }
 
   spec joined = kinship.partition
@@ -208,6 +225,19 @@ spec fn has_only_joins(kinship: Kinship, vocabulary: Vocabulary, ties: Ties) -> 
       if a != b and kinship.family(a) == kinship.family(b) {
         ties.are_joined(vocabulary.words.key_at(a), vocabulary.words.key_at(b))
           and is_in(vocabulary.words.key_at(a), ties.joins)
+      }
+    }
+  }
+}
+
+// Whether a family crosses only a boundary that some join does.
+spec fn follows_joins(kinship: Kinship, vocabulary: Vocabulary, ties: Ties) -> Bool {
+  every boundary: List<Text> {
+    every a in 0..vocabulary.words.size {
+      every b in 0..vocabulary.words.size {
+        if pairs_respect(ties.joins, boundary) and kinship.family(a) == kinship.family(b) {
+          are_on_one_side(text_at(vocabulary.words, a), text_at(vocabulary.words, b), boundary)
+        }
       }
     }
   }

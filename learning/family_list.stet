@@ -2,6 +2,7 @@
 
 must only panic explicitly
 
+import ./chains { are_on_one_side }
 import ./cuts { Affix, Span, joined, pieces_of }
 import ./grouping { Grouping }
 import ./search { Pattern, is_shared }
@@ -67,6 +68,15 @@ pub proof fn shared_is_followed(pattern: Pattern, grouping: Grouping, families: 
   }
 }
 
+// Whether no family crosses a boundary.
+pub spec fn families_respect(families: [Family], boundary: [Text]) -> Bool {
+  every family in families {
+    every first in family.words {
+      every second in family.words { are_on_one_side(first, second, boundary) }
+    }
+  }
+}
+
 // Whether a stem is at a word's span.
 pub spec fn has_stem(word: Text, stem: Text, vocabulary: Vocabulary, stems: [Span]) -> Bool {
   vocabulary.words.position(word) is some(at) and at < stems.size and stems[at].of(word) == stem
@@ -109,6 +119,14 @@ pub fn families_of(vocabulary: Vocabulary, grouping: Grouping) -> List<Family> {
   claim every family in result { has_first_stem(family, vocabulary, grouping.stems) }
   claim every family in result { is_uniform_or_joined(family, vocabulary, grouping) }
 
+  claim every boundary: List<Text> {
+    if grouping.respects(boundary) { families_respect(result, boundary) }
+  } by {
+    if grouping.respects(boundary) {
+      listed_families_respect(result, vocabulary, grouping, boundary)
+    }
+  }
+
   // Two words are listed together exactly when the grouping has them in one family.
   claim every a in vocabulary.words {
     every b in vocabulary.words {
@@ -136,6 +154,37 @@ pub fn families_of(vocabulary: Vocabulary, grouping: Grouping) -> List<Family> {
   }
 
   families
+}
+
+proof fn listed_families_respect(
+  families: [Family],
+  vocabulary: Vocabulary,
+  grouping: Grouping,
+  boundary: [Text],
+) {
+  require identical(grouping.words, vocabulary.words), grouping.respects(boundary)
+  require every family in families {
+    every a in family.words {
+      every b in family.words {
+        vocabulary.words.has(a)
+          and number_of(a, vocabulary, grouping) == number_of(b, vocabulary, grouping)
+      }
+    }
+  }
+
+  claim families_respect(families, boundary)
+
+  prove every word in vocabulary.words {
+    vocabulary.words.position(word) is some(at) and grouping.word_at(at) == word
+  }
+
+  prove every a in vocabulary.words {
+    every b in vocabulary.words {
+      if number_of(a, vocabulary, grouping) == number_of(b, vocabulary, grouping) {
+        are_on_one_side(a, b, boundary)
+      }
+    }
+  }
 }
 
 // Returns each family's number once. They come in the order of their first groups, because a

@@ -2,6 +2,7 @@
 
 must only panic explicitly
 
+import ./chains { are_on_one_side }
 import ./cuts { Span, between, fits, part_of_same_stem }
 import ./kinship { Kinship }
 import ./partition { Partition }
@@ -101,6 +102,23 @@ pub spec fn Grouping.relates(self, first: [u8], second: [u8]) -> Bool {
   any a in 0..@stems.size {
     any b in 0..@stems.size {
       @word_at(a) == first and @word_at(b) == second and @group(a) == @group(b)
+    }
+  }
+}
+
+// Whether no family crosses a boundary.
+pub spec fn Grouping.respects(self, boundary: [Text]) -> Bool {
+  every a in 0..@stems.size {
+    every b in 0..@stems.size {
+      if @family(a) == @family(b) { are_on_one_side(@word_at(a), @word_at(b), boundary) }
+    }
+  }
+}
+
+pub spec fn Grouping.has_on_one_side(self, anchors: [Anchor], boundary: [Text]) -> Bool {
+  every a in anchors {
+    every b in anchors {
+      are_on_one_side(@word_at(a.word), @word_at(b.word), boundary)
     }
   }
 }

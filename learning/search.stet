@@ -4,6 +4,7 @@ must only panic explicitly
 
 part proofs/sharing
 
+import ./chains { are_on_one_side }
 import ./cuts { Side, joined }
 import ./grouping { Grouping }
 import ./plan { Plan, keeps_pairs_apart }
@@ -38,6 +39,21 @@ pub spec fn takes(stem: [u8], side: Side, affixes: [Text], grouping: Grouping) -
   }
 }
 
+// Whether the words that a pattern makes of any one stem never cross a boundary.
+pub spec fn Pattern.respects(self, boundary: [Text]) -> Bool {
+  every stem in @stems {
+    every first in @affixes {
+      every second in @affixes {
+        are_on_one_side(joined(stem, @side, first), joined(stem, @side, second), boundary)
+      }
+    }
+  }
+}
+
+pub spec fn patterns_respect(patterns: [Pattern], boundary: [Text]) -> Bool {
+  every pattern in patterns { pattern.respects(boundary) }
+}
+
 // Whether each of a pattern's affixes is one of the candidates.
 pub spec fn has_candidates(pattern: Pattern, evidence: Evidence) -> Bool {
   every text in pattern.affixes {
@@ -65,6 +81,11 @@ pub fn find_patterns(evidence: Evidence, edit grouping: Grouping) -> List<Patter
   }
 
   claim evidence.is_about(grouping) and grouping.grew_from(old grouping)
+  claim every boundary: List<Text> {
+    if (old grouping).respects(boundary) and patterns_respect(result, boundary) {
+      grouping.respects(boundary)
+    }
+  }
 
   var seeds = Heap<Seed>()
   for affix in 0..evidence.candidates.affixes.size {
@@ -83,6 +104,11 @@ pub fn find_patterns(evidence: Evidence, edit grouping: Grouping) -> List<Patter
     invariant every pattern in patterns { is_justified(pattern, evidence.options.min_stems) }
     invariant every pattern in patterns { is_shared(pattern, grouping) }
     invariant every pattern in patterns { has_candidates(pattern, evidence) }
+    invariant every boundary: List<Text> {
+      if (old grouping).respects(boundary) and patterns_respect(patterns, boundary) {
+        grouping.respects(boundary)
+      }
+    }
 
     proposal = best_proposal(edit seeds, evidence, grouping) else break
     spec before = grouping
@@ -93,6 +119,12 @@ pub fn find_patterns(evidence: Evidence, edit grouping: Grouping) -> List<Patter
 
     pattern = pattern_of(proposal, evidence)
     proof is_shared_once_linked(proposal, pattern, evidence, before, grouping)
+    prove every boundary: List<Text> {
+      if before.respects(boundary) and pattern.respects(boundary) { grouping.respects(boundary) }
+    } by {
+      links_respect(proposal, pattern, evidence, before, boundary)
+    }
+
     record(edit patterns, pattern, proof_only(grouping))
   }
 
@@ -143,11 +175,22 @@ fn make_links(links: Map<Text, Link>, plan: ProofOnly<Plan>, edit grouping: Grou
   claim grouping.grew_from(old grouping)
   claim every _, link in links { grouping.has_united(link.anchors) }
   claim grouping.partition.group_count() <= (old grouping.partition).group_count() - links.size
+  claim every boundary: List<Text> {
+    if (old grouping).respects(boundary) and all_respect(links, old grouping, boundary) {
+      grouping.respects(boundary)
+    }
+  }
 
   proof keeps_pairs_apart(plan, grouping.kinship)
   for _, link in links {
     invariant grouping.grew_from(old grouping)
     invariant if grouping.has_joins { keeps_to(plan, old grouping, grouping) }
+    invariant every boundary: List<Text> {
+      if (old grouping).respects(boundary) and all_respect(links, old grouping, boundary) {
+        grouping.respects(boundary)
+      }
+    }
+
     invariant every stem, waiting in links {
       if _rest.has(stem) {
         grouping.leaves_alone(old grouping, waiting.anchors)
@@ -190,6 +233,12 @@ fn record(edit patterns: List<Pattern>, take pattern: Pattern, grouping: ProofOn
   claim every each in patterns { is_shared(each, grouping) }
   claim every each in patterns {
     each.has_affixes_of(old pattern) or any earlier in old patterns { each.has_affixes_of(earlier) }
+  }
+
+  claim every boundary: List<Text> {
+    if patterns_respect(patterns, boundary) {
+      (old pattern).respects(boundary) and patterns_respect(old patterns, boundary)
+    }
   }
 
   claim every min_stems: Int {

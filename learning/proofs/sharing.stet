@@ -14,7 +14,8 @@ spec fn Pattern.is_made_of(self, proposal: Proposal, evidence: Evidence) -> Bool
     and (every affix in proposal.affixes { affix < candidates.size })
     and @side == candidates[proposal.affixes[0]].affix.side
     and is_permutation(@affixes, texts_of(proposal.affixes, evidence))
-    and every stem in @stems { proposal.links.has(stem) }
+    and (every stem in @stems { proposal.links.has(stem) })
+    and every stem, _ in proposal.links { @stems.has(stem) }
 }
 
 spec fn texts_of(affixes: [Size], evidence: Evidence) -> [Text] {
@@ -67,6 +68,31 @@ spec fn keeps_to(plan: Plan, before: Grouping, after: Grouping) -> Bool {
       if after.family(a) == after.family(b) {
         plan.fate(a, before.kinship) == plan.fate(b, before.kinship)
       }
+    }
+  }
+}
+
+spec fn all_respect(links: Map<Text, Link>, grouping: Grouping, boundary: [Text]) -> Bool {
+  every _, link in links { grouping.has_on_one_side(link.anchors, boundary) }
+}
+
+// A pattern's links unite only the words that it makes.
+proof fn links_respect(
+  proposal: Proposal,
+  pattern: Pattern,
+  evidence: Evidence,
+  grouping: Grouping,
+  boundary: [Text],
+) {
+  require proposal.is_sound(evidence, grouping), pattern.is_made_of(proposal, evidence)
+
+  claim if pattern.respects(boundary) { all_respect(proposal.links, grouping, boundary) }
+
+  spec texts = texts_of(proposal.affixes, evidence)
+  prove every text in texts { pattern.affixes.has(text) }
+  prove every stem, link in proposal.links {
+    every at, anchor in link.anchors {
+      grouping.word_at(anchor.word) == joined(stem, pattern.side, texts[at])
     }
   }
 }
