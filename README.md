@@ -22,9 +22,10 @@ fn main() {
   }
 
   corpus.separate("new", "news")
+  corpus.join("river", "stream")
 
   model = Model.learn(corpus)
-  for query in ["walked", "explaining", "zooming", "news"] {
+  for query in ["walked", "explaining", "zooming", "news", "stream"] {
     expansion = model.expand(query)
     Console.print("{expansion.basis.name}: {expansion.words.join(" ")}")
   }
@@ -35,6 +36,7 @@ learned: walked walk walking walks
 inferred: explaining explain explains
 guessed: zooming zoom zoomed zooms
 learned: news
+learned: stream river rivers
 ```
 
 Words are compared exactly, so fold the case and accents of your words and your queries in the same
@@ -47,15 +49,19 @@ way. demo/main.stet does that. Build it with `stet build demo/main.stet -o tmp/d
 | `corpus.add_document(words)` | Counts each word, and records that they occur together. |
 | `corpus.add_occurrences(words)` | Only records that they occur together, if you have counted them already. |
 | `corpus.separate(a, b)` | Keeps two words out of each other's family and expansions. |
+| `corpus.join(a, b)` | Puts two words in one family, whatever their spelling. |
 | `Model.learn(corpus, options)` | Learns a model. The options can be left out. |
 | `model.expand(word)` | Returns the word, then its relatives with the commonest first, and their basis. |
 | `model.pieces(word)` | Returns a prefix, a stem and a suffix. |
 | `model.family(word)` | Returns a learned word's family: its stem, its words and the patterns behind it. |
 | `model.families`, `model.patterns` | All that was learned. A pattern has its affixes, its stems and the bits that it saved. |
 | `model.lookalikes` | The pairs of words that the documents kept apart. |
+| `model.joins`, `model.separations` | The pairs that you joined or separated, as you gave them. |
 
 A corpus refuses an empty word, a negative count, counts whose total overflows, and a word that's
-separated from itself. A refused call fails with a `Problem`, and changes nothing.
+joined to itself or separated from itself. It also refuses a join or a separation that would leave two
+words both separated and joined, directly or through other joins, and names those two. A refused call
+fails with a `Problem`, and changes nothing.
 
 An expansion's basis says how far to trust it, so a search can weigh or drop the weaker ones:
 
@@ -72,8 +78,29 @@ An expansion's basis says how far to trust it, so a search can weigh or drop the
 | `min_stems` | 4 | How many different stems have to share a pattern. At least 2. |
 | `min_stem_size` | 3 | The shortest stem, in code points. |
 | `max_affix_size` | 5 | The longest affix of one pattern. A word can have several. |
-| `min_count` | 1 | A rarer word is treated as never seen, which keeps typos out of families. |
+| `min_count` | 1 | A rarer word is treated as never seen, unless you joined it. That keeps typos out of families. |
 | `caution` | 2 | Higher gives smaller and surer families, and 1 gives larger ones. |
+
+## Joining words
+
+Use `join` for a relative that was missed, such as "wrote" for "write". Joins carry on, so joining
+"wrote" to "written" too puts all three in one family. A joined word that's rarer than `min_count`, or
+was never counted, is learned from as if it had that count. Beyond that, a join is no evidence for or
+against a pattern. Each word keeps the stem that patterns give it, and the family's stem is that of
+its first word.
+
+Each joined word brings along the relatives that patterns give it. To shed one that you don't want,
+separate it from one of the joined words:
+
+```stet
+corpus.join("find", "found")       // "find" expands to find, found, finds and founds.
+corpus.separate("find", "founds")  // Now it expands to find, found and finds.
+```
+
+Joins and separations outrank patterns, so the pattern gives way for the stem "found". If that stem
+has other forms, they can be lost too, and you can join back those that you want. Separating "finds"
+from "founds" would also keep those two apart, but would leave it to the learner which one to shed.
+Joins outrank documents as well: two words that count as joined are never lookalikes.
 
 ## How it learns
 
@@ -95,7 +122,7 @@ Those longer documents can still split true relatives that seldom meet. If `mode
 that they do, give the counts with `add_word`, and leave out the documents.
 
 It only sees spelling. So it misses "went" for "go", and can join "university" to "universe".
-Use `separate` for the mistakes that matter to you.
+Use `join` and `separate` for the mistakes that matter to you.
 
 Here is how its families compared with Snowball's hand-written stemmers, on 8,000 to 20,000 words of
 software manuals and messages, with no documents. Snowball makes mistakes too, and leaves many
@@ -110,26 +137,32 @@ Each of those took about a tenth of a second or less, and all 88,000 words toget
 A million made-up words took 20 seconds and 600 MB. With documents, every two common forms of a stem
 are weighed against each other, so time and memory grow at least with the square of a stem's endings.
 Four stems with 196 endings each, in 4,000 documents, took 0.3 seconds. With 2,000 endings each, in
-8,000 documents, they took 20 seconds and 900 MB.
+8,000 documents, they took 20 seconds and 900 MB. Adding 100,000 joins and 10,000 separations to
+130,000 words took less than half a second more.
 
 ## What's proved
 
 For every corpus, every option and every word that's asked about:
-- A word's pieces join back into exactly that word, whether or not it was learned from. A learned
-  word's pieces have its family's stem.
+- A word's pieces join back into exactly that word, whether or not it was learned from. A family's
+  stem is that of its first word. If none of its words was joined, they all have that stem.
 - Every pattern has two or more different affixes, and at least `min_stems` different stems. Each
   stem makes a learned word with each of the affixes, and those words are all in one family.
 - The learner's own figure for what a pattern saves is above zero. Whether that figure is right is
   only tested.
-- Separated words never share a family or an expansion. The pairs in `model.lookalikes` never share
-  a family.
+- Separated words never share a family or an expansion, whatever was joined. The pairs in
+  `model.lookalikes` never share a family.
+- Words that you joined, directly or through other joins, are in one family, and so in each other's
+  expansions.
+- Two words share a family only if a chain of your joins and accepted patterns leads from one to the
+  other.
 - Every expansion starts with the word that was asked about, and repeats no word. A learned word's
   has exactly its family, and only a learned word's has the basis `learned`. An `inferred` one adds
   exactly one family, a `guessed` one has no learned word, and an `unknown` one has only the word.
-- A word is in a family exactly when its count reaches `min_count`. It's in only one, and only once.
+- A word is in a family exactly when its count reaches `min_count` or it was joined. It's in only
+  one, and only once.
 - A corpus refuses a call exactly for the reasons above, and a refused call changes nothing. An
-  accepted word or document adds just its own uses to the counts, and a separation changes none.
-  No call loses a separation, and only `separate` adds one.
+  accepted word or document adds just its own uses to the counts, and a join or a separation changes
+  none. No call loses a join or a separation, and only `join` and `separate` add them.
 - A document with fewer than 32 different words changes nothing in a corpus but the counts of its
   words. Every longer one that's accepted adds one to the number of documents. How those are weighed
   is only tested.
@@ -152,8 +185,11 @@ them all, so the rest is left to tests.
   measure counts ideal bits for spelled words and for patterns. It isn't the size of an encoded file.
 - **That good families are found,** on examples and on a made-up language of 100,000 words. The order
   in which patterns are accepted is compared with a plain version of the search.
-- **That a family is held together by its own patterns,** and that stems and affixes keep to
+- **That a family lists just the patterns behind its words,** and that stems and affixes keep to
   `sides`, `min_stem_size` and `max_affix_size`.
+- **That a join is no evidence.** With nothing to keep apart, the patterns and pieces are compared with
+  those of a corpus that had only the counts. Which stem gives way to a separation, that the other
+  lookalikes are still found, and which words a refusal names are tested too.
 - **Which words the documents keep apart,** on examples and against a plain version. Forms that meet
   as often as real ones do stay together, in documents of 1 to 200 words among many about other things.
   A model that's learned with short documents is compared with one that had only their counts.
@@ -161,3 +197,5 @@ them all, so the rest is left to tests.
   and the order of a family's words.
 - **That the order of the input doesn't matter.**
 - **Speed with many documents.** test/crowded.stet fails if its 4,000 documents take 5 seconds.
+- **Speed with many joins.** test/dictionary.stet fails if 100,000 joins and 10,000 separations take
+  10 seconds, with learning.

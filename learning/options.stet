@@ -14,7 +14,7 @@ pub data Options {
   min_stem_size: Positive = 3,
   // The longest affix of one pattern. A word can have several affixes, from different patterns.
   max_affix_size: Positive = 5,
-  // A word with a lower count, such as a typo, is treated as one that was never seen.
+  // A word with a lower count, such as a typo, is treated as never seen, unless it was joined.
   min_count: Positive = 1,
   // How many times over a stem has to repay the cost of listing it under a pattern. A higher
   // number gives smaller and surer families.
