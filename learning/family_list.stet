@@ -173,18 +173,6 @@ proof fn listed_families_respect(
   }
 
   claim families_respect(families, boundary)
-
-  prove every word in vocabulary.words {
-    vocabulary.words.position(word) is some(at) and grouping.word_at(at) == word
-  }
-
-  prove every a in vocabulary.words {
-    every b in vocabulary.words {
-      if number_of(a, vocabulary, grouping) == number_of(b, vocabulary, grouping) {
-        are_on_one_side(a, b, boundary)
-      }
-    }
-  }
 }
 
 // Returns each family's number once. They come in the order of their first groups, because a

@@ -99,11 +99,9 @@ pub fn find_patterns(evidence: Evidence, edit grouping: Grouping) -> List<Patter
   for round in 0..word_count {
     // Each round unites families, so the proposals always run out before the rounds do.
     invariant grouping.partition.group_count() <= word_count - round
-    invariant are_candidates(seeds.items(), evidence)
+
+    // Families only grow, and only along the patterns that have been accepted.
     invariant evidence.is_about(grouping) and grouping.grew_from(old grouping)
-    invariant every pattern in patterns { is_justified(pattern, evidence.options.min_stems) }
-    invariant every pattern in patterns { is_shared(pattern, grouping) }
-    invariant every pattern in patterns { has_candidates(pattern, evidence) }
     invariant every boundary: List<Text> {
       if (old grouping).respects(boundary) and patterns_respect(patterns, boundary) {
         grouping.respects(boundary)
@@ -201,6 +199,8 @@ fn make_links(links: Map<Text, Link>, plan: ProofOnly<Plan>, edit grouping: Grou
 
     prove grouping.leaves_alone(old grouping, link.anchors)
     prove grouping.can_unite(link.anchors)
+
+    // With joins, the plan shows this. Without them, no other link has touched these families.
     prove grouping.may_unite(link.anchors) by { cases grouping.has_joins }
     grouping.unite(link.anchors)
   }

@@ -87,12 +87,4 @@ proof fn links_respect(
   require proposal.is_sound(evidence, grouping), pattern.is_made_of(proposal, evidence)
 
   claim if pattern.respects(boundary) { all_respect(proposal.links, grouping, boundary) }
-
-  spec texts = texts_of(proposal.affixes, evidence)
-  prove every text in texts { pattern.affixes.has(text) }
-  prove every stem, link in proposal.links {
-    every at, anchor in link.anchors {
-      grouping.word_at(anchor.word) == joined(stem, pattern.side, texts[at])
-    }
-  }
 }
