@@ -172,7 +172,7 @@ For every corpus, every option and every word that's asked about:
 The last proof doesn't cover running out of memory, or a panic inside the standard library, such as
 a map that's given 2^32 entries. Nor does it say how long a call takes. `stet add` lists the three
 counters as guards. A program's first `stet prove` also checks the claims that rule out the other
-guards, which takes up to a minute.
+guards, which takes about a minute.
 
 None of the rules relies on a check at run time. But a learner that found no patterns would keep
 them all, so the rest is left to tests.

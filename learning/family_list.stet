@@ -215,24 +215,42 @@ fn family_from(number: Size, vocabulary: Vocabulary, grouping: Grouping) -> Fami
   claim has_first_stem(result, vocabulary, grouping.stems)
   claim is_uniform_or_joined(result, vocabulary, grouping)
 
-  members = grouping.kinship.partition.members[number]
-  var keys = members.map(word => (-vocabulary.counts[word], word))
-  keys.sort()
-  ranked = keys.map(key => key.1)
-  prove ranked.size == members.size and ranked.all_distinct(word => word)
-  prove every word in ranked { members.has(word) }
-  prove every word in members { ranked.has(word) }
-  prove every word in ranked {
-    vocabulary.words.position(vocabulary.words.key_at(word)) == word
+  ranked = commonest_first(grouping.kinship.partition.members[number], vocabulary)
+  words = words_at(ranked, vocabulary)
+  prove every word in 0..grouping.stems.size {
+    ranked.has(word) == (grouping.family(word) == number)
   }
 
   prove (every word in ranked { grouping.stem_of(word) == grouping.stem_of(ranked[0]) })
     or any word in ranked { grouping.was_joined[word] }
-  prove every word in ranked { grouping.word_at(word) == vocabulary.words.key_at(word) }
-  Family {
-    stem: pieces_of(vocabulary.words.key_at(ranked[0]), grouping.stems[ranked[0]]).stem,
-    words: ranked.map(word => vocabulary.words.key_at(word)),
+  prove every at, word in ranked { grouping.word_at(word) == words[at] }
+  Family { stem: pieces_of(words[0], grouping.stems[ranked[0]]).stem, words }
+}
+
+fn commonest_first(words: [Size], vocabulary: Vocabulary) -> List<Size> {
+  proved require words.all_distinct(word => word)
+    and every word in words { word < vocabulary.words.size }
+
+  claim result.size == words.size and result.all_distinct(word => word)
+  claim every word in result { words.has(word) }
+  claim every word in words { result.has(word) }
+
+  var keys = words.map(word => (-vocabulary.counts[word], word))
+  keys.sort()
+  keys.map(key => key.1)
+}
+
+fn words_at(positions: [Size], vocabulary: Vocabulary) -> List<Text> {
+  proved require positions.all_distinct(at => at)
+    and every at in positions { at < vocabulary.words.size }
+
+  claim result.size == positions.size and has_no_repeats(result)
+  claim every i, word in result { vocabulary.words.position(word) == positions[i] }
+  claim every word: Text {
+    result.has(word) == (vocabulary.words.position(word) is some(at) and positions.has(at))
   }
+
+  positions.map(at => vocabulary.words.key_at(at))
 }
 
 pub fn index_of(families: [Family]) -> Map<Text, Size> {
