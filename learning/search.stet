@@ -97,11 +97,13 @@ pub fn find_patterns(evidence: Evidence, edit grouping: Grouping) -> List<Patter
   var patterns = List<Pattern>()
   word_count = grouping.stems.size
   for round in 0..word_count {
-    // Each round unites families, so the proposals always run out before the rounds do.
+    // Each round unites groups, so the proposals always run out before the rounds do.
     invariant grouping.partition.group_count() <= word_count - round
 
-    // Families only grow, and only along the patterns that have been accepted.
+    // No word ever leaves a relative.
     invariant evidence.is_about(grouping) and grouping.grew_from(old grouping)
+
+    // Families grow only along the patterns that have been accepted.
     invariant every boundary: List<Text> {
       if (old grouping).respects(boundary) and patterns_respect(patterns, boundary) {
         grouping.respects(boundary)
@@ -201,7 +203,7 @@ fn make_links(links: Map<Text, Link>, plan: ProofOnly<Plan>, edit grouping: Grou
     prove grouping.can_unite(link.anchors)
 
     // With joins, the plan shows this. Without them, no other link has touched these families.
-    prove grouping.may_unite(link.anchors) by { cases grouping.has_joins }
+    prove grouping.may_unite(link.anchors)
     grouping.unite(link.anchors)
   }
 }
