@@ -134,10 +134,10 @@ derived words apart, which counts against the first row.
 | Snowball's relatives that we find | 90% | 79% | 88% | 92% | 75% | 76% | 69% |
 
 Each of those took about a tenth of a second or less, and all 88,000 words together half a second.
-A million made-up words took 20 seconds and 600 MB. With documents, every two common forms of a stem
+A million made-up words took 20 seconds and 650 MB. With documents, every two common forms of a stem
 are weighed against each other, so time and memory grow at least with the square of a stem's endings.
 Four stems with 196 endings each, in 4,000 documents, took 0.3 seconds. With 2,000 endings each, in
-8,000 documents, they took 20 seconds and 900 MB. Adding 100,000 joins and 10,000 separations to
+8,000 documents, they took 20 seconds and 1 GB. Adding 100,000 joins and 10,000 separations to
 130,000 words took less than half a second more.
 
 ## What's proved
