@@ -1,7 +1,7 @@
 # Notes
 
 ## Open questions
-None.
+- Should the limit on an expansion be able to leave out a word that I joined to the one that I asked about? The request for the limit keeps just the commonest relatives and doesn't mention joins, but rule 12 says that joined words are always in each other's expansions. For now rule 12 wins, so with a limit of 1, "go" still expands to go, went if I joined them. If the limit should win, rule 12 has to say so.
 
 ## Rules that must always hold
 1. A word's pieces join back into exactly that word, whether or not it was in my list.
@@ -17,6 +17,8 @@ None.
 11. Longer documents keep apart exactly the words that they would if the short ones had been given only as counts.
 12. Words that I joined, directly or through other joins, are always in one family and in each other's expansions.
 13. Two words share a family only if a chain of my joins and accepted patterns leads from one to the other.
+14. A shortened expansion has only words that the full one has, in the same order, and its size plus the number left out is the size of the full one.
+15. The limit on an expansion changes no family, pattern, lookalike, pieces or basis.
 
 ## Other rules
 - Only suffixes are learned unless the caller asks for prefixes, because in most languages that were tried a prefix changes the meaning (lock, unlock).
@@ -45,4 +47,6 @@ None.
 - The search tries an affix with only the 256 commonest affixes of each stem, so a stem that has thousands of endings may be left as several families.
 - A new word is linked to at most one family, and doesn't become part of it. Its pieces come from the pattern that linked it, so its stem may differ from the family's.
 - A separated word that wasn't learned from expands only to itself, and is never offered as a guess.
-- Guessed forms have no counts, so their order means nothing.
+- Guessed forms have no counts, so their order means nothing. The limit keeps those that come first.
+- Under the limit, the word that I asked about and those joined to it get their places first, and its commonest other relatives get any that remain. An expansion is over the limit only if those joined words alone are.
+- A join protects a word from the limit only in the expansions of the words that it's joined to. If I join "find" to "found", the expansion of "finds" may leave out either.
