@@ -1,19 +1,6 @@
 import wordfamilies { Corpus, Expansion, Model, Options, Pieces }
 
-import ./samples { add_copies, inflected, relatives }
-
-// The words of the README's example.
-fn example_counts() -> List<(Text, Int)> {
-  verbs = inflected("walk jump climb paint", "_ _s _ed _ing")
-  nouns = inflected("explain garden river table new", "_ _s")
-  verbs.words().map(word => (Text(word), 10)) + nouns.words().map(word => (Text(word), 3))
-}
-
-fn example(more: [(Text, Int)] = []) -> Corpus {
-  var corpus = Corpus.new()
-  for (word, count) in example_counts() + more { corpus.add_word(word, count) }
-  corpus
-}
+import ./samples { add_copies, example, example_counts, inflected, relatives }
 
 fn suffixed(stem: Str, suffix: Str) -> Pieces { Pieces { prefix: "", stem, suffix } }
 

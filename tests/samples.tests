@@ -24,6 +24,19 @@ pub fn english() -> Text {
   "{verbs} {silent_e} {nouns} the and glass king thing"
 }
 
+// The words of the README's example.
+pub fn example_counts() -> List<(Text, Int)> {
+  verbs = inflected("walk jump climb paint", "_ _s _ed _ing")
+  nouns = inflected("explain garden river table new", "_ _s")
+  verbs.words().map(word => (Text(word), 10)) + nouns.words().map(word => (Text(word), 3))
+}
+
+pub fn example(more: [(Text, Int)] = []) -> Corpus {
+  var corpus = Corpus.new()
+  for (word, count) in example_counts() + more { corpus.add_word(word, count) }
+  corpus
+}
+
 // Returns a document that has these words, and enough numbers beside them to reach a size.
 pub fn padded(words: [Str], size: Size) -> List<Text> {
   List.filled_by(max(size, words.size), at => if at < words.size { words[at] } else { "{at}" })
