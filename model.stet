@@ -16,6 +16,7 @@ import ./learning/proposals { Evidence }
 import ./learning/search { Pattern, find_patterns, patterns_respect }
 import ./learning/start { first_families, is_in, is_kept_apart }
 import ./learning/vocabulary { Vocabulary, text_at }
+import ./limit { Limit }
 
 // How much is known about an expansion's words.
 pub type Basis =
@@ -28,8 +29,13 @@ pub type Basis =
   // Nothing is known about the word, so it stands alone.
   | unknown
 
-// The words to search for. The one that was asked about is first, and none is repeated.
-pub data Expansion { words: List<Text>, basis: Basis }
+pub data Expansion {
+  // The words to search for. The one that was asked about is first, and none is repeated.
+  words: List<Text>,
+  basis: Basis,
+  // How many more words there would be with no `max_expansion_size`.
+  left_out: Size = 0,
+}
 
 pub type Model {
   // A word that has no relatives is a family of its own.
@@ -47,6 +53,7 @@ pub type Model {
   stems: List<Span>,
   analogies: Analogies,
   separated_words: Set<Text>,
+  limit: Limit?,
 }
   // Words that the caller or the documents separated never share a family.
   claim are_apart(@separations, @families) and are_apart(@lookalikes, @families)
@@ -168,6 +175,7 @@ pub fn Model.learn(corpus: Corpus, options: Options = Options {}) -> Model {
     stems: grouping.stems,
     analogies,
     separated_words,
+    limit: options.max_expansion_size.map(max_size => Limit { max_size, ties }),
   }
 }
 
@@ -209,9 +217,16 @@ pub fn Model.pieces(self, word: Str) -> Pieces {
   pieces_of(word, @stems[at])
 }
 
-// Returns the words that a search for this one should match. Relatives come commonest first, so a
-// caller that wants only a few can take them from the start.
+// Returns the words that a search for this one should match. Relatives come commonest first, and
+// `max_expansion_size` leaves out the last of them, apart from any that were joined to this word.
 pub fn Model.expand(self, word: Str) -> Expansion {
+  full = @full_expansion(word)
+  limit = @limit else return full
+  words = limit.shorten(word, full.words)
+  Expansion { words, basis: full.basis, left_out: full.words.size - words.size }
+}
+
+fn Model.full_expansion(self, word: Str) -> Expansion {
   claim result.words.first() == word
   claim has_no_repeats(result.words)
   claim (result.basis is :learned) == (@family(word) is not none)

@@ -1,4 +1,4 @@
-// The settings of the learner. Sizes are in Unicode code points.
+// The settings of the learner and its model. The sizes of stems and affixes are in code points.
 
 pub type Sides = suffixes | prefixes | both
 pub type Positive = Int where it >= 1
@@ -19,4 +19,7 @@ pub data Options {
   // How many times over a stem has to repay the cost of listing it under a pattern. A higher
   // number gives smaller and surer families.
   caution: Positive = 2,
+  // The most words in an expansion, counting the one that was asked about. Words that were joined
+  // to that one are never left out. This has no effect on what's learned.
+  max_expansion_size: Positive? = none,
 }
