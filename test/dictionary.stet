@@ -1,7 +1,7 @@
 // Loads 100,000 joins and 10,000 separations, in shapes that a plain design would be slow for.
 
 import random
-import wordfamilies { Corpus, Model }
+import wordfamilies { Corpus, Model, Options }
 
 const join_count = 100_000
 const separation_count = 10_000
@@ -96,9 +96,28 @@ fn check_inflected_chain(order: Order) {
   )
 }
 
+// The limit leaves out the plurals of a huge family, but none of its joined stems.
+fn check_limited_chain() {
+  stems = made_up_stems()
+  var corpus = example()
+  for stem in stems { corpus.add_word("{stem}s", 2) }
+  for at in 0..join_count { corpus.join(stems[at], stems[at + 1]) }
+
+  model = Model.learn(corpus, Options { max_expansion_size: 10 })
+  joined = model.expand(stems[0])
+  require_that("just the joined words stay", Set.of(joined.words) == Set.of(stems))
+  require_that("every plural is left out", joined.left_out == stems.size)
+
+  plural = model.expand("{stems[0]}s")
+  require_that("a plural's expansion is at the limit", plural.words.size == 10)
+  require_that("the rest of its family is left out", plural.left_out == 2 * stems.size - 10)
+}
+
 fn main() {
   for order in Order.all {
     check_chain(order)
     check_inflected_chain(order)
   }
+
+  check_limited_chain()
 }
