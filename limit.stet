@@ -2,18 +2,65 @@
 
 must only panic explicitly
 
+import ./learning/family_list { has_no_repeats }
 import ./learning/options { Positive }
 import ./learning/ties { Ties }
 
 pub data Limit { max_size: Positive, ties: Ties }
 
+// Whether `short` is `full` with none or more of its words left out, and the rest in the same
+// order.
+pub spec fn is_part_of(short: [Text], full: [Text]) -> Bool {
+  every at, word in short {
+    full.find(word) is some(position)
+      and every earlier in short[..at] { full.find(earlier) is some(before) and before < position }
+  }
+}
+
+// Whether the words that stay are the ones that `Limit.shorten` describes.
+pub spec fn Limit.is_obeyed(self, word: Str, short: [Text], full: [Text]) -> Bool {
+  joined_count = full.count(other => @ties.are_joined(word, other))
+  short.size == min(full.size, max(@max_size, joined_count)) and every at, other in full {
+    if @ties.are_joined(word, other) {
+      short.has(other)
+    } else {
+      not short.has(other) or every earlier in full[..at] { short.has(earlier) }
+    }
+  }
+}
+
 // Returns the words of an expansion that stay. The word itself and those joined to it always do,
 // even past the limit, because joined words are always in each other's expansions. The earliest of
 // the others get any places that remain.
 pub fn Limit.shorten(self, word: Str, words: [Text]) -> List<Text> {
+  proved require words.first() == word and has_no_repeats(words)
+
+  spec joined_count = words.count(other => @ties.are_joined(word, other))
+
+  claim result.first() == word and has_no_repeats(result) and is_part_of(result, words)
+  claim @is_obeyed(word, result, words)
+  claim if words.size <= @max_size { result == words }
+  claim result.size <= @max_size or every other in result { @ties.are_joined(word, other) }
+
   var room = @max_size - words.count(other => @ties.are_joined(word, other))
   var kept = List<Text>()
-  for other in words {
+  for at, other in words {
+    invariant every each in kept { words.find(each) is some(position) and position < at }
+    invariant has_no_repeats(kept) and is_part_of(kept, words)
+    invariant at == 0 or kept.first() == word
+    invariant kept.size + room
+      == @max_size - joined_count + words[..at].count(each => @ties.are_joined(word, each))
+    invariant if room > 0 { kept == words[..at] }
+    invariant @max_size >= joined_count or every each in kept { @ties.are_joined(word, each) }
+    invariant room >= 0 or room == @max_size - joined_count
+    invariant room <= @max_size - joined_count and kept.size <= at
+    invariant every i in 0..at {
+      if kept.has(words[i]) and not @ties.are_joined(word, words[i]) {
+        every earlier in words[..i] { kept.has(earlier) }
+      }
+    }
+
+    prove words.find(other) == at
     if @ties.are_joined(word, other) {
       kept.push(other)
     } else if room > 0 {

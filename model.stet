@@ -16,7 +16,7 @@ import ./learning/proposals { Evidence }
 import ./learning/search { Pattern, find_patterns, patterns_respect }
 import ./learning/start { first_families, is_in, is_kept_apart }
 import ./learning/vocabulary { Vocabulary, text_at }
-import ./limit { Limit }
+import ./limit { Limit, is_part_of }
 
 // How much is known about an expansion's words.
 pub type Basis =
@@ -53,7 +53,7 @@ pub type Model {
   stems: List<Span>,
   analogies: Analogies,
   separated_words: Set<Text>,
-  limit: Limit?,
+  limit: Limit? = none,
 }
   // Words that the caller or the documents separated never share a family.
   claim are_apart(@separations, @families) and are_apart(@lookalikes, @families)
@@ -64,6 +64,7 @@ pub type Model {
   claim every (first, second) in @separations {
     first != second and @separated_words.has(first) and @separated_words.has(second)
   }
+  claim if @limit is some(limit) { limit.ties.joins == @joins }
   claim is_index(@family_of, @families)
   claim every family in @families { has_no_repeats(family.words) }
 
@@ -95,7 +96,21 @@ spec fn are_together(pairs: [(Text, Text)], families: [Family]) -> Bool {
 
 // Learns families and patterns from a corpus. The model doesn't change if the corpus does later.
 pub fn Model.learn(corpus: Corpus, options: Options = Options {}) -> Model {
+  spec plain = learn_without_limit(corpus, Options { ..options, max_expansion_size: none })
+
+  claim identical(result, Model { ..plain, limit: result.limit })
+  claim result.limit?.max_size == options.max_expansion_size
+  claim if result.limit is some(limit) { identical(limit.ties, corpus.ties) }
+
+  // The learner is never shown the limit, so it can't depend on it.
+  var model = learn_without_limit(corpus, Options { ..options, max_expansion_size: none })
+  model.limit = options.max_expansion_size.map(max_size => Limit { max_size, ties: corpus.ties })
+  model
+}
+
+fn learn_without_limit(corpus: Corpus, options: Options) -> Model {
   claim result.separations == corpus.ties.separations and result.joins == corpus.ties.joins
+  claim result.limit is none
   claim every word: Text {
     (result.family(word) is not none)
       == (is_in(word, corpus.ties.joins)
@@ -175,7 +190,6 @@ pub fn Model.learn(corpus: Corpus, options: Options = Options {}) -> Model {
     stems: grouping.stems,
     analogies,
     separated_words,
-    limit: options.max_expansion_size.map(max_size => Limit { max_size, ties }),
   }
 }
 
@@ -220,14 +234,35 @@ pub fn Model.pieces(self, word: Str) -> Pieces {
 // Returns the words that a search for this one should match. Relatives come commonest first, and
 // `max_expansion_size` leaves out the last of them, apart from any that were joined to this word.
 pub fn Model.expand(self, word: Str) -> Expansion {
+  spec whole = @full_expansion(word)
+
+  claim result.words.first() == word and has_no_repeats(result.words)
+  claim result.basis == whole.basis and is_part_of(result.words, whole.words)
+  claim result.words.size + result.left_out == whole.words.size
+  claim if @limit is some(limit) and whole.words.size > limit.max_size {
+    limit.is_obeyed(word, result.words, whole.words)
+  } else {
+    result == whole
+  }
+
+  // Only the caller's own joins can put an expansion over the limit.
+  claim if @limit is some(limit) and result.words.size > limit.max_size {
+    every other in result.words { limit.ties.are_joined(word, other) }
+  }
+
+  claim every (first, second) in @separations {
+    not (result.words.has(first) and result.words.has(second))
+  }
+
   full = @full_expansion(word)
   limit = @limit else return full
   words = limit.shorten(word, full.words)
   Expansion { words, basis: full.basis, left_out: full.words.size - words.size }
 }
 
+// Returns the expansion that there would be with no limit.
 fn Model.full_expansion(self, word: Str) -> Expansion {
-  claim result.words.first() == word
+  claim result.words.first() == word and result.left_out == 0
   claim has_no_repeats(result.words)
   claim (result.basis is :learned) == (@family(word) is not none)
   claim if @family(word) is some(family) {
@@ -309,4 +344,32 @@ fn Model.read_unseen(self, word: Str) -> Reading {
   prove every form in forms { not @separated_words.has(form) and not @family_of.has(form) }
   prove every form in relatives { not @separated_words.has(form) and not @family_of.has(form) }
   Reading { basis: :guessed, stem, relatives }
+}
+
+// Whatever the limit, the word at the start of a chain of joins expands to each of the others.
+pub proof fn joined_words_expand_to_each_other(model: Model, chain: [Text], end: Size) {
+  require 1 <= end < chain.size
+  require every at in 0..end {
+    model.joins.has((chain[at], chain[at + 1])) or model.joins.has((chain[at + 1], chain[at]))
+  }
+
+  claim model.expand(chain[0]).words.has(chain[end])
+  claim model.family(chain[0]) is some(family) and family.words.has(chain[end])
+  claim if model.limit is some(limit) { limit.ties.are_joined(chain[0], chain[end]) }
+
+  if end > 1 { joined_words_expand_to_each_other(model, chain, end - 1) }
+}
+
+// The full expansion that `expand` shortens is the one that a model with no limit gives.
+pub proof fn limit_changes_nothing_learned(corpus: Corpus, options: Options, word: Str) {
+  spec unlimited = Options { ..options, max_expansion_size: none }
+
+  claim if Model.learn(corpus, options) returns model
+      and Model.learn(corpus, unlimited) returns plain {
+    identical(model.families, plain.families)
+      and identical(model.patterns, plain.patterns)
+      and model.lookalikes == plain.lookalikes
+      and model.pieces(word) == plain.pieces(word)
+      and model.full_expansion(word) == plain.expand(word)
+  }
 }
