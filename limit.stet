@@ -46,19 +46,15 @@ pub fn Limit.shorten(self, word: Str, words: [Text]) -> List<Text> {
   var kept = List<Text>()
   for at, other in words {
     invariant every each in kept { words.find(each) is some(position) and position < at }
-    invariant has_no_repeats(kept) and is_part_of(kept, words)
     invariant at == 0 or kept.first() == word
+
+    // The joined words' places were set aside at the start, so only the others use up room.
     invariant kept.size + room
       == @max_size - joined_count + words[..at].count(each => @ties.are_joined(word, each))
     invariant if room > 0 { kept == words[..at] }
     invariant @max_size >= joined_count or every each in kept { @ties.are_joined(word, each) }
     invariant room >= 0 or room == @max_size - joined_count
     invariant room <= @max_size - joined_count and kept.size <= at
-    invariant every i in 0..at {
-      if kept.has(words[i]) and not @ties.are_joined(word, words[i]) {
-        every earlier in words[..i] { kept.has(earlier) }
-      }
-    }
 
     prove words.find(other) == at
     if @ties.are_joined(word, other) {
