@@ -51,7 +51,7 @@ way. demo/main.stet does that. Build it with `stet build demo/main.stet -o tmp/d
 | `corpus.separate(a, b)` | Keeps two words out of each other's family and expansions. |
 | `corpus.join(a, b)` | Puts two words in one family, whatever their spelling. |
 | `Model.learn(corpus, options)` | Learns a model. The options can be left out. |
-| `model.expand(word)` | Returns the word, then its relatives with the commonest first, and their basis. |
+| `model.expand(word)` | Returns the word, then its relatives with the commonest first, their basis, and how many words a limit left out. |
 | `model.pieces(word)` | Returns a prefix, a stem and a suffix. |
 | `model.family(word)` | Returns a learned word's family: its stem, its words and the patterns behind it. |
 | `model.families`, `model.patterns` | All that was learned. A pattern has its affixes, its stems and the bits that it saved. |
@@ -67,7 +67,7 @@ An expansion's basis says how far to trust it, so a search can weigh or drop the
 
 | Basis | Meaning |
 |-|-|
-| `learned` | The word was learned from, and these are its family. |
+| `learned` | The word was learned from, and these are from its family. |
 | `inferred` | The word is new, and a pattern links it to this family. |
 | `guessed` | The word is new, and so are these forms. At least half of the words with its affix have each. |
 | `unknown` | Only the word itself. |
@@ -80,6 +80,28 @@ An expansion's basis says how far to trust it, so a search can weigh or drop the
 | `max_affix_size` | 5 | The longest affix of one pattern. A word can have several. |
 | `min_count` | 1 | A rarer word is treated as never seen, unless you joined it. That keeps typos out of families. |
 | `caution` | 2 | Higher gives smaller and surer families, and 1 gives larger ones. |
+| `max_expansion_size` | `none` | The most words in an expansion, counting the one that you asked about. At least 1. Only your joins can exceed it. |
+
+## Limiting an expansion
+
+With `max_expansion_size`, a longer expansion keeps the word that you asked about, and then its
+commonest relatives, or the first of its guessed forms. `left_out` says how many more there are, so
+that a search can offer "more forms". With the corpus above, and `Options` imported too:
+
+```stet
+model = Model.learn(corpus, Options { max_expansion_size: 2 })
+expansion = model.expand("walked")
+Console.print("{expansion.words.join(" ")}, and {expansion.left_out} more")
+```
+```text
+walked walk, and 2 more
+```
+
+The limit changes no basis and nothing that's learned, so `model.family("walked")` still has all four.
+
+It never leaves out a word that you joined to the one that you ask about, directly or through other
+joins. Those get their places before commoner relatives, and all stay even if they alone are over the
+limit. So with a limit of 1, "stream" still expands to stream and river, and only rivers is left out.
 
 ## Joining words
 
@@ -151,13 +173,19 @@ For every corpus, every option and every word that's asked about:
   only tested.
 - Separated words never share a family or an expansion, whatever was joined. The pairs in
   `model.lookalikes` never share a family.
-- Words that you joined, directly or through other joins, are in one family, and so in each other's
-  expansions.
+- Words that you joined, directly or through other joins, are in one family, and in each other's
+  expansions, whatever the limit.
 - Two words share a family only if a chain of your joins and accepted patterns leads from one to the
   other.
-- Every expansion starts with the word that was asked about, and repeats no word. A learned word's
-  has exactly its family, and only a learned word's has the basis `learned`. An `inferred` one adds
-  exactly one family, a `guessed` one has no learned word, and an `unknown` one has only the word.
+- Every expansion starts with the word that was asked about, and repeats no word. With no limit, a
+  learned word's has exactly its family, and only a learned word's has the basis `learned`. An
+  `inferred` one adds exactly one family, a `guessed` one has no learned word, and an `unknown` one
+  has only the word.
+- An expansion that's within the limit is unchanged. A shortened one has only words that the full one
+  has, in the same order, and its size plus `left_out` is the size of the full one. It fills the
+  limit, and is over it only if all of its words count as joined to the one that was asked about.
+  Apart from those, no word stays if an earlier one is left out.
+- The limit changes no family, pattern, lookalike, pieces or basis.
 - A word is in a family exactly when its count reaches `min_count` or it was joined. It's in only
   one, and only once.
 - A corpus refuses a call exactly for the reasons above, and a refused call changes nothing. An

@@ -20,9 +20,9 @@ import ./limit { Limit, is_part_of }
 
 // How much is known about an expansion's words.
 pub type Basis =
-  // The word was learned from, and these are its family.
+  // The word was learned from, and these are from its family.
   | learned
-  // The word is new, but a pattern links it to a known word, and these are that word's family.
+  // The word is new, but a pattern links it to a known word, and these are from its family.
   | inferred
   // The word is new, and so are these forms, which words with its affix usually have.
   | guessed
