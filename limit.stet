@@ -33,12 +33,14 @@ pub spec fn Limit.is_obeyed(self, word: Str, short: [Text], full: [Text]) -> Boo
 // even past the limit, because joined words are always in each other's expansions. The earliest of
 // the others get any places that remain.
 pub fn Limit.shorten(self, word: Str, words: [Text]) -> List<Text> {
-  proved require words.first() == word and has_no_repeats(words)
-
   spec joined_count = words.count(other => @ties.are_joined(word, other))
 
-  claim result.first() == word and has_no_repeats(result) and is_part_of(result, words)
-  claim @is_obeyed(word, result, words)
+  claim result.size <= words.size
+  claim if words.first() == word { result.first() == word }
+  claim if has_no_repeats(words) {
+    has_no_repeats(result) and is_part_of(result, words) and @is_obeyed(word, result, words)
+  }
+
   claim if words.size <= @max_size { result == words }
   claim result.size <= @max_size or every other in result { @ties.are_joined(word, other) }
 
@@ -46,7 +48,8 @@ pub fn Limit.shorten(self, word: Str, words: [Text]) -> List<Text> {
   var kept = List<Text>()
   for at, other in words {
     invariant every each in kept { words.find(each) is some(position) and position < at }
-    invariant at == 0 or kept.first() == word
+    invariant if at > 0 and words.first() == word { kept.first() == word }
+    invariant if has_no_repeats(words) { has_no_repeats(kept) and is_part_of(kept, words) }
 
     // The joined words' places were set aside at the start, so only the others use up room.
     invariant kept.size + room
@@ -55,8 +58,15 @@ pub fn Limit.shorten(self, word: Str, words: [Text]) -> List<Text> {
     invariant @max_size >= joined_count or every each in kept { @ties.are_joined(word, each) }
     invariant room >= 0 or room == @max_size - joined_count
     invariant room <= @max_size - joined_count and kept.size <= at
+    invariant if has_no_repeats(words) {
+      every i in 0..at {
+        if kept.has(words[i]) and not @ties.are_joined(word, words[i]) {
+          every earlier in words[..i] { kept.has(earlier) }
+        }
+      }
+    }
 
-    prove words.find(other) == at
+    prove if has_no_repeats(words) { words.find(other) == at }
     if @ties.are_joined(word, other) {
       kept.push(other)
     } else if room > 0 {
