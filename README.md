@@ -177,23 +177,25 @@ For every corpus, every option and every word that's asked about:
   expansions, whatever the limit.
 - Two words share a family only if a chain of your joins and accepted patterns leads from one to the
   other.
-- Every expansion starts with the word that was asked about, and repeats no word. With no limit, a
-  learned word's has exactly its family, and only a learned word's has the basis `learned`. An
-  `inferred` one adds exactly one family, a `guessed` one has no learned word, and an `unknown` one
-  has only the word.
+- Every expansion starts with the word that was asked about, and repeats no word. Its basis is
+  `learned` exactly when that word was learned from.
+- With no limit, a `learned` expansion is exactly the word's family, and an `inferred` one is the word
+  and one whole family. A `guessed` one has no learned word, and an `unknown` one has only the word.
+  That a new word gets the right family or guesses is only tested.
 - An expansion that's within the limit is unchanged. A shortened one has only words that the full one
-  has, in the same order, and its size plus `left_out` is the size of the full one. It fills the
-  limit, and is over it only if all of its words count as joined to the one that was asked about.
-  Apart from those, no word stays if an earlier one is left out.
+  has, in the same order, and its size plus `left_out` is the size of the full one.
+- A shortened expansion keeps the word and those joined to it, even past the limit. Any places that
+  remain go to the earliest of the others. That the earliest are the commonest is only tested.
 - The limit changes no family, pattern, lookalike, pieces or basis.
 - A word is in a family exactly when its count reaches `min_count` or it was joined. It's in only
   one, and only once.
-- A corpus refuses a call exactly for the reasons above, and a refused call changes nothing. An
-  accepted word or document adds just its own uses to the counts, and a join or a separation changes
-  none. No call loses a join or a separation, and only `join` and `separate` add them.
+- A corpus refuses a call exactly for the reasons listed under "Using it", and a refused call changes
+  nothing.
+- `add_word` and `add_document` add just the uses that they're given, and no other call changes a
+  count. No call loses a join or a separation, and only `join` and `separate` add them.
 - A document with fewer than 32 different words changes nothing in a corpus but the counts of its
-  words. Every longer one that's accepted adds one to the number of documents. How those are weighed
-  is only tested.
+  words. Every longer one that's accepted is counted as a document. That its words are recorded and
+  weighed correctly is only tested.
 - Every call ends, and no index, cut or sum in the package's own code can panic, apart from three
   counters that would have to pass 2^56.
 
