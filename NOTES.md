@@ -1,7 +1,7 @@
 # Notes
 
 ## Open questions
-- Should the limit on an expansion be able to leave out a word that I joined to the one that I asked about? The request for the limit keeps just the commonest relatives and doesn't mention joins, but rule 12 says that joined words are always in each other's expansions. For now rule 12 wins, so with a limit of 1, "go" still expands to go, went if I joined them. If the limit should win, rule 12 has to say so.
+None.
 
 ## Rules that must always hold
 1. A word's pieces join back into exactly that word, whether or not it was in my list.
@@ -15,7 +15,7 @@
 9. Learning and looking up always end, and no input makes them panic unless there's no room for it.
 10. Documents with fewer than 32 different words, however many I add, change nothing that's learned except through the counts of their words.
 11. Longer documents keep apart exactly the words that they would if the short ones had been given only as counts.
-12. Words that I joined, directly or through other joins, are always in one family and in each other's expansions.
+12. Words that I joined, directly or through other joins, are always in one family and in each other's expansions, whatever the limit on an expansion.
 13. Two words share a family only if a chain of my joins and accepted patterns leads from one to the other.
 14. A shortened expansion has only words that the full one has, in the same order, and its size plus the number left out is the size of the full one.
 15. The limit on an expansion changes no family, pattern, lookalike, pieces or basis.
