@@ -1,6 +1,6 @@
 import wordfamilies { Expansion, Model, Options, Pieces }
 
-import ./samples { corpus_of, english, inflected }
+import ./samples { corpus_of, english, example, inflected }
 
 test "a known word expands to itself, and then its family with the commonest first" {
   model = Model.learn(corpus_of("{english()} walking walking walks"))
@@ -33,6 +33,20 @@ test "a new word that could join two families joins the likelier" {
   // This one shares two more letters.
   model = Model.learn(corpus_of("{english()} {plurals} flurry flurrie"))
   expect model.expand("flurries") == Expansion { words: ["flurries", "flurrie"], basis: :inferred }
+}
+
+test "a typo doesn't take a new word from a commoner relative" {
+  model = Model.learn(example([("explain", 500), ("explainings", 1)]))
+  expect model.expand("explaining")
+    == Expansion { words: ["explaining", "explain", "explains"], basis: :inferred }
+
+  expect model.pieces("explaining") == Pieces { prefix: "", stem: "explain", suffix: "ing" }
+}
+
+test "one word's count decides, and not its family's, and a tie goes to the likelier link" {
+  model = Model.learn(example([("explainings", each(4, 3))]))
+  expect model.expand("explaining").words == ["explaining", "explainings"]
+  expect model.pieces("explaining") == Pieces { prefix: "", stem: "explaining", suffix: "" }
 }
 
 test "a new stem gets only the forms that are usual for its affix" {
