@@ -1,7 +1,7 @@
 // What was learned from a corpus.
 
 import ./corpus { Corpus }
-import ./learning/analogies { Analogies }
+import ./learning/analogies { Analogies, Analogy }
 import ./learning/bits { Spelling }
 import ./learning/candidates { Candidates }
 import ./learning/chains { pairs_respect }
@@ -319,6 +319,13 @@ fn Model.read_unseen(self, word: Str) -> Reading {
   }
 
   claim if @separated_words.has(word) { result.relatives.is_empty() }
+  claim if result.basis is :inferred {
+    any link in @analogies.for_word(word) {
+      @is_commonest(link, @analogies.for_word(word))
+        and result.stem == link.stem
+        and @family(link.form)?.words == result.relatives
+    }
+  }
 
   alone = Reading { basis: :unknown, stem: Span { start: 0, end: word.size } }
 
@@ -344,6 +351,30 @@ fn Model.read_unseen(self, word: Str) -> Reading {
   prove every form in forms { not @separated_words.has(form) and not @family_of.has(form) }
   prove every form in relatives { not @separated_words.has(form) and not @family_of.has(form) }
   Reading { basis: :guessed, stem, relatives }
+}
+
+// Whether an analogy leads to a learned word, and none of the others leads to a commoner one.
+spec fn Model.is_commonest(self, link: Analogy, analogies: [Analogy]) -> Bool {
+  @family_of.has(link.form) and every other in analogies {
+    if @family_of.has(other.form) {
+      @vocabulary.count_of(other.form) <= @vocabulary.count_of(link.form)
+    }
+  }
+}
+
+// Of the learned words that patterns link a new word to, the commonest gives it its family and its
+// pieces.
+pub proof fn new_word_follows_commonest_link(model: Model, word: Str) {
+  spec analogies = model.analogies.for_word(word)
+  spec expansion = model.full_expansion(word)
+
+  claim if expansion.basis is :inferred {
+    any link in analogies {
+      model.is_commonest(link, analogies)
+        and model.family(link.form)?.words == expansion.words[1..]
+        and model.pieces(word).stem == link.stem.of(word)
+    }
+  }
 }
 
 // Whatever the limit, the word at the start of a chain of joins expands to each of the others.
