@@ -19,6 +19,7 @@ None.
 13. Two words share a family only if a chain of my joins and accepted patterns leads from one to the other.
 14. A shortened expansion has only words that the full one has, in the same order, and its size plus the number left out is the size of the full one.
 15. The limit on an expansion changes no family, pattern, lookalike, pieces or basis.
+16. A new word that's linked to a family gets that of the commonest word that a pattern links it to.
 
 ## Other rules
 - Only suffixes are learned unless the caller asks for prefixes, because in most languages that were tried a prefix changes the meaning (lock, unlock).

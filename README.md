@@ -72,6 +72,10 @@ An expansion's basis says how far to trust it, so a search can weigh or drop the
 | `guessed` | The word is new, and so are these forms. At least half of the words with its affix have each. |
 | `unknown` | Only the word itself. |
 
+Patterns can link a new word to several learned words. The one with the highest count decides its
+family and its pieces, and in a tie the link that's likeliest to hold does. That's a guess, and it can
+be wrong: a common word that only looks related wins over a rarer true relative.
+
 | Option | Default | Meaning |
 |-|-|-|
 | `sides` | `:suffixes` | Or `:prefixes` or `:both`, for a language such as Swahili or Indonesian. |
@@ -181,7 +185,8 @@ For every corpus, every option and every word that's asked about:
   `learned` exactly when that word was learned from.
 - With no limit, a `learned` expansion is exactly the word's family, and an `inferred` one is the word
   and one whole family. A `guessed` one has no learned word, and an `unknown` one has only the word.
-  That a new word gets the right family or guesses is only tested.
+- An `inferred` word has the family of the commonest learned word that a pattern links it to, and is
+  cut as that link has it. Finding the links, breaking a tie and making guesses are only tested.
 - An expansion that's within the limit is unchanged. A shortened one has only words that the full one
   has, in the same order, and its size plus `left_out` is the size of the full one.
 - A shortened expansion keeps the word and those joined to it, even past the limit. Any places that
@@ -223,7 +228,7 @@ them all, so the rest is left to tests.
 - **Which words the documents keep apart,** on examples and against a plain version. Forms that meet
   as often as real ones do stay together, in documents of 1 to 200 words among many about other things.
   A model that's learned with short documents is compared with one that had only their counts.
-- **Which relatives a new word gets,** that half of the words with its affix have each guessed form,
+- **Which words a new word is linked to,** that half of the words with its affix have each guessed form,
   and the order of a family's words.
 - **That the order of the input doesn't matter.**
 - **Speed with many documents.** test/crowded.stet fails if its 4,000 documents take 5 seconds.

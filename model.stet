@@ -66,6 +66,7 @@ pub type Model {
   }
   claim if @limit is some(limit) { limit.ties.joins == @joins }
   claim is_index(@family_of, @families)
+  claim every word in @vocabulary.words { @family_of.has(word) }
   claim every family in @families { has_no_repeats(family.words) }
 
   claim @stems.size == @vocabulary.words.size
@@ -334,8 +335,7 @@ fn Model.read_unseen(self, word: Str) -> Reading {
   if @separated_words.has(word) { return alone }
 
   analogies = @analogies.for_word(word)
-  known = analogies.filter(analogy => @family_of.has(analogy.form))
-  if known.max_by(analogy => analogy.spare_bits) is some(best) {
+  if @best_link(analogies) is some(best) {
     relatives = @families[@family_of[best.form]].words
     return Reading { basis: :inferred, stem: best.stem, relatives }
   }
@@ -351,6 +351,20 @@ fn Model.read_unseen(self, word: Str) -> Reading {
   prove every form in forms { not @separated_words.has(form) and not @family_of.has(form) }
   prove every form in relatives { not @separated_words.has(form) and not @family_of.has(form) }
   Reading { basis: :guessed, stem, relatives }
+}
+
+// Returns the analogy that leads to the commonest learned word, since a rare one may be a typo. In
+// a tie, the one that's likeliest to hold wins.
+fn Model.best_link(self, analogies: [Analogy]) -> Analogy? {
+  claim if result is some(link) {
+    (any each in analogies { identical(each, link) }) and @is_commonest(link, analogies)
+  } else {
+    every analogy in analogies { not @family_of.has(analogy.form) }
+  }
+
+  links = analogies.filter(analogy => @family_of.has(analogy.form))
+  highest = try links.map(link => @vocabulary.count_of(link.form)).max()
+  links.filter(link => @vocabulary.count_of(link.form) == highest).max_by(link => link.spare_bits)
 }
 
 // Whether an analogy leads to a learned word, and none of the others leads to a commoner one.
@@ -375,6 +389,13 @@ pub proof fn new_word_follows_commonest_link(model: Model, word: Str) {
         and model.pieces(word).stem == link.stem.of(word)
     }
   }
+
+  spec reading = model.read_unseen(word)
+  prove if expansion.basis is :inferred {
+    reading.basis is :inferred and reading.relatives == expansion.words[1..]
+  }
+
+  prove if expansion.basis is :inferred { model.pieces(word).stem == reading.stem.of(word) }
 }
 
 // Whatever the limit, the word at the start of a chain of joins expands to each of the others.
