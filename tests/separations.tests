@@ -1,6 +1,6 @@
-import wordfamilies { Model, Options }
+import wordfamilies { Expansion, Model, Options, Pieces }
 
-import ./samples { corpus_of, english, inflected, relatives }
+import ./samples { corpus_of, english, example, inflected, relatives }
 
 test "separated words are in different families" {
   var corpus = corpus_of(english())
@@ -31,4 +31,43 @@ test "separating a word that isn't in the corpus changes no family" {
   before = Model.learn(corpus).families
   corpus.separate("walk", "walker")
   expect Model.learn(corpus).families == before
+}
+
+fn example_separating(pairs: [(Str, Str)]) -> Model {
+  var corpus = example()
+  for (first, second) in pairs { corpus.separate(first, second) }
+  Model.learn(corpus)
+}
+
+fn expect_alone(model: Model, word: Str) {
+  expect model.expand(word) == Expansion { words: [word], basis: :unknown }
+  expect model.pieces(word) == Pieces { prefix: "", stem: word, suffix: "" }
+}
+
+test "a new word keeps the relatives that it wasn't separated from" {
+  model = example_separating([("explaining", "banana"), ("zoom", "banana")])
+  expect model.expand("explaining")
+    == Expansion { words: ["explaining", "explain", "explains"], basis: :inferred }
+  expect model.pieces("explaining") == Pieces { prefix: "", stem: "explain", suffix: "ing" }
+  expect model.expand("zooming")
+    == Expansion { words: ["zooming", "zoom", "zoomed", "zooms"], basis: :guessed }
+}
+
+test "a new word stands alone if it's separated from one of its relatives or guesses" {
+  expect_alone(example_separating([("explaining", "explains")]), "explaining")
+  expect_alone(example_separating([("zooming", "zoom")]), "zooming")
+}
+
+test "two separated new words that would get the same family both stand alone" {
+  expect_alone(example_separating([("explaining", "explained")]), each("explaining", "explained"))
+}
+
+test "two guesses that are separated from each other are both left out" {
+  expect example_separating([("zoom", "zooms")]).expand("zooming").words == ["zooming", "zoomed"]
+  expect_alone(example_separating([("zoom", "zooms"), ("zoom", "zoomed")]), "zooming")
+}
+
+test "a guess that's left out anyway doesn't make a word stand alone" {
+  model = example_separating([("zoom", "zooms"), ("zooming", "zoom")])
+  expect model.expand("zooming").words == ["zooming", "zoomed"]
 }
