@@ -398,6 +398,18 @@ pub proof fn new_word_follows_commonest_link(model: Model, word: Str) {
   prove if expansion.basis is :inferred { model.pieces(word).stem == reading.stem.of(word) }
 }
 
+// Two separated words never get the same family, whether or not they were learned from.
+pub proof fn separated_words_get_different_families(model: Model, first: Text, second: Text) {
+  require model.separations.has((first, second))
+
+  spec one = model.full_expansion(first)
+  spec other = model.full_expansion(second)
+
+  claim if one.basis is :learned | :inferred and other.basis is :learned | :inferred {
+    every word in one.words { not other.words.has(word) }
+  }
+}
+
 // Whatever the limit, the word at the start of a chain of joins expands to each of the others.
 pub proof fn joined_words_expand_to_each_other(model: Model, chain: [Text], end: Size) {
   require 1 <= end < chain.size
