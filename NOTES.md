@@ -7,7 +7,7 @@ None.
 1. A word's pieces join back into exactly that word, whether or not it was in my list.
 2. A pattern is accepted only if at least as many different stems share it as I asked for: each makes a word of my list, or one that I joined, with each of its affixes.
 3. A pattern is kept only if it shortens the description of my vocabulary.
-4. Two words that I separated are never in one family, or in one expansion, whatever I join.
+4. Two words that I separated are never in one expansion and never get the same family, whatever I join, and whether or not they were learned from.
 5. Every expansion includes the word that I asked about, and repeats no word.
 6. Every word that was learned from is in exactly one family.
 7. The same words, documents, joins and separations give the same result, in whatever order I add them, so long as all are accepted.
@@ -47,7 +47,8 @@ None.
 - Documents never link words, and don't count against a word that's in just a few.
 - The search tries an affix with only the 256 commonest affixes of each stem, so a stem that has thousands of endings may be left as several families.
 - A new word is linked to at most one family, and doesn't become part of it. Its pieces come from the pattern that linked it, so its stem may differ from the family's.
-- A separated word that wasn't learned from expands only to itself, and is never offered as a guess.
+- Guesses that are separated from each other are left out first. So a new word doesn't stand alone for being separated from one of those.
+- A new word that's left with no guess isn't tried with a shorter affix.
 - Guessed forms have no counts, so their order means nothing. The limit keeps those that come first.
 - Under the limit, the word that I asked about and those joined to it get their places first, and its commonest other relatives get any that remain. An expansion is over the limit only if those joined words alone are.
 - A join protects a word from the limit only in the expansions of the words that it's joined to. If I join "find" to "found", the expansion of "finds" may leave out either.

@@ -86,6 +86,13 @@ be wrong: a common word that only looks related wins over a rarer true relative.
 | `caution` | 2 | Higher gives smaller and surer families, and 1 gives larger ones. |
 | `max_expansion_size` | `none` | The most words in an expansion, counting the one that you asked about. At least 1. Only your joins can exceed it. |
 
+## Separating new words
+
+A separated word that wasn't learned from is expanded and cut as any new word is. It stands alone only
+if that expansion has a word that it's separated from, or if such a word is new too and would be linked
+to the same family. Two guesses for one word that are separated from each other are both left out, and
+a word with no guess left stands alone.
+
 ## Limiting an expansion
 
 With `max_expansion_size`, a longer expansion keeps the word that you asked about, and then its
@@ -175,8 +182,8 @@ For every corpus, every option and every word that's asked about:
   stem makes a learned word with each of the affixes, and those words are all in one family.
 - The learner's own figure for what a pattern saves is above zero. Whether that figure is right is
   only tested.
-- Separated words never share a family or an expansion, whatever was joined. The pairs in
-  `model.lookalikes` never share a family.
+- Separated words never share an expansion or get the same family, whatever was joined, and whether or
+  not they were learned from. The pairs in `model.lookalikes` never share a family.
 - Words that you joined, directly or through other joins, are in one family, and in each other's
   expansions, whatever the limit.
 - Two words share a family only if a chain of your joins and accepted patterns leads from one to the
@@ -230,6 +237,7 @@ them all, so the rest is left to tests.
   A model that's learned with short documents is compared with one that had only their counts.
 - **Which words a new word is linked to,** that half of the words with its affix have each guessed form,
   and the order of a family's words.
+- **That a separated new word loses no more than it has to,** against a plain version of the rules.
 - **That the order of the input doesn't matter.**
 - **Speed with many documents.** test/crowded.stet fails if its 4,000 documents take 5 seconds.
 - **Speed with many joins.** test/dictionary.stet fails if 100,000 joins and 10,000 separations take

@@ -52,7 +52,8 @@ pub type Model {
   vocabulary: Vocabulary,
   stems: List<Span>,
   analogies: Analogies,
-  separated_words: Set<Text>,
+  // For each separated word, the words that it was separated from.
+  separated_from: Map<Text, List<Text>>,
   limit: Limit? = none,
 }
   // Words that the caller or the documents separated never share a family.
@@ -62,7 +63,7 @@ pub type Model {
   claim are_together(@joins, @families)
 
   claim every (first, second) in @separations {
-    first != second and @separated_words.has(first) and @separated_words.has(second)
+    first != second and lists_both_ways(@separated_from, first, second)
   }
   claim if @limit is some(limit) { limit.ties.joins == @joins }
   claim is_index(@family_of, @families)
@@ -179,7 +180,6 @@ fn learn_without_limit(corpus: Corpus, options: Options) -> Model {
   credit_patterns(edit families, patterns, family_of)
   prove are_together(ties.joins, families)
   analogies = Analogies(evidence, patterns)
-  separated_words = words_in(ties.separations)
   Model {
     families,
     patterns,
@@ -190,7 +190,7 @@ fn learn_without_limit(corpus: Corpus, options: Options) -> Model {
     vocabulary,
     stems: grouping.stems,
     analogies,
-    separated_words,
+    separated_from: partners_in(ties.separations),
   }
 }
 
@@ -208,6 +208,23 @@ fn words_in(pairs: [(Text, Text)]) -> Set<Text> {
   }
 
   words
+}
+
+spec fn lists_both_ways(partners: Map<Text, List<Text>>, first: Text, second: Text) -> Bool {
+  (partners.get(first) is some(words) and words.has(second))
+    and (partners.get(second) is some(others) and others.has(first))
+}
+
+fn partners_in(pairs: [(Text, Text)]) -> Map<Text, List<Text>> {
+  claim every (first, second) in pairs { lists_both_ways(result, first, second) }
+
+  var partners = Map<Text, List<Text>>()
+  for (first, second) in pairs {
+    partners.get_or_insert(first, []).push(second)
+    partners.get_or_insert(second, []).push(first)
+  }
+
+  partners
 }
 
 // Returns the family of a word that was learned from, or none for any other word.
@@ -319,7 +336,13 @@ fn Model.read_unseen(self, word: Str) -> Reading {
     not (result.relatives.has(first) and result.relatives.has(second))
   }
 
-  claim if @separated_words.has(word) { result.relatives.is_empty() }
+  claim every other in @partners(word) { not result.relatives.has(other) }
+  claim if result.basis is :inferred and not @family_of.has(word) {
+    @nearest_family(word) is some(at)
+      and @families.get(at)?.words == result.relatives
+      and every other in @partners(word) { @nearest_family(other) != at }
+  }
+
   claim if result.basis is :inferred {
     any link in @analogies.for_word(word) {
       @is_commonest(link, @analogies.for_word(word))
@@ -329,28 +352,40 @@ fn Model.read_unseen(self, word: Str) -> Reading {
   }
 
   alone = Reading { basis: :unknown, stem: Span { start: 0, end: word.size } }
-
-  // The caller has said that this word's looks mislead. And if it could join a family here, so
-  // could an unseen word that it was separated from.
-  if @separated_words.has(word) { return alone }
-
   analogies = @analogies.for_word(word)
   if @best_link(analogies) is some(best) {
-    relatives = @families[@family_of[best.form]].words
-    return Reading { basis: :inferred, stem: best.stem, relatives }
+    family = @family_of[best.form]
+    if @partners(word).any(other => @nearest_family(other) == family) { return alone }
+    return Reading { basis: :inferred, stem: best.stem, relatives: @families[family].words }
   }
 
   // The longest affix is the most telling: "flurries" is likelier from "flurry" than "flurrie".
-  guesses = analogies.filter(analogy => analogy.is_usual and not @separated_words.has(analogy.form))
+  guesses = analogies.filter(analogy => analogy.is_usual)
   stem = guesses.min_by(guess => guess.stem.end - guess.stem.start)?.stem else return alone
   forms = guesses.filter(guess => guess.stem == stem).map(guess => guess.form)
+  prove every form in forms { not @family_of.has(form) }
 
   // A prefix and a suffix could spell the same form, as "ha" does of "haha".
-  relatives = Set.of(forms).keys()
-  prove every analogy in analogies { not @family_of.has(analogy.form) }
-  prove every form in forms { not @separated_words.has(form) and not @family_of.has(form) }
-  prove every form in relatives { not @separated_words.has(form) and not @family_of.has(form) }
+  relatives = @without_separated_pairs(Set.of(forms))
+  if relatives.is_empty() or @partners(word).any(other => relatives.has(other)) { return alone }
   Reading { basis: :guessed, stem, relatives }
+}
+
+// Leaves out both words of each separation that's between two of these.
+fn Model.without_separated_pairs(self, words: Set<Text>) -> List<Text> {
+  claim has_no_repeats(result) and every word in result { words.has(word) }
+  claim every (first, second) in @separations { not (result.has(first) and result.has(second)) }
+
+  words.keys().filter(word => not @partners(word).any(other => words.has(other)))
+}
+
+// Returns the words that this one was separated from.
+fn Model.partners(self, word: Str) -> [Text] { @separated_from.get(word) else [] }
+
+// Returns the position of a word's family. For a new word, that's the one that it would be linked
+// to if it had no separations.
+fn Model.nearest_family(self, word: Str) -> Size? {
+  @family_of.get(word) else @family_of.get((try @best_link(@analogies.for_word(word))).form)
 }
 
 // Returns the analogy that leads to the commonest learned word, since a rare one may be a typo. In
@@ -407,6 +442,21 @@ pub proof fn separated_words_get_different_families(model: Model, first: Text, s
 
   claim if one.basis is :learned | :inferred and other.basis is :learned | :inferred {
     every word in one.words { not other.words.has(word) }
+  }
+
+  prove model.partners(first).has(second) and model.partners(second).has(first)
+  prove if one.basis is :learned | :inferred {
+    model.nearest_family(first) is some(at)
+      and every word in one.words { word == first or model.family_of.get(word) == at }
+  }
+
+  prove if other.basis is :learned | :inferred {
+    model.nearest_family(second) is some(at)
+      and every word in other.words { word == second or model.family_of.get(word) == at }
+  }
+
+  prove if one.basis is :learned | :inferred and other.basis is :learned | :inferred {
+    model.nearest_family(first) != model.nearest_family(second)
   }
 }
 

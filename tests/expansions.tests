@@ -85,7 +85,7 @@ test "separations hold for words that were never seen" {
   expect model.expand("zebras").words == ["zebras"]
 }
 
-test "a word that was separated is never offered as a guess" {
+test "words that were separated are never offered as guesses together" {
   var corpus = corpus_of(english())
   expect Model.learn(corpus).expand("zooming").words == ["zooming", "zoom", "zoomed", "zooms"]
   corpus.separate("zoom", "zoomed")
