@@ -1,6 +1,6 @@
 import wordfamilies { Corpus, Model, Options, Pieces }
 
-import ./samples { corpus_of, english, inflected, relatives }
+import ./samples { corpus_of, english, example_with, inflected, relatives }
 
 test "forms of a word are a family, and lookalikes aren't" {
   model = Model.learn(corpus_of(english()))
@@ -83,6 +83,18 @@ test "an affix can be as long as was asked for, and no longer" {
   model = Model.learn(corpus, Options { max_affix_size: each(6, 7, Int.max_value()) })
   expect model.patterns.map(pattern => pattern.affixes) == [["", "ssímos"]]
   expect model.expand("zebrassímos").words == ["zebrassímos", "zebra"]
+}
+
+test "an affix is never longer than 64 code points, whatever was asked for" {
+  letter = each("x", "ж")
+  options = Options { max_affix_size: each(64, 65, Int.max_value()) }
+  (longest, too_long) = (letter.repeat(64), letter.repeat(65))
+
+  model = Model.learn(example_with(inflected("meter foot inch mile", "_ _{longest}"), 5), options)
+  expect model.expand("meter").words == ["meter", "meter{longest}"]
+
+  corpus = example_with(inflected("meter foot inch mile", "_ _{too_long}"), 5)
+  expect Model.learn(corpus, options).expand("meter").words == ["meter"]
 }
 
 test "rare words can be left out" {

@@ -37,6 +37,11 @@ pub fn example(more: [(Text, Int)] = []) -> Corpus {
   corpus
 }
 
+// Returns the README's example, and `count` uses of each word of a text.
+pub fn example_with(text: Str, count: Int) -> Corpus {
+  example(text.words().map(word => (Text(word), count)))
+}
+
 // Returns a document that has these words, and enough numbers beside them to reach a size.
 pub fn padded(words: [Str], size: Size) -> List<Text> {
   List.filled_by(max(size, words.size), at => if at < words.size { words[at] } else { "{at}" })

@@ -1,0 +1,45 @@
+// Asks about a very long word, and learns from it, with the largest value for the longest affix.
+
+import random
+import unix { Process }
+import wordfamilies { Corpus, Model, Options, Sides }
+
+// The limit is the owner's.
+const memory_limit = 100_000_000
+
+data TooMuchMemory { what: Text, bytes: Int }
+
+fn example() -> Corpus {
+  var corpus = Corpus.new()
+  for stem in ["walk", "jump", "climb", "paint"] {
+    for ending in ["", "s", "ed", "ing"] { corpus.add_word(stem + ending, 10) }
+  }
+
+  for stem in ["explain", "garden", "river", "table", "new"] {
+    for ending in ["", "s"] { corpus.add_word(stem + ending, 3) }
+  }
+
+  corpus
+}
+
+fn check_memory(what: Str) {
+  :ok(_, _, bytes) = Process.resource_usage() else panic("the peak memory can't be read")
+  Console.print("{what}: a peak of {bytes / 1_000_000} MB")
+  if bytes >= memory_limit { fail TooMuchMemory { what, bytes } }
+}
+
+fn main() {
+  var rng = random.new(1), word = ""
+  letters = "abcdefghijklmnopqrstuvwxyz".char_list()
+  for _ in 0..40_000 { word.push_char(letters[rng.below(letters.size)]) }
+
+  for sides in Sides.all {
+    options = Options { sides, max_affix_size: Int.max_value() }
+    var corpus = example()
+    basis = Model.learn(corpus, options).expand(word).basis
+    check_memory("{sides.name}, asking ({basis.name})")
+
+    corpus.add_word(word)
+    check_memory("{sides.name}, learning {Model.learn(corpus, options).families.size} families")
+  }
+}
