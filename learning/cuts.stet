@@ -110,6 +110,9 @@ pub fn cuts_of(word: Str, side: Side, options: Options) -> List<Cut> {
   claim every cut in result { cut.affix.side == side and cut.affix.makes(cut.stem, word) }
   claim result.all_distinct(cut => cut.affix.text.size)
 
+  // However long a word is, it has few cuts, and each copies little of it.
+  claim result.size <= 65 and every cut in result { cut.affix.text.char_count() <= 64 }
+
   var cuts = List<Cut>(), stem = word
   for _ in 0..=min(options.max_affix_size, word.char_count() - options.min_stem_size) {
     invariant if side is :suffix {
