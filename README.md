@@ -81,7 +81,7 @@ be wrong: a common word that only looks related wins over a rarer true relative.
 | `sides` | `:suffixes` | Or `:prefixes` or `:both`, for a language such as Swahili or Indonesian. |
 | `min_stems` | 4 | How many different stems have to share a pattern. At least 2. |
 | `min_stem_size` | 3 | The shortest stem, in code points. |
-| `max_affix_size` | 5 | The longest affix of one pattern. A word can have several. |
+| `max_affix_size` | 5 | The longest affix of one pattern, in code points. A word can have several. A value over 64 counts as 64. |
 | `min_count` | 1 | A rarer word is treated as never seen, unless you joined it. That keeps typos out of families. |
 | `caution` | 2 | Higher gives smaller and surer families, and 1 gives larger ones. |
 | `max_expansion_size` | `none` | The most words in an expansion, counting the one that you asked about. At least 1. Only your joins can exceed it. |
@@ -180,6 +180,8 @@ For every corpus, every option and every word that's asked about:
   stem is that of its first word. If none of its words was joined, they all have that stem.
 - Every pattern has two or more different affixes, and at least `min_stems` different stems. Each
   stem makes a learned word with each of the affixes, and those words are all in one family.
+- A word is cut in at most 65 ways on a side, and no cut's affix is over 64 code points. That patterns
+  get their affixes only from those cuts is only tested.
 - The learner's own figure for what a pattern saves is above zero. Whether that figure is right is
   only tested.
 - Separated words never share an expansion or get the same family, whatever was joined, and whether or
@@ -239,6 +241,8 @@ them all, so the rest is left to tests.
   and the order of a family's words.
 - **That a separated new word loses no more than it has to,** against a plain version of the rules.
 - **That the order of the input doesn't matter.**
+- **Memory with a long word.** test/long_word.stet fails if a word of 40,000 letters takes 100 MB, to
+  ask about or to learn from, with the largest `max_affix_size`.
 - **Speed with many documents.** test/crowded.stet fails if its 4,000 documents take 5 seconds.
 - **Speed with many joins.** test/dictionary.stet fails if 100,000 joins and 10,000 separations take
   10 seconds, with learning.

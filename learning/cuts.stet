@@ -2,9 +2,15 @@
 
 must only panic explicitly
 
+part proofs/letters
+
 import unicode
 
 import ./options { Options, Sides }
+
+// Each cut holds a copy of its affix, so with no ceiling a word's cuts would take the square of its
+// length in memory.
+const longest_affix = 64
 
 pub type Side = suffix | prefix
 
@@ -114,7 +120,12 @@ pub fn cuts_of(word: Str, side: Side, options: Options) -> List<Cut> {
   claim result.size <= 65 and every cut in result { cut.affix.text.char_count() <= 64 }
 
   var cuts = List<Cut>(), stem = word
-  for _ in 0..=min(options.max_affix_size, word.char_count() - options.min_stem_size) {
+  longest = min(options.max_affix_size, longest_affix)
+  for removed_count in 0..=min(longest, word.char_count() - options.min_stem_size) {
+    invariant cuts.size == removed_count
+    invariant every cut in cuts { cut.affix.text.char_count() <= longest }
+    invariant outer_part(word, side, word.size - stem.size).char_count() == removed_count
+
     invariant if side is :suffix {
       stem == word.bytes[..stem.size] and word.is_boundary(stem.size)
     } else {
@@ -127,6 +138,7 @@ pub fn cuts_of(word: Str, side: Side, options: Options) -> List<Cut> {
     cuts.push(Cut { stem, affix: Affix { side, text } })
     letter = if side is :suffix { stem.next_back() } else { stem.next_char() }
     removed = letter else break
+    proof one_more_letter(word, side, text.size, word.size - stem.size)
 
     // A number is never an affix, since someone who searches for sha256 doesn't want sha512.
     if unicode.is_digit(removed) { break }

@@ -13,6 +13,7 @@ pub data Options {
   min_stems: StemCount = 4,
   min_stem_size: Positive = 3,
   // The longest affix of one pattern. A word can have several affixes, from different patterns.
+  // A value over 64 counts as 64.
   max_affix_size: Positive = 5,
   // A word with a lower count, such as a typo, is treated as never seen, unless it was joined.
   min_count: Positive = 1,

@@ -22,13 +22,20 @@ fn example() -> Corpus {
   corpus
 }
 
-fn check_memory(what: Str) {
+fn peak_memory() -> Int {
   :ok(_, _, bytes) = Process.resource_usage() else panic("the peak memory can't be read")
-  Console.print("{what}: a peak of {bytes / 1_000_000} MB")
+  bytes
+}
+
+fn check_memory(what: Str, start: Int) {
+  bytes = peak_memory() - start
+  Console.print("{what}: the peak rose by {bytes / 1_000_000} MB")
   if bytes >= memory_limit { fail TooMuchMemory { what, bytes } }
 }
 
 fn main() {
+  // A process starts with the peak of the one that launched it, so only the rise is this one's.
+  start = peak_memory()
   var rng = random.new(1), word = ""
   letters = "abcdefghijklmnopqrstuvwxyz".char_list()
   for _ in 0..40_000 { word.push_char(letters[rng.below(letters.size)]) }
@@ -37,9 +44,12 @@ fn main() {
     options = Options { sides, max_affix_size: Int.max_value() }
     var corpus = example()
     basis = Model.learn(corpus, options).expand(word).basis
-    check_memory("{sides.name}, asking ({basis.name})")
+    check_memory("{sides.name}, asking ({basis.name})", start)
 
     corpus.add_word(word)
-    check_memory("{sides.name}, learning {Model.learn(corpus, options).families.size} families")
+    check_memory(
+      "{sides.name}, learning {Model.learn(corpus, options).families.size} families",
+      start,
+    )
   }
 }
