@@ -1,4 +1,4 @@
-import wordfamilies { Corpus, Model, Options, Pieces }
+import wordfamilies { Corpus, Model, Options, Pieces, Sides }
 
 import ./samples { corpus_of, english, example_with, inflected, relatives }
 
@@ -138,6 +138,24 @@ test "other scripts are cut between their letters" {
 test "numbers tell words apart" {
   model = Model.learn(corpus_of(inflected("float signed vector buffer", "_16 _32 _64")))
   expect model.patterns.is_empty()
+}
+
+test "raised digits, Roman numerals and fractions tell words apart too" {
+  (frames, sides) =
+    each(("_² _³", Sides.suffixes), ("_Ⅱ _Ⅲ", Sides.suffixes), ("½_ ¼_", Sides.both))
+  corpus = example_with(inflected("meter foot inch mile", frames), 5)
+  model = Model.learn(corpus, Options { sides })
+  for word in inflected("meter", frames).words() { expect model.expand(word).words == [word] }
+}
+
+test "a stem may have a number" {
+  expect Model.learn(example_with("meter² meter²s", 5)).expand("meter²").words
+    == ["meter²", "meter²s"]
+}
+
+test "ordinary letters that spell a number can be an affix" {
+  model = Model.learn(example_with(inflected("meter foot inch mile", each("_ _ii", "_ _二")), 5))
+  expect model.expand("meter").words.size == 2
 }
 
 test "an empty corpus has no families" {
