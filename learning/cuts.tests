@@ -12,6 +12,32 @@ expect shown("книги", :suffix) == ["книги/", "книг/и", "кни/г
 
 expect shown("sha256s", :suffix) == ["sha256s/", "sha256/s"]
 
+// Returns every character of a Unicode class, such as N for the numbers.
+fn characters_in(class: Str) -> List<Char> {
+  ranges = unicode.category_ranges(class) else panic("{class} isn't a class")
+  var characters = List<Char>()
+  for range in ranges.chunks(2) {
+    for code in range[0]..=range[1] {
+      characters.push(Char.of(u32(code)) else panic("a surrogate"))
+    }
+  }
+
+  characters
+}
+
+test "an affix stops short of any number" {
+  for number in characters_in("N") {
+    expect shown("stem{number}s", :suffix) == ["stem{number}s/", "stem{number}/s"]
+    expect shown("a{number}stem", :prefix) == ["a{number}stem/", "{number}stem/a"]
+  }
+}
+
+test "any letter, mark, punctuation or symbol can be an affix" {
+  for character in characters_in(each("L", "M", "P", "S")) {
+    expect cuts_of("abc{character}", :suffix, Options {}).size == 2
+  }
+}
+
 test "every cut joins back into its word" (word: Text, side: Side, options: Options) {
   for cut in cuts_of(word, side, options) {
     expect cut.affix.attach(cut.stem) == word
