@@ -32,7 +32,6 @@ None.
 - A common word counts as one stem, like any other. Counts order a family, apply `min_count` and tell compounds from affixes.
 - A text of three letters or more isn't an affix if it's used more as a word than as an affix, like the "name" of "filename". Other cuts of such a compound may still be learned.
 - A pattern's affixes never all have the same letter next to the stem, since that letter belongs to the stem: it's create and create-d, or no pattern.
-- An affix never has a digit, so sha256 and sha512 aren't relatives.
 - Words are cut between code points, so a vowel sign or a combining accent can be an affix.
 - Two families can have the same stem, so a stem isn't a key for a family.
 - A family's stem is that of its first word. If it has a joined word, its other words may have other stems.

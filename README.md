@@ -154,6 +154,9 @@ whole pages if you have them, with all of their words.
 Those longer documents can still split true relatives that seldom meet. If `model.lookalikes` shows
 that they do, give the counts with `add_word`, and leave out the documents.
 
+No affix has a character that Unicode classes as a number, such as 7, Ⅱ, ² or ½, though a stem may.
+So sha256 and sha512 aren't relatives, and nor are meter² and meter³.
+
 It only sees spelling. So it misses "went" for "go", and can join "university" to "universe".
 Use `join` and `separate` for the mistakes that matter to you.
 
@@ -230,7 +233,7 @@ them all, so the rest is left to tests.
 - **That good families are found,** on examples and on a made-up language of 100,000 words. The order
   in which patterns are accepted is compared with a plain version of the search.
 - **That a family lists just the patterns behind its words,** and that stems and affixes keep to
-  `sides`, `min_stem_size` and `max_affix_size`.
+  `sides`, `min_stem_size` and `max_affix_size`. That no affix has a number is tried for every one.
 - **That a join is no evidence.** With nothing to keep apart, the patterns and pieces are compared with
   those of a corpus that had only the counts. Which stem gives way to a separation, that the other
   lookalikes are still found, and which words a refusal names are tested too.

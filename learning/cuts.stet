@@ -141,8 +141,13 @@ pub fn cuts_of(word: Str, side: Side, options: Options) -> List<Cut> {
     proof one_more_letter(word, side, text.size, word.size - stem.size)
 
     // A number is never an affix, since someone who searches for sha256 doesn't want sha512.
-    if unicode.is_digit(removed) { break }
+    if is_number(removed) { break }
   }
 
   cuts
+}
+
+// This covers digits in any script, and the likes of Ⅱ, ² and ½.
+fn is_number(letter: Char) -> Bool {
+  unicode.category(letter) is :decimal_number | :letter_number | :other_number
 }
