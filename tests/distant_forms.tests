@@ -1,0 +1,67 @@
+// Documents keep apart two forms of a stem, however many affixes lie between them.
+
+import wordfamilies { Corpus, Model, Options }
+
+import ./samples { add_copies, example, inflected, padded }
+
+fn counted(stems: Str, frames: Str) -> Corpus {
+  var corpus = Corpus.new()
+  for word in inflected(stems, frames).words() { corpus.add_word(word, 5) }
+  corpus
+}
+
+fn organs() -> Corpus {
+  counted("organ modern normal legal local", "_ _ize _ization")
+}
+
+// Adds 300 pages for each text, which have its words.
+fn with_pages(take corpus: Corpus, texts: [Str]) -> Corpus {
+  for text in texts {
+    add_copies(edit corpus, 300, padded(text.words().list(), 152))
+  }
+
+  corpus
+}
+
+fn expect_split(model: Model, first: Text, second: Text) {
+  expect model.lookalikes == [(first, second)]
+  expect model.family(first) != model.family(second)
+}
+
+fn expect_whole(corpus: Corpus) {
+  model = Model.learn(corpus)
+  expect model.expand("organ").words == ["organ", "organization", "organize"]
+  expect model.lookalikes.is_empty()
+}
+
+test "forms that are two suffixes apart are weighed, whatever the longest affix" {
+  corpus = with_pages(organs(), ["organ", "organization"])
+  model = Model.learn(corpus, Options { max_affix_size: each(5, 6, 7, 64) })
+  expect_split(model, "organ", "organization")
+  expect model.expand("modern").words == ["modern", "modernization", "modernize"]
+}
+
+test "forms that are a prefix and a suffix apart are weighed" {
+  corpus = with_pages(counted("lock load pack cover", "_ _ed un_ un_ed"), ["lock", "unlocked"])
+  model = Model.learn(corpus, Options { sides: :both, max_affix_size: each(5, 9) })
+  expect_split(model, "lock", "unlocked")
+}
+
+test "distant forms stay together if they meet, or each goes with a third" {
+  expect_whole(with_pages(organs(), ["organ organization", ""]))
+  expect_whole(with_pages(organs(), ["organ organize", "organization organize", "", ""]))
+}
+
+test "distant forms stay together if they're joined" {
+  var corpus = with_pages(organs(), ["organ", "organization"])
+  corpus.join("organ", "organization")
+  expect_whole(corpus)
+}
+
+test "words that are related only through a join aren't weighed" {
+  var corpus = with_pages(example(), ["rivers", "gardens"])
+  corpus.join("river", "garden")
+  model = Model.learn(corpus)
+  expect model.lookalikes.is_empty()
+  expect model.expand("rivers").words == ["rivers", "garden", "gardens", "river"]
+}
