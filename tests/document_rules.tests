@@ -1,0 +1,70 @@
+// Checks, on made-up languages, that no family has two words that the documents show to be
+// lookalikes. The documents leave no doubt, so this needs none of the learner's arithmetic.
+
+import random
+import wordfamilies { Corpus, Model }
+
+import ./languages { Language, Trial }
+import ./samples { add_copies, padded }
+
+const topic_count = 4
+
+// A word that's in a topic is on every one of its pages.
+data Topics { of_word: Map<Text, List<Int>> }
+
+// Some of the language's words get a topic. If there are go-betweens, a few get a second one.
+fn Topics.new(language: Language, seed: u32, has_go_betweens: Bool) -> Topics {
+  var rng = random.new(seed), of_word = Map<Text, List<Int>>()
+  rarity = 2 + rng.below(5)
+  for (word, _) in language.counts {
+    if rng.below(rarity) > 0 { continue }
+    count = if has_go_betweens and rng.below(5) == 0 { 2 } else { 1 }
+    of_word[word] = List.filled_by(count, _ => rng.below(topic_count))
+  }
+
+  Topics { of_word }
+}
+
+fn Topics.learn(self, language: Language, trial: Trial) -> Model {
+  var corpus = Corpus.new()
+  Language { ..language, documents: [] }.add_to(edit corpus)
+  for topic in 0..topic_count {
+    words = @of_word.filter_map((word, topics) => if topics.has(topic) { word[..] } else { none })
+    add_copies(edit corpus, 120, padded(words, 129))
+  }
+
+  // With these, two words that share a topic meet far more often than by chance.
+  add_copies(edit corpus, 600, padded([], 32))
+  Model.learn(corpus, trial.options())
+}
+
+fn Topics.meet(self, first: Str, second: Str) -> Bool {
+  @of_word[first].any(topic => @of_word[second].has(topic))
+}
+
+fn Topics.has_go_between(self, first: Str, second: Str, stem: Str) -> Bool {
+  @of_word.any((third, _) => third.contains(stem) and @meet(third, first) and @meet(third, second))
+}
+
+test "two common words of a family meet, or each meets a third with their stem" (
+  trial: Trial,
+  has_joins: Bool,
+  has_go_betweens: Bool,
+) {
+  language = if has_joins { trial.joined_language() } else { trial.language() }
+  topics = Topics(language, trial.seed, has_go_betweens)
+  model = topics.learn(language, trial)
+  joined = Set.of(language.joins.flat_map(((first, second)) => [first, second]))
+
+  for family in model.families.filter(family => not family.words.any(word => joined.has(word))) {
+    common = family.words.filter(word => topics.of_word.has(word))
+    for at, first in common {
+      for second in common[at + 1..] {
+        expect topics.meet(first, second) or topics.has_go_between(first, second, family.stem)
+      }
+    }
+  }
+
+  // Splitting every family would pass the check above.
+  expect model.lookalikes.all(((first, second)) => not topics.meet(first, second))
+}
