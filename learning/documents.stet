@@ -6,6 +6,7 @@
 
 must only panic explicitly
 
+import ./bits { Spelling }
 import ./candidates { Candidates, StemCandidate }
 import ./proposals { Evidence }
 import ./vocabulary { Vocabulary }
@@ -66,8 +67,7 @@ pub fn Occurrences.lookalikes(
   for stem in evidence.candidates.stems {
     invariant every (a, b) in pairs { a != b }
 
-    needed_bits = max(evidence.spelling.stem_bits(stem.text), 0.0) + margin_bits
-
+    needed_bits = bits_to_outweigh(stem.text, evidence.spelling)
     witnesses = @witnesses(stem, needed_bits, vocabulary, evidence.candidates)
     for (first, second) in strangers(witnesses, needed_bits, @rooms.size) {
       pairs.add(if first < second { (first, second) } else { (second, first) })
@@ -77,8 +77,30 @@ pub fn Occurrences.lookalikes(
   pairs.keys().sorted()
 }
 
+// Returns how much evidence it takes to split two words that have this stem.
+fn bits_to_outweigh(stem: Str, spelling: Spelling) -> F64 {
+  max(spelling.stem_bits(stem), 0.0) + margin_bits
+}
+
 // The documents that a word is in, and its mean attraction in them.
 data Presence { documents: [Size], attraction: F64 }
+
+// Most words are in too few documents to count against even a word that they never meet.
+fn is_common(documents: [Size], needed_bits: F64) -> Bool {
+  F64(documents.size) * miss_bits(full_attraction) > needed_bits
+}
+
+// Returns none unless the word is common.
+fn Occurrences.presence(self, word: Str, needed_bits: F64) -> Presence? {
+  from self
+
+  documents = try @documents_of.get(word)
+  if not is_common(documents, needed_bits) { return none }
+
+  // These are whole numbers, so their sum doesn't depend on the order of the documents.
+  mean_room = documents.sum(document => F64(@rooms[document])) / F64(documents.size)
+  Presence { documents, attraction: full_attraction * mean_room / F64(full_room) }
+}
 
 // A form of a stem, with the first letter of its affix.
 data Witness { word: Str, letter: Char?, presence: Presence }
@@ -93,8 +115,7 @@ spec fn differ(witnesses: [Witness], first: Int, second: Int) -> Bool {
   0 <= first < second < witnesses.size and witnesses[first].letter != witnesses[second].letter
 }
 
-// Most words are in too few documents to count against even a word that they never meet. This
-// returns the stem's other forms.
+// Returns the stem's common forms.
 fn Occurrences.witnesses(
   self,
   stem: StemCandidate,
@@ -119,16 +140,8 @@ fn Occurrences.witnesses(
 
   stem.forms.filter_map(form => {
     word = vocabulary.words.key_at(form.word)
-    documents = try @documents_of.get(word)
-    if F64(documents.size) * miss_bits(full_attraction) <= needed_bits { return none }
-
-    // These are whole numbers, so their sum doesn't depend on the order of the documents.
-    mean_room = documents.sum(document => F64(@rooms[document])) / F64(documents.size)
-    Witness {
-      word,
-      letter: candidates.affixes[form.affix].affix.inner_letter(),
-      presence: Presence { documents, attraction: full_attraction * mean_room / F64(full_room) },
-    }
+    presence = try @presence(word, needed_bits)
+    Witness { word, letter: candidates.affixes[form.affix].affix.inner_letter(), presence }
   })
 }
 
