@@ -20,6 +20,7 @@ None.
 14. A shortened expansion has only words that the full one has, in the same order, and its size plus the number left out is the size of the full one.
 15. The limit on an expansion changes no family, pattern, lookalike, pieces or basis.
 16. A new word that's linked to a family gets that of the commonest word that a pattern links it to.
+17. In a family with no joined word, no two words are ones that the documents show to be lookalikes, however many affixes lie between them.
 
 ## Other rules
 - Only suffixes are learned unless the caller asks for prefixes, because in most languages that were tried a prefix changes the meaning (lock, unlock).
@@ -27,6 +28,8 @@ None.
 - A pattern's saving is judged as it's accepted, by the learner's estimate, and isn't judged again after later patterns.
 - The rate at which relatives are expected to meet is fixed, and isn't measured in each corpus. It's a quarter of the documents that count in full, and less in shorter ones.
 - Every two common forms of a stem are weighed against each other, however many it has. Nothing limits that work.
+- Two forms that are several affixes apart are weighed only when a pattern is about to link them. So they aren't listed as lookalikes if something else has kept them apart, and a join or a separation can change which such pairs are listed.
+- A third form that goes with two words clears them even if it ends up in another family. It has to have the stem that they're weighed for, and differ from them only by affixes that enough stems take.
 - A model can't be saved, so a program learns again each time that it starts.
 - A word with a count of 0 is accepted, and treated as never counted.
 - A common word counts as one stem, like any other. Counts order a family, apply `min_count` and tell compounds from affixes.

@@ -143,7 +143,9 @@ stems is then spelled once and not four times. The learner accepts the most usef
 repeats until it finds none that saves anything. A later pattern can unite whole families, if they
 still have a stem in common. A short stem saves little, so only a pattern that usually holds can
 claim it, and that's what keeps "car" from "card". Documents keep apart two common words that meet
-no more often than chance would have it, such as "port" and "portion".
+no more often than chance would have it, such as "port" and "portion", unless a third form of their
+stem goes with both. That holds however many affixes lie between them, on either side, as with "organ"
+and "organization". Words that are related only through your joins aren't weighed.
 
 A document with fewer than 32 different words, such as a title, is no evidence for or against any
 two words, and has no effect on how longer ones are weighed. `add_document` still counts its words.

@@ -10,11 +10,11 @@ import ./learning/family_list {
   Family, credit_patterns, families_of, families_respect, has_first_stem, has_no_repeats, has_stems,
   index_of, is_followed, is_index, number_of, shared_is_followed,
 }
-import ./learning/grouping { Grouping }
 import ./learning/options { Options }
+import ./learning/outcome { Outcome, find_families }
 import ./learning/proposals { Evidence }
-import ./learning/search { Pattern, find_patterns, patterns_respect }
-import ./learning/start { first_families, is_in, is_kept_apart }
+import ./learning/search { Pattern, patterns_respect }
+import ./learning/start { is_in }
 import ./learning/vocabulary { Vocabulary, text_at }
 import ./limit { Limit, is_part_of }
 
@@ -134,33 +134,11 @@ fn learn_without_limit(corpus: Corpus, options: Options) -> Model {
   vocabulary = Vocabulary(corpus.counts, options.min_count, words_in(ties.joins))
   candidates = Candidates(vocabulary, options)
   evidence = Evidence { candidates, spelling: Spelling(vocabulary.words), options }
-  var lookalikes = corpus.occurrences.lookalikes(vocabulary, evidence)
-  lookalikes.retain(((first, second)) => not ties.are_joined(first, second))
-
-  pairs = ties.separations + lookalikes
-  var grouping = Grouping(vocabulary, first_families(vocabulary, ties, pairs))
-  prove every boundary: List<Text> {
-    if pairs_respect(ties.joins, boundary) { grouping.respects(boundary) }
-  }
-
-  patterns = find_patterns(evidence, edit grouping)
-  prove every (first, second) in pairs {
-    is_kept_apart(first, second, vocabulary, grouping.kinship.apart)
-  }
-
-  prove every (first, second) in pairs {
-    number_of(first, vocabulary, grouping) < 0
-      or number_of(first, vocabulary, grouping) != number_of(second, vocabulary, grouping)
-  }
-
-  prove every word in vocabulary.words {
-    if vocabulary.words.position(word) is some(at) and grouping.was_joined.get(at) == true {
-      is_in(word, ties.joins)
-    }
-  }
+  Outcome { patterns, grouping, lookalikes } =
+    take find_families(vocabulary, evidence, ties, corpus.occurrences)
 
   var families = families_of(vocabulary, grouping)
-  prove are_apart(pairs, families)
+  prove are_apart(ties.separations, families) and are_apart(lookalikes, families)
   prove every (first, second) in ties.joins {
     vocabulary.words.has(first)
       and vocabulary.words.has(second)

@@ -6,9 +6,14 @@
 
 must only panic explicitly
 
+part referee
+
 import ./bits { Spelling }
-import ./candidates { Candidates, StemCandidate }
-import ./proposals { Evidence }
+import ./candidates { Candidates, Form, StemCandidate }
+import ./cuts { Pieces, pieces_of }
+import ./grouping { Anchor, Grouping }
+import ./proposals { Evidence, Proposal, starts_alike }
+import ./ties { Ties }
 import ./vocabulary { Vocabulary }
 
 // A document with fewer different words than this is no evidence. A title has one form of a word or
@@ -53,7 +58,8 @@ pub fn Occurrences.add_document(edit self, words: [Str]) {
   for word in different { @documents_of.get_or_insert(word, []).push(document) }
 }
 
-// Returns the lookalikes among the words that share a stem, in sorted order.
+// Returns the lookalikes among the words that are one affix from a stem, in sorted order. A
+// `Referee` finds the others.
 pub fn Occurrences.lookalikes(
   self,
   vocabulary: Vocabulary,

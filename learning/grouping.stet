@@ -4,7 +4,7 @@ must only panic explicitly
 
 import ./chains { are_on_one_side }
 import ./cuts { Span, between, fits, part_of_same_stem }
-import ./kinship { Kinship }
+import ./kinship { Kinship, Pair }
 import ./partition { Partition }
 import ./vocabulary { Vocabulary, text_at }
 
@@ -183,6 +183,19 @@ pub fn Grouping.new(vocabulary: Vocabulary, take kinship: Kinship) -> Grouping {
       kinship.partition.group_of.map(family => kinship.partition.members[family].size > 1)
     ),
   }
+}
+
+// Keeps two words' families apart from now on. Returns false if they're one family already.
+pub fn Grouping.try_keep_apart(edit self, first: Size, second: Size) -> Bool {
+  if @kinship.family_of(first) == @kinship.family_of(second) { return false }
+  @kinship.keep_apart(Pair { first, second })
+  true
+}
+
+// Returns where the anchor's stem is in another word of its group.
+pub fn Grouping.narrowed_stem(self, word: Size, anchor: Anchor) -> Span {
+  shift = @stems[word].start - @stems[anchor.word].start
+  Span { start: anchor.stem.start + shift, end: anchor.stem.end + shift }
 }
 
 // Makes one group of the anchors' groups, and one family of their families.

@@ -6,6 +6,7 @@ part proofs/sharing
 
 import ./chains { are_on_one_side }
 import ./cuts { Side, joined }
+import ./documents { Referee }
 import ./grouping { Grouping }
 import ./plan { Plan, keeps_pairs_apart }
 import ./proposals { Evidence, Link, Proposal, are_planned, can_all_be_made, propose }
@@ -72,7 +73,11 @@ spec fn are_candidates(seeds: [Seed], evidence: Evidence) -> Bool {
 
 // Returns the patterns in the order that they were accepted, and unites the families that they
 // link.
-pub fn find_patterns(evidence: Evidence, edit grouping: Grouping) -> List<Pattern> {
+pub fn find_patterns(
+  evidence: Evidence,
+  edit referee: Referee,
+  edit grouping: Grouping,
+) -> List<Pattern> {
   proved require evidence.is_about(grouping)
 
   claim every pattern in result { is_justified(pattern, evidence.options.min_stems) }
@@ -110,7 +115,7 @@ pub fn find_patterns(evidence: Evidence, edit grouping: Grouping) -> List<Patter
       }
     }
 
-    proposal = best_proposal(edit seeds, evidence, grouping) else break
+    proposal = next_proposal(edit seeds, evidence, edit referee, edit grouping) else break
     spec before = grouping
     make_links(proposal.links, proposal.plan, edit grouping)
     prove every pattern in patterns { is_shared(pattern, grouping) } by {
@@ -129,6 +134,19 @@ pub fn find_patterns(evidence: Evidence, edit grouping: Grouping) -> List<Patter
   }
 
   patterns
+}
+
+// Returns the best proposal that the documents have nothing against.
+fn next_proposal(
+  edit seeds: Heap<Seed>,
+  evidence: Evidence,
+  edit referee: Referee,
+  edit grouping: Grouping,
+) -> Proposal? {
+  loop {
+    proposal = try best_proposal(edit seeds, evidence, grouping)
+    if not referee.objects_to(proposal, edit grouping) { return proposal }
+  }
 }
 
 // Accepting a pattern seldom makes another one better, so a seed only has to be tried again when it

@@ -3,17 +3,24 @@ import /tests/languages { Trial }
 import ./bits { Spelling }
 import ./candidates { Candidates }
 import ./cuts { pieces_of }
+import ./documents { Occurrences }
 import ./kinship { Kinship }
+import ./ties { Ties }
 import ./vocabulary { Vocabulary }
 
 // Keeps every seed in one list, and tries the first again until it's still the best.
-fn plain_patterns(evidence: Evidence, edit grouping: Grouping) -> List<Pattern> {
+fn plain_patterns(
+  evidence: Evidence,
+  edit referee: Referee,
+  edit grouping: Grouping,
+) -> List<Pattern> {
   var seeds = List.filled_by(evidence.candidates.affixes.size, affix => (F64.infinity(), affix))
   var accepted = List<Pattern>()
   while seeds.find_min_by(((priority, affix)) => (-priority, affix)) is some(first) {
     (_, affix) = seeds.remove(first)
     proposal = propose(affix, evidence, grouping) else continue
-    if seeds.all(((priority, _)) => priority <= proposal.worth.priority) {
+    is_best = seeds.all(((priority, _)) => priority <= proposal.worth.priority)
+    if is_best and not referee.objects_to(proposal, edit grouping) {
       for _, link in proposal.links { grouping.unite(link.anchors) }
       accepted.push(pattern_of(proposal, evidence))
     }
@@ -37,9 +44,18 @@ fn Trial.start(self) -> (Vocabulary, Evidence, Grouping) {
 }
 
 test "the search accepts the same patterns as a plain one" (trial: Trial) {
-  (_, evidence, start) = trial.start()
-  var grouping = copy start, plain = copy start
-  expect find_patterns(evidence, edit grouping) == plain_patterns(evidence, edit plain)
+  (vocabulary, evidence, start) = trial.start()
+  var occurrences = Occurrences()
+  for document in trial.language().documents {
+    occurrences.add_document(document.map(word => word[..]))
+  }
+
+  ties = Ties()
+  var referee = Referee(occurrences, vocabulary, evidence, ties)
+  var grouping = copy start, plain = copy start, plain_referee = copy referee
+  expect find_patterns(evidence, edit referee, edit grouping)
+    == plain_patterns(evidence, edit plain_referee, edit plain)
+  expect referee.found == plain_referee.found
   expect grouping.partition == plain.partition and grouping.stems == plain.stems
 }
 

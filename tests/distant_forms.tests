@@ -65,3 +65,29 @@ test "words that are related only through a join aren't weighed" {
   expect model.lookalikes.is_empty()
   expect model.expand("rivers").words == ["rivers", "garden", "gardens", "river"]
 }
+
+test "joining a word to the form between doesn't keep it from being weighed" {
+  var corpus = with_pages(organs(), ["organ", "organization"])
+  corpus.join(each("organ", "organization"), "organize")
+  expect_split(Model.learn(corpus), "organ", "organization")
+}
+
+test "a third form counts even if it's distant too, and is linked last" {
+  frames = "_ _ize _izes _ized _izing _ization _izations _izationally"
+  corpus = counted("organ modern normal legal local", frames)
+  pages: List<Str> = ["organ organizationally", "organization organizationally", "", ""]
+  model = Model.learn(with_pages(corpus, pages))
+  expect model.lookalikes.is_empty() and model.family("organ")?.words.size == 8
+}
+
+test "a word that only starts alike isn't a third form" {
+  var corpus = with_pages(organs(), ["organ organza", "organization organza", "", ""])
+  corpus.add_word("organza", 5)
+  expect_split(Model.learn(corpus), "organ", "organization")
+}
+
+test "distant forms in a few documents aren't split" {
+  var corpus = organs()
+  for word in ["organ", "organization"] { add_copies(edit corpus, 10, padded([word], 151)) }
+  expect_whole(corpus)
+}

@@ -4,7 +4,7 @@
 import random
 import wordfamilies { Corpus, Model }
 
-import ./languages { Language, Trial }
+import ./languages { Language, Trial, links_of, reached, words_made }
 import ./samples { add_copies, padded }
 
 const topic_count = 4
@@ -54,13 +54,23 @@ test "two common words of a family meet, or each meets a third with their stem" 
   language = if has_joins { trial.joined_language() } else { trial.language() }
   topics = Topics(language, trial.seed, has_go_betweens)
   model = topics.learn(language, trial)
-  joined = Set.of(language.joins.flat_map(((first, second)) => [first, second]))
+  joins = links_of(language.joins)
+  links = model.patterns.flat_map(pattern => pattern.stems.map(stem => words_made(pattern, stem)))
 
-  for family in model.families.filter(family => not family.words.any(word => joined.has(word))) {
+  for family in model.families {
     common = family.words.filter(word => topics.of_word.has(word))
+    has_joined_word = joins.any(pair => family.words.has(pair[0]))
     for at, first in common {
-      for second in common[at + 1..] {
-        expect topics.meet(first, second) or topics.has_go_between(first, second, family.stem)
+      // In such a family, only words that patterns link are weighed, and not if they're joined.
+      weighed = if has_joined_word {
+        reached(first, links).difference(reached(first, joins))
+      } else {
+        Set.of(common)
+      }
+
+      stem = model.pieces(first).stem
+      for second in common[at + 1..].filter(word => weighed.has(word)) {
+        expect topics.meet(first, second) or topics.has_go_between(first, second, stem)
       }
     }
   }

@@ -1,7 +1,7 @@
 // Checks the rules for joins on made-up languages.
 
 import random
-import wordfamilies { Corpus, Model, Pattern }
+import wordfamilies { Corpus, Model, Options, Pattern }
 
 import ./languages { Language, Trial, all_forms, links_of, reached, words_made }
 
@@ -80,17 +80,28 @@ test "with nothing to keep apart, joins only add counts" (trial: Trial, has_byst
   }
 }
 
-test "the lookalikes are those that the counts give, less the joined ones" (trial: Trial) {
+// With this much caution there are no patterns, so only forms that are one affix from a stem are
+// weighed.
+fn close_lookalikes(language: Language, trial: Trial) -> List<(Text, Text)> {
+  language.learn(Options { ..trial.options(), caution: Int.max_value() }).lookalikes
+}
+
+test "the close lookalikes are those that the counts give, less the joined ones" (trial: Trial) {
   var language = trial.joined_language()
   language.separations = []
-  found = only_counted(language, trial.min_count).learn(trial.options()).lookalikes
+  found = close_lookalikes(only_counted(language, trial.min_count), trial)
 
   // Drawn joins are seldom between lookalikes.
   if found.first() is some((first, second)) { language.joins.push((second, first)) }
 
   links = links_of(language.joins)
-  expect language.learn(trial.options()).lookalikes
-    == found.filter(((first, second)) => not reached(first, links).has(second))
+  expected = found.filter(((first, second)) => not reached(first, links).has(second))
+  expect close_lookalikes(language, trial) == expected
+
+  // Which distant forms are weighed depends on the patterns, and those can give way to a join.
+  lookalikes = language.learn(trial.options()).lookalikes
+  expect lookalikes.filter(pair => found.has(pair)) == expected
+  expect lookalikes.all(((first, second)) => not reached(first, links).has(second))
 }
 
 test "the order of joins and separations doesn't matter, and nor do repeats" (trial: Trial) {

@@ -1,0 +1,77 @@
+// Searches for patterns, within what the caller's ties and the documents allow.
+
+must only panic explicitly
+
+import ./chains { pairs_respect }
+import ./documents { Occurrences, Referee }
+import ./family_list { number_of }
+import ./grouping { Grouping }
+import ./proposals { Evidence }
+import ./search {
+  Pattern, find_patterns, has_candidates, is_justified, is_shared, patterns_respect,
+}
+import ./start { first_families, is_in, is_kept_apart, is_kept_together }
+import ./ties { Ties }
+import ./vocabulary { Vocabulary }
+
+pub data Outcome { patterns: List<Pattern>, grouping: Grouping, lookalikes: List<(Text, Text)> }
+
+spec fn are_parted(pairs: [(Text, Text)], vocabulary: Vocabulary, grouping: Grouping) -> Bool {
+  every (first, second) in pairs {
+    number_of(first, vocabulary, grouping) < 0
+      or number_of(first, vocabulary, grouping) != number_of(second, vocabulary, grouping)
+  }
+}
+
+pub fn find_families(
+  vocabulary: Vocabulary,
+  evidence: Evidence,
+  ties: Ties,
+  occurrences: Occurrences,
+) -> Outcome {
+  proved require identical(evidence.candidates.words, vocabulary.words)
+  proved require every (first, second) in ties.joins {
+    vocabulary.words.has(first) and vocabulary.words.has(second)
+  }
+
+  claim identical(result.grouping.words, vocabulary.words)
+  claim are_parted(ties.separations, vocabulary, result.grouping)
+  claim are_parted(result.lookalikes, vocabulary, result.grouping)
+  claim every (first, second) in ties.joins {
+    is_kept_together(first, second, vocabulary, result.grouping.kinship)
+  }
+
+  claim every word in vocabulary.words {
+    if vocabulary.words.position(word) is some(at) and result.grouping.was_joined.get(at) == true {
+      is_in(word, ties.joins)
+    }
+  }
+
+  claim every pattern in result.patterns {
+    is_justified(pattern, evidence.options.min_stems)
+      and is_shared(pattern, result.grouping)
+      and has_candidates(pattern, evidence)
+  }
+
+  claim every boundary: List<Text> {
+    if pairs_respect(ties.joins, boundary) and patterns_respect(result.patterns, boundary) {
+      result.grouping.respects(boundary)
+    }
+  }
+
+  var close = occurrences.lookalikes(vocabulary, evidence)
+  close.retain(((first, second)) => not ties.are_joined(first, second))
+
+  // One search is enough, unless joins put two lookalikes in a family before the referee saw them.
+  var referee = Referee(occurrences, vocabulary, evidence, ties)
+  loop {
+    decreases referee.pairs_left()
+
+    apart = copy ties.separations + copy close + referee.lookalikes()
+    var grouping = Grouping(vocabulary, first_families(vocabulary, ties, apart))
+    patterns = find_patterns(evidence, edit referee, edit grouping)
+    if referee.is_obeyed(grouping) {
+      return Outcome { patterns, grouping, lookalikes: (close + referee.lookalikes()).sorted() }
+    }
+  }
+}

@@ -1,0 +1,202 @@
+// Weighs two forms that are several affixes apart, when a pattern is about to put them in one
+// group.
+//
+// This can't be done before the search, since some chain of possible affixes links most words that
+// start alike. To do it afterward would take a new search for each round of lookalikes.
+
+part of documents
+
+pub type Referee {
+  pub readonly vocabulary: read Vocabulary,
+  evidence: read Evidence,
+  pub readonly ties: read Ties,
+  document_count: Size,
+  // This has each word that would be common for even the shortest stem.
+  presences: Map<Size, Presence>,
+  // For each word, the ways to read it as a stem with one affix.
+  readings: Map<Size, List<Form>>,
+  // For a stem and one of its forms, the other forms that it goes with, in order. Several links
+  // usually ask for these.
+  companions: Map<(Text, Size), List<Size>> = Map(),
+  // The lookalikes that have been found so far. The smaller word of each pair is first.
+  pub readonly found: Set<(Size, Size)> = Set(),
+}
+  claim identical(@evidence.candidates.words, @vocabulary.words)
+  claim every _, forms in @readings {
+    every form in forms { @evidence.candidates.is_real(form) }
+  }
+  claim every pair in @found { @may_part(pair) }
+
+spec fn Referee.may_part(self, pair: (Size, Size)) -> Bool {
+  pair.0 < @vocabulary.words.size
+    and pair.1 < @vocabulary.words.size
+    and not @ties.are_joined(@vocabulary.words.key_at(pair.0), @vocabulary.words.key_at(pair.1))
+}
+
+pub spec fn Referee.pairs_left(self) -> Int {
+  @vocabulary.words.size * @vocabulary.words.size - @found.size
+}
+
+// A common word of one of a link's groups, cut around the stem that the link would give it.
+data Member { word: Size, group: Size, pieces: Pieces, presence: Presence }
+
+pub fn Referee.new(
+  occurrences: Occurrences,
+  vocabulary: Vocabulary,
+  evidence: Evidence,
+  ties: Ties,
+) -> Referee {
+  proved require identical(evidence.candidates.words, vocabulary.words)
+
+  var presences = Map<Size, Presence>(), readings = Map<Size, List<Form>>()
+  for word, _ in occurrences.documents_of {
+    presence = occurrences.presence(word, margin_bits) else continue
+    if vocabulary.words.position(word) is some(at) { presences[at] = presence }
+  }
+
+  if not presences.is_empty() {
+    for stem in evidence.candidates.stems {
+      for form in stem.forms { readings.get_or_insert(form.word, []).push(form) }
+    }
+  }
+
+  Referee {
+    vocabulary,
+    evidence,
+    ties,
+    document_count: occurrences.rooms.size,
+    presences,
+    readings,
+  }
+}
+
+pub fn Referee.lookalikes(self) -> List<(Text, Text)> {
+  @found.map(((first, second)) => (Text(@text(first)), Text(@text(second))))
+}
+
+// Whether each pair that was found is in two families.
+pub fn Referee.is_obeyed(self, grouping: Grouping) -> Bool {
+  proved require identical(grouping.words, @vocabulary.words)
+
+  @found.all(
+    ((first, second)) => grouping.kinship.family_of(first) != grouping.kinship.family_of(second)
+  )
+}
+
+fn Referee.text(self, word: Size) -> Str {
+  proved require word < @vocabulary.words.size
+
+  @vocabulary.words.key_at(word)
+}
+
+fn Referee.readings_of(self, word: Size) -> [Form] { @readings.get(word) else [] }
+
+// Finds the lookalikes that a proposal would put in one group, and has the grouping keep them
+// apart. Returns true if the proposal has to be made again because of that.
+pub fn Referee.objects_to(edit self, proposal: Proposal, edit grouping: Grouping) -> Bool {
+  if @presences.is_empty() { return false }
+
+  var pairs = List<(Size, Size)>()
+  for _, link in proposal.links { pairs.append(@lookalikes_in(link.anchors, grouping)) }
+
+  var objects = false
+  for (first, second) in pairs {
+    // Joins may have put them in one family already, and then only a new search can part them.
+    if @found.add((first, second)) and grouping.try_keep_apart(first, second) { objects = true }
+  }
+
+  objects
+}
+
+fn Referee.lookalikes_in(edit self, anchors: [Anchor], grouping: Grouping) -> List<(Size, Size)> {
+  stem = pieces_of(@text(anchors[0].word), anchors[0].stem).stem
+  needed_bits = bits_to_outweigh(stem, @evidence.spelling)
+  members = anchors.flat_map(anchor => @members(anchor, needed_bits, grouping))
+  var suspects = List<(Size, Size)>()
+  for first in members {
+    for second in members {
+      if first.word < second.word and @is_suspect(first, second) {
+        suspects.push((first.word, second.word))
+      }
+    }
+  }
+
+  if suspects.is_empty() { return suspects }
+
+  // Two forms can be used in different ways, and still both go with a third.
+  forms = @common_forms(stem, anchors[0].word, needed_bits)
+  suspects.filter(((first, second)) => {
+    count_shared(@companions_of(first, stem, forms), @companions_of(second, stem, forms)) == 0
+  })
+}
+
+fn Referee.members(self, anchor: Anchor, needed_bits: F64, grouping: Grouping) -> List<Member> {
+  group = grouping.partition.group_of[anchor.word]
+  grouping.partition.members[group].filter_map(word => {
+    presence = try @presence(word, needed_bits)
+    pieces = pieces_of(@text(word), grouping.narrowed_stem(word, anchor))
+    Member { word, group, pieces, presence }
+  })
+}
+
+// Returns none unless the word is common.
+fn Referee.presence(self, word: Size, needed_bits: F64) -> Presence? {
+  presence = try @presences.get(word)
+  if is_common(presence.documents, needed_bits) { presence } else { none }
+}
+
+// Whether two words have yet to be judged, and the documents outweigh all the letters they share.
+fn Referee.is_suspect(self, first: Member, second: Member) -> Bool {
+  if first.group == second.group or @are_close(first.word, second.word) { return false }
+
+  bits = weigh_meetings(first.presence, second.presence, @document_count)
+  bits > margin_bits
+    and bits > bits_to_outweigh(longest_stem(first.pieces, second.pieces), @evidence.spelling)
+    and not @ties.are_joined(@text(first.word), @text(second.word))
+}
+
+// Returns two words' stem, with the letters around it that they also have in common.
+fn longest_stem(first: Pieces, second: Pieces) -> Text {
+  before = first.prefix.common_suffix(second.prefix)
+  "{before}{first.stem}{first.suffix.common_prefix(second.suffix)}"
+}
+
+// Whether two words are forms of a stem with one affix each, which `Occurrences.lookalikes` judges.
+fn Referee.are_close(self, first: Size, second: Size) -> Bool {
+  others = @readings_of(second)
+  @readings_of(first).any(form => {
+    others.any(
+      other => form.stem == other.stem and not starts_alike(form.affix, other.affix, @evidence)
+    )
+  })
+}
+
+// Returns the common words that any number of changes of affix lead to from `start`, without
+// cutting into the stem. As with a close pair, it doesn't matter whether a pattern ever links them.
+fn Referee.common_forms(self, stem: Str, start: Size, needed_bits: F64) -> List<Size> {
+  var words = Set.of([start]), visited = Set<Size>()
+  for at in 0..@vocabulary.words.size {
+    if at >= words.size { break }
+    for reading in @readings_of(words.key_at(at)) {
+      candidate = @evidence.candidates.stems[reading.stem]
+      if candidate.text.contains(stem) and visited.add(reading.stem) {
+        for form in candidate.forms { words.add(form.word) }
+      }
+    }
+  }
+
+  words.keys().filter(word => @presence(word, needed_bits) is not none).sorted()
+}
+
+fn Referee.companions_of(edit self, word: Size, stem: Str, forms: [Size]) -> List<Size> {
+  key = (Text(stem), word)
+  if @companions.get(key) is some(known) { return known }
+
+  presence = @presences[word]
+  companions = forms.filter(other => {
+    other != word and weigh_meetings(presence, @presences[other], @document_count) < -margin_bits
+  })
+
+  @companions[key] = companions
+  companions
+}
