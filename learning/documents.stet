@@ -12,7 +12,7 @@ import ./bits { Spelling }
 import ./candidates { Candidates, Form, StemCandidate }
 import ./cuts { Pieces, pieces_of }
 import ./grouping { Anchor, Grouping }
-import ./proposals { Evidence, Proposal, starts_alike }
+import ./proposals { Evidence, Proposal, can_all_be_made, starts_alike }
 import ./ties { Ties }
 import ./vocabulary { Vocabulary }
 

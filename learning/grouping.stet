@@ -141,6 +141,22 @@ pub spec fn Grouping.grew_from(self, before: Grouping) -> Bool {
   }
 }
 
+// Whether the words are the same as before, none has left its family, and no pair that had to stay
+// apart has been let off.
+pub spec fn Grouping.comes_from(self, before: Grouping) -> Bool {
+  identical(@words, before.words)
+    and @was_joined == before.was_joined
+    and @kinship.grew_from(before.kinship)
+    and every pair in before.kinship.apart { @kinship.apart.has(pair) }
+}
+
+// Whether all that has changed is that more pairs may have to stay apart.
+pub spec fn Grouping.is_stricter_than(self, before: Grouping) -> Bool {
+  @comes_from(before)
+    and identical(@partition, before.partition)
+    and identical(@kinship.partition, before.kinship.partition)
+}
+
 pub spec fn Grouping.has_united(self, anchors: [Anchor]) -> Bool {
   every anchor in anchors {
     anchor.word < @stems.size and @group(anchor.word) == @group(anchors[0].word)
@@ -187,6 +203,10 @@ pub fn Grouping.new(vocabulary: Vocabulary, take kinship: Kinship) -> Grouping {
 
 // Keeps two words' families apart from now on. Returns false if they're one family already.
 pub fn Grouping.try_keep_apart(edit self, first: Size, second: Size) -> Bool {
+  proved require first < @stems.size and second < @stems.size
+
+  claim @is_stricter_than(old self) and (result or identical(self, old self))
+
   if @kinship.family_of(first) == @kinship.family_of(second) { return false }
   @kinship.keep_apart(Pair { first, second })
   true
@@ -194,6 +214,17 @@ pub fn Grouping.try_keep_apart(edit self, first: Size, second: Size) -> Bool {
 
 // Returns where the anchor's stem is in another word of its group.
 pub fn Grouping.narrowed_stem(self, word: Size, anchor: Anchor) -> Span {
+  proved require @can_narrow(anchor) and word < @stems.size and @group(word) == @group(anchor.word)
+
+  claim result.fits(@word_at(word))
+
+  proof part_of_same_stem(
+    @word_at(anchor.word),
+    @stems[anchor.word],
+    @word_at(word),
+    @stems[word],
+    anchor.stem,
+  )
   shift = @stems[word].start - @stems[anchor.word].start
   Span { start: anchor.stem.start + shift, end: anchor.stem.end + shift }
 }

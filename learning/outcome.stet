@@ -3,7 +3,7 @@
 must only panic explicitly
 
 import ./chains { pairs_respect }
-import ./documents { Occurrences, Referee }
+import ./documents { Occurrences, Referee, pairs_run_out }
 import ./family_list { number_of }
 import ./grouping { Grouping }
 import ./proposals { Evidence }
@@ -34,6 +34,7 @@ pub fn find_families(
     vocabulary.words.has(first) and vocabulary.words.has(second)
   }
 
+  claim terminates
   claim identical(result.grouping.words, vocabulary.words)
   claim are_parted(ties.separations, vocabulary, result.grouping)
   claim are_parted(result.lookalikes, vocabulary, result.grouping)
@@ -65,13 +66,43 @@ pub fn find_families(
   // One search is enough, unless joins put two lookalikes in a family before the referee saw them.
   var referee = Referee(occurrences, vocabulary, evidence, ties)
   loop {
-    decreases referee.pairs_left()
+    decreases vocabulary.words.size * vocabulary.words.size - referee.found.size
+    invariant identical(referee.vocabulary, vocabulary) and identical(referee.ties, ties)
 
+    spec known = referee
     apart = copy ties.separations + copy close + referee.lookalikes()
     var grouping = Grouping(vocabulary, first_families(vocabulary, ties, apart))
+    prove every boundary: List<Text> {
+      if pairs_respect(ties.joins, boundary) { grouping.respects(boundary) }
+    }
+
     patterns = find_patterns(evidence, edit referee, edit grouping)
+    prove every (first, second) in apart {
+      is_kept_apart(first, second, vocabulary, grouping.kinship.apart)
+    }
+
+    prove are_parted(apart, vocabulary, grouping)
+    prove are_parted(known.lookalikes(), vocabulary, grouping)
+    proof obeyed_means_parted(known, grouping)
+    proof obeyed_means_parted(referee, grouping)
+    proof pairs_run_out(referee)
     if referee.is_obeyed(grouping) {
       return Outcome { patterns, grouping, lookalikes: (close + referee.lookalikes()).sorted() }
     }
+  }
+}
+
+proof fn obeyed_means_parted(referee: Referee, grouping: Grouping) {
+  require referee.is_about(grouping)
+
+  spec pairs = referee.lookalikes()
+
+  claim referee.is_obeyed(grouping) == are_parted(pairs, referee.vocabulary, grouping)
+
+  prove every at in 0..referee.found.size {
+    number_of(pairs[at].0, referee.vocabulary, grouping)
+        == grouping.family(referee.found.key_at(at).0)
+      and number_of(pairs[at].1, referee.vocabulary, grouping)
+        == grouping.family(referee.found.key_at(at).1)
   }
 }

@@ -33,8 +33,27 @@ spec fn Referee.may_part(self, pair: (Size, Size)) -> Bool {
     and not @ties.are_joined(@vocabulary.words.key_at(pair.0), @vocabulary.words.key_at(pair.1))
 }
 
-pub spec fn Referee.pairs_left(self) -> Int {
-  @vocabulary.words.size * @vocabulary.words.size - @found.size
+spec fn Referee.can_weigh(self, word: Size) -> Bool {
+  word < @vocabulary.words.size and @presences.has(word)
+}
+
+pub proof fn pairs_run_out(referee: Referee) {
+  spec count = referee.vocabulary.words.size
+
+  claim referee.found.size <= count * count
+
+  pigeonhole_in_range(referee.found.keys(), pair => pair.0 * count + pair.1, 0, count * count)
+}
+
+pub spec fn Referee.is_about(self, grouping: Grouping) -> Bool {
+  identical(@vocabulary.words, grouping.words)
+}
+
+// Whether the input is the same as before, and either more pairs have been found or the same ones.
+pub spec fn Referee.grew_from(self, before: Referee) -> Bool {
+  identical(@vocabulary, before.vocabulary)
+    and identical(@ties, before.ties)
+    and (@found.size > before.found.size or identical(@found, before.found))
 }
 
 // A common word of one of a link's groups, cut around the stem that the link would give it.
@@ -47,6 +66,8 @@ pub fn Referee.new(
   ties: Ties,
 ) -> Referee {
   proved require identical(evidence.candidates.words, vocabulary.words)
+
+  claim identical(result.vocabulary, vocabulary) and identical(result.ties, ties)
 
   var presences = Map<Size, Presence>(), readings = Map<Size, List<Form>>()
   for word, _ in occurrences.documents_of {
@@ -71,12 +92,22 @@ pub fn Referee.new(
 }
 
 pub fn Referee.lookalikes(self) -> List<(Text, Text)> {
+  claim result.size == @found.size and every at, (first, second) in result {
+    @vocabulary.words.position(first) == @found.key_at(at).0
+      and @vocabulary.words.position(second) == @found.key_at(at).1
+      and not @ties.are_joined(first, second)
+  }
+
   @found.map(((first, second)) => (Text(@text(first)), Text(@text(second))))
 }
 
 // Whether each pair that was found is in two families.
 pub fn Referee.is_obeyed(self, grouping: Grouping) -> Bool {
-  proved require identical(grouping.words, @vocabulary.words)
+  proved require @is_about(grouping)
+
+  claim result == every at in 0..@found.size {
+    grouping.family(@found.key_at(at).0) != grouping.family(@found.key_at(at).1)
+  }
 
   @found.all(
     ((first, second)) => grouping.kinship.family_of(first) != grouping.kinship.family_of(second)
@@ -94,13 +125,29 @@ fn Referee.readings_of(self, word: Size) -> [Form] { @readings.get(word) else []
 // Finds the lookalikes that a proposal would put in one group, and has the grouping keep them
 // apart. Returns true if the proposal has to be made again because of that.
 pub fn Referee.objects_to(edit self, proposal: Proposal, edit grouping: Grouping) -> Bool {
+  proved require @is_about(grouping) and can_all_be_made(proposal.links, grouping)
+
+  claim @grew_from(old self) and grouping.is_stricter_than(old grouping)
+  claim if result { @found.size > old @found.size } else { identical(grouping, old grouping) }
+
   if @presences.is_empty() { return false }
 
   var pairs = List<(Size, Size)>()
-  for _, link in proposal.links { pairs.append(@lookalikes_in(link.anchors, grouping)) }
+  for _, link in proposal.links {
+    invariant @grew_from(old self) and every pair in pairs { @may_part(pair) }
+
+    pairs.append(@lookalikes_in(link.anchors, grouping))
+  }
 
   var objects = false
   for (first, second) in pairs {
+    invariant @grew_from(old self) and grouping.is_stricter_than(old grouping)
+    invariant if objects {
+      @found.size > old @found.size
+    } else {
+      identical(grouping, old grouping)
+    }
+
     // Joins may have put them in one family already, and then only a new search can part them.
     if @found.add((first, second)) and grouping.try_keep_apart(first, second) { objects = true }
   }
@@ -109,18 +156,21 @@ pub fn Referee.objects_to(edit self, proposal: Proposal, edit grouping: Grouping
 }
 
 fn Referee.lookalikes_in(edit self, anchors: [Anchor], grouping: Grouping) -> List<(Size, Size)> {
+  proved require @is_about(grouping) and anchors.size > 0 and grouping.can_unite(anchors)
+
+  claim identical(self, Referee { ..old self, companions: @companions })
+  claim every pair in result { @may_part(pair) }
+
   stem = pieces_of(@text(anchors[0].word), anchors[0].stem).stem
   needed_bits = bits_to_outweigh(stem, @evidence.spelling)
-  members = anchors.flat_map(anchor => @members(anchor, needed_bits, grouping))
-  var suspects = List<(Size, Size)>()
-  for first in members {
-    for second in members {
-      if first.word < second.word and @is_suspect(first, second) {
-        suspects.push((first.word, second.word))
-      }
-    }
+  var members = List<Member>()
+  for anchor in anchors {
+    invariant every member in members { @can_weigh(member.word) }
+
+    members.append(@members(anchor, needed_bits, grouping))
   }
 
+  suspects = @suspects(members)
   if suspects.is_empty() { return suspects }
 
   // Two forms can be used in different ways, and still both go with a third.
@@ -131,6 +181,10 @@ fn Referee.lookalikes_in(edit self, anchors: [Anchor], grouping: Grouping) -> Li
 }
 
 fn Referee.members(self, anchor: Anchor, needed_bits: F64, grouping: Grouping) -> List<Member> {
+  proved require @is_about(grouping) and grouping.can_narrow(anchor)
+
+  claim every member in result { @can_weigh(member.word) }
+
   group = grouping.partition.group_of[anchor.word]
   grouping.partition.members[group].filter_map(word => {
     presence = try @presence(word, needed_bits)
@@ -145,8 +199,39 @@ fn Referee.presence(self, word: Size, needed_bits: F64) -> Presence? {
   if is_common(presence.documents, needed_bits) { presence } else { none }
 }
 
+fn Referee.suspects(self, members: [Member]) -> List<(Size, Size)> {
+  proved require every member in members { @can_weigh(member.word) }
+
+  claim every pair in result {
+    @may_part(pair) and @can_weigh(pair.0) and @can_weigh(pair.1)
+  }
+
+  var pairs = List<(Size, Size)>()
+  for first in members {
+    invariant every pair in pairs {
+      @may_part(pair) and @can_weigh(pair.0) and @can_weigh(pair.1)
+    }
+
+    for second in members {
+      invariant every pair in pairs {
+        @may_part(pair) and @can_weigh(pair.0) and @can_weigh(pair.1)
+      }
+
+      if first.word < second.word and @is_suspect(first, second) {
+        pairs.push((first.word, second.word))
+      }
+    }
+  }
+
+  pairs
+}
+
 // Whether two words have yet to be judged, and the documents outweigh all the letters they share.
 fn Referee.is_suspect(self, first: Member, second: Member) -> Bool {
+  proved require max(first.word, second.word) < @vocabulary.words.size
+
+  claim if result { @may_part((first.word, second.word)) }
+
   if first.group == second.group or @are_close(first.word, second.word) { return false }
 
   bits = weigh_meetings(first.presence, second.presence, @document_count)
@@ -164,16 +249,22 @@ fn longest_stem(first: Pieces, second: Pieces) -> Text {
 // Whether two words are forms of a stem with one affix each, which `Occurrences.lookalikes` judges.
 fn Referee.are_close(self, first: Size, second: Size) -> Bool {
   others = @readings_of(second)
-  @readings_of(first).any(form => {
-    others.any(
-      other => form.stem == other.stem and not starts_alike(form.affix, other.affix, @evidence)
-    )
-  })
+  for form in @readings_of(first) {
+    for other in others {
+      if form.stem == other.stem and not starts_alike(form.affix, other.affix, @evidence) {
+        return true
+      }
+    }
+  }
+
+  false
 }
 
 // Returns the common words that any number of changes of affix lead to from `start`, without
 // cutting into the stem. As with a close pair, it doesn't matter whether a pattern ever links them.
 fn Referee.common_forms(self, stem: Str, start: Size, needed_bits: F64) -> List<Size> {
+  claim every word in result { @presences.has(word) }
+
   var words = Set.of([start]), visited = Set<Size>()
   for at in 0..@vocabulary.words.size {
     if at >= words.size { break }
@@ -189,6 +280,10 @@ fn Referee.common_forms(self, stem: Str, start: Size, needed_bits: F64) -> List<
 }
 
 fn Referee.companions_of(edit self, word: Size, stem: Str, forms: [Size]) -> List<Size> {
+  proved require @presences.has(word) and every form in forms { @presences.has(form) }
+
+  claim identical(self, Referee { ..old self, companions: @companions })
+
   key = (Text(stem), word)
   if @companions.get(key) is some(known) { return known }
 

@@ -6,7 +6,7 @@ part proofs/sharing
 
 import ./chains { are_on_one_side }
 import ./cuts { Side, joined }
-import ./documents { Referee }
+import ./documents { Referee, pairs_run_out }
 import ./grouping { Grouping }
 import ./plan { Plan, keeps_pairs_apart }
 import ./proposals { Evidence, Link, Proposal, are_planned, can_all_be_made, propose }
@@ -78,14 +78,15 @@ pub fn find_patterns(
   edit referee: Referee,
   edit grouping: Grouping,
 ) -> List<Pattern> {
-  proved require evidence.is_about(grouping)
+  proved require evidence.is_about(grouping) and referee.is_about(grouping)
 
+  claim referee.grew_from(old referee)
   claim every pattern in result { is_justified(pattern, evidence.options.min_stems) }
   claim every pattern in result {
     is_shared(pattern, grouping) and has_candidates(pattern, evidence)
   }
 
-  claim evidence.is_about(grouping) and grouping.grew_from(old grouping)
+  claim evidence.is_about(grouping) and grouping.comes_from(old grouping)
   claim every boundary: List<Text> {
     if (old grouping).respects(boundary) and patterns_respect(result, boundary) {
       grouping.respects(boundary)
@@ -106,7 +107,8 @@ pub fn find_patterns(
     invariant grouping.partition.group_count() <= word_count - round
 
     // No word ever leaves a relative.
-    invariant evidence.is_about(grouping) and grouping.grew_from(old grouping)
+    invariant evidence.is_about(grouping) and grouping.comes_from(old grouping)
+    invariant referee.grew_from(old referee)
 
     // Families grow only along the patterns that have been accepted.
     invariant every boundary: List<Text> {
@@ -143,9 +145,22 @@ fn next_proposal(
   edit referee: Referee,
   edit grouping: Grouping,
 ) -> Proposal? {
+  proved require evidence.is_about(grouping) and referee.is_about(grouping)
+  proved require are_candidates(seeds.items(), evidence)
+
+  claim are_candidates(seeds.items(), evidence)
+  claim referee.grew_from(old referee) and grouping.is_stricter_than(old grouping)
+  claim terminates
+  claim if result is some(proposal) { proposal.is_sound(evidence, grouping) }
+
   loop {
+    decreases grouping.stems.size * grouping.stems.size - referee.found.size
+    invariant are_candidates(seeds.items(), evidence)
+    invariant referee.grew_from(old referee) and grouping.is_stricter_than(old grouping)
+
     proposal = try best_proposal(edit seeds, evidence, grouping)
     if not referee.objects_to(proposal, edit grouping) { return proposal }
+    proof pairs_run_out(referee)
   }
 }
 
