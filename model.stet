@@ -330,6 +330,7 @@ fn Model.read_unseen(self, word: Str) -> Reading {
   }
 
   alone = Reading { basis: :unknown, stem: Span { start: 0, end: word.size } }
+  prove alone.stem.fits(word)
   analogies = @analogies.for_word(word)
   if @best_link(analogies) is some(best) {
     family = @family_of[best.form]
