@@ -122,10 +122,7 @@ pub fn cuts_of(word: Str, side: Side, options: Options) -> List<Cut> {
   var cuts = List<Cut>(), stem = word
   longest = min(options.max_affix_size, longest_affix)
   for removed_count in 0..=min(longest, word.char_count() - options.min_stem_size) {
-    invariant cuts.size == removed_count
-    invariant every cut in cuts { cut.affix.text.char_count() <= longest }
     invariant outer_part(word, side, word.size - stem.size).char_count() == removed_count
-
     invariant if side is :suffix {
       stem == word.bytes[..stem.size] and word.is_boundary(stem.size)
     } else {

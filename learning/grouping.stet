@@ -218,13 +218,6 @@ pub fn Grouping.narrowed_stem(self, word: Size, anchor: Anchor) -> Span {
 
   claim result.fits(@word_at(word))
 
-  proof part_of_same_stem(
-    @word_at(anchor.word),
-    @stems[anchor.word],
-    @word_at(word),
-    @stems[word],
-    anchor.stem,
-  )
   shift = @stems[word].start - @stems[anchor.word].start
   Span { start: anchor.stem.start + shift, end: anchor.stem.end + shift }
 }

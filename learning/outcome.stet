@@ -98,11 +98,4 @@ proof fn obeyed_means_parted(referee: Referee, grouping: Grouping) {
   spec pairs = referee.lookalikes()
 
   claim referee.is_obeyed(grouping) == are_parted(pairs, referee.vocabulary, grouping)
-
-  prove every at in 0..referee.found.size {
-    number_of(pairs[at].0, referee.vocabulary, grouping)
-        == grouping.family(referee.found.key_at(at).0)
-      and number_of(pairs[at].1, referee.vocabulary, grouping)
-        == grouping.family(referee.found.key_at(at).1)
-  }
 }

@@ -37,6 +37,7 @@ spec fn Referee.can_weigh(self, word: Size) -> Bool {
   word < @vocabulary.words.size and @presences.has(word)
 }
 
+// Only so many pairs can be found, which is why the search's retries come to an end.
 pub proof fn pairs_run_out(referee: Referee) {
   spec count = referee.vocabulary.words.size
 
@@ -141,13 +142,6 @@ pub fn Referee.objects_to(edit self, proposal: Proposal, edit grouping: Grouping
 
   var objects = false
   for (first, second) in pairs {
-    invariant @grew_from(old self) and grouping.is_stricter_than(old grouping)
-    invariant if objects {
-      @found.size > old @found.size
-    } else {
-      identical(grouping, old grouping)
-    }
-
     // Joins may have put them in one family already, and then only a new search can part them.
     if @found.add((first, second)) and grouping.try_keep_apart(first, second) { objects = true }
   }
@@ -164,11 +158,7 @@ fn Referee.lookalikes_in(edit self, anchors: [Anchor], grouping: Grouping) -> Li
   stem = pieces_of(@text(anchors[0].word), anchors[0].stem).stem
   needed_bits = bits_to_outweigh(stem, @evidence.spelling)
   var members = List<Member>()
-  for anchor in anchors {
-    invariant every member in members { @can_weigh(member.word) }
-
-    members.append(@members(anchor, needed_bits, grouping))
-  }
+  for anchor in anchors { members.append(@members(anchor, needed_bits, grouping)) }
 
   suspects = @suspects(members)
   if suspects.is_empty() { return suspects }
@@ -208,15 +198,7 @@ fn Referee.suspects(self, members: [Member]) -> List<(Size, Size)> {
 
   var pairs = List<(Size, Size)>()
   for first in members {
-    invariant every pair in pairs {
-      @may_part(pair) and @can_weigh(pair.0) and @can_weigh(pair.1)
-    }
-
     for second in members {
-      invariant every pair in pairs {
-        @may_part(pair) and @can_weigh(pair.0) and @can_weigh(pair.1)
-      }
-
       if first.word < second.word and @is_suspect(first, second) {
         pairs.push((first.word, second.word))
       }

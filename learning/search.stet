@@ -155,8 +155,6 @@ fn next_proposal(
 
   loop {
     decreases grouping.stems.size * grouping.stems.size - referee.found.size
-    invariant are_candidates(seeds.items(), evidence)
-    invariant referee.grew_from(old referee) and grouping.is_stricter_than(old grouping)
 
     proposal = try best_proposal(edit seeds, evidence, grouping)
     if not referee.objects_to(proposal, edit grouping) { return proposal }
@@ -216,6 +214,7 @@ fn make_links(links: Map<Text, Link>, plan: ProofOnly<Plan>, edit grouping: Grou
 
   proof keeps_pairs_apart(plan, grouping.kinship)
   for _, link in links {
+    // No word ever leaves a relative.
     invariant grouping.grew_from(old grouping)
     invariant if grouping.has_joins { keeps_to(plan, old grouping, grouping) }
     invariant every boundary: List<Text> {

@@ -16,15 +16,9 @@ proof fn one_more_letter(word: Str, side: Side, size: Int, larger: Int) {
   claim outer_part(word, side, larger).char_count() == outer_part(word, side, size).char_count() + 1
 
   spec letter = word.bytes[at..at + larger - size]
-  prove letter.char_count() == 1 by { unfold letter.char_count() 5 }
+  prove letter.char_count() == 1
   counts_add_up(letter, outer_part(word, side, size))
   counts_add_up(outer_part(word, side, size), letter)
-  prove outer_part(word, side, larger)
-    == if side is :suffix {
-      letter + outer_part(word, side, size)
-    } else {
-      outer_part(word, side, size) + letter
-    }
 }
 
 proof fn counts_add_up(first: [u8], second: [u8]) {
