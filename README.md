@@ -91,7 +91,8 @@ be wrong: a common word that only looks related wins over a rarer true relative.
 A separated word that wasn't learned from is expanded and cut as any new word is. It stands alone only
 if that expansion has a word that it's separated from, or if such a word is new too and would be linked
 to the same family. Two guesses for one word that are separated from each other are both left out, and
-a word with no guess left stands alone.
+a word with no guess left stands alone. Asking about a new word looks up each new word that it's
+separated from, so with 10,000 of those it takes about a tenth of a second.
 
 ## Limiting an expansion
 
@@ -178,6 +179,12 @@ Four stems with 196 endings each, in 4,000 documents, took 0.3 seconds. With 2,0
 8,000 documents, they took 20 seconds and 1 GB. Adding 100,000 joins and 10,000 separations to
 130,000 words took less than half a second more.
 
+Forms that are several affixes apart are weighed during the search, which added about a tenth to the
+time for real text. It adds more if most of a stem's forms are that far apart: test/stacked.stet, with
+32,000 words of up to three endings and 31,000 lookalikes, takes 0.6 seconds. If your joins put two
+such lookalikes in one family before they're weighed, the search starts again. With five joins among
+the forms of every stem, a made-up language needed ten searches.
+
 ## What's proved
 
 For every corpus, every option and every word that's asked about:
@@ -223,8 +230,9 @@ a map that's given 2^32 entries. Nor does it say how long a call takes. `stet ad
 counters as guards. A program's first `stet prove` also checks the claims that rule out the other
 guards, which takes about a minute.
 
-None of the rules relies on a check at run time. But a learner that found no patterns would keep
-them all, so the rest is left to tests.
+One rule relies on a check at run time: after a search, the learner checks that no lookalikes share a
+family, and searches again if any do. A learner that found no patterns would keep all of the rules, so
+the rest is left to tests.
 
 ## What's only tested
 
@@ -238,16 +246,20 @@ them all, so the rest is left to tests.
   `sides`, `min_stem_size` and `max_affix_size`. That no affix has a number is tried for every one.
 - **That a join is no evidence.** With nothing to keep apart, the patterns and pieces are compared with
   those of a corpus that had only the counts. Which stem gives way to a separation, that the other
-  lookalikes are still found, and which words a refusal names are tested too.
+  lookalikes that are one affix from a stem are still found, and which words a refusal names are
+  tested too.
 - **Which words the documents keep apart,** on examples and against a plain version. Forms that meet
   as often as real ones do stay together, in documents of 1 to 200 words among many about other things.
   A model that's learned with short documents is compared with one that had only their counts.
+- **That no lookalikes are missed,** however many affixes lie between them. On made-up languages, every
+  two common words that patterns put in a family have to meet, or each meet a third with their stem.
 - **Which words a new word is linked to,** that half of the words with its affix have each guessed form,
   and the order of a family's words.
 - **That a separated new word loses no more than it has to,** against a plain version of the rules.
 - **That the order of the input doesn't matter.**
 - **Memory with a long word.** test/long_word.stet fails if a word of 40,000 letters takes 100 MB, to
   ask about or to learn from, with the largest `max_affix_size`.
-- **Speed with many documents.** test/crowded.stet fails if its 4,000 documents take 5 seconds.
+- **Speed with many documents.** test/crowded.stet fails if its 4,000 documents take 5 seconds, and
+  test/stacked.stet if its words with several endings take 10.
 - **Speed with many joins.** test/dictionary.stet fails if 100,000 joins and 10,000 separations take
   10 seconds, with learning.
