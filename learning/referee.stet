@@ -214,7 +214,7 @@ fn Referee.is_suspect(self, first: Member, second: Member) -> Bool {
 
   claim if result { @may_part((first.word, second.word)) }
 
-  if first.group == second.group or @are_close(first.word, second.word) { return false }
+  if first.group == second.group or @are_close(first, second) { return false }
 
   bits = weigh_meetings(first.presence, second.presence, @document_count)
   bits > margin_bits
@@ -228,12 +228,15 @@ fn longest_stem(first: Pieces, second: Pieces) -> Text {
   "{before}{first.stem}{first.suffix.common_prefix(second.suffix)}"
 }
 
-// Whether two words are forms of a stem with one affix each, which `Occurrences.lookalikes` judges.
-fn Referee.are_close(self, first: Size, second: Size) -> Bool {
-  others = @readings_of(second)
-  for form in @readings_of(first) {
+// Whether `Occurrences.lookalikes` has judged two words, as this stem or a longer one with one
+// affix each.
+fn Referee.are_close(self, first: Member, second: Member) -> Bool {
+  others = @readings_of(second.word)
+  for form in @readings_of(first.word) {
     for other in others {
-      if form.stem == other.stem and not starts_alike(form.affix, other.affix, @evidence) {
+      if form.stem == other.stem
+          and not starts_alike(form.affix, other.affix, @evidence)
+          and @evidence.candidates.stems[form.stem].text.contains(first.pieces.stem) {
         return true
       }
     }

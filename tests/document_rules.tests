@@ -46,11 +46,7 @@ fn Topics.has_go_between(self, first: Str, second: Str, stem: Str) -> Bool {
   @of_word.any((third, _) => third.contains(stem) and @meet(third, first) and @meet(third, second))
 }
 
-test "two common words of a family meet, or each meets a third with their stem" (
-  trial: Trial,
-  has_joins: Bool,
-  has_go_betweens: Bool,
-) {
+fn expect_no_lookalikes_together(trial: Trial, has_joins: Bool, has_go_betweens: Bool) {
   language = if has_joins { trial.joined_language() } else { trial.language() }
   topics = Topics(language, trial.seed, has_go_betweens)
   model = topics.learn(language, trial)
@@ -77,4 +73,27 @@ test "two common words of a family meet, or each meets a third with their stem" 
 
   // Splitting every family would pass the check above.
   expect model.lookalikes.all(((first, second)) => not topics.meet(first, second))
+}
+
+test "two common words of a family meet, or each meets a third with their stem" (
+  trial: Trial,
+  has_joins: Bool,
+  has_go_betweens: Bool,
+) {
+  expect_no_lookalikes_together(trial, has_joins, has_go_betweens)
+}
+
+// Here "passéи" and "répassи" also read as prefixes on the stem "и", and "rétombи" goes with both.
+test "two words that are cleared as forms of one stem are still weighed as forms of another" {
+  trial = Trial {
+    seed: 19,
+    sides: :both,
+    min_stems: 1,
+    min_stem_size: 1,
+    max_affix_size: 6,
+    min_count: 1,
+    caution: 1,
+  }
+
+  expect_no_lookalikes_together(trial, has_joins: false, has_go_betweens: true)
 }
