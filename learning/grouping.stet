@@ -201,15 +201,15 @@ pub fn Grouping.new(vocabulary: Vocabulary, take kinship: Kinship) -> Grouping {
   }
 }
 
-// Keeps two words' families apart from now on. Returns false if they're one family already.
-pub fn Grouping.try_keep_apart(edit self, first: Size, second: Size) -> Bool {
+// Keeps two words' families apart from now on. If joins have made them one family already, it's too
+// late, and this does nothing.
+pub fn Grouping.keep_apart(edit self, first: Size, second: Size) {
   proved require first < @stems.size and second < @stems.size
 
-  claim @is_stricter_than(old self) and (result or identical(self, old self))
+  claim @is_stricter_than(old self)
 
-  if @kinship.family_of(first) == @kinship.family_of(second) { return false }
+  if @kinship.family_of(first) == @kinship.family_of(second) { return }
   @kinship.keep_apart(Pair { first, second })
-  true
 }
 
 // Returns where the anchor's stem is in another word of its group.

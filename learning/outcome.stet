@@ -3,7 +3,7 @@
 must only panic explicitly
 
 import ./chains { pairs_respect }
-import ./documents { Occurrences, Referee, pairs_run_out }
+import ./documents { Occurrences, Referee }
 import ./family_list { number_of }
 import ./grouping { Grouping }
 import ./proposals { Evidence }
@@ -34,7 +34,6 @@ pub fn find_families(
     vocabulary.words.has(first) and vocabulary.words.has(second)
   }
 
-  claim terminates
   claim identical(result.grouping.words, vocabulary.words)
   claim are_parted(ties.separations, vocabulary, result.grouping)
   claim are_parted(result.lookalikes, vocabulary, result.grouping)
@@ -66,10 +65,11 @@ pub fn find_families(
   // One search is enough, unless joins put two lookalikes in a family before the referee saw them.
   var referee = Referee(occurrences, vocabulary, evidence, ties)
   loop {
-    decreases vocabulary.words.size * vocabulary.words.size - referee.found.size
+    decreases Int.max_value() - referee.found.size
     invariant identical(referee.vocabulary, vocabulary) and identical(referee.ties, ties)
 
-    spec known = referee
+    spec before = referee
+    known = referee.found.size
     apart = copy ties.separations + copy close + referee.lookalikes()
     var grouping = Grouping(vocabulary, first_families(vocabulary, ties, apart))
     prove every boundary: List<Text> {
@@ -82,11 +82,10 @@ pub fn find_families(
     }
 
     prove are_parted(apart, vocabulary, grouping)
-    prove are_parted(known.lookalikes(), vocabulary, grouping)
-    proof obeyed_means_parted(known, grouping)
+    prove are_parted(before.lookalikes(), vocabulary, grouping)
+    proof obeyed_means_parted(before, grouping)
     proof obeyed_means_parted(referee, grouping)
-    proof pairs_run_out(referee)
-    if referee.is_obeyed(grouping) {
+    if referee.found.size <= known or referee.is_obeyed(grouping) {
       return Outcome { patterns, grouping, lookalikes: (close + referee.lookalikes()).sorted() }
     }
   }

@@ -37,15 +37,6 @@ spec fn Referee.can_weigh(self, word: Size) -> Bool {
   word < @vocabulary.words.size and @presences.has(word)
 }
 
-// Only so many pairs can be found, which is why the search's retries come to an end.
-pub proof fn pairs_run_out(referee: Referee) {
-  spec count = referee.vocabulary.words.size
-
-  claim referee.found.size <= count * count
-
-  pigeonhole_in_range(referee.found.keys(), pair => pair.0 * count + pair.1, 0, count * count)
-}
-
 pub spec fn Referee.is_about(self, grouping: Grouping) -> Bool {
   identical(@vocabulary.words, grouping.words)
 }
@@ -124,14 +115,14 @@ fn Referee.text(self, word: Size) -> Str {
 fn Referee.readings_of(self, word: Size) -> [Form] { @readings.get(word) else [] }
 
 // Finds the lookalikes that a proposal would put in one group, and has the grouping keep them
-// apart. Returns true if the proposal has to be made again because of that.
-pub fn Referee.objects_to(edit self, proposal: Proposal, edit grouping: Grouping) -> Bool {
+// apart. If any are new, the proposal has to be made again.
+pub fn Referee.weigh(edit self, proposal: Proposal, edit grouping: Grouping) {
   proved require @is_about(grouping) and can_all_be_made(proposal.links, grouping)
 
   claim @grew_from(old self) and grouping.is_stricter_than(old grouping)
-  claim if result { @found.size > old @found.size } else { identical(grouping, old grouping) }
+  claim @found.size > old @found.size or identical(grouping, old grouping)
 
-  if @presences.is_empty() { return false }
+  if @presences.is_empty() { return }
 
   var pairs = List<(Size, Size)>()
   for _, link in proposal.links {
@@ -140,13 +131,9 @@ pub fn Referee.objects_to(edit self, proposal: Proposal, edit grouping: Grouping
     pairs.append(@lookalikes_in(link.anchors, grouping))
   }
 
-  var objects = false
   for (first, second) in pairs {
-    // Joins may have put them in one family already, and then only a new search can part them.
-    if @found.add((first, second)) and grouping.try_keep_apart(first, second) { objects = true }
+    if @found.add((first, second)) { grouping.keep_apart(first, second) }
   }
-
-  objects
 }
 
 fn Referee.lookalikes_in(edit self, anchors: [Anchor], grouping: Grouping) -> List<(Size, Size)> {

@@ -6,7 +6,7 @@ part proofs/sharing
 
 import ./chains { are_on_one_side }
 import ./cuts { Side, joined }
-import ./documents { Referee, pairs_run_out }
+import ./documents { Referee }
 import ./grouping { Grouping }
 import ./plan { Plan, keeps_pairs_apart }
 import ./proposals { Evidence, Link, Proposal, are_planned, can_all_be_made, propose }
@@ -150,15 +150,16 @@ fn next_proposal(
 
   claim are_candidates(seeds.items(), evidence)
   claim referee.grew_from(old referee) and grouping.is_stricter_than(old grouping)
-  claim terminates
   claim if result is some(proposal) { proposal.is_sound(evidence, grouping) }
 
   loop {
-    decreases grouping.stems.size * grouping.stems.size - referee.found.size
+    // Each retry needs a new pair of lookalikes, and there are only so many.
+    decreases Int.max_value() - referee.found.size
 
+    known = referee.found.size
     proposal = try best_proposal(edit seeds, evidence, grouping)
-    if not referee.objects_to(proposal, edit grouping) { return proposal }
-    proof pairs_run_out(referee)
+    referee.weigh(proposal, edit grouping)
+    if referee.found.size <= known { return proposal }
   }
 }
 

@@ -20,7 +20,9 @@ fn plain_patterns(
     (_, affix) = seeds.remove(first)
     proposal = propose(affix, evidence, grouping) else continue
     is_best = seeds.all(((priority, _)) => priority <= proposal.worth.priority)
-    if is_best and not referee.objects_to(proposal, edit grouping) {
+    known = referee.found.size
+    if is_best { referee.weigh(proposal, edit grouping) }
+    if is_best and referee.found.size == known {
       for _, link in proposal.links { grouping.unite(link.anchors) }
       accepted.push(pattern_of(proposal, evidence))
     }
