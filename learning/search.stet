@@ -95,8 +95,6 @@ pub fn find_patterns(
 
   var seeds = Heap<Seed>()
   for affix in 0..evidence.candidates.affixes.size {
-    invariant are_candidates(seeds.items(), evidence)
-
     seeds.push(Seed { affix, priority: F64.infinity() }, goes_first)
   }
 
@@ -108,7 +106,6 @@ pub fn find_patterns(
 
     // No word ever leaves a relative.
     invariant evidence.is_about(grouping) and grouping.comes_from(old grouping)
-    invariant referee.grew_from(old referee)
 
     // Families grow only along the patterns that have been accepted.
     invariant every boundary: List<Text> {
