@@ -56,7 +56,7 @@ way. demo/main.stet does that. Build it with `stet build demo/main.stet -o tmp/d
 | `model.family(word)` | Returns a learned word's family: its stem, its words and the patterns behind it. |
 | `model.families`, `model.patterns` | All that was learned. A pattern has its affixes, its stems and the bits that it saved. |
 | `model.lookalikes` | The pairs of words that the documents kept apart. |
-| `model.joins`, `model.separations` | The pairs that you joined or separated, as you gave them. |
+| `model.joins`, `model.separations` | The pairs that you joined or separated, in the order that you gave them, with any repeats. |
 
 A corpus refuses an empty word, a negative count, counts whose total overflows, and a word that's
 joined to itself or separated from itself. It also refuses a join or a separation that would leave two
@@ -73,8 +73,7 @@ An expansion's basis says how far to trust it, so a search can weigh or drop the
 | `unknown` | Only the word itself. |
 
 Patterns can link a new word to several learned words. The one with the highest count decides its
-family and its pieces, and in a tie the link that's likeliest to hold does. That's a guess, and it can
-be wrong: a common word that only looks related wins over a rarer true relative.
+family and its pieces, and in a tie the link that's likeliest to hold does.
 
 | Option | Default | Meaning |
 |-|-|-|
@@ -91,8 +90,7 @@ be wrong: a common word that only looks related wins over a rarer true relative.
 A separated word that wasn't learned from is expanded and cut as any new word is. It stands alone only
 if that expansion has a word that it's separated from, or if such a word is new too and would be linked
 to the same family. Two guesses for one word that are separated from each other are both left out, and
-a word with no guess left stands alone. Asking about a new word looks up each new word that it's
-separated from, so with 10,000 of those it takes about a tenth of a second.
+a word with no guess left stands alone.
 
 ## Limiting an expansion
 
@@ -154,14 +152,34 @@ Its size includes words that aren't learned from, and repeats add nothing. From 
 document counts in proportion to its size, and in full once a word has 128 others beside it. So pass
 whole pages if you have them, with all of their words.
 
-Those longer documents can still split true relatives that seldom meet. If `model.lookalikes` shows
-that they do, give the counts with `add_word`, and leave out the documents.
-
 No affix has a character that Unicode classes as a number, such as 7, Ⅱ, ² or ½, though a stem may.
 So sha256 and sha512 aren't relatives, and nor are meter² and meter³.
 
-It only sees spelling. So it misses "went" for "go", and can join "university" to "universe".
-Use `join` and `separate` for the mistakes that matter to you.
+## Limits
+
+### What it gets wrong
+
+- The package only sees spelling. So it misses "went" for "go", and can put "university" with
+  "universe". Use `join` and `separate` for the mistakes that matter to you.
+- In a large vocabulary, a three-letter word such as "set" often misses even its plural, and a short
+  word can still get compounds as its relatives.
+- Counting a word can take away the relatives that it had as a new word. In the example, "explaining"
+  expands to explaining, explain and explains. With a count of 1, it expands to itself alone.
+- A new word can get the wrong family, since a common word that only looks related wins over a rarer
+  true relative.
+- Keeping two words apart, by a separation or by documents, changes which patterns pay, so other words
+  can lose or gain relatives. A join of two lookalikes can cost other relatives too. You can join back
+  those that you want. For instance, add print, prints, printed and printing to the example, with 10
+  uses each, and separate "walk" from "walks". Then walk, walks, walked and walking each stand alone,
+  until you join "walk" to "walked" and to "walking".
+- Documents can split true relatives that seldom meet. If `model.lookalikes` shows that they do, give
+  the counts with `add_word`, and leave out the documents.
+- Every copy of a document counts. In the example, one long page with "walk" and one with "walked"
+  change nothing, but 50 copies of each make those two words lookalikes.
+- Most of `model.lookalikes` would have been apart anyway. In one set of manual pages, that was true of
+  all but 128 of the 4,117 pairs.
+- The search tries an affix with only the 256 commonest affixes of each stem, so a stem that has
+  thousands of endings may be left as several families.
 
 Here is how its families compared with Snowball's hand-written stemmers, on 8,000 to 20,000 words of
 software manuals and messages, with no documents. Snowball makes mistakes too, and leaves many
@@ -172,18 +190,31 @@ derived words apart, which counts against the first row.
 | Our relatives that Snowball agrees with | 80% | 82% | 67% | 64% | 49% | 34% | 59% |
 | Snowball's relatives that we find | 90% | 79% | 88% | 92% | 75% | 76% | 69% |
 
-Each of those took about a tenth of a second or less, and all 88,000 words together half a second.
-A million made-up words took 20 seconds and 650 MB. With documents, every two common forms of a stem
-are weighed against each other, so time and memory grow at least with the square of a stem's endings.
-Four stems with 196 endings each, in 4,000 documents, took 0.3 seconds. With 2,000 endings each, in
-8,000 documents, they took 20 seconds and 1 GB. Adding 100,000 joins and 10,000 separations to
-130,000 words took less than half a second more.
+### Time and memory
 
-Forms that are several affixes apart are weighed during the search, which added about a tenth to the
-time for real text. It adds more if most of a stem's forms are that far apart: test/stacked.stet, with
-32,000 words of up to three endings and 31,000 lookalikes, takes 0.6 seconds. If your joins put two
-such lookalikes in one family before they're weighed, the search starts again. With five joins among
-the forms of every stem, a made-up language needed ten searches.
+A model can't be saved, so a program learns again each time that it starts. These times are rough, and
+weren't all taken on one machine.
+
+| Input | Time to learn |
+|-|-|
+| Any one of the languages above | 0.1 seconds or less |
+| All of their 88,000 words together | 0.5 seconds |
+| A million made-up words | 20 seconds, and 650 MB |
+| 1,000 stems, each with about 180 of 200 endings, and no documents | 42 seconds |
+| 4 stems with 196 endings each, in 4,000 documents | 0.3 seconds |
+| 4 stems with 2,000 endings each, in 8,000 documents | 20 seconds, and 1 GB |
+| 32,000 words with up to three endings each, in documents that give 31,000 lookalikes | 0.6 seconds |
+| 100,000 joins and 10,000 separations, added to 130,000 words | less than 0.5 seconds more |
+
+- Stems with many endings are slow even with no documents. With documents, every two common forms of a
+  stem are weighed against each other, and nothing limits that work. So time and memory grow at least
+  with the square of a stem's endings.
+- Weighing the forms that are several affixes apart takes about a tenth of the time for real text, and
+  more if most of a stem's forms are that far apart.
+- If your joins put two such lookalikes in one family before they're weighed, the search starts again.
+  With five joins among the forms of every stem, a made-up language needed ten searches.
+- Asking about a new word looks up each new word that it's separated from. With 10,000 of those, it
+  takes about a tenth of a second.
 
 ## What's proved
 
