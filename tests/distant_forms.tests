@@ -91,3 +91,23 @@ test "distant forms in a few documents aren't split" {
   for word in ["organ", "organization"] { add_copies(edit corpus, 10, padded([word], 151)) }
   expect_whole(corpus)
 }
+
+test "distant forms are kept apart even if joins bring them together before they're weighed" {
+  var corpus = with_pages(organs(), ["organ", "organization"])
+  corpus.join("organ", "legal")
+  corpus.join("organization", "legalization")
+  model = Model.learn(corpus)
+  expect_split(model, "organ", "organization")
+  expect model.expand("organ").words == ["organ", "legal"]
+  expect model.expand("organization").words
+    == ["organization", "legalization", "legalize", "organize"]
+}
+
+test "separated forms are listed as lookalikes if they're close, and not if they're distant" {
+  (other, is_listed) = each(("organize", true), ("organization", false))
+  var corpus = with_pages(organs(), ["organ", other])
+  corpus.separate("organ", other)
+  model = Model.learn(corpus)
+  expect model.lookalikes == if is_listed { [("organ", other)] } else { [] }
+  expect model.expand("organ").words == ["organ"]
+}

@@ -1,6 +1,6 @@
 import wordfamilies { Corpus, Model }
 
-import ./samples { add_copies, corpus_of, english, padded, relatives }
+import ./samples { add_copies, corpus_of, english, example, padded, relatives }
 
 fn page(words: [Str]) -> List<Text> { padded(words, 150) }
 
@@ -27,6 +27,22 @@ test "documents separate lookalikes, and leave true relatives together" {
 test "a few documents aren't enough to separate words" {
   model = Model.learn(with_documents(5))
   expect model.lookalikes.is_empty() and relatives(model, "news") == "new news"
+}
+
+test "every copy of a document counts" {
+  var once = example(), repeated = example()
+  for word in ["walk", "walked"] {
+    add_copies(edit once, 1, page([word]))
+    add_copies(edit repeated, 50, page([word]))
+  }
+
+  whole = Model.learn(once)
+  expect whole.lookalikes.is_empty()
+  expect whole.expand("walk").words == ["walk", "walked", "walking", "walks"]
+
+  split = Model.learn(repeated)
+  expect split.lookalikes == [("walk", "walked")]
+  expect split.expand("walk").words == ["walk", "walking", "walks"]
 }
 
 test "a document's words can be counted as it's added" {

@@ -99,3 +99,13 @@ test "a new word that barely passes the learner's test doesn't join a family" {
   expect model.expand("tening") == Expansion { words: ["tening", "tened"], basis: :guessed }
   expect model.expand("explaining").words == ["explaining", "explain"]
 }
+
+test "counting a word can take away the relatives that it had as a new word" {
+  uncounted = Model.learn(example([("explaining", 0)]))
+  expect uncounted.family("explaining") is none
+  expect uncounted.expand("explaining")
+    == Expansion { words: ["explaining", "explain", "explains"], basis: :inferred }
+
+  expect Model.learn(example([("explaining", 1)])).expand("explaining")
+    == Expansion { words: ["explaining"], basis: :learned }
+}

@@ -161,3 +161,14 @@ test "other stems keep their relatives when one that their pattern needed gives 
   expect relatives(model, "climb") == "climb climbed climbing climbs"
   expect relatives(model, "walk") == "jump jumped jumping jumps walk walked walking"
 }
+
+test "a joined word that was never counted has the minimum count as a new word's link" {
+  var corpus = example()
+  corpus.join("explainings", "glosses")
+  expect Model.learn(corpus, Options { min_count: 2 }).expand("explaining")
+    == Expansion { words: ["explaining", "explain", "explains"], basis: :inferred }
+
+  // Now it ties with "explain", and is the likelier link.
+  expect Model.learn(corpus, Options { min_count: 3 }).expand("explaining")
+    == Expansion { words: ["explaining", "explainings", "glosses"], basis: :inferred }
+}

@@ -1,6 +1,6 @@
 import wordfamilies { Expansion, Model, Options, Pieces }
 
-import ./samples { corpus_of, english, example, inflected, relatives }
+import ./samples { corpus_of, english, example, example_with, inflected, relatives }
 
 test "separated words are in different families" {
   var corpus = corpus_of(english())
@@ -70,4 +70,39 @@ test "two guesses that are separated from each other are both left out" {
 test "a guess that's left out anyway doesn't make a word stand alone" {
   model = example_separating([("zoom", "zooms"), ("zooming", "zoom")])
   expect model.expand("zooming").words == ["zooming", "zoomed"]
+}
+
+test "a new word that's separated from its commonest link doesn't fall back on another" {
+  var corpus = example([("explainings", 4)])
+  corpus.separate("explaining", "explainings")
+  expect_alone(Model.learn(corpus), "explaining")
+}
+
+test "a new word that's separated from a rarer link keeps the commonest" {
+  var corpus = example([("explainings", 4)])
+  corpus.separate("explaining", "explain")
+  expect Model.learn(corpus).expand("explaining")
+    == Expansion { words: ["explaining", "explainings"], basis: :inferred }
+}
+
+test "a new word that's separated from its guess isn't tried with a shorter affix" {
+  var corpus = example_with(inflected("countr famil librar memor", "_y _ies"), 5)
+  expect Model.learn(corpus).expand("flurries")
+    == Expansion { words: ["flurries", "flurry"], basis: :guessed }
+
+  corpus.separate("flurries", "flurry")
+  expect_alone(Model.learn(corpus), "flurries")
+}
+
+test "a separation can cost other relatives, which can be joined back" {
+  var corpus = example_with("print prints printed printing", 10)
+  corpus.separate("walk", "walks")
+  model = Model.learn(corpus)
+  for word in ["walk", "walks", "walked", "walking"] { expect model.expand(word).words == [word] }
+
+  corpus.join("walk", "walked")
+  corpus.join("walk", "walking")
+  mended = Model.learn(corpus)
+  expect mended.expand("walk").words == ["walk", "walked", "walking"]
+  expect mended.expand("walks").words == ["walks"]
 }
