@@ -3,7 +3,8 @@
 must only panic explicitly
 
 import ./chains { pairs_respect }
-import ./documents { Occurrences, Referee }
+import ./documents { Occurrences }
+import ./lookalikes { Referee, close_lookalikes }
 import ./family_list { number_of }
 import ./grouping { Grouping }
 import ./proposals { Evidence }
@@ -59,7 +60,7 @@ pub fn find_families(
     }
   }
 
-  var close = occurrences.lookalikes(vocabulary, evidence)
+  var close = close_lookalikes(occurrences, vocabulary, evidence)
   close.retain(((first, second)) => not ties.are_joined(first, second))
 
   // One search is enough, unless joins put two lookalikes in a family before the referee saw them.

@@ -4,7 +4,7 @@
 // This can't be done before the search, since some chain of possible affixes links most words that
 // start alike. To do it afterward would take a new search for each round of lookalikes.
 
-part of documents
+part of lookalikes
 
 pub type Referee {
   pub readonly vocabulary: read Vocabulary,
@@ -63,7 +63,7 @@ pub fn Referee.new(
 
   var presences = Map<Size, Presence>(), readings = Map<Size, List<Form>>()
   for word, _ in occurrences.documents_of {
-    presence = occurrences.presence(word, margin_bits) else continue
+    presence = presence_of(occurrences, word, margin_bits) else continue
     if vocabulary.words.position(word) is some(at) { presences[at] = presence }
   }
 
@@ -215,7 +215,7 @@ fn longest_stem(first: Pieces, second: Pieces) -> Text {
   "{before}{first.stem}{first.suffix.common_prefix(second.suffix)}"
 }
 
-// Whether `Occurrences.lookalikes` has judged two words, as this stem or a longer one with one
+// Whether `close_lookalikes` has judged two words, as this stem or a longer one with one
 // affix each.
 fn Referee.are_close(self, first: Member, second: Member) -> Bool {
   others = @readings_of(second.word)

@@ -6,7 +6,7 @@ part proofs/sharing
 
 import ./chains { are_on_one_side }
 import ./cuts { Side, joined }
-import ./documents { Referee }
+import ./lookalikes { Referee }
 import ./grouping { Grouping }
 import ./plan { Plan, keeps_pairs_apart }
 import ./proposals { Evidence, Link, Proposal, are_planned, can_all_be_made, propose }
