@@ -83,6 +83,14 @@ pub fn Affix.attach(self, stem: Str) -> Text {
   }
 }
 
+// Returns the pieces of the word that this affix makes of a stem.
+pub fn Affix.pieces_with(self, stem: Str) -> Pieces {
+  match @side {
+    :suffix => Pieces { prefix: "", stem, suffix: @text }
+    :prefix => Pieces { prefix: @text, stem, suffix: "" }
+  }
+}
+
 // Returns where the stem starts in a word that has this affix.
 pub fn Affix.stem_start(self) -> Size {
   match @side {

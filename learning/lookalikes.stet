@@ -1,19 +1,28 @@
 // Finds words that look related, but that the documents show are not.
 //
-// Forms of one word tend to turn up in the same documents. So two words are lookalikes if they meet
-// no more often than chance would have it, in enough documents to outweigh their common stem,
-// and no other common form of that stem goes with both.
+// Forms of one word tend to turn up in the same documents. So two common forms of a stem are
+// suspects if they meet no more often than chance would have it, in enough documents to outweigh
+// all the letters that they share, and the caller didn't join them. Suspects are lookalikes unless
+// a third common form of the stem goes with both.
+//
+// That rule is in this file. Two passes apply it, and they differ only in what they apply it to:
+//
+//                close_forms.stet             referee.stet
+//   When         once, before the search      each time that a pattern is about to link words
+//   Stems        every candidate              those of the pattern's links
+//   Pairs        one affix from the stem      any others that a link would put in one group
+//   Third forms  one affix from the stem      any number of affixes from the stem
 
 must only panic explicitly
 
-part referee
+part close_forms, referee
 
-import ./bits { Spelling }
-import ./candidates { Candidates, Form, StemCandidate }
+import ./candidates { Form }
 import ./cuts { Pieces, pieces_of }
 import ./documents { Occurrences, full_room }
 import ./grouping { Anchor, Grouping }
-import ./proposals { Evidence, Proposal, can_all_be_made, starts_alike }
+import ./kinship { Pair }
+import ./proposals { Evidence, Proposal, can_all_be_made }
 import ./ties { Ties }
 import ./vocabulary { Vocabulary }
 
@@ -24,129 +33,133 @@ const full_attraction = 0.25
 // How much the documents have to outweigh a stem by. Two bits are odds of four to one.
 const margin_bits = 2.0
 
-// Returns the lookalikes among the words that are one affix from a stem, in sorted order. A
-// `Referee` finds the others.
-pub fn close_lookalikes(
-  occurrences: Occurrences,
-  vocabulary: Vocabulary,
-  evidence: Evidence,
-) -> List<(Text, Text)> {
-  proved require identical(evidence.candidates.words, vocabulary.words)
-
-  claim every (first, second) in result { first != second }
-
-  var pairs = Set<(Text, Text)>()
-  for stem in evidence.candidates.stems {
-    invariant every (a, b) in pairs { a != b }
-
-    needed_bits = bits_to_outweigh(stem.text, evidence.spelling)
-    witnesses = witnesses_of(occurrences, stem, needed_bits, vocabulary, evidence.candidates)
-    for (first, second) in strangers(witnesses, needed_bits, occurrences.rooms.size) {
-      pairs.add(if first < second { (first, second) } else { (second, first) })
-    }
-  }
-
-  pairs.keys().sorted()
+// All that both passes need in order to weigh two words.
+pub type Scales {
+  pub readonly vocabulary: read Vocabulary,
+  evidence: read Evidence,
+  pub readonly ties: read Ties,
+  document_count: Size,
+  // This has each word that would be common for even the shortest stem.
+  presences: Map<Size, Presence>,
 }
-
-// Returns how much evidence it takes to split two words that have this stem.
-fn bits_to_outweigh(stem: Str, spelling: Spelling) -> F64 {
-  max(spelling.stem_bits(stem), 0.0) + margin_bits
-}
+  claim identical(@evidence.candidates.words, @vocabulary.words)
 
 // The documents that a word is in, and its mean attraction in them.
 data Presence { documents: [Size], attraction: F64 }
+
+// A word that's common enough to be weighed for a stem, cut around that stem.
+data CommonForm { word: Size, pieces: Pieces, presence: Presence }
+
+// Whether a pair is of two words of the vocabulary that don't count as joined.
+spec fn Scales.may_part(self, pair: Pair) -> Bool {
+  words = @vocabulary.words
+  pair.first < words.size
+    and pair.second < words.size
+    and not @ties.are_joined(words.key_at(pair.first), words.key_at(pair.second))
+}
+
+spec fn Scales.can_weigh(self, form: CommonForm) -> Bool {
+  form.word < @vocabulary.words.size and @presences.has(form.word)
+}
+
+pub fn Scales.new(
+  occurrences: Occurrences,
+  vocabulary: Vocabulary,
+  evidence: Evidence,
+  ties: Ties,
+) -> Scales {
+  proved require identical(evidence.candidates.words, vocabulary.words)
+
+  claim identical(result.vocabulary, vocabulary) and identical(result.ties, ties)
+
+  var presences = Map<Size, Presence>()
+  for text, documents in occurrences.documents_of {
+    if not is_common(documents, margin_bits) { continue }
+    word = vocabulary.words.position(text) else continue
+
+    // These are whole numbers, so their sum doesn't depend on the order of the documents.
+    mean_room = documents.sum(document => F64(occurrences.rooms[document])) / F64(documents.size)
+    presences[word] = Presence {
+      documents,
+      attraction: full_attraction * mean_room / F64(full_room),
+    }
+  }
+
+  Scales { vocabulary, evidence, ties, document_count: occurrences.rooms.size, presences }
+}
+
+fn Scales.text(self, word: Size) -> Str {
+  proved require word < @vocabulary.words.size
+
+  @vocabulary.words.key_at(word)
+}
+
+fn Scales.texts_of(self, pairs: Set<Pair>) -> List<(Text, Text)> {
+  proved require every pair in pairs { @may_part(pair) }
+
+  claim result.size == pairs.size and every at, (first, second) in result {
+    @vocabulary.words.position(first) == pairs.key_at(at).first
+      and @vocabulary.words.position(second) == pairs.key_at(at).second
+      and not @ties.are_joined(first, second)
+  }
+
+  pairs.map(pair => (Text(@text(pair.first)), Text(@text(pair.second))))
+}
+
+// Returns how much evidence it takes to split two words that have this stem.
+fn Scales.bits_to_outweigh(self, stem: Str) -> F64 {
+  max(@evidence.spelling.stem_bits(stem), 0.0) + margin_bits
+}
 
 // Most words are in too few documents to count against even a word that they never meet.
 fn is_common(documents: [Size], needed_bits: F64) -> Bool {
   F64(documents.size) * miss_bits(full_attraction) > needed_bits
 }
 
-// Returns none unless the word is common.
-fn presence_of(occurrences: Occurrences, word: Str, needed_bits: F64) -> Presence? {
-  from occurrences
-
-  documents = try occurrences.documents_of.get(word)
-  if not is_common(documents, needed_bits) { return none }
-
-  // These are whole numbers, so their sum doesn't depend on the order of the documents.
-  mean_room = documents.sum(document => F64(occurrences.rooms[document])) / F64(documents.size)
-  Presence { documents, attraction: full_attraction * mean_room / F64(full_room) }
+// Returns none unless the word is common for a stem that takes `needed_bits` to outweigh.
+fn Scales.presence(self, word: Size, needed_bits: F64) -> Presence? {
+  presence = try @presences.get(word)
+  if is_common(presence.documents, needed_bits) { presence } else { none }
 }
 
-// A form of a stem, with the first letter of its affix.
-data Witness { word: Str, letter: Char?, presence: Presence }
-
-spec fn has_one_letter_each(witnesses: [Witness]) -> Bool {
-  every first in witnesses {
-    every second in witnesses { first.word != second.word or first.letter == second.letter }
-  }
-}
-
-spec fn differ(witnesses: [Witness], first: Int, second: Int) -> Bool {
-  0 <= first < second < witnesses.size and witnesses[first].letter != witnesses[second].letter
-}
-
-// Returns the stem's common forms.
-fn witnesses_of(
-  occurrences: Occurrences,
-  stem: StemCandidate,
+// Whether two forms are lookalikes unless a third clears them, given the bits against them and
+// those that their stem needs. If their affixes start alike, they have a longer stem to outweigh.
+fn Scales.are_suspects(
+  self,
+  first: CommonForm,
+  second: CommonForm,
+  bits: F64,
   needed_bits: F64,
-  vocabulary: Vocabulary,
-  candidates: Candidates,
-) -> List<Witness> {
-  proved require identical(candidates.words, vocabulary.words)
-  proved require every form in stem.forms {
-    candidates.is_real(form) and form.stem == stem.forms[0].stem
-  }
+) -> Bool {
+  proved require @can_weigh(first) and @can_weigh(second)
 
-  claim has_one_letter_each(result)
+  claim if result { @may_part(pair_of(first, second)) }
 
-  prove every first in stem.forms {
-    every second in stem.forms {
-      if vocabulary.words.key_at(first.word) == vocabulary.words.key_at(second.word) {
-        candidates.affixes[first.affix].affix == candidates.affixes[second.affix].affix
-      }
-    }
-  }
-
-  stem.forms.filter_map(form => {
-    word = vocabulary.words.key_at(form.word)
-    presence = try presence_of(occurrences, word, needed_bits)
-    Witness { word, letter: candidates.affixes[form.affix].affix.inner_letter(), presence }
-  })
+  bits > needed_bits
+    and (longer_stem(first.pieces, second.pieces) is not some(stem)
+      or bits > @bits_to_outweigh(stem))
+    and not @ties.are_joined(@text(first.word), @text(second.word))
 }
 
-// Returns the pairs of one stem's forms that have more than `needed_bits` against them, and no
-// go-between. Each pair is weighed only once, since a stem can have hundreds of forms.
-fn strangers(witnesses: [Witness], needed_bits: F64, document_count: Size) -> List<(Str, Str)> {
-  claim if has_one_letter_each(witnesses) {
-    every (first, second) in result { first != second }
-  }
+// Returns two forms' stem with the letters around it that they also share, if there are any.
+fn longer_stem(first: Pieces, second: Pieces) -> Text? {
+  before = first.prefix.common_suffix(second.prefix)
+  after = first.suffix.common_prefix(second.suffix)
+  if before.is_empty() and after.is_empty() { none } else { "{before}{first.stem}{after}" }
+}
 
-  // For each form, the positions of those that it goes with, in order.
-  var companions = List.filled(witnesses.size, List<Size>())
-  var suspects = List<(Size, Size)>()
-  for at, first in witnesses {
-    invariant companions.size == witnesses.size
-      and every (a, b) in suspects { differ(witnesses, a, b) }
+// Whether one form goes with another, given the bits against them.
+fn are_companions(bits: F64) -> Bool { bits < -margin_bits }
 
-    for other in at + 1..witnesses.size {
-      second = witnesses[other]
-      bits = weigh_meetings(first.presence, second.presence, document_count)
-      if bits < -margin_bits {
-        companions[at].push(other)
-        companions[other].push(at)
-      }
+// Two forms can be used in different ways, and still both go with a third. These are the sorted
+// numbers of the forms that each goes with.
+fn are_cleared(companions: [Size], other_companions: [Size]) -> Bool {
+  count_shared(companions, other_companions) > 0
+}
 
-      // Words whose affixes start alike are judged at their longer stem.
-      if bits > needed_bits and first.letter != second.letter { suspects.push((at, other)) }
-    }
-  }
-
-  // Two forms can be used in different ways, and still both go with a third.
-  suspects.retain(((first, second)) => count_shared(companions[first], companions[second]) == 0)
-  suspects.map(((first, second)) => (witnesses[first].word, witnesses[second].word))
+// The vocabulary is sorted, so this puts a pair in the order of its spelling.
+fn pair_of(first: CommonForm, second: CommonForm) -> Pair {
+  Pair { first: min(first.word, second.word), second: max(first.word, second.word) }
 }
 
 // Returns the evidence against two words being related: the base-2 logarithm of how much likelier

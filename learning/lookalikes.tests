@@ -1,3 +1,7 @@
+import ./bits { Spelling }
+import ./candidates { Candidates }
+import ./options { Options }
+
 test "shared documents are counted" (first: Set<u8>, second: Set<u8>) {
   expect count_shared(numbers(first), numbers(second)) == first.intersection(second).size
 }
@@ -38,25 +42,21 @@ fn DrawnForm.documents(self) -> List<Size> {
 }
 
 // Follows the comment at the top of lookalikes.stet, and weighs each pair as often as it comes up.
-fn plain_strangers(
-  witnesses: [Witness],
-  needed_bits: F64,
-  document_count: Size,
-) -> List<(Str, Str)> {
-  var pairs = List<(Str, Str)>()
-  for at, first in witnesses {
-    for second in witnesses[at + 1..] {
-      has_go_between = witnesses.any(third => {
+fn plain_lookalikes(forms: [CommonForm], needed_bits: F64, document_count: Size) -> List<Pair> {
+  var pairs = List<Pair>()
+  for at, first in forms {
+    for second in forms[at + 1..] {
+      has_go_between = forms.any(third => {
         third.word != first.word
           and third.word != second.word
           and weigh_meetings(third.presence, first.presence, document_count) < -2.0
           and weigh_meetings(third.presence, second.presence, document_count) < -2.0
       })
 
-      if first.letter != second.letter
+      if first.pieces.suffix[0] != second.pieces.suffix[0]
           and weigh_meetings(first.presence, second.presence, document_count) > needed_bits
           and not has_go_between {
-        pairs.push((first.word, second.word))
+        pairs.push(Pair { first: first.word, second: second.word })
       }
     }
   }
@@ -64,15 +64,29 @@ fn plain_strangers(
   pairs
 }
 
-test "weighing each pair once finds the same strangers" (forms: List<DrawnForm>, needed: Stride) {
-  words = List.filled_by(forms.size, at => "form{at}")
-  documents = forms.map(form => form.documents())
-  witnesses = List.filled_by(forms.size, at => Witness {
-    word: words[at],
-    letter: Char("abc"[forms[at].letter]),
-    presence: Presence { documents: documents[at], attraction: full_attraction },
+test "weighing each pair once finds the same lookalikes" (drawn: List<DrawnForm>, needed: Stride) {
+  letters = drawn.map(form => Char("abc"[form.letter]))
+  suffixes = List.filled_by(drawn.size, at => "{letters[at]}{at}")
+  vocabulary = Vocabulary(Map.of(suffixes, suffix => ("form{suffix}", 1)), 1)
+  options = Options {}
+  candidates = Candidates(vocabulary, options)
+  evidence = Evidence { candidates, spelling: Spelling(vocabulary.words), options }
+  ties = Ties()
+  documents = drawn.map(form => form.documents())
+  presences = Map<Size, Presence>.of_pairs(List.filled_by(drawn.size, word => {
+    (word, Presence { documents: documents[word], attraction: full_attraction })
+  }))
+
+  scales = Scales { vocabulary, evidence, ties, document_count: 120, presences }
+  forms = presences.map((word, presence) => {
+    CommonForm {
+      word,
+      pieces: Pieces { prefix: "", stem: "form", suffix: suffixes[word] },
+      presence,
+    }
   })
 
+  branched = forms.map(form => (form, Branch { stem: 0, letter: letters[form.word] }))
   needed_bits = F64(2 * needed)
-  expect strangers(witnesses, needed_bits, 120) == plain_strangers(witnesses, needed_bits, 120)
+  expect scales.lookalikes_among(branched, needed_bits) == plain_lookalikes(forms, needed_bits, 120)
 }

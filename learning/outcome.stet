@@ -4,7 +4,7 @@ must only panic explicitly
 
 import ./chains { pairs_respect }
 import ./documents { Occurrences }
-import ./lookalikes { Referee, close_lookalikes }
+import ./lookalikes { CloseForms, Referee, Scales }
 import ./family_list { number_of }
 import ./grouping { Grouping }
 import ./proposals { Evidence }
@@ -60,18 +60,18 @@ pub fn find_families(
     }
   }
 
-  var close = close_lookalikes(occurrences, vocabulary, evidence)
-  close.retain(((first, second)) => not ties.are_joined(first, second))
+  scales = Scales(occurrences, vocabulary, evidence, ties)
+  close = CloseForms(scales)
 
   // One search is enough, unless joins put two lookalikes in a family before the referee saw them.
-  var referee = Referee(occurrences, vocabulary, evidence, ties)
+  var referee = Referee(scales, close)
   loop {
     decreases Int.max_value() - referee.found.size
-    invariant identical(referee.vocabulary, vocabulary) and identical(referee.ties, ties)
+    invariant identical(referee.scales, scales)
 
     spec before = referee
     known = referee.found.size
-    apart = copy ties.separations + copy close + referee.lookalikes()
+    apart = copy ties.separations + copy close.lookalikes + referee.lookalikes()
     var grouping = Grouping(vocabulary, first_families(vocabulary, ties, apart))
     prove every boundary: List<Text> {
       if pairs_respect(ties.joins, boundary) { grouping.respects(boundary) }
@@ -87,7 +87,11 @@ pub fn find_families(
     proof obeyed_means_parted(before, grouping)
     proof obeyed_means_parted(referee, grouping)
     if referee.found.size <= known or referee.is_obeyed(grouping) {
-      return Outcome { patterns, grouping, lookalikes: (close + referee.lookalikes()).sorted() }
+      return Outcome {
+        patterns,
+        grouping,
+        lookalikes: (copy close.lookalikes + referee.lookalikes()).sorted(),
+      }
     }
   }
 }
@@ -97,5 +101,5 @@ proof fn obeyed_means_parted(referee: Referee, grouping: Grouping) {
 
   spec pairs = referee.lookalikes()
 
-  claim referee.is_obeyed(grouping) == are_parted(pairs, referee.vocabulary, grouping)
+  claim referee.is_obeyed(grouping) == are_parted(pairs, referee.scales.vocabulary, grouping)
 }

@@ -198,7 +198,7 @@ fn Evidence.worth(self, affixes: [Size], stem_bits: [F64]) -> Worth? {
   Worth { saved_bits, priority: cautious_bits * reuses }
 }
 
-pub fn starts_alike(first: Size, second: Size, evidence: Evidence) -> Bool {
+fn starts_alike(first: Size, second: Size, evidence: Evidence) -> Bool {
   proved require max(first, second) < evidence.candidates.affixes.size
 
   affixes = evidence.candidates.affixes

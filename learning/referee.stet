@@ -1,5 +1,5 @@
-// Weighs two forms that are several affixes apart, when a pattern is about to put them in one
-// group.
+// The second pass, which judges two forms that are several affixes apart, when a pattern is about
+// to put them in one group.
 //
 // This can't be done before the search, since some chain of possible affixes links most words that
 // start alike. To do it afterward would take a new search for each round of lookalikes.
@@ -7,112 +7,60 @@
 part of lookalikes
 
 pub type Referee {
-  pub readonly vocabulary: read Vocabulary,
-  evidence: read Evidence,
-  pub readonly ties: read Ties,
-  document_count: Size,
-  // This has each word that would be common for even the shortest stem.
-  presences: Map<Size, Presence>,
+  pub readonly scales: read Scales,
+  close: read CloseForms,
   // For each word, the ways to read it as a stem with one affix.
   readings: Map<Size, List<Form>>,
   // For a stem and one of its forms, the other forms that it goes with, in order. Several links
   // usually ask for these.
   companions: Map<(Text, Size), List<Size>> = Map(),
-  // The lookalikes that have been found so far. The smaller word of each pair is first.
-  pub readonly found: Set<(Size, Size)> = Set(),
+  // The lookalikes that have been found so far.
+  pub readonly found: Set<Pair> = Set(),
 }
-  claim identical(@evidence.candidates.words, @vocabulary.words)
+  claim @close.is_about(@scales)
   claim every _, forms in @readings {
-    every form in forms { @evidence.candidates.is_real(form) }
+    every form in forms { @scales.evidence.candidates.is_real(form) }
   }
-  claim every pair in @found { @may_part(pair) }
-
-spec fn Referee.may_part(self, pair: (Size, Size)) -> Bool {
-  pair.0 < @vocabulary.words.size
-    and pair.1 < @vocabulary.words.size
-    and not @ties.are_joined(@vocabulary.words.key_at(pair.0), @vocabulary.words.key_at(pair.1))
-}
-
-spec fn Referee.can_weigh(self, word: Size) -> Bool {
-  word < @vocabulary.words.size and @presences.has(word)
-}
+  claim every pair in @found { @scales.may_part(pair) }
 
 pub spec fn Referee.is_about(self, grouping: Grouping) -> Bool {
-  identical(@vocabulary.words, grouping.words)
+  identical(@scales.vocabulary.words, grouping.words)
 }
 
 // Whether the input is the same as before, and either more pairs have been found or the same ones.
 pub spec fn Referee.grew_from(self, before: Referee) -> Bool {
-  identical(@vocabulary, before.vocabulary)
-    and identical(@ties, before.ties)
+  identical(@scales, before.scales)
     and (@found.size > before.found.size or identical(@found, before.found))
 }
 
-// A common word of one of a link's groups, cut around the stem that the link would give it.
-data Member { word: Size, group: Size, pieces: Pieces, presence: Presence }
+pub fn Referee.new(scales: Scales, close: CloseForms) -> Referee {
+  proved require close.is_about(scales)
 
-pub fn Referee.new(
-  occurrences: Occurrences,
-  vocabulary: Vocabulary,
-  evidence: Evidence,
-  ties: Ties,
-) -> Referee {
-  proved require identical(evidence.candidates.words, vocabulary.words)
+  claim identical(result.scales, scales)
 
-  claim identical(result.vocabulary, vocabulary) and identical(result.ties, ties)
-
-  var presences = Map<Size, Presence>(), readings = Map<Size, List<Form>>()
-  for word, _ in occurrences.documents_of {
-    presence = presence_of(occurrences, word, margin_bits) else continue
-    if vocabulary.words.position(word) is some(at) { presences[at] = presence }
-  }
-
-  if not presences.is_empty() {
-    for stem in evidence.candidates.stems {
+  var readings = Map<Size, List<Form>>()
+  if not scales.presences.is_empty() {
+    for stem in scales.evidence.candidates.stems {
       for form in stem.forms { readings.get_or_insert(form.word, []).push(form) }
     }
   }
 
-  Referee {
-    vocabulary,
-    evidence,
-    ties,
-    document_count: occurrences.rooms.size,
-    presences,
-    readings,
-  }
+  Referee { scales, close, readings }
 }
 
-pub fn Referee.lookalikes(self) -> List<(Text, Text)> {
-  claim result.size == @found.size and every at, (first, second) in result {
-    @vocabulary.words.position(first) == @found.key_at(at).0
-      and @vocabulary.words.position(second) == @found.key_at(at).1
-      and not @ties.are_joined(first, second)
-  }
-
-  @found.map(((first, second)) => (Text(@text(first)), Text(@text(second))))
-}
+pub fn Referee.lookalikes(self) -> List<(Text, Text)> { @scales.texts_of(@found) }
 
 // Whether each pair that was found is in two families.
 pub fn Referee.is_obeyed(self, grouping: Grouping) -> Bool {
   proved require @is_about(grouping)
 
   claim result == every at in 0..@found.size {
-    grouping.family(@found.key_at(at).0) != grouping.family(@found.key_at(at).1)
+    grouping.family(@found.key_at(at).first) != grouping.family(@found.key_at(at).second)
   }
 
-  @found.all(
-    ((first, second)) => grouping.kinship.family_of(first) != grouping.kinship.family_of(second)
-  )
+  kinship = grouping.kinship
+  @found.all(pair => kinship.family_of(pair.first) != kinship.family_of(pair.second))
 }
-
-fn Referee.text(self, word: Size) -> Str {
-  proved require word < @vocabulary.words.size
-
-  @vocabulary.words.key_at(word)
-}
-
-fn Referee.readings_of(self, word: Size) -> [Form] { @readings.get(word) else [] }
 
 // Finds the lookalikes that a proposal would put in one group, and has the grouping keep them
 // apart. If any are new, the proposal has to be made again.
@@ -122,146 +70,124 @@ pub fn Referee.weigh(edit self, proposal: Proposal, edit grouping: Grouping) {
   claim @grew_from(old self) and grouping.is_stricter_than(old grouping)
   claim @found.size > old @found.size or identical(grouping, old grouping)
 
-  if @presences.is_empty() { return }
+  if @scales.presences.is_empty() { return }
 
-  var pairs = List<(Size, Size)>()
+  var pairs = List<Pair>()
   for _, link in proposal.links {
-    invariant @grew_from(old self) and every pair in pairs { @may_part(pair) }
+    invariant @grew_from(old self) and every pair in pairs { @scales.may_part(pair) }
 
     pairs.append(@lookalikes_in(link.anchors, grouping))
   }
 
-  for (first, second) in pairs {
-    if @found.add((first, second)) { grouping.keep_apart(first, second) }
+  for pair in pairs {
+    if @found.add(pair) { grouping.keep_apart(pair.first, pair.second) }
   }
 }
 
-fn Referee.lookalikes_in(edit self, anchors: [Anchor], grouping: Grouping) -> List<(Size, Size)> {
+// Returns the lookalikes that one link would put in a group.
+fn Referee.lookalikes_in(edit self, anchors: [Anchor], grouping: Grouping) -> List<Pair> {
   proved require @is_about(grouping) and anchors.size > 0 and grouping.can_unite(anchors)
 
   claim identical(self, Referee { ..old self, companions: @companions })
-  claim every pair in result { @may_part(pair) }
+  claim every pair in result { @scales.may_part(pair) }
 
-  stem = pieces_of(@text(anchors[0].word), anchors[0].stem).stem
-  needed_bits = bits_to_outweigh(stem, @evidence.spelling)
-  var members = List<Member>()
-  for anchor in anchors { members.append(@members(anchor, needed_bits, grouping)) }
+  stem = pieces_of(@scales.text(anchors[0].word), anchors[0].stem).stem
+  needed_bits = @scales.bits_to_outweigh(stem)
+  var forms = List<(CommonForm, Size)>()
+  for anchor in anchors { forms.append(@group_forms(anchor, needed_bits, grouping)) }
 
-  suspects = @suspects(members)
+  suspects = @suspects_among(forms, needed_bits)
   if suspects.is_empty() { return suspects }
 
-  // Two forms can be used in different ways, and still both go with a third.
-  forms = @common_forms(stem, anchors[0].word, needed_bits)
-  suspects.filter(((first, second)) => {
-    count_shared(@companions_of(first, stem, forms), @companions_of(second, stem, forms)) == 0
+  thirds = @third_forms(stem, anchors[0].word, needed_bits)
+  suspects.filter(pair => {
+    not are_cleared(
+      @companions_of(pair.first, stem, thirds),
+      @companions_of(pair.second, stem, thirds),
+    )
   })
 }
 
-fn Referee.members(self, anchor: Anchor, needed_bits: F64, grouping: Grouping) -> List<Member> {
+// Returns the common forms in an anchor's group, each with the number of that group.
+fn Referee.group_forms(
+  self,
+  anchor: Anchor,
+  needed_bits: F64,
+  grouping: Grouping,
+) -> List<(CommonForm, Size)> {
   proved require @is_about(grouping) and grouping.can_narrow(anchor)
 
-  claim every member in result { @can_weigh(member.word) }
+  claim every (form, _) in result { @scales.can_weigh(form) }
 
   group = grouping.partition.group_of[anchor.word]
   grouping.partition.members[group].filter_map(word => {
-    presence = try @presence(word, needed_bits)
-    pieces = pieces_of(@text(word), grouping.narrowed_stem(word, anchor))
-    Member { word, group, pieces, presence }
+    presence = try @scales.presence(word, needed_bits)
+    pieces = pieces_of(@scales.text(word), grouping.narrowed_stem(word, anchor))
+    (CommonForm { word, pieces, presence }, group)
   })
 }
 
-// Returns none unless the word is common.
-fn Referee.presence(self, word: Size, needed_bits: F64) -> Presence? {
-  presence = try @presences.get(word)
-  if is_common(presence.documents, needed_bits) { presence } else { none }
-}
-
-fn Referee.suspects(self, members: [Member]) -> List<(Size, Size)> {
-  proved require every member in members { @can_weigh(member.word) }
+// Two forms of one group were judged when it was made, so only those of different groups are now.
+fn Referee.suspects_among(self, forms: [(CommonForm, Size)], needed_bits: F64) -> List<Pair> {
+  proved require every (form, _) in forms { @scales.can_weigh(form) }
 
   claim every pair in result {
-    @may_part(pair) and @can_weigh(pair.0) and @can_weigh(pair.1)
+    @scales.may_part(pair)
+      and @scales.presences.has(pair.first)
+      and @scales.presences.has(pair.second)
   }
 
-  var pairs = List<(Size, Size)>()
-  for first in members {
-    for second in members {
-      if first.word < second.word and @is_suspect(first, second) {
-        pairs.push((first.word, second.word))
+  var suspects = List<Pair>()
+  for (first, group) in forms {
+    for (second, other_group) in forms {
+      if first.word >= second.word or group == other_group { continue }
+      if @close.has_judged(first, second, @scales) { continue }
+
+      bits = weigh_meetings(first.presence, second.presence, @scales.document_count)
+      if @scales.are_suspects(first, second, bits, needed_bits) {
+        suspects.push(pair_of(first, second))
       }
     }
   }
 
-  pairs
-}
-
-// Whether two words have yet to be judged, and the documents outweigh all the letters they share.
-fn Referee.is_suspect(self, first: Member, second: Member) -> Bool {
-  proved require max(first.word, second.word) < @vocabulary.words.size
-
-  claim if result { @may_part((first.word, second.word)) }
-
-  if first.group == second.group or @are_close(first, second) { return false }
-
-  bits = weigh_meetings(first.presence, second.presence, @document_count)
-  bits > margin_bits
-    and bits > bits_to_outweigh(longest_stem(first.pieces, second.pieces), @evidence.spelling)
-    and not @ties.are_joined(@text(first.word), @text(second.word))
-}
-
-// Returns two words' stem, with the letters around it that they also have in common.
-fn longest_stem(first: Pieces, second: Pieces) -> Text {
-  before = first.prefix.common_suffix(second.prefix)
-  "{before}{first.stem}{first.suffix.common_prefix(second.suffix)}"
-}
-
-// Whether `close_lookalikes` has judged two words, as this stem or a longer one with one
-// affix each.
-fn Referee.are_close(self, first: Member, second: Member) -> Bool {
-  others = @readings_of(second.word)
-  for form in @readings_of(first.word) {
-    for other in others {
-      if form.stem == other.stem
-          and not starts_alike(form.affix, other.affix, @evidence)
-          and @evidence.candidates.stems[form.stem].text.contains(first.pieces.stem) {
-        return true
-      }
-    }
-  }
-
-  false
+  suspects
 }
 
 // Returns the common words that any number of changes of affix lead to from `start`, without
 // cutting into the stem. As with a close pair, it doesn't matter whether a pattern ever links them.
-fn Referee.common_forms(self, stem: Str, start: Size, needed_bits: F64) -> List<Size> {
-  claim every word in result { @presences.has(word) }
+fn Referee.third_forms(self, stem: Str, start: Size, needed_bits: F64) -> List<Size> {
+  claim every word in result { @scales.presences.has(word) }
 
   var words = Set.of([start]), visited = Set<Size>()
-  for at in 0..@vocabulary.words.size {
+  for at in 0..@scales.vocabulary.words.size {
     if at >= words.size { break }
     for reading in @readings_of(words.key_at(at)) {
-      candidate = @evidence.candidates.stems[reading.stem]
+      candidate = @scales.evidence.candidates.stems[reading.stem]
       if candidate.text.contains(stem) and visited.add(reading.stem) {
         for form in candidate.forms { words.add(form.word) }
       }
     }
   }
 
-  words.keys().filter(word => @presence(word, needed_bits) is not none).sorted()
+  words.keys().filter(word => @scales.presence(word, needed_bits) is not none).sorted()
 }
 
-fn Referee.companions_of(edit self, word: Size, stem: Str, forms: [Size]) -> List<Size> {
-  proved require @presences.has(word) and every form in forms { @presences.has(form) }
+fn Referee.readings_of(self, word: Size) -> [Form] { @readings.get(word) else [] }
+
+// Only a suspect's companions are looked for, since most links have no suspects.
+fn Referee.companions_of(edit self, word: Size, stem: Str, thirds: [Size]) -> List<Size> {
+  proved require @scales.presences.has(word)
+    and every third in thirds { @scales.presences.has(third) }
 
   claim identical(self, Referee { ..old self, companions: @companions })
 
   key = (Text(stem), word)
   if @companions.get(key) is some(known) { return known }
 
-  presence = @presences[word]
-  companions = forms.filter(other => {
-    other != word and weigh_meetings(presence, @presences[other], @document_count) < -margin_bits
+  presence = @scales.presences[word]
+  companions = thirds.filter(third => {
+    third != word
+      and are_companions(weigh_meetings(presence, @scales.presences[third], @scales.document_count))
   })
 
   @companions[key] = companions

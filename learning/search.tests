@@ -5,6 +5,7 @@ import ./candidates { Candidates }
 import ./cuts { pieces_of }
 import ./documents { Occurrences }
 import ./kinship { Kinship }
+import ./lookalikes { CloseForms, Scales }
 import ./ties { Ties }
 import ./vocabulary { Vocabulary }
 
@@ -53,7 +54,9 @@ test "the search accepts the same patterns as a plain one" (trial: Trial) {
   }
 
   ties = Ties()
-  var referee = Referee(occurrences, vocabulary, evidence, ties)
+  scales = Scales(occurrences, vocabulary, evidence, ties)
+  close = CloseForms(scales)
+  var referee = Referee(scales, close)
   var grouping = copy start, plain = copy start, plain_referee = copy referee
   expect find_patterns(evidence, edit referee, edit grouping)
     == plain_patterns(evidence, edit plain_referee, edit plain)
