@@ -123,37 +123,24 @@ pub spec fn Grouping.has_on_one_side(self, anchors: [Anchor], boundary: [Text]) 
   }
 }
 
-// Whether the words, and what the caller said of them, are the same as before.
-pub spec fn Grouping.has_input_of(self, before: Grouping) -> Bool {
+// Whether this could be a later state of the same grouping: no word has left a relative, and no
+// pair that had to stay apart has been let off.
+pub spec fn Grouping.grew_from(self, before: Grouping) -> Bool {
   identical(@words, before.words)
-    and @stems.size == before.stems.size
     and @has_joins == before.has_joins
     and @was_joined == before.was_joined
-    and @kinship.apart == before.kinship.apart
-}
-
-// Whether the input is the same as before, and no word has left a relative.
-pub spec fn Grouping.grew_from(self, before: Grouping) -> Bool {
-  @has_input_of(before) and @kinship.grew_from(before.kinship) and every a in 0..@stems.size {
-    every b in 0..@stems.size {
-      if before.group(a) == before.group(b) { @group(a) == @group(b) }
-    }
-  }
-}
-
-// Whether the words are the same as before, none has left its family, and no pair that had to stay
-// apart has been let off.
-pub spec fn Grouping.comes_from(self, before: Grouping) -> Bool {
-  identical(@words, before.words)
-    and @was_joined == before.was_joined
     and @kinship.grew_from(before.kinship)
-    and every pair in before.kinship.apart { @kinship.apart.has(pair) }
+    and (every pair in before.kinship.apart { @kinship.apart.has(pair) })
+    and every a in 0..@stems.size {
+      every b in 0..@stems.size {
+        if before.group(a) == before.group(b) { @group(a) == @group(b) }
+      }
+    }
 }
 
-// Whether all that has changed is that more pairs may have to stay apart.
-pub spec fn Grouping.is_stricter_than(self, before: Grouping) -> Bool {
-  @comes_from(before)
-    and identical(@partition, before.partition)
+// Whether every word is in just the group and the family that it was in before.
+pub spec fn Grouping.has_moved_no_word(self, before: Grouping) -> Bool {
+  identical(@partition, before.partition)
     and identical(@kinship.partition, before.kinship.partition)
 }
 
@@ -206,7 +193,7 @@ pub fn Grouping.new(vocabulary: Vocabulary, take kinship: Kinship) -> Grouping {
 pub fn Grouping.keep_apart(edit self, first: Size, second: Size) {
   proved require first < @stems.size and second < @stems.size
 
-  claim @is_stricter_than(old self)
+  claim @grew_from(old self) and @has_moved_no_word(old self)
 
   if @kinship.family_of(first) == @kinship.family_of(second) { return }
   @kinship.keep_apart(Pair { first, second })
@@ -226,7 +213,7 @@ pub fn Grouping.narrowed_stem(self, word: Size, anchor: Anchor) -> Span {
 pub fn Grouping.unite(edit self, anchors: [Anchor]) {
   proved require anchors.size > 0 and @can_unite(anchors) and @may_unite(anchors)
 
-  claim @grew_from(old self) and @has_united(anchors)
+  claim @grew_from(old self) and @has_united(anchors) and @kinship.apart == old @kinship.apart
   claim every a in 0..@stems.size {
     every b in 0..@stems.size {
       if @family(a) == @family(b) {
@@ -249,7 +236,7 @@ pub fn Grouping.unite(edit self, anchors: [Anchor]) {
   @narrow(anchors[0])
   for at in 1..anchors.size {
     invariant @partition.group_count() == (old @partition).group_count() - (at - 1)
-    invariant @has_input_of(old self) and @kinship.grew_from(old @kinship) and @may_unite(anchors)
+    invariant @grew_from(old self) and @kinship.apart == old @kinship.apart and @may_unite(anchors)
     invariant every a in 0..@stems.size {
       every b in 0..@stems.size {
         if @family(a) == @family(b) {
@@ -281,8 +268,7 @@ pub fn Grouping.unite(edit self, anchors: [Anchor]) {
 fn Grouping.narrow(edit self, anchor: Anchor) {
   proved require @can_narrow(anchor)
 
-  claim @has_input_of(old self)
-  claim identical(@partition, old @partition) and identical(@kinship, old @kinship)
+  claim identical(self, Grouping { ..old self, stems: @stems })
   claim @stem_of(anchor.word) == (old self).text_of(anchor)
   claim every word, stem in @stems {
     @group(word) == @group(anchor.word) or stem == (old @stems)[word]
@@ -326,7 +312,7 @@ fn Grouping.merge(edit self, word: Size, into: Size) {
   proved require @stem_of(word) == @stem_of(into) and @group(word) != @group(into)
   proved require @kinship.may_merge(@family(word), @family(into))
 
-  claim @has_input_of(old self) and @stems == old @stems
+  claim @grew_from(old self) and @kinship.apart == old @kinship.apart and @stems == old @stems
   claim every a in 0..@stems.size {
     every b in 0..@stems.size {
       (@family(a) == @family(b)) == (old @kinship).would_relate(a, b, word, into)

@@ -67,7 +67,8 @@ pub fn Referee.is_obeyed(self, grouping: Grouping) -> Bool {
 pub fn Referee.weigh(edit self, proposal: Proposal, edit grouping: Grouping) {
   proved require @is_about(grouping) and can_all_be_made(proposal.links, grouping)
 
-  claim @grew_from(old self) and grouping.is_stricter_than(old grouping)
+  claim @grew_from(old self)
+  claim grouping.grew_from(old grouping) and grouping.has_moved_no_word(old grouping)
   claim @found.size > old @found.size or identical(grouping, old grouping)
 
   if @scales.presences.is_empty() { return }

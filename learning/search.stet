@@ -86,7 +86,7 @@ pub fn find_patterns(
     is_shared(pattern, grouping) and has_candidates(pattern, evidence)
   }
 
-  claim evidence.is_about(grouping) and grouping.comes_from(old grouping)
+  claim evidence.is_about(grouping) and grouping.grew_from(old grouping)
   claim every boundary: List<Text> {
     if (old grouping).respects(boundary) and patterns_respect(result, boundary) {
       grouping.respects(boundary)
@@ -105,7 +105,7 @@ pub fn find_patterns(
     invariant grouping.partition.group_count() <= word_count - round
 
     // No word ever leaves a relative.
-    invariant evidence.is_about(grouping) and grouping.comes_from(old grouping)
+    invariant evidence.is_about(grouping) and grouping.grew_from(old grouping)
 
     // Families grow only along the patterns that have been accepted.
     invariant every boundary: List<Text> {
@@ -146,7 +146,8 @@ fn next_proposal(
   proved require are_candidates(seeds.items(), evidence)
 
   claim are_candidates(seeds.items(), evidence)
-  claim referee.grew_from(old referee) and grouping.is_stricter_than(old grouping)
+  claim referee.grew_from(old referee)
+  claim grouping.grew_from(old grouping) and grouping.has_moved_no_word(old grouping)
   claim if result is some(proposal) { proposal.is_sound(evidence, grouping) }
 
   loop {
@@ -201,7 +202,7 @@ fn is_no_better(rival: Seed?, seed: Seed) -> Bool {
 fn make_links(links: Map<Text, Link>, plan: ProofOnly<Plan>, edit grouping: Grouping) {
   proved require can_all_be_made(links, grouping) and are_planned(links, plan, grouping)
 
-  claim grouping.grew_from(old grouping)
+  claim grouping.grew_from(old grouping) and grouping.kinship.apart == old grouping.kinship.apart
   claim every _, link in links { grouping.has_united(link.anchors) }
   claim grouping.partition.group_count() <= (old grouping.partition).group_count() - links.size
   claim every boundary: List<Text> {
@@ -214,6 +215,7 @@ fn make_links(links: Map<Text, Link>, plan: ProofOnly<Plan>, edit grouping: Grou
   for _, link in links {
     // No word ever leaves a relative.
     invariant grouping.grew_from(old grouping)
+    invariant grouping.kinship.apart == old grouping.kinship.apart
     invariant if grouping.has_joins { keeps_to(plan, old grouping, grouping) }
     invariant every boundary: List<Text> {
       if (old grouping).respects(boundary) and all_respect(links, old grouping, boundary) {
