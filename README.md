@@ -261,9 +261,7 @@ a map that's given 2^32 entries. Nor does it say how long a call takes. `stet ad
 counters as guards. A program's first `stet prove` also checks the claims that rule out the other
 guards, which takes about a minute.
 
-One rule relies on a check at run time: after a search, the learner checks that no lookalikes share a
-family, and searches again if any do. A learner that found no patterns would keep all of the rules, so
-the rest is left to tests.
+A learner that found no patterns would keep all of these rules, so the rest is left to tests.
 
 ## What's only tested
 

@@ -188,15 +188,18 @@ pub fn Grouping.new(vocabulary: Vocabulary, take kinship: Kinship) -> Grouping {
   }
 }
 
-// Keeps two words' families apart from now on. If joins have made them one family already, it's too
-// late, and this does nothing.
-pub fn Grouping.keep_apart(edit self, first: Size, second: Size) {
-  proved require first < @stems.size and second < @stems.size
+// Keeps two words' families apart from now on, and returns true. If they're one family already, it
+// returns false instead.
+pub fn Grouping.try_keep_apart(edit self, pair: Pair) -> Bool {
+  proved require pair.first < @stems.size and pair.second < @stems.size
 
   claim @grew_from(old self) and @has_moved_no_word(old self)
+  claim result == (@family(pair.first) != @family(pair.second))
+  claim if result { @kinship.apart.has(pair) } else { identical(self, old self) }
 
-  if @kinship.family_of(first) == @kinship.family_of(second) { return }
-  @kinship.keep_apart(Pair { first, second })
+  if @kinship.family_of(pair.first) == @kinship.family_of(pair.second) { return false }
+  @kinship.keep_apart(pair)
+  true
 }
 
 // Returns where the anchor's stem is in another word of its group.

@@ -62,44 +62,50 @@ pub fn find_families(
 
   scales = Scales(occurrences, vocabulary, evidence, ties)
   close = CloseForms(scales)
+  var referee = Referee(scales, close)
 
   // One search is enough, unless joins put two lookalikes in a family before the referee saw them.
-  var referee = Referee(scales, close)
   loop {
+    // The referee can only be too late for a pair that's new, and there are only so many.
     decreases Int.max_value() - referee.found.size
-    invariant identical(referee.scales, scales)
+    invariant identical(referee.scales, scales) and not referee.was_too_late
 
-    spec before = referee
-    known = referee.found.size
     apart = copy ties.separations + copy close.lookalikes + referee.lookalikes()
     var grouping = Grouping(vocabulary, first_families(vocabulary, ties, apart))
     prove every boundary: List<Text> {
       if pairs_respect(ties.joins, boundary) { grouping.respects(boundary) }
     }
 
+    prove every (first, second) in referee.lookalikes() {
+      is_kept_apart(first, second, vocabulary, grouping.kinship.apart)
+    }
+
+    proof oversees_means_kept_apart(referee, grouping)
     patterns = find_patterns(evidence, edit referee, edit grouping)
+    if referee.was_too_late {
+      referee.start_again()
+      continue
+    }
+
     prove every (first, second) in apart {
       is_kept_apart(first, second, vocabulary, grouping.kinship.apart)
     }
 
+    proof oversees_means_kept_apart(referee, grouping)
     prove are_parted(apart, vocabulary, grouping)
-    prove are_parted(before.lookalikes(), vocabulary, grouping)
-    proof obeyed_means_parted(before, grouping)
-    proof obeyed_means_parted(referee, grouping)
-    if referee.found.size <= known or referee.is_obeyed(grouping) {
-      return Outcome {
-        patterns,
-        grouping,
-        lookalikes: (copy close.lookalikes + referee.lookalikes()).sorted(),
-      }
-    }
+    prove are_parted(referee.lookalikes(), vocabulary, grouping)
+    lookalikes = (copy close.lookalikes + referee.lookalikes()).sorted()
+    return Outcome { patterns, grouping, lookalikes }
   }
 }
 
-proof fn obeyed_means_parted(referee: Referee, grouping: Grouping) {
-  require referee.is_about(grouping)
+// The referee has its pairs as numbers, and the rest of this file has them as words.
+proof fn oversees_means_kept_apart(referee: Referee, grouping: Grouping) {
+  require identical(referee.scales.vocabulary.words, grouping.words), not referee.was_too_late
 
   spec pairs = referee.lookalikes()
 
-  claim referee.is_obeyed(grouping) == are_parted(pairs, referee.scales.vocabulary, grouping)
+  claim referee.oversees(grouping) == every (first, second) in pairs {
+    is_kept_apart(first, second, referee.scales.vocabulary, grouping.kinship.apart)
+  }
 }

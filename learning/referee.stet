@@ -16,6 +16,9 @@ pub type Referee {
   companions: Map<(Text, Size), List<Size>> = Map(),
   // The lookalikes that have been found so far.
   pub readonly found: Set<Pair> = Set(),
+  // Whether this search has found a pair that joins had already put in one family. A family can't
+  // be split, so that search has to be thrown away, and the next one starts with the pair apart.
+  pub readonly was_too_late: Bool = false,
 }
   claim @close.is_about(@scales)
   claim every _, forms in @readings {
@@ -23,20 +26,27 @@ pub type Referee {
   }
   claim every pair in @found { @scales.may_part(pair) }
 
-pub spec fn Referee.is_about(self, grouping: Grouping) -> Bool {
+spec fn Referee.is_about(self, grouping: Grouping) -> Bool {
   identical(@scales.vocabulary.words, grouping.words)
 }
 
-// Whether the input is the same as before, and either more pairs have been found or the same ones.
+// Whether a grouping keeps apart each pair that has been found, unless one was found too late.
+pub spec fn Referee.oversees(self, grouping: Grouping) -> Bool {
+  @is_about(grouping)
+    and (@was_too_late or every pair in @found { grouping.kinship.apart.has(pair) })
+}
+
+// Whether the input is the same as before, and either more pairs have been found or nothing has.
 pub spec fn Referee.grew_from(self, before: Referee) -> Bool {
   identical(@scales, before.scales)
-    and (@found.size > before.found.size or identical(@found, before.found))
+    and (@found.size > before.found.size
+      or identical(@found, before.found) and @was_too_late == before.was_too_late)
 }
 
 pub fn Referee.new(scales: Scales, close: CloseForms) -> Referee {
   proved require close.is_about(scales)
 
-  claim identical(result.scales, scales)
+  claim identical(result.scales, scales) and not result.was_too_late
 
   var readings = Map<Size, List<Form>>()
   if not scales.presences.is_empty() {
@@ -50,39 +60,48 @@ pub fn Referee.new(scales: Scales, close: CloseForms) -> Referee {
 
 pub fn Referee.lookalikes(self) -> List<(Text, Text)> { @scales.texts_of(@found) }
 
-// Whether each pair that was found is in two families.
-pub fn Referee.is_obeyed(self, grouping: Grouping) -> Bool {
-  proved require @is_about(grouping)
+// Gets ready for a new search, whose grouping keeps apart all that have been found.
+pub fn Referee.start_again(edit self) {
+  claim identical(self, Referee { ..old self, was_too_late: false })
 
-  claim result == every at in 0..@found.size {
-    grouping.family(@found.key_at(at).first) != grouping.family(@found.key_at(at).second)
-  }
-
-  kinship = grouping.kinship
-  @found.all(pair => kinship.family_of(pair.first) != kinship.family_of(pair.second))
+  @was_too_late = false
 }
 
-// Finds the lookalikes that a proposal would put in one group, and has the grouping keep them
-// apart. If any are new, the proposal has to be made again.
-pub fn Referee.weigh(edit self, proposal: Proposal, edit grouping: Grouping) {
-  proved require @is_about(grouping) and can_all_be_made(proposal.links, grouping)
+// Returns true if a proposal would put no new lookalikes in one group. Otherwise it has the
+// grouping keep them apart, so that the next proposal is a different one.
+pub fn Referee.approves(edit self, proposal: Proposal, edit grouping: Grouping) -> Bool {
+  proved require @oversees(grouping) and can_all_be_made(proposal.links, grouping)
 
-  claim @grew_from(old self)
+  claim @grew_from(old self) and @oversees(grouping)
   claim grouping.grew_from(old grouping) and grouping.has_moved_no_word(old grouping)
-  claim @found.size > old @found.size or identical(grouping, old grouping)
+  claim if result { identical(grouping, old grouping) } else { @found.size > old @found.size }
 
-  if @scales.presences.is_empty() { return }
+  if @scales.presences.is_empty() { return true }
 
   var pairs = List<Pair>()
   for _, link in proposal.links {
-    invariant @grew_from(old self) and every pair in pairs { @scales.may_part(pair) }
+    invariant identical(self, Referee { ..old self, companions: @companions })
+    invariant every pair in pairs { @scales.may_part(pair) }
 
     pairs.append(@lookalikes_in(link.anchors, grouping))
   }
 
-  for pair in pairs {
-    if @found.add(pair) { grouping.keep_apart(pair.first, pair.second) }
+  // A pair that was found too late can come up again, and objecting again would change nothing.
+  pairs.retain(pair => not @found.has(pair))
+  for at, pair in pairs {
+    invariant @grew_from(old self) and @oversees(grouping)
+    invariant grouping.grew_from(old grouping) and grouping.has_moved_no_word(old grouping)
+    invariant if at == 0 {
+      identical(@found, old @found) and identical(grouping, old grouping)
+    } else {
+      @found.size > old @found.size
+    }
+
+    @found.add(pair)
+    if not grouping.try_keep_apart(pair) { @was_too_late = true }
   }
+
+  pairs.is_empty()
 }
 
 // Returns the lookalikes that one link would put in a group.

@@ -78,9 +78,9 @@ pub fn find_patterns(
   edit referee: Referee,
   edit grouping: Grouping,
 ) -> List<Pattern> {
-  proved require evidence.is_about(grouping) and referee.is_about(grouping)
+  proved require evidence.is_about(grouping) and referee.oversees(grouping)
 
-  claim referee.grew_from(old referee)
+  claim referee.grew_from(old referee) and referee.oversees(grouping)
   claim every pattern in result { is_justified(pattern, evidence.options.min_stems) }
   claim every pattern in result {
     is_shared(pattern, grouping) and has_candidates(pattern, evidence)
@@ -142,11 +142,11 @@ fn next_proposal(
   edit referee: Referee,
   edit grouping: Grouping,
 ) -> Proposal? {
-  proved require evidence.is_about(grouping) and referee.is_about(grouping)
+  proved require evidence.is_about(grouping) and referee.oversees(grouping)
   proved require are_candidates(seeds.items(), evidence)
 
   claim are_candidates(seeds.items(), evidence)
-  claim referee.grew_from(old referee)
+  claim referee.grew_from(old referee) and referee.oversees(grouping)
   claim grouping.grew_from(old grouping) and grouping.has_moved_no_word(old grouping)
   claim if result is some(proposal) { proposal.is_sound(evidence, grouping) }
 
@@ -154,10 +154,8 @@ fn next_proposal(
     // Each retry needs a new pair of lookalikes, and there are only so many.
     decreases Int.max_value() - referee.found.size
 
-    known = referee.found.size
     proposal = try best_proposal(edit seeds, evidence, grouping)
-    referee.weigh(proposal, edit grouping)
-    if referee.found.size <= known { return proposal }
+    if referee.approves(proposal, edit grouping) { return proposal }
   }
 }
 

@@ -21,9 +21,7 @@ fn plain_patterns(
     (_, affix) = seeds.remove(first)
     proposal = propose(affix, evidence, grouping) else continue
     is_best = seeds.all(((priority, _)) => priority <= proposal.worth.priority)
-    known = referee.found.size
-    if is_best { referee.weigh(proposal, edit grouping) }
-    if is_best and referee.found.size == known {
+    if is_best and referee.approves(proposal, edit grouping) {
       for _, link in proposal.links { grouping.unite(link.anchors) }
       accepted.push(pattern_of(proposal, evidence))
     }
