@@ -1,0 +1,103 @@
+// Builds a model from a corpus.
+
+part of model
+
+// Learns families and patterns from a corpus. The model doesn't change if the corpus does later.
+pub fn Model.learn(corpus: Corpus, options: Options = Options {}) -> Model {
+  spec plain = learn_without_limit(corpus, Options { ..options, max_expansion_size: none })
+
+  claim identical(result, Model { ..plain, limit: result.limit })
+  claim result.limit?.max_size == options.max_expansion_size
+  claim if result.limit is some(limit) { identical(limit.ties, corpus.ties) }
+
+  // The learner is never shown the limit, so it can't depend on it.
+  var model = learn_without_limit(corpus, Options { ..options, max_expansion_size: none })
+  model.limit = options.max_expansion_size.map(max_size => Limit { max_size, ties: corpus.ties })
+  model
+}
+
+fn learn_without_limit(corpus: Corpus, options: Options) -> Model {
+  claim result.separations == corpus.ties.separations and result.joins == corpus.ties.joins
+  claim result.limit is none
+  claim every word: Text {
+    (result.family(word) is not none)
+      == (is_in(word, corpus.ties.joins)
+        or corpus.counts.get(word) is some(count) and count >= options.min_count)
+  }
+
+  claim every pattern in result.patterns {
+    pattern.stems.size >= options.min_stems and pattern.saved_bits > 0.0
+  }
+
+  // Only a chain of joins and patterns puts two words in one family, as chains.stet explains.
+  claim every boundary: List<Text> {
+    if pairs_respect(result.joins, boundary) and patterns_respect(result.patterns, boundary) {
+      families_respect(result.families, boundary)
+    }
+  }
+
+  ties = corpus.ties
+  vocabulary = Vocabulary(corpus.counts, options.min_count, words_in(ties.joins))
+  candidates = Candidates(vocabulary, options)
+  evidence = Evidence { candidates, spelling: Spelling(vocabulary.words), options }
+  Outcome { patterns, grouping, lookalikes } =
+    take find_families(vocabulary, evidence, ties, corpus.occurrences)
+
+  var families = families_of(vocabulary, grouping)
+  prove are_apart(ties.separations, families) and are_apart(lookalikes, families)
+  prove every (first, second) in ties.joins {
+    vocabulary.words.has(first)
+      and vocabulary.words.has(second)
+      and number_of(first, vocabulary, grouping) == number_of(second, vocabulary, grouping)
+  }
+
+  prove are_together(ties.joins, families)
+  prove every family in families {
+    has_joined_word(family, ties.joins) or has_stems(family, vocabulary, grouping.stems)
+  }
+
+  prove every pattern in patterns { is_followed(pattern, families) } by {
+    shared_is_followed(pattern, grouping, families)
+  }
+
+  family_of = index_of(families)
+  credit_patterns(edit families, patterns, family_of)
+  prove are_together(ties.joins, families)
+  analogies = Analogies(evidence, patterns)
+  Model {
+    families,
+    patterns,
+    lookalikes,
+    separations: ties.separations,
+    joins: ties.joins,
+    family_of,
+    vocabulary,
+    stems: grouping.stems,
+    analogies,
+    separated_from: partners_in(ties.separations),
+  }
+}
+
+fn words_in(pairs: [(Text, Text)]) -> Set<Text> {
+  claim every word: Text { result.has(word) == is_in(word, pairs) }
+
+  var words = Set<Text>()
+  for (first, second) in pairs {
+    words.add(first)
+    words.add(second)
+  }
+
+  words
+}
+
+fn partners_in(pairs: [(Text, Text)]) -> Map<Text, List<Text>> {
+  claim every (first, second) in pairs { lists_both_ways(result, first, second) }
+
+  var partners = Map<Text, List<Text>>()
+  for (first, second) in pairs {
+    partners.get_or_insert(first, []).push(second)
+    partners.get_or_insert(second, []).push(first)
+  }
+
+  partners
+}

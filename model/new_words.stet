@@ -1,0 +1,93 @@
+// The rules for a new word, which is any that wasn't learned from.
+
+part of model
+
+// What the patterns make of a word that wasn't learned from.
+data Reading { basis: Basis, stem: Span, relatives: List<Text> = [] }
+
+fn Model.read_unseen(self, word: Str) -> Reading {
+  claim result.stem.fits(word) and result.basis is not :learned
+  claim has_no_repeats(result.relatives)
+  claim if result.basis is :guessed {
+    every form in result.relatives { not @family_of.has(form) }
+  }
+
+  claim every (first, second) in @separations {
+    not (result.relatives.has(first) and result.relatives.has(second))
+  }
+
+  claim every other in @partners(word) { not result.relatives.has(other) }
+  claim if result.basis is :inferred and not @family_of.has(word) {
+    @nearest_family(word) is some(at)
+      and @families.get(at)?.words == result.relatives
+      and every other in @partners(word) { @nearest_family(other) != at }
+  }
+
+  claim if result.basis is :inferred {
+    any link in @analogies.for_word(word) {
+      @is_commonest(link, @analogies.for_word(word))
+        and result.stem == link.stem
+        and @family(link.form)?.words == result.relatives
+    }
+  }
+
+  alone = Reading { basis: :unknown, stem: Span { start: 0, end: word.size } }
+  prove alone.stem.fits(word)
+  analogies = @analogies.for_word(word)
+  if @best_link(analogies) is some(best) {
+    family = @family_of[best.form]
+    if @partners(word).any(other => @nearest_family(other) == family) { return alone }
+    return Reading { basis: :inferred, stem: best.stem, relatives: @families[family].words }
+  }
+
+  // The longest affix is the most telling: "flurries" is likelier from "flurry" than "flurrie".
+  guesses = analogies.filter(analogy => analogy.is_usual)
+  stem = guesses.min_by(guess => guess.stem.end - guess.stem.start)?.stem else return alone
+  forms = guesses.filter(guess => guess.stem == stem).map(guess => guess.form)
+  prove every form in forms { not @family_of.has(form) }
+
+  // A prefix and a suffix could spell the same form, as "ha" does of "haha".
+  relatives = @without_separated_pairs(Set.of(forms))
+  if relatives.is_empty() or @partners(word).any(other => relatives.has(other)) { return alone }
+  Reading { basis: :guessed, stem, relatives }
+}
+
+// Leaves out both words of each separation that's between two of these.
+fn Model.without_separated_pairs(self, words: Set<Text>) -> List<Text> {
+  claim has_no_repeats(result) and every word in result { words.has(word) }
+  claim every (first, second) in @separations { not (result.has(first) and result.has(second)) }
+
+  words.keys().filter(word => not @partners(word).any(other => words.has(other)))
+}
+
+// Returns the words that this one was separated from.
+fn Model.partners(self, word: Str) -> [Text] { @separated_from.get(word) else [] }
+
+// Returns the position of a word's family. For a new word, that's the one that it would be linked
+// to if it had no separations.
+fn Model.nearest_family(self, word: Str) -> Size? {
+  @family_of.get(word) else @family_of.get((try @best_link(@analogies.for_word(word))).form)
+}
+
+// Returns the analogy that leads to the commonest learned word, since a rare one may be a typo. In
+// a tie, the one that's likeliest to hold wins.
+fn Model.best_link(self, analogies: [Analogy]) -> Analogy? {
+  claim if result is some(link) {
+    (any each in analogies { identical(each, link) }) and @is_commonest(link, analogies)
+  } else {
+    every analogy in analogies { not @family_of.has(analogy.form) }
+  }
+
+  links = analogies.filter(analogy => @family_of.has(analogy.form))
+  highest = try links.map(link => @vocabulary.count_of(link.form)).max()
+  links.filter(link => @vocabulary.count_of(link.form) == highest).max_by(link => link.spare_bits)
+}
+
+// Whether an analogy leads to a learned word, and none of the others leads to a commoner one.
+spec fn Model.is_commonest(self, link: Analogy, analogies: [Analogy]) -> Bool {
+  @family_of.has(link.form) and every other in analogies {
+    if @family_of.has(other.form) {
+      @vocabulary.count_of(other.form) <= @vocabulary.count_of(link.form)
+    }
+  }
+}
