@@ -12,13 +12,14 @@ import ./learning/family_list {
   Family, credit_patterns, families_of, families_respect, has_first_stem, has_no_repeats, has_stems,
   index_of, is_followed, is_index, number_of, shared_is_followed,
 }
-import ./learning/options { Options }
+import ./learning/options { Options, Positive }
 import ./learning/outcome { Outcome, find_families }
 import ./learning/proposals { Evidence }
 import ./learning/search { Pattern, patterns_respect }
 import ./learning/start { is_in }
+import ./learning/ties { TieIndex }
 import ./learning/vocabulary { Vocabulary, text_at }
-import ./limit { Limit, is_part_of }
+import ./limit { is_part_of, keeps_right_words, shortened }
 
 // How much is known about an expansion's words.
 pub type Basis =
@@ -54,9 +55,9 @@ pub type Model {
   vocabulary: Vocabulary,
   stems: List<Span>,
   analogies: Analogies,
-  // For each separated word, the words that it was separated from.
-  separated_from: Map<Text, List<Text>>,
-  limit: Limit? = none,
+  // The two lists above are only for the caller to read. Lookups ask this.
+  tie_index: TieIndex,
+  max_expansion_size: Positive? = none,
 }
   // Words that the caller or the documents separated never share a family.
   claim are_apart(@separations, @families) and are_apart(@lookalikes, @families)
@@ -64,10 +65,8 @@ pub type Model {
   // Words that the caller joined always do.
   claim are_together(@joins, @families)
 
-  claim every (first, second) in @separations {
-    first != second and lists_both_ways(@separated_from, first, second)
-  }
-  claim if @limit is some(limit) { limit.ties.joins == @joins }
+  claim every (first, second) in @separations { @tie_index.has_separation(first, second) }
+  claim every (first, second) in @joins { @tie_index.are_joined(first, second) }
   claim is_index(@family_of, @families)
   claim every word in @vocabulary.words { @family_of.has(word) }
   claim every family in @families { has_no_repeats(family.words) }
@@ -102,11 +101,6 @@ spec fn has_joined_word(family: Family, joins: [(Text, Text)]) -> Bool {
   any word in family.words { is_in(word, joins) }
 }
 
-spec fn lists_both_ways(partners: Map<Text, List<Text>>, first: Text, second: Text) -> Bool {
-  (partners.get(first) is some(words) and words.has(second))
-    and (partners.get(second) is some(others) and others.has(first))
-}
-
 // Returns the family of a word that was learned from, or none for any other word.
 pub fn Model.family(self, word: Str) -> read Family? {
   claim (result is not none) == any family in @families { family.words.has(word) }
@@ -137,15 +131,15 @@ pub fn Model.expand(self, word: Str) -> Expansion {
   claim result.words.first() == word and has_no_repeats(result.words)
   claim result.basis == whole.basis and is_part_of(result.words, whole.words)
   claim result.words.size + result.left_out == whole.words.size
-  claim if @limit is some(limit) and whole.words.size > limit.max_size {
-    limit.is_obeyed(word, result.words, whole.words)
+  claim if @max_expansion_size is some(limit) and whole.words.size > limit {
+    keeps_right_words(word, result.words, whole.words, limit, @tie_index)
   } else {
     result == whole
   }
 
   // Only the caller's own joins can put an expansion over the limit.
-  claim if @limit is some(limit) and result.words.size > limit.max_size {
-    every other in result.words { limit.ties.are_joined(word, other) }
+  claim if @max_expansion_size is some(limit) and result.words.size > limit {
+    every other in result.words { @tie_index.are_joined(word, other) }
   }
 
   claim every (first, second) in @separations {
@@ -153,8 +147,8 @@ pub fn Model.expand(self, word: Str) -> Expansion {
   }
 
   full = @full_expansion(word)
-  limit = @limit else return full
-  words = limit.shorten(word, full.words)
+  limit = @max_expansion_size else return full
+  words = shortened(word, full.words, limit, @tie_index)
   Expansion { words, basis: full.basis, left_out: full.words.size - words.size }
 }
 

@@ -137,6 +137,15 @@ pub fn Kinship.obstacle(self, family: Size, other: Size) -> Size? {
   @obstacles.get(key(family, other))
 }
 
+// Returns the words that one of a family's members has to be kept from.
+pub fn Kinship.avoided_by(self, family: Size) -> [Size] {
+  proved require family < @word_count()
+
+  claim every word in result { word < @word_count() }
+
+  @avoided[family]
+}
+
 // Whether a family has to be kept from any other.
 pub fn Kinship.avoids_any(self, family: Size) -> Bool {
   proved require family < @word_count()

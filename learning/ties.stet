@@ -7,18 +7,48 @@ import ./kinship { Kinship, Pair }
 pub type Ties {
   pub readonly joins: List<(Text, Text)> = [],
   pub readonly separations: List<(Text, Text)> = [],
+  pub readonly index: TieIndex = TieIndex {},
+}
+  claim @index.kinship.apart.size == @separations.size
+    and every at, (first, second) in @separations {
+      @index.words.position(first) == @index.kinship.apart[at].first
+        and @index.words.position(second) == @index.kinship.apart[at].second
+    }
+
+  claim every (first, second) in @joins { @are_joined(first, second) }
+  claim every (first, second) in @separations { not @are_joined(first, second) }
+
+// Answers questions about the joins and separations, without going through their lists.
+pub type TieIndex {
   // Each word of a join or a separation, at its number in `kinship`.
   words: Set<Text> = Set(),
   kinship: Kinship = Kinship(0),
 }
   claim @kinship.word_count() == @words.size
-  claim @kinship.apart.size == @separations.size and every at, (first, second) in @separations {
-    @words.position(first) == @kinship.apart[at].first
-      and @words.position(second) == @kinship.apart[at].second
+
+// Whether there's a separation of just these words, in this order.
+pub spec fn TieIndex.has_separation(self, first: Str, second: Str) -> Bool {
+  any pair in @kinship.apart {
+    @words.position(first) == pair.first and @words.position(second) == pair.second
+  }
+}
+
+fn TieIndex.family_of(self, word: Str) -> Size? { @kinship.family_of(try @words.position(word)) }
+
+// Whether a chain of joins leads from one word to the other, or they're the same word.
+pub fn TieIndex.are_joined(self, first: Str, second: Str) -> Bool {
+  first == second or @family_of(first) is some(family) and @family_of(second) == family
+}
+
+// Whether a word, or one that's joined to it, is separated from any word that passes a test.
+pub fn TieIndex.separates_from_any(self, word: Str, test: pure fn(Str) -> Bool) -> Bool {
+  claim result or every other in @words {
+    not ((@has_separation(word, other) or @has_separation(other, word)) and test(other))
   }
 
-  claim every (first, second) in @joins { @are_joined(first, second) }
-  claim every (first, second) in @separations { not @are_joined(first, second) }
+  family = @family_of(word) else return false
+  @kinship.avoided_by(family).any(other => test(@words.key_at(other)))
+}
 
 pub fn Ties.new() -> Ties {
   claim result.joins.is_empty() and result.separations.is_empty()
@@ -29,12 +59,7 @@ pub fn Ties.new() -> Ties {
   Ties {}
 }
 
-fn Ties.family_of(self, word: Str) -> Size? { @kinship.family_of(try @words.position(word)) }
-
-// Whether a chain of joins leads from one word to the other, or they're the same word.
-pub fn Ties.are_joined(self, first: Str, second: Str) -> Bool {
-  first == second or @family_of(first) is some(family) and @family_of(second) == family
-}
+pub fn Ties.are_joined(self, first: Str, second: Str) -> Bool { @index.are_joined(first, second) }
 
 // Whether `a` and `b` would count as joined, once `first` was joined to `second`.
 pub spec fn Ties.would_join(self, a: Str, b: Str, first: Str, second: Str) -> Bool {
@@ -57,7 +82,8 @@ pub fn Ties.obstacle(self, first: Str, second: Str) -> (Text, Text)? {
     @separations.has((a, b)) and @would_join(a, b, first, second)
   }
 
-  @separations[try @kinship.obstacle(try @family_of(first), try @family_of(second))]
+  (family, other) = (try @index.family_of(first), try @index.family_of(second))
+  @separations[try @index.kinship.obstacle(family, other)]
 }
 
 pub fn Ties.join(edit self, first: Str, second: Str) {
@@ -70,8 +96,8 @@ pub fn Ties.join(edit self, first: Str, second: Str) {
     }
   }
 
-  pair = Pair { first: @number(first), second: @number(second) }
-  @kinship.join(pair.first, pair.second)
+  pair = Pair { first: @index.number(first), second: @index.number(second) }
+  @index.kinship.join(pair.first, pair.second)
   @joins.push((first, second))
 }
 
@@ -81,16 +107,19 @@ pub fn Ties.separate(edit self, first: Str, second: Str) {
   claim @separations == old @separations + [(first, second)]
   claim @joins == old @joins and @joins_alike(old self)
 
-  pair = Pair { first: @number(first), second: @number(second) }
-  @kinship.keep_apart(pair)
+  pair = Pair { first: @index.number(first), second: @index.number(second) }
+  @index.kinship.keep_apart(pair)
   @separations.push((first, second))
 }
 
 // Returns a word's number, and gives it one first if it's new.
-fn Ties.number(edit self, word: Str) -> Size {
+fn TieIndex.number(edit self, word: Str) -> Size {
   claim @words.position(word) == result
   claim every other in old @words { @words.position(other) == (old @words).position(other) }
-  claim @joins == old @joins and @separations == old @separations and @joins_alike(old self)
+  claim @kinship.apart == old @kinship.apart
+  claim every a: Text {
+    every b: Text { @are_joined(a, b) == (old self).are_joined(a, b) }
+  }
 
   if @words.position(word) is some(number) { return number }
 

@@ -12,7 +12,7 @@ pub type Vocabulary { pub readonly words: Set<Text>, pub readonly counts: List<I
 pub fn Vocabulary.new(
   counts: Map<Text, Int>,
   min_count: Positive,
-  joined: Set<Text> = Set(),
+  joined: Set<Str> = Set(),
 ) -> Vocabulary {
   claim every word: Text {
     result.words.has(word)
@@ -25,7 +25,7 @@ pub fn Vocabulary.new(
 
   var kept = counts.keys()
   kept.retain(word => counts[word] >= min_count and not joined.has(word))
-  kept.append(joined.keys())
+  kept.append(joined.map(word => Text(word)))
   kept.sort()
   Vocabulary {
     words: Set.of(kept),

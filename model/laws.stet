@@ -35,7 +35,6 @@ pub proof fn separated_words_get_different_families(model: Model, first: Text, s
     every word in one.words { not other.words.has(word) }
   }
 
-  prove model.partners(first).has(second) and model.partners(second).has(first)
   prove if one.basis is :learned | :inferred {
     model.nearest_family(first) is some(at)
       and every word in one.words { word == first or model.family_of.get(word) == at }
@@ -60,7 +59,7 @@ pub proof fn joined_words_expand_to_each_other(model: Model, chain: [Text], end:
 
   claim model.expand(chain[0]).words.has(chain[end])
   claim model.family(chain[0]) is some(family) and family.words.has(chain[end])
-  claim if model.limit is some(limit) { limit.ties.are_joined(chain[0], chain[end]) }
+  claim model.tie_index.are_joined(chain[0], chain[end])
 
   if end > 1 { joined_words_expand_to_each_other(model, chain, end - 1) }
 }

@@ -6,19 +6,17 @@ part of model
 pub fn Model.learn(corpus: Corpus, options: Options = Options {}) -> Model {
   spec plain = learn_without_limit(corpus, Options { ..options, max_expansion_size: none })
 
-  claim identical(result, Model { ..plain, limit: result.limit })
-  claim result.limit?.max_size == options.max_expansion_size
-  claim if result.limit is some(limit) { identical(limit.ties, corpus.ties) }
+  claim identical(result, Model { ..plain, max_expansion_size: options.max_expansion_size })
 
   // The learner is never shown the limit, so it can't depend on it.
   var model = learn_without_limit(corpus, Options { ..options, max_expansion_size: none })
-  model.limit = options.max_expansion_size.map(max_size => Limit { max_size, ties: corpus.ties })
+  model.max_expansion_size = options.max_expansion_size
   model
 }
 
 fn learn_without_limit(corpus: Corpus, options: Options) -> Model {
   claim result.separations == corpus.ties.separations and result.joins == corpus.ties.joins
-  claim result.limit is none
+  claim identical(result.tie_index, corpus.ties.index) and result.max_expansion_size is none
   claim every word: Text {
     (result.family(word) is not none)
       == (is_in(word, corpus.ties.joins)
@@ -74,30 +72,19 @@ fn learn_without_limit(corpus: Corpus, options: Options) -> Model {
     vocabulary,
     stems: grouping.stems,
     analogies,
-    separated_from: partners_in(ties.separations),
+    tie_index: ties.index,
   }
 }
 
-fn words_in(pairs: [(Text, Text)]) -> Set<Text> {
+fn words_in(pairs: [(Text, Text)]) -> Set<Str> {
   claim every word: Text { result.has(word) == is_in(word, pairs) }
 
-  var words = Set<Text>()
+  var words = Set<Str>()
+  words.reserve(pairs.size)
   for (first, second) in pairs {
     words.add(first)
     words.add(second)
   }
 
   words
-}
-
-fn partners_in(pairs: [(Text, Text)]) -> Map<Text, List<Text>> {
-  claim every (first, second) in pairs { lists_both_ways(result, first, second) }
-
-  var partners = Map<Text, List<Text>>()
-  for (first, second) in pairs {
-    partners.get_or_insert(first, []).push(second)
-    partners.get_or_insert(second, []).push(first)
-  }
-
-  partners
 }

@@ -16,11 +16,11 @@ fn Model.read_unseen(self, word: Str) -> Reading {
     not (result.relatives.has(first) and result.relatives.has(second))
   }
 
-  claim every other in @partners(word) { not result.relatives.has(other) }
+  claim not @tie_index.separates_from_any(word, other => result.relatives.has(other))
   claim if result.basis is :inferred and not @family_of.has(word) {
     @nearest_family(word) is some(at)
       and @families.get(at)?.words == result.relatives
-      and every other in @partners(word) { @nearest_family(other) != at }
+      and not @tie_index.separates_from_any(word, other => @nearest_family(other) == at)
   }
 
   claim if result.basis is :inferred {
@@ -36,7 +36,10 @@ fn Model.read_unseen(self, word: Str) -> Reading {
   analogies = @analogies.for_word(word)
   if @best_link(analogies) is some(best) {
     family = @family_of[best.form]
-    if @partners(word).any(other => @nearest_family(other) == family) { return alone }
+    if @tie_index.separates_from_any(word, other => @nearest_family(other) == family) {
+      return alone
+    }
+
     return Reading { basis: :inferred, stem: best.stem, relatives: @families[family].words }
   }
 
@@ -48,7 +51,10 @@ fn Model.read_unseen(self, word: Str) -> Reading {
 
   // A prefix and a suffix could spell the same form, as "ha" does of "haha".
   relatives = @without_separated_pairs(Set.of(forms))
-  if relatives.is_empty() or @partners(word).any(other => relatives.has(other)) { return alone }
+  if relatives.is_empty() or @tie_index.separates_from_any(word, other => relatives.has(other)) {
+    return alone
+  }
+
   Reading { basis: :guessed, stem, relatives }
 }
 
@@ -57,11 +63,8 @@ fn Model.without_separated_pairs(self, words: Set<Text>) -> List<Text> {
   claim has_no_repeats(result) and every word in result { words.has(word) }
   claim every (first, second) in @separations { not (result.has(first) and result.has(second)) }
 
-  words.keys().filter(word => not @partners(word).any(other => words.has(other)))
+  words.keys().filter(word => not @tie_index.separates_from_any(word, other => words.has(other)))
 }
-
-// Returns the words that this one was separated from.
-fn Model.partners(self, word: Str) -> [Text] { @separated_from.get(word) else [] }
 
 // Returns the position of a word's family. For a new word, that's the one that it would be linked
 // to if it had no separations.
