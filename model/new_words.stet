@@ -17,30 +17,23 @@ fn Model.read_unseen(self, word: Str) -> Reading {
   }
 
   claim not @tie_index.separates_from_any(word, other => result.relatives.has(other))
-  claim if result.basis is :inferred and not @family_of.has(word) {
-    @nearest_family(word) is some(at)
-      and @families.get(at)?.words == result.relatives
-      and not @tie_index.separates_from_any(word, other => @nearest_family(other) == at)
-  }
 
+  // An inferred word has the stem and the family of its commonest link, and no word that it's
+  // separated from has that family.
   claim if result.basis is :inferred {
-    any link in @analogies.for_word(word) {
-      @is_commonest(link, @analogies.for_word(word))
-        and result.stem == link.stem
-        and @family(link.form)?.words == result.relatives
-    }
+    @commonest_link(@analogies.for_word(word)) is some(link)
+      and result.stem == link.stem
+      and @family(link.form)?.words == result.relatives
+      and not @is_separated_from_family(word, @family_of[link.form])
   }
 
   alone = Reading { basis: :unknown, stem: Span { start: 0, end: word.size } }
   prove alone.stem.fits(word)
   analogies = @analogies.for_word(word)
-  if @best_link(analogies) is some(best) {
-    family = @family_of[best.form]
-    if @tie_index.separates_from_any(word, other => @nearest_family(other) == family) {
-      return alone
-    }
-
-    return Reading { basis: :inferred, stem: best.stem, relatives: @families[family].words }
+  if @commonest_link(analogies) is some(link) {
+    family = @family_of[link.form]
+    if @is_separated_from_family(word, family) { return alone }
+    return Reading { basis: :inferred, stem: link.stem, relatives: @families[family].words }
   }
 
   // The longest affix is the most telling: "flurries" is likelier from "flurry" than "flurrie".
@@ -66,15 +59,20 @@ fn Model.without_separated_pairs(self, words: Set<Text>) -> List<Text> {
   words.keys().filter(word => not @tie_index.separates_from_any(word, other => words.has(other)))
 }
 
+// Whether a word is separated from one that's in a family, or from a new one that's linked to it.
+fn Model.is_separated_from_family(self, word: Str, family: Size) -> Bool {
+  @tie_index.separates_from_any(word, other => @nearest_family(other) == family)
+}
+
 // Returns the position of a word's family. For a new word, that's the one that it would be linked
 // to if it had no separations.
 fn Model.nearest_family(self, word: Str) -> Size? {
-  @family_of.get(word) else @family_of.get((try @best_link(@analogies.for_word(word))).form)
+  @family_of.get(word) else @family_of.get((try @commonest_link(@analogies.for_word(word))).form)
 }
 
 // Returns the analogy that leads to the commonest learned word, since a rare one may be a typo. In
 // a tie, the one that's likeliest to hold wins.
-fn Model.best_link(self, analogies: [Analogy]) -> Analogy? {
+fn Model.commonest_link(self, analogies: [Analogy]) -> Analogy? {
   claim if result is some(link) {
     (any each in analogies { identical(each, link) }) and @is_commonest(link, analogies)
   } else {
