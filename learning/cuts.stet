@@ -49,11 +49,13 @@ pub proof fn part_of_same_stem(word: [u8], stem: Span, other: [u8], other_stem: 
   claim between(other, part.start + shift, part.end + shift) == part.of(word)
 }
 
-pub spec fn joined(stem: [u8], side: Side, affix: [u8]) -> [u8] {
+pub spec fn attached(stem: [u8], side: Side, affix: [u8]) -> [u8] {
   if side is :suffix { stem + affix } else { affix + stem }
 }
 
-pub spec fn Affix.makes(self, stem: [u8], word: [u8]) -> Bool { word == joined(stem, @side, @text) }
+pub spec fn Affix.makes(self, stem: [u8], word: [u8]) -> Bool {
+  word == attached(stem, @side, @text)
+}
 
 // A span of a stem is a span of any word that's made from it.
 pub proof fn span_in_word(affix: Affix, stem: Str, word: Str, span: Span, moved: Span) {

@@ -38,7 +38,7 @@ test "any letter, mark, punctuation or symbol can be an affix" {
   }
 }
 
-test "every cut joins back into its word" (word: Text, side: Side, options: Options) {
+test "every cut makes its word again" (word: Text, side: Side, options: Options) {
   for cut in cuts_of(word, side, options) {
     expect cut.affix.attach(cut.stem) == word
     expect cut.stem.char_count() >= options.min_stem_size

@@ -3,7 +3,7 @@
 must only panic explicitly
 
 import ./chains { are_on_one_side }
-import ./cuts { Affix, Span, joined, pieces_of }
+import ./cuts { Affix, Span, attached, pieces_of }
 import ./grouping { Grouping }
 import ./search { Pattern, is_shared }
 import ./vocabulary { Vocabulary }
@@ -32,7 +32,7 @@ pub spec fn Family.has(self, text: [u8]) -> Bool {
 
 // Whether a family has the word that each of a pattern's affixes makes of a stem.
 pub spec fn Family.follows(self, pattern: Pattern, stem: [u8]) -> Bool {
-  every affix in pattern.affixes { @has(joined(stem, pattern.side, affix)) }
+  every affix in pattern.affixes { @has(attached(stem, pattern.side, affix)) }
 }
 
 // Whether a pattern has two or more different affixes, and each of its stems does take them all.

@@ -263,7 +263,7 @@ pub fn Grouping.unite(edit self, anchors: [Anchor]) {
     prove @group(anchor.word) == (old self).group(anchor.word)
       and @stems[anchor.word] == (old @stems)[anchor.word]
     @narrow(anchor)
-    @merge(anchor.word, anchors[0].word)
+    @move_group(anchor.word, anchors[0].word)
   }
 }
 
@@ -309,8 +309,8 @@ fn Grouping.narrow(edit self, anchor: Anchor) {
   }
 }
 
-// Moves one word's group into another's, and joins their families.
-fn Grouping.merge(edit self, word: Size, into: Size) {
+// Moves one word's group into another's, and unites their families.
+fn Grouping.move_group(edit self, word: Size, into: Size) {
   proved require word < @stems.size and into < @stems.size
   proved require @stem_of(word) == @stem_of(into) and @group(word) != @group(into)
   proved require @kinship.may_merge(@family(word), @family(into))
@@ -330,5 +330,5 @@ fn Grouping.merge(edit self, word: Size, into: Size) {
   }
 
   @partition.merge(@partition.group_of[word], @partition.group_of[into])
-  @kinship.join(word, into)
+  @kinship.unite(word, into)
 }

@@ -1,4 +1,7 @@
 // Puts numbered words into families, and keeps chosen pairs of words out of each other's.
+//
+// To unite words is to merge their families, whether for a pattern or for one of the caller's
+// joins.
 
 must only panic explicitly
 
@@ -62,13 +65,13 @@ pub spec fn Kinship.may_merge(self, family: Int, other: Int) -> Bool {
 }
 
 // Whether no two of some words have to stay apart, and nor do any of their relatives.
-pub spec fn Kinship.may_join_all(self, words: [Size]) -> Bool {
+pub spec fn Kinship.may_unite_all(self, words: [Size]) -> Bool {
   every a in words {
     every b in words { @may_merge(@family(a), @family(b)) }
   }
 }
 
-// Whether `a` and `b` would be in one family, once `first` was joined to `second`.
+// Whether `a` and `b` would be in one family, once those of `first` and `second` were united.
 pub spec fn Kinship.would_relate(self, a: Int, b: Int, first: Int, second: Int) -> Bool {
   @family(a) == @family(b)
     or @family(a) == @family(first) and @family(b) == @family(second)
@@ -195,10 +198,10 @@ pub fn Kinship.places_avoided(self, family: Size, others: Set<Size>) -> List<Siz
 
 // Makes one family of the words' families, unless two of those have to stay apart. Returns whether
 // it did.
-pub fn Kinship.try_join_all(edit self, words: [Size]) -> Bool {
+pub fn Kinship.try_unite_all(edit self, words: [Size]) -> Bool {
   proved require every word in words { word < @word_count() }
 
-  claim result == (old self).may_join_all(words)
+  claim result == (old self).may_unite_all(words)
   claim @apart == old @apart and @word_count() == (old self).word_count() and @grew_from(old self)
   claim if result {
     every word in words { @family(word) == @family(words[0]) }
@@ -213,25 +216,25 @@ pub fn Kinship.try_join_all(edit self, words: [Size]) -> Bool {
 
   for at, word in words {
     invariant @apart == old @apart and @word_count() == (old self).word_count()
-    invariant @grew_from(old self) and @may_join_all(words)
+    invariant @grew_from(old self) and @may_unite_all(words)
     invariant every i in 0..at { @family(words[i]) == @family(words[0]) }
 
-    @join(word, words[0])
+    @unite(word, words[0])
   }
 
   true
 }
 
 // Makes one family of two words' families, if they aren't one already.
-pub fn Kinship.join(edit self, first: Size, second: Size) {
+pub fn Kinship.unite(edit self, first: Size, second: Size) {
   proved require first < @word_count() and second < @word_count()
   proved require @may_merge(@family(first), @family(second))
 
   claim @apart == old @apart and @word_count() == (old self).word_count()
   claim @family(first) == (old self).family(first) or @family(first) == (old self).family(second)
   claim every word, before in old @partition.group_of {
-    is_joined = before == (old self).family(first) or before == (old self).family(second)
-    @family(word) == if is_joined { @family(first) } else { before }
+    is_united = before == (old self).family(first) or before == (old self).family(second)
+    @family(word) == if is_united { @family(first) } else { before }
   }
 
   (family, other) = (@family_of(first), @family_of(second))

@@ -3,7 +3,7 @@ type Word = Int where 0 <= it < 6
 test "words stay apart even when a third would link them" {
   var kinship = Kinship(3)
   kinship.keep_apart(Pair { first: 0, second: 2 })
-  kinship.join(0, 1)
+  kinship.unite(0, 1)
   expect kinship.partition.members == [[], [1, 0], [2]]
   expect not kinship.can_merge(1, 2)
   expect not kinship.can_merge(2, 1)
@@ -23,7 +23,7 @@ test "a merge is refused exactly when it would put a pair together" (
     expect kinship.can_merge(kinship.family_of(a), kinship.family_of(b)) == is_allowed
     expect (kinship.obstacle(kinship.family_of(a), kinship.family_of(b)) is none) == is_allowed
     if is_allowed {
-      kinship.join(a, b)
+      kinship.unite(a, b)
       labels = merged
     }
 
@@ -38,16 +38,16 @@ test "a merge is refused exactly when it would put a pair together" (
 
 test "the smaller family is the one that moves" {
   var kinship = Kinship(3)
-  kinship.join(0, 1)
-  kinship.join(1, 2)
+  kinship.unite(0, 1)
+  kinship.unite(1, 2)
   expect kinship.partition.group_of == [1, 1, 1]
 }
 
 test "a family that avoids many words passes them all on" {
   var kinship = Kinship(24)
   for second in 4..24 { kinship.keep_apart(Pair { first: 0, second }) }
-  kinship.join(1, 2)
-  kinship.join(0, 1)
+  kinship.unite(1, 2)
+  kinship.unite(0, 1)
 
   family = kinship.family_of(0)
   expect kinship.can_merge(family, 3) and not kinship.can_merge(family, each(4..24))

@@ -82,7 +82,7 @@ pub fn Plan.try_unite(edit self, words: [Size], kinship: Kinship) -> Bool {
     places.push(@place_for(kinship.family_of(word), kinship))
   }
 
-  @outcome.try_join_all(places)
+  @outcome.try_unite_all(places)
 }
 
 // Returns a family's place, and adds the family first if it's new.

@@ -15,7 +15,7 @@ test "a link is refused exactly when it and the earlier ones would put a pair to
 ) {
   var kinship = Kinship(8), labels: List<Size> = [0, 1, 2, 3, 4, 5, 6, 7]
   for (a, b) in joins {
-    kinship.join(a, b)
+    kinship.unite(a, b)
     labels = united(labels, [a, b])
   }
 

@@ -16,8 +16,8 @@ import ./options { Options }
 import ./plan { Plan }
 
 // A seed is tried with this many of each stem's commonest affixes. Any affix can still be a seed
-// and join a family. Without this, a list of codes that has thousands of endings on one stem would
-// take minutes.
+// and get into a family. Without this, a list of codes that has thousands of endings on one stem
+// would take minutes.
 const partners_per_stem = 256
 
 // All that the search reads and never changes.

@@ -15,7 +15,7 @@ fn grown(
   candidates = Candidates(vocabulary, options)
   var kinship = Kinship(vocabulary.words.size)
   for (first, second) in joins {
-    kinship.join(try vocabulary.words.position(first), try vocabulary.words.position(second))
+    kinship.unite(try vocabulary.words.position(first), try vocabulary.words.position(second))
   }
 
   for (first, second) in apart {

@@ -5,7 +5,7 @@ must only panic explicitly
 part proofs/sharing
 
 import ./chains { are_on_one_side }
-import ./cuts { Side, joined }
+import ./cuts { Side, attached }
 import ./lookalikes { Referee }
 import ./grouping { Grouping }
 import ./plan { Plan, keeps_pairs_apart }
@@ -35,7 +35,7 @@ pub spec fn is_shared(pattern: Pattern, grouping: Grouping) -> Bool {
 pub spec fn takes(stem: [u8], side: Side, affixes: [Text], grouping: Grouping) -> Bool {
   every first in affixes {
     every second in affixes {
-      grouping.relates(joined(stem, side, first), joined(stem, side, second))
+      grouping.relates(attached(stem, side, first), attached(stem, side, second))
     }
   }
 }
@@ -45,7 +45,7 @@ pub spec fn Pattern.respects(self, boundary: [Text]) -> Bool {
   every stem in @stems {
     every first in @affixes {
       every second in @affixes {
-        are_on_one_side(joined(stem, @side, first), joined(stem, @side, second), boundary)
+        are_on_one_side(attached(stem, @side, first), attached(stem, @side, second), boundary)
       }
     }
   }

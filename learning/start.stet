@@ -31,7 +31,7 @@ pub fn first_families(vocabulary: Vocabulary, ties: Ties, apart: [(Text, Text)])
     if pair_of(first, second, vocabulary) is some(pair) {
       prove text_at(vocabulary.words, pair.first) == first
         and text_at(vocabulary.words, pair.second) == second
-      kinship.join(pair.first, pair.second)
+      kinship.unite(pair.first, pair.second)
     }
   }
 

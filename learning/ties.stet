@@ -97,7 +97,7 @@ pub fn Ties.join(edit self, first: Str, second: Str) {
   }
 
   pair = Pair { first: @index.number(first), second: @index.number(second) }
-  @index.kinship.join(pair.first, pair.second)
+  @index.kinship.unite(pair.first, pair.second)
   @joins.push((first, second))
 }
 

@@ -25,7 +25,7 @@ test "a new form of a known word expands to that word's family" {
   expect model.expand("explain").words == ["explain", "explains"]
 }
 
-test "a new word that could join two families joins the likelier" {
+test "a new word that's linked to two equally common words gets the likelier link" {
   plurals = inflected("countr famil librar memor", "_y _ies")
   expect Model.learn(corpus_of("{english()} {plurals} flurry")).expand("flurries").words
     == ["flurries", "flurry"]
@@ -92,7 +92,7 @@ test "words that were separated are never offered as guesses together" {
   expect Model.learn(corpus).expand("zooming").words == ["zooming", "zooms"]
 }
 
-test "a new word that barely passes the learner's test doesn't join a family" {
+test "a new word that barely passes the learner's test isn't linked to a family" {
   model = Model.learn(corpus_of("{english()} ten explain"), Options { caution: 7 })
 
   // Every word in -ing has a form in -ed, but only some have a bare form.

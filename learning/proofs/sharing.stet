@@ -38,7 +38,7 @@ proof fn is_shared_once_linked(
   spec texts = texts_of(proposal.affixes, evidence)
   prove every stem, link in proposal.links {
     every at, text in texts {
-      after.word_at(link.anchors[at].word) == joined(stem, pattern.side, text)
+      after.word_at(link.anchors[at].word) == attached(stem, pattern.side, text)
     }
   }
 
