@@ -81,7 +81,7 @@ family and its pieces, and in a tie the link that's likeliest to hold does.
 | `min_stems` | 4 | How many different stems have to share a pattern. At least 2. |
 | `min_stem_size` | 3 | The shortest stem, in code points. |
 | `max_affix_size` | 5 | The longest affix of one pattern, in code points. A word can have several. A value over 64 counts as 64. |
-| `min_count` | 1 | A rarer word is treated as never seen, unless you joined it. That keeps typos out of families. |
+| `min_count` | 1 | A rarer word is treated as a new one, unless you joined it. That keeps typos out of families. |
 | `caution` | 2 | Higher gives smaller and surer families, and 1 gives larger ones. |
 | `max_expansion_size` | `none` | The most words in an expansion, counting the one that you asked about. At least 1. Only your joins can exceed it. |
 

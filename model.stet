@@ -13,10 +13,10 @@ import ./learning/family_list {
   index_of, is_followed, is_index, number_of, shared_is_followed,
 }
 import ./learning/options { Options, Positive }
-import ./learning/outcome { Outcome, find_families }
-import ./learning/proposals { Evidence }
+import ./learning/family_search { SearchResult, find_families }
+import ./learning/proposals { SearchSpace }
 import ./learning/search { Pattern, patterns_respect }
-import ./learning/start { is_in }
+import ./learning/first_families { is_in }
 import ./learning/ties { TieIndex }
 import ./learning/vocabulary { Vocabulary, text_at }
 import ./limit { is_part_of, keeps_right_words, shortened }
@@ -60,10 +60,10 @@ pub type Model {
   max_expansion_size: Positive? = none,
 }
   // Words that the caller or the documents separated never share a family.
-  claim are_apart(@separations, @families) and are_apart(@lookalikes, @families)
+  claim are_apart_in_list(@separations, @families) and are_apart_in_list(@lookalikes, @families)
 
   // Words that the caller joined always do.
-  claim are_together(@joins, @families)
+  claim are_together_in_list(@joins, @families)
 
   claim every (first, second) in @separations { @tie_index.has_separation(first, second) }
   claim every (first, second) in @joins { @tie_index.are_joined(first, second) }
@@ -85,13 +85,14 @@ pub type Model {
   // A pattern's stems share it: each makes a word with each of its affixes, all in one family.
   claim every pattern in @patterns { is_followed(pattern, @families) }
 
-spec fn are_apart(pairs: [(Text, Text)], families: [Family]) -> Bool {
+// Whether no family in a finished list has both words of a pair.
+spec fn are_apart_in_list(pairs: [(Text, Text)], families: [Family]) -> Bool {
   every (first, second) in pairs {
     every family in families { not (family.words.has(first) and family.words.has(second)) }
   }
 }
 
-spec fn are_together(pairs: [(Text, Text)], families: [Family]) -> Bool {
+spec fn are_together_in_list(pairs: [(Text, Text)], families: [Family]) -> Bool {
   every (first, second) in pairs {
     any family in families { family.words.has(first) and family.words.has(second) }
   }
@@ -119,7 +120,7 @@ pub fn Model.pieces(self, word: Str) -> Pieces {
     }
   }
 
-  at = @vocabulary.words.position(word) else return pieces_of(word, @read_unseen(word).stem)
+  at = @vocabulary.words.position(word) else return pieces_of(word, @interpret_new_word(word).stem)
   pieces_of(word, @stems[at])
 }
 
@@ -179,8 +180,8 @@ fn Model.full_expansion(self, word: Str) -> Expansion {
   }
 
   if @family(word) is some(family) { return expansion(word, family.words, :learned) }
-  reading = @read_unseen(word)
-  expansion(word, reading.relatives, reading.basis)
+  interpretation = @interpret_new_word(word)
+  expansion(word, interpretation.relatives, interpretation.basis)
 }
 
 fn expansion(word: Str, relatives: [Text], basis: Basis) -> Expansion {

@@ -5,12 +5,12 @@ must only panic explicitly
 import ./bits { Spelling, spare_bits }
 import ./cuts { Affix, Cut, Span, allowed_sides, cuts_of }
 import ./options { Options }
-import ./proposals { Evidence }
+import ./proposals { SearchSpace }
 import ./search { Pattern, has_candidates }
 
 // A new word has a single link to go on, and no documents to catch a mistake. So it needs this many
 // bits more than a word that was learned from, or "forest" would be a form of "for".
-const margin_bits = 3.0
+const new_word_margin_bits = 3.0
 
 // Another form that a word would have, if it follows a pattern.
 pub data Analogy {
@@ -53,10 +53,10 @@ spec fn are_indexed(affixes: Map<Affix, AffixUse>, paradigms: [Paradigm], done: 
     }
 }
 
-pub fn Analogies.new(evidence: Evidence, patterns: [Pattern]) -> Analogies {
-  proved require every pattern in patterns { has_candidates(pattern, evidence) }
+pub fn Analogies.new(space: SearchSpace, patterns: [Pattern]) -> Analogies {
+  proved require every pattern in patterns { has_candidates(pattern, space) }
 
-  var affixes = Map.of(evidence.candidates.affixes, candidate => {
+  var affixes = Map.of(space.candidates.affixes, candidate => {
     (candidate.affix, AffixUse { carriers: candidate.carriers })
   })
 
@@ -79,7 +79,7 @@ pub fn Analogies.new(evidence: Evidence, patterns: [Pattern]) -> Analogies {
   }
 
   affixes.retain((_, affix_use) => not affix_use.patterns.is_empty())
-  Analogies { spelling: evidence.spelling, options: evidence.options, affixes, patterns: paradigms }
+  Analogies { spelling: space.spelling, options: space.options, affixes, patterns: paradigms }
 }
 
 // Returns the forms that a word may have. Each passes the learner's test of a stem, with a margin.
@@ -117,7 +117,7 @@ fn Analogies.for_cut(self, cut: Cut) -> List<Analogy> {
   stems_shared.filter_map((other, shared) => {
     carriers = min(own.carriers, @affixes[other].carriers)
     spare = spare_bits(stem_bits, shared, carriers, @options.caution)
-    if spare <= margin_bits { return none }
+    if spare <= new_word_margin_bits { return none }
 
     Analogy {
       form: other.attach(cut.stem),

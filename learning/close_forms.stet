@@ -19,7 +19,7 @@ fn Branch.is_judged_with(self, other: Branch) -> Bool {
 
 pub spec fn CloseForms.is_about(self, scales: Scales) -> Bool {
   every _, branches in @branches {
-    every branch in branches { branch.stem < scales.evidence.candidates.stems.size }
+    every branch in branches { branch.stem < scales.space.candidates.stems.size }
   }
 }
 
@@ -28,7 +28,7 @@ pub fn CloseForms.new(scales: Scales) -> CloseForms {
   claim every (first, second) in result.lookalikes { not scales.ties.are_joined(first, second) }
 
   var pairs = Set<Pair>(), branches = Map<Size, List<Branch>>()
-  for stem in scales.evidence.candidates.stems {
+  for stem in scales.space.candidates.stems {
     invariant every pair in pairs { scales.may_part(pair) }
 
     forms = stem.forms.filter(form => scales.presences.has(form.word))
@@ -58,7 +58,7 @@ fn CloseForms.has_judged(self, first: CommonForm, second: CommonForm, scales: Sc
   for branch in @branches_of(first.word) {
     for other in others {
       if branch.is_judged_with(other)
-          and scales.evidence.candidates.stems[branch.stem].text.contains(first.pieces.stem) {
+          and scales.space.candidates.stems[branch.stem].text.contains(first.pieces.stem) {
         return true
       }
     }
@@ -70,19 +70,19 @@ fn CloseForms.has_judged(self, first: CommonForm, second: CommonForm, scales: Sc
 fn CloseForms.branches_of(self, word: Size) -> [Branch] { @branches.get(word) else [] }
 
 fn Scales.branch_of(self, form: Form) -> Branch {
-  proved require @evidence.candidates.is_real(form)
+  proved require @space.candidates.is_real(form)
 
-  Branch { stem: form.stem, letter: @evidence.candidates.affixes[form.affix].affix.inner_letter() }
+  Branch { stem: form.stem, letter: @space.candidates.affixes[form.affix].affix.inner_letter() }
 }
 
 // Returns none unless the form is common.
 fn Scales.close_form(self, form: Form, needed_bits: F64) -> CommonForm? {
-  proved require @evidence.candidates.is_real(form)
+  proved require @space.candidates.is_real(form)
 
   claim if result is some(common) { @can_weigh(common) }
 
   presence = try @presence(form.word, needed_bits)
-  candidates = @evidence.candidates
+  candidates = @space.candidates
   pieces = candidates.affixes[form.affix].affix.pieces_with(candidates.stems[form.stem].text)
   CommonForm { word: form.word, pieces, presence }
 }

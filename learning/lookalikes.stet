@@ -22,7 +22,7 @@ import ./cuts { Pieces, pieces_of }
 import ./documents { Occurrences, full_room }
 import ./grouping { Anchor, Grouping }
 import ./kinship { Pair }
-import ./proposals { Evidence, Proposal, can_all_be_made }
+import ./proposals { SearchSpace, Proposal, can_all_be_made }
 import ./ties { Ties }
 import ./vocabulary { Vocabulary }
 
@@ -31,18 +31,18 @@ import ./vocabulary { Vocabulary }
 const full_attraction = 0.25
 
 // How much the documents have to outweigh a stem by. Two bits are odds of four to one.
-const margin_bits = 2.0
+const evidence_margin_bits = 2.0
 
 // All that both passes need in order to weigh two words.
 pub type Scales {
   pub readonly vocabulary: read Vocabulary,
-  evidence: read Evidence,
+  space: read SearchSpace,
   pub readonly ties: read Ties,
   document_count: Size,
   // This has each word that would be common for even the shortest stem.
   presences: Map<Size, Presence>,
 }
-  claim identical(@evidence.candidates.words, @vocabulary.words)
+  claim identical(@space.candidates.words, @vocabulary.words)
 
 // The documents that a word is in, and its mean attraction in them.
 data Presence { documents: [Size], attraction: F64 }
@@ -65,16 +65,16 @@ spec fn Scales.can_weigh(self, form: CommonForm) -> Bool {
 pub fn Scales.new(
   occurrences: Occurrences,
   vocabulary: Vocabulary,
-  evidence: Evidence,
+  space: SearchSpace,
   ties: Ties,
 ) -> Scales {
-  proved require identical(evidence.candidates.words, vocabulary.words)
+  proved require identical(space.candidates.words, vocabulary.words)
 
   claim identical(result.vocabulary, vocabulary) and identical(result.ties, ties)
 
   var presences = Map<Size, Presence>()
   for text, documents in occurrences.documents_of {
-    if not is_common(documents, margin_bits) { continue }
+    if not is_common(documents, evidence_margin_bits) { continue }
     word = vocabulary.words.position(text) else continue
 
     // These are whole numbers, so their sum doesn't depend on the order of the documents.
@@ -85,7 +85,7 @@ pub fn Scales.new(
     }
   }
 
-  Scales { vocabulary, evidence, ties, document_count: occurrences.rooms.size, presences }
+  Scales { vocabulary, space, ties, document_count: occurrences.rooms.size, presences }
 }
 
 fn Scales.text(self, word: Size) -> Str {
@@ -108,7 +108,7 @@ fn Scales.texts_of(self, pairs: Set<Pair>) -> List<(Text, Text)> {
 
 // Returns how much evidence it takes to split two words that have this stem.
 fn Scales.bits_to_outweigh(self, stem: Str) -> F64 {
-  max(@evidence.spelling.stem_bits(stem), 0.0) + margin_bits
+  max(@space.spelling.stem_bits(stem), 0.0) + evidence_margin_bits
 }
 
 // Most words are in too few documents to count against even a word that they never meet.
@@ -149,7 +149,7 @@ fn longer_stem(first: Pieces, second: Pieces) -> Text? {
 }
 
 // Whether one form goes with another, given the bits against them.
-fn are_companions(bits: F64) -> Bool { bits < -margin_bits }
+fn are_companions(bits: F64) -> Bool { bits < -evidence_margin_bits }
 
 // Two forms can be used in different ways, and still both go with a third. These are the sorted
 // numbers of the forms that each goes with.

@@ -70,14 +70,14 @@ test "weighing each pair once finds the same lookalikes" (drawn: List<DrawnForm>
   vocabulary = Vocabulary(Map.of(suffixes, suffix => ("form{suffix}", 1)), 1)
   options = Options {}
   candidates = Candidates(vocabulary, options)
-  evidence = Evidence { candidates, spelling: Spelling(vocabulary.words), options }
+  space = SearchSpace { candidates, spelling: Spelling(vocabulary.words), options }
   ties = Ties()
   documents = drawn.map(form => form.documents())
   presences = Map<Size, Presence>.of_pairs(List.filled_by(drawn.size, word => {
     (word, Presence { documents: documents[word], attraction: full_attraction })
   }))
 
-  scales = Scales { vocabulary, evidence, ties, document_count: 120, presences }
+  scales = Scales { vocabulary, space, ties, document_count: 120, presences }
   forms = presences.map((word, presence) => {
     CommonForm {
       word,

@@ -15,7 +15,7 @@ pub data Options {
   // The longest affix of one pattern. A word can have several affixes, from different patterns.
   // A value over 64 counts as 64.
   max_affix_size: Positive = 5,
-  // A word with a lower count, such as a typo, is treated as never seen, unless it was joined.
+  // A word with a lower count, such as a typo, is treated as a new one, unless it was joined.
   min_count: Positive = 1,
   // How many times over a stem has to repay the cost of listing it under a pattern. A higher
   // number gives smaller and surer families.

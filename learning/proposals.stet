@@ -20,8 +20,8 @@ import ./plan { Plan }
 // would take minutes.
 const partners_per_stem = 256
 
-// All that the search reads and never changes.
-pub data Evidence { candidates: Candidates, spelling: Spelling, options: Options }
+// What patterns can be made of, and what they cost. The search reads this and never changes it.
+pub data SearchSpace { candidates: Candidates, spelling: Spelling, options: Options }
 
 // The groups that one stem would unite, and what each reuse of their stem saves.
 pub data Link { anchors: List<Anchor>, bits: F64 }
@@ -58,7 +58,7 @@ data Growth { affixes: List<Size>, drafts: List<Draft>, priority: F64 = 0.0 }
 // What came of growing a pattern, and whether any stem had to give way to the others.
 data Attempt { proposal: Proposal?, gave_way: Bool = false }
 
-pub spec fn Evidence.is_about(self, grouping: Grouping) -> Bool {
+pub spec fn SearchSpace.is_about(self, grouping: Grouping) -> Bool {
   identical(@candidates.words, grouping.words)
 }
 
@@ -67,10 +67,10 @@ pub spec fn Link.spells(
   self,
   stem: [u8],
   affixes: [Size],
-  evidence: Evidence,
+  space: SearchSpace,
   grouping: Grouping,
 ) -> Bool {
-  candidates = evidence.candidates.affixes
+  candidates = space.candidates.affixes
   @anchors.size == affixes.size and every at, affix in affixes {
     affix < candidates.size
       and candidates[affix].affix.side == candidates[affixes[0]].affix.side
@@ -107,76 +107,75 @@ pub spec fn Link.is_in(self, plan: Plan, grouping: Grouping) -> Bool {
 spec fn are_sound(
   links: Map<Text, Link>,
   affixes: [Size],
-  evidence: Evidence,
+  space: SearchSpace,
   grouping: Grouping,
 ) -> Bool {
   can_all_be_made(links, grouping)
-    and every stem, link in links { link.spells(stem, affixes, evidence, grouping) }
+    and every stem, link in links { link.spells(stem, affixes, space, grouping) }
 }
 
-pub spec fn Proposal.is_sound(self, evidence: Evidence, grouping: Grouping) -> Bool {
+pub spec fn Proposal.is_sound(self, space: SearchSpace, grouping: Grouping) -> Bool {
   @affixes.size >= 2
-    and (every affix in @affixes { affix < evidence.candidates.affixes.size })
-    and @links.size >= evidence.options.min_stems
+    and (every affix in @affixes { affix < space.candidates.affixes.size })
+    and @links.size >= space.options.min_stems
     and @worth.saved_bits > 0.0
-    and are_sound(@links, @affixes, evidence, grouping)
+    and are_sound(@links, @affixes, space, grouping)
     and are_planned(@links, @plan, grouping)
 }
 
 // Returns the best pattern that can be found whose rarest affix is `seed`, if any is worth having.
-pub fn propose(seed: Size, evidence: Evidence, grouping: Grouping) -> Proposal? {
-  proved require seed < evidence.candidates.affixes.size and evidence.is_about(grouping)
+pub fn propose(seed: Size, space: SearchSpace, grouping: Grouping) -> Proposal? {
+  proved require seed < space.candidates.affixes.size and space.is_about(grouping)
 
-  claim if result is some(proposal) { proposal.is_sound(evidence, grouping) }
+  claim if result is some(proposal) { proposal.is_sound(space, grouping) }
 
-  attempt = grow(seed, evidence, grouping, is_careful: false)
+  attempt = grow(seed, space, grouping, is_careful: false)
   if attempt.proposal is not none or not attempt.gave_way { return attempt.proposal }
 
   // The pattern counted on stems that it couldn't all keep. One with fewer affixes may still pay.
-  grow(seed, evidence, grouping, is_careful: true).proposal
+  grow(seed, space, grouping, is_careful: true).proposal
 }
 
 // Adds each partner that makes a pattern better. To be careful is to try out all of the links each
 // time, which is slow, and not just at the end.
-fn grow(seed: Size, evidence: Evidence, grouping: Grouping, is_careful: Bool) -> Attempt {
-  proved require seed < evidence.candidates.affixes.size and evidence.is_about(grouping)
+fn grow(seed: Size, space: SearchSpace, grouping: Grouping, is_careful: Bool) -> Attempt {
+  proved require seed < space.candidates.affixes.size and space.is_about(grouping)
 
-  claim if result.proposal is some(proposal) { proposal.is_sound(evidence, grouping) }
+  claim if result.proposal is some(proposal) { proposal.is_sound(space, grouping) }
 
-  drafts =
-    evidence.candidates.affixes[seed].forms.map(form => first_draft(form, evidence, grouping))
+  drafts = space.candidates.affixes[seed].forms.map(form => first_draft(form, space, grouping))
   var growth = Growth { affixes: [seed], drafts }
-  partners = growth.partners(evidence, grouping)
+  partners = growth.partners(space, grouping)
   for partner in partners {
     // Every draft can still be linked, whichever partners are added.
-    invariant growth.is_sound(evidence, grouping) and growth.affixes[0] == seed
-    invariant every each in partners { growth.can_try(each, evidence) }
+    invariant growth.is_sound(space, grouping) and growth.affixes[0] == seed
+    invariant every each in partners { growth.can_try(each, space) }
 
     // Affixes that all start alike belong to a longer stem: "create" with -d and -s, and not
     // "creat" with -ed and -es.
     if growth.affixes.size == 1 and partner.starts_alike { continue }
 
-    extensions = growth.extensions(partner.openings, evidence, grouping)
-    worth = evidence.worth(copy growth.affixes + [partner.affix], extensions.map(each => each.bits))
+    extensions = growth.extensions(partner.openings, space, grouping)
+    worth = space.worth(copy growth.affixes + [partner.affix], extensions.map(each => each.bits))
       else continue
 
     if worth.priority > growth.priority {
       if is_careful {
         var larger = copy growth
-        larger.add(partner.affix, extensions, proof_only(evidence), grouping)
-        if larger.finish(evidence, grouping).proposal is none { continue }
+        larger.add(partner.affix, extensions, proof_only(space), grouping)
+        if larger.finish(space, grouping).proposal is none { continue }
       }
 
-      growth.add(partner.affix, extensions, proof_only(evidence), grouping)
+      growth.add(partner.affix, extensions, proof_only(space), grouping)
       growth.priority = worth.priority
     }
   }
 
-  growth.finish(evidence, grouping)
+  growth.finish(space, grouping)
 }
 
 // Returns what a pattern is worth, given what each of its stems saves for one reuse.
-fn Evidence.worth(self, affixes: [Size], stem_bits: [F64]) -> Worth? {
+fn SearchSpace.worth(self, affixes: [Size], stem_bits: [F64]) -> Worth? {
   proved require affixes.size >= 1 and every affix in affixes { affix < @candidates.affixes.size }
   proved require stem_bits.size <= @candidates.affixes[affixes[0]].carriers
 
@@ -198,39 +197,39 @@ fn Evidence.worth(self, affixes: [Size], stem_bits: [F64]) -> Worth? {
   Worth { saved_bits, priority: cautious_bits * reuses }
 }
 
-fn starts_alike(first: Size, second: Size, evidence: Evidence) -> Bool {
-  proved require max(first, second) < evidence.candidates.affixes.size
+fn starts_alike(first: Size, second: Size, space: SearchSpace) -> Bool {
+  proved require max(first, second) < space.candidates.affixes.size
 
-  affixes = evidence.candidates.affixes
+  affixes = space.candidates.affixes
   affixes[first].affix.inner_letter() == affixes[second].affix.inner_letter()
 }
 
-fn first_draft(form: Form, evidence: Evidence, grouping: Grouping) -> Draft {
-  proved require evidence.candidates.is_real(form) and evidence.is_about(grouping)
+fn first_draft(form: Form, space: SearchSpace, grouping: Grouping) -> Draft {
+  proved require space.candidates.is_real(form) and space.is_about(grouping)
 
-  claim result.is_sound([form.affix], evidence, grouping)
+  claim result.is_sound([form.affix], space, grouping)
 
-  text = evidence.candidates.stems[form.stem].text
-  shared = overlap(Span { start: 0, end: text.size }, form, evidence, grouping)
+  text = space.candidates.stems[form.stem].text
+  shared = overlap(Span { start: 0, end: text.size }, form, space, grouping)
   Draft {
     stem: form.stem,
     forms: [form],
     groups: Set.of([grouping.partition.group_of[form.word]]),
     shared,
-    bits: evidence.spelling.stem_bits(text[shared.start..shared.end]),
+    bits: space.spelling.stem_bits(text[shared.start..shared.end]),
   }
 }
 
 // Returns the part of a span of the form's stem that all of its word's group has. It may be empty.
-fn overlap(span: Span, form: Form, evidence: Evidence, grouping: Grouping) -> Span {
-  proved require evidence.candidates.is_real(form) and evidence.is_about(grouping)
-  proved require span.fits(evidence.candidates.stems[form.stem].text)
+fn overlap(span: Span, form: Form, space: SearchSpace, grouping: Grouping) -> Span {
+  proved require space.candidates.is_real(form) and space.is_about(grouping)
+  proved require span.fits(space.candidates.stems[form.stem].text)
 
-  claim result.fits(evidence.candidates.stems[form.stem].text)
+  claim result.fits(space.candidates.stems[form.stem].text)
   claim result.start == result.end or span.start <= result.start and result.end <= span.end
-  claim is_in_group_stem(result, form, evidence, grouping)
+  claim is_in_group_stem(result, form, space, grouping)
 
-  offset = evidence.candidates.affixes[form.affix].affix.stem_start()
+  offset = space.candidates.affixes[form.affix].affix.stem_start()
   group_stem = grouping.stems[form.word]
   start = max(span.start, group_stem.start - offset)
   end = min(span.end, group_stem.end - offset)
@@ -238,21 +237,21 @@ fn overlap(span: Span, form: Form, evidence: Evidence, grouping: Grouping) -> Sp
 }
 
 // Returns the commoner affixes that make a worthwhile pair with the seed, in the order to try them.
-fn Growth.partners(self, evidence: Evidence, grouping: Grouping) -> List<Partner> {
-  proved require @is_sound(evidence, grouping)
+fn Growth.partners(self, space: SearchSpace, grouping: Grouping) -> List<Partner> {
+  proved require @is_sound(space, grouping)
 
-  claim every partner in result { @can_try(partner, evidence) }
+  claim every partner in result { @can_try(partner, space) }
 
   seed = @affixes[0]
   var partners = List<Partner>()
-  for (partner, list) in take @openings(evidence, proof_only(grouping)).into_list() {
-    if list.size < evidence.options.min_stems { continue }
-    stem_bits = @extensions(list, evidence, grouping).map(extension => extension.bits)
-    worth = evidence.worth([seed, partner], stem_bits) else continue
+  for (partner, list) in take @openings(space, proof_only(grouping)).into_list() {
+    if list.size < space.options.min_stems { continue }
+    stem_bits = @extensions(list, space, grouping).map(extension => extension.bits)
+    worth = space.worth([seed, partner], stem_bits) else continue
     partners.push(Partner {
       affix: partner,
       openings: list,
-      starts_alike: starts_alike(seed, partner, evidence),
+      starts_alike: starts_alike(seed, partner, space),
       priority: worth.priority,
     })
   }
@@ -264,33 +263,31 @@ fn Growth.partners(self, evidence: Evidence, grouping: Grouping) -> List<Partner
 // Returns the forms of the drafts' stems, for each affix that's commoner than the seed.
 fn Growth.openings(
   self,
-  evidence: Evidence,
+  space: SearchSpace,
   grouping: ProofOnly<Grouping>,
 ) -> Map<Size, List<Opening>> {
-  proved require @is_sound(evidence, grouping)
+  proved require @is_sound(space, grouping)
 
   claim every affix, list in result {
-    affix < evidence.candidates.affixes.size and @are_open(list, affix, evidence)
+    affix < space.candidates.affixes.size and @are_open(list, affix, space)
   }
 
   seed = @affixes[0]
   var openings = Map<Size, List<Opening>>()
   for at, draft in @drafts {
     invariant every affix, list in openings {
-      affix < evidence.candidates.affixes.size
-        and @are_open(list, affix, evidence)
+      affix < space.candidates.affixes.size
+        and @are_open(list, affix, space)
         and every opening in list { opening.draft < at }
     }
 
-    forms = evidence.candidates.stems[draft.stem].forms.last_items(partners_per_stem)
+    forms = space.candidates.stems[draft.stem].forms.last_items(partners_per_stem)
     prove forms.all_distinct(form => form.affix)
-    prove every form in forms {
-      evidence.candidates.is_real(form) and form.stem == draft.stem
-    }
+    prove every form in forms { space.candidates.is_real(form) and form.stem == draft.stem }
 
     for done, form in forms {
       invariant every affix, list in openings {
-        affix < evidence.candidates.affixes.size and @are_open(list, affix, evidence)
+        affix < space.candidates.affixes.size and @are_open(list, affix, space)
       }
 
       invariant every affix, list in openings {
@@ -312,15 +309,15 @@ fn Growth.openings(
 fn Growth.extensions(
   self,
   openings: [Opening],
-  evidence: Evidence,
+  space: SearchSpace,
   grouping: Grouping,
 ) -> List<Extension> {
-  proved require @is_sound(evidence, grouping)
-  proved require openings.is_empty() or @are_open(openings, openings[0].form.affix, evidence)
+  proved require @is_sound(space, grouping)
+  proved require openings.is_empty() or @are_open(openings, openings[0].form.affix, space)
 
   claim result.size <= @drafts.size and result.all_distinct(each => each.opening.draft)
   claim every each in result {
-    openings.size > 0 and @can_take(each, openings[0].form.affix, evidence, grouping)
+    openings.size > 0 and @can_take(each, openings[0].form.affix, space, grouping)
   }
 
   proof pigeonhole_in_range(openings, opening => opening.draft, 0, @drafts.size)
@@ -328,26 +325,24 @@ fn Growth.extensions(
   for done, opening in openings {
     invariant extensions.size <= done and extensions.all_distinct(each => each.opening.draft)
     invariant every each in extensions {
-      @can_take(each, openings[0].form.affix, evidence, grouping)
+      @can_take(each, openings[0].form.affix, space, grouping)
         and any i in 0..done { openings[i] == each.opening }
     }
 
-    if @extension(opening, evidence, grouping) is some(extension) { extensions.push(extension) }
+    if @extension(opening, space, grouping) is some(extension) { extensions.push(extension) }
   }
 
   sharing = extensions.size
-  carriers = evidence.candidates.affixes[@affixes[0]].carriers
-  extensions.retain(
-    each => spare_bits(each.bits, sharing, carriers, evidence.options.caution) > 0.0
-  )
+  carriers = space.candidates.affixes[@affixes[0]].carriers
+  extensions.retain(each => spare_bits(each.bits, sharing, carriers, space.options.caution) > 0.0)
   extensions
 }
 
-fn Growth.extension(self, opening: Opening, evidence: Evidence, grouping: Grouping) -> Extension? {
-  proved require @is_sound(evidence, grouping) and @is_open(opening, opening.form.affix, evidence)
+fn Growth.extension(self, opening: Opening, space: SearchSpace, grouping: Grouping) -> Extension? {
+  proved require @is_sound(space, grouping) and @is_open(opening, opening.form.affix, space)
 
   claim if result is some(extension) {
-    extension.opening == opening and @can_take(extension, opening.form.affix, evidence, grouping)
+    extension.opening == opening and @can_take(extension, opening.form.affix, space, grouping)
   }
 
   draft = @drafts[opening.draft]
@@ -355,11 +350,11 @@ fn Growth.extension(self, opening: Opening, evidence: Evidence, grouping: Groupi
   if draft.forms.size < @affixes.size { return none }
   if draft.groups.has(group) or draft.avoids(opening.form.word, grouping.kinship) { return none }
 
-  shared = overlap(draft.shared, opening.form, evidence, grouping)
-  text = evidence.candidates.stems[draft.stem].text[shared.start..shared.end]
-  if text.char_count() < evidence.options.min_stem_size { return none }
+  shared = overlap(draft.shared, opening.form, space, grouping)
+  text = space.candidates.stems[draft.stem].text[shared.start..shared.end]
+  if text.char_count() < space.options.min_stem_size { return none }
 
-  bits = if shared == draft.shared { draft.bits } else { evidence.spelling.stem_bits(text) }
+  bits = if shared == draft.shared { draft.bits } else { space.spelling.stem_bits(text) }
   Extension { opening, shared, bits }
 }
 
@@ -381,14 +376,14 @@ fn Growth.add(
   edit self,
   affix: Size,
   extensions: [Extension],
-  evidence: ProofOnly<Evidence>,
+  space: ProofOnly<SearchSpace>,
   grouping: Grouping,
 ) {
-  proved require @is_sound(evidence, grouping) and affix < evidence.candidates.affixes.size
+  proved require @is_sound(space, grouping) and affix < space.candidates.affixes.size
   proved require extensions.all_distinct(each => each.opening.draft)
-  proved require every each in extensions { @can_take(each, affix, evidence, grouping) }
+  proved require every each in extensions { @can_take(each, affix, space, grouping) }
 
-  claim @is_sound(evidence, grouping) and @affixes == old @affixes + [affix]
+  claim @is_sound(space, grouping) and @affixes == old @affixes + [affix]
   claim @drafts.size == old @drafts.size
     and every at, draft in @drafts { draft.stem == (old @drafts)[at].stem }
 
@@ -406,10 +401,10 @@ fn Growth.add(
   }
 }
 
-fn Growth.finish(self, evidence: Evidence, grouping: Grouping) -> Attempt {
-  proved require @is_sound(evidence, grouping)
+fn Growth.finish(self, space: SearchSpace, grouping: Grouping) -> Attempt {
+  proved require @is_sound(space, grouping)
 
-  claim if result.proposal is some(proposal) { proposal.is_sound(evidence, grouping) }
+  claim if result.proposal is some(proposal) { proposal.is_sound(space, grouping) }
 
   if @affixes.size < 2 { return Attempt { proposal: none } }
 
@@ -417,7 +412,7 @@ fn Growth.finish(self, evidence: Evidence, grouping: Grouping) -> Attempt {
   // they might unite words that have to stay apart, or that have no stem in common.
   var taken = Set<Size>(), links = Map<Text, Link>(), plan = Plan(), gave_way = false
   for at, draft in @drafts {
-    invariant links.size <= at and are_sound(links, @affixes, evidence, grouping)
+    invariant links.size <= at and are_sound(links, @affixes, space, grouping)
     invariant are_planned(links, plan, grouping)
     invariant every _, link in links {
       every anchor in link.anchors { taken.has(grouping.group(anchor.word)) }
@@ -433,11 +428,11 @@ fn Growth.finish(self, evidence: Evidence, grouping: Grouping) -> Attempt {
     }
 
     taken.add_all(draft.groups)
-    links[evidence.candidates.stems[draft.stem].text] =
-      draft.link(proof_only(@affixes), evidence, proof_only(grouping))
+    links[space.candidates.stems[draft.stem].text] =
+      draft.link(proof_only(@affixes), space, proof_only(grouping))
   }
 
-  worth = evidence.worth(@affixes, links.map((_, link) => link.bits))
+  worth = space.worth(@affixes, links.map((_, link) => link.bits))
     else return Attempt { proposal: none, gave_way }
   Attempt {
     proposal: Proposal { affixes: @affixes, links, plan: proof_only(plan), worth },
@@ -448,19 +443,19 @@ fn Growth.finish(self, evidence: Evidence, grouping: Grouping) -> Attempt {
 fn Draft.link(
   self,
   affixes: ProofOnly<List<Size>>,
-  evidence: Evidence,
+  space: SearchSpace,
   grouping: ProofOnly<Grouping>,
 ) -> Link {
-  proved require evidence.is_about(grouping) and @is_sound(affixes, evidence, grouping)
+  proved require space.is_about(grouping) and @is_sound(affixes, space, grouping)
   proved require @forms.size == affixes.size >= 2
 
-  claim result.spells(evidence.candidates.stems[@stem].text, affixes, evidence, grouping)
+  claim result.spells(space.candidates.stems[@stem].text, affixes, space, grouping)
   claim grouping.can_unite(result.anchors) and grouping.may_unite(result.anchors)
   claim every at, anchor in result.anchors { anchor.word == @forms[at].word }
   claim every anchor in result.anchors { @groups.has(grouping.group(anchor.word)) }
 
   anchors = @forms.map(form => {
-    offset = evidence.candidates.affixes[form.affix].affix.stem_start()
+    offset = space.candidates.affixes[form.affix].affix.stem_start()
     Anchor {
       word: form.word,
       stem: Span { start: @shared.start + offset, end: @shared.end + offset },

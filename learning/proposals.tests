@@ -26,8 +26,8 @@ fn grown(
   }
 
   at = try candidates.affixes.find_where(candidate => candidate.affix.text == seed)
-  evidence = Evidence { candidates, spelling: Spelling(vocabulary.words), options }
-  proposal = try propose(at, evidence, Grouping(vocabulary, kinship))
+  space = SearchSpace { candidates, spelling: Spelling(vocabulary.words), options }
+  proposal = try propose(at, space, Grouping(vocabulary, kinship))
   affixes = proposal.affixes.map(affix => "-{candidates.affixes[affix].affix.text}")
   (affixes.sorted().join(" "), proposal.links.keys().join(" "))
 }

@@ -22,7 +22,7 @@ pub type Referee {
 }
   claim @close.is_about(@scales)
   claim every _, forms in @readings {
-    every form in forms { @scales.evidence.candidates.is_real(form) }
+    every form in forms { @scales.space.candidates.is_real(form) }
   }
   claim every pair in @found { @scales.may_part(pair) }
 
@@ -50,7 +50,7 @@ pub fn Referee.new(scales: Scales, close: CloseForms) -> Referee {
 
   var readings = Map<Size, List<Form>>()
   if not scales.presences.is_empty() {
-    for stem in scales.evidence.candidates.stems {
+    for stem in scales.space.candidates.stems {
       for form in stem.forms { readings.get_or_insert(form.word, []).push(form) }
     }
   }
@@ -182,7 +182,7 @@ fn Referee.third_forms(self, stem: Str, start: Size, needed_bits: F64) -> List<S
   for at in 0..@scales.vocabulary.words.size {
     if at >= words.size { break }
     for reading in @readings_of(words.key_at(at)) {
-      candidate = @scales.evidence.candidates.stems[reading.stem]
+      candidate = @scales.space.candidates.stems[reading.stem]
       if candidate.text.contains(stem) and visited.add(reading.stem) {
         for form in candidate.forms { words.add(form.word) }
       }

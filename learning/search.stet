@@ -9,7 +9,7 @@ import ./cuts { Side, attached }
 import ./lookalikes { Referee }
 import ./grouping { Grouping }
 import ./plan { Plan, keeps_pairs_apart }
-import ./proposals { Evidence, Link, Proposal, are_planned, can_all_be_made, propose }
+import ./proposals { SearchSpace, Link, Proposal, are_planned, can_all_be_made, propose }
 
 // Each of the stems makes a word with each of the affixes, and a stem's words are in one family.
 pub data Pattern {
@@ -56,9 +56,9 @@ pub spec fn patterns_respect(patterns: [Pattern], boundary: [Text]) -> Bool {
 }
 
 // Whether each of a pattern's affixes is one of the candidates.
-pub spec fn has_candidates(pattern: Pattern, evidence: Evidence) -> Bool {
+pub spec fn has_candidates(pattern: Pattern, space: SearchSpace) -> Bool {
   every text in pattern.affixes {
-    any candidate in evidence.candidates.affixes {
+    any candidate in space.candidates.affixes {
       candidate.affix.side == pattern.side and candidate.affix.text == text
     }
   }
@@ -67,26 +67,26 @@ pub spec fn has_candidates(pattern: Pattern, evidence: Evidence) -> Bool {
 // An affix to grow patterns from, and the priority of the best one when it was last tried.
 data Seed { affix: Size, priority: F64 }
 
-spec fn are_candidates(seeds: [Seed], evidence: Evidence) -> Bool {
-  every seed in seeds { seed.affix < evidence.candidates.affixes.size }
+spec fn are_candidates(seeds: [Seed], space: SearchSpace) -> Bool {
+  every seed in seeds { seed.affix < space.candidates.affixes.size }
 }
 
 // Returns the patterns in the order that they were accepted, and unites the families that they
 // link.
 pub fn find_patterns(
-  evidence: Evidence,
+  space: SearchSpace,
   edit referee: Referee,
   edit grouping: Grouping,
 ) -> List<Pattern> {
-  proved require evidence.is_about(grouping) and referee.oversees(grouping)
+  proved require space.is_about(grouping) and referee.oversees(grouping)
 
   claim referee.grew_from(old referee) and referee.oversees(grouping)
-  claim every pattern in result { is_justified(pattern, evidence.options.min_stems) }
+  claim every pattern in result { is_justified(pattern, space.options.min_stems) }
   claim every pattern in result {
-    is_shared(pattern, grouping) and has_candidates(pattern, evidence)
+    is_shared(pattern, grouping) and has_candidates(pattern, space)
   }
 
-  claim evidence.is_about(grouping) and grouping.grew_from(old grouping)
+  claim space.is_about(grouping) and grouping.grew_from(old grouping)
   claim every boundary: List<Text> {
     if (old grouping).respects(boundary) and patterns_respect(result, boundary) {
       grouping.respects(boundary)
@@ -94,7 +94,7 @@ pub fn find_patterns(
   }
 
   var seeds = Heap<Seed>()
-  for affix in 0..evidence.candidates.affixes.size {
+  for affix in 0..space.candidates.affixes.size {
     seeds.push(Seed { affix, priority: F64.infinity() }, goes_first)
   }
 
@@ -105,7 +105,7 @@ pub fn find_patterns(
     invariant grouping.partition.group_count() <= word_count - round
 
     // No word ever leaves a relative.
-    invariant evidence.is_about(grouping) and grouping.grew_from(old grouping)
+    invariant space.is_about(grouping) and grouping.grew_from(old grouping)
 
     // Families grow only along the patterns that have been accepted.
     invariant every boundary: List<Text> {
@@ -114,19 +114,19 @@ pub fn find_patterns(
       }
     }
 
-    proposal = next_proposal(edit seeds, evidence, edit referee, edit grouping) else break
+    proposal = next_proposal(edit seeds, space, edit referee, edit grouping) else break
     spec before = grouping
     make_links(proposal.links, proposal.plan, edit grouping)
     prove every pattern in patterns { is_shared(pattern, grouping) } by {
       stays_shared(pattern, before, grouping)
     }
 
-    pattern = pattern_of(proposal, evidence)
-    proof is_shared_once_linked(proposal, pattern, evidence, before, grouping)
+    pattern = pattern_of(proposal, space)
+    proof is_shared_once_linked(proposal, pattern, space, before, grouping)
     prove every boundary: List<Text> {
       if before.respects(boundary) and pattern.respects(boundary) { grouping.respects(boundary) }
     } by {
-      links_respect(proposal, pattern, evidence, before, boundary)
+      links_respect(proposal, pattern, space, before, boundary)
     }
 
     record(edit patterns, pattern, proof_only(grouping))
@@ -138,23 +138,23 @@ pub fn find_patterns(
 // Returns the best proposal that the documents have nothing against.
 fn next_proposal(
   edit seeds: Heap<Seed>,
-  evidence: Evidence,
+  space: SearchSpace,
   edit referee: Referee,
   edit grouping: Grouping,
 ) -> Proposal? {
-  proved require evidence.is_about(grouping) and referee.oversees(grouping)
-  proved require are_candidates(seeds.items(), evidence)
+  proved require space.is_about(grouping) and referee.oversees(grouping)
+  proved require are_candidates(seeds.items(), space)
 
-  claim are_candidates(seeds.items(), evidence)
+  claim are_candidates(seeds.items(), space)
   claim referee.grew_from(old referee) and referee.oversees(grouping)
   claim grouping.grew_from(old grouping) and grouping.has_moved_no_word(old grouping)
-  claim if result is some(proposal) { proposal.is_sound(evidence, grouping) }
+  claim if result is some(proposal) { proposal.is_sound(space, grouping) }
 
   loop {
     // Each retry needs a new pair of lookalikes, and there are only so many.
     decreases Int.max_value() - referee.found.size
 
-    proposal = try best_proposal(edit seeds, evidence, grouping)
+    proposal = try best_proposal(edit seeds, space, grouping)
     if referee.approves(proposal, edit grouping) { return proposal }
   }
 }
@@ -162,16 +162,16 @@ fn next_proposal(
 // Accepting a pattern seldom makes another one better, so a seed only has to be tried again when it
 // reaches the top. One that has no pattern left is dropped. The winner stays, since it may have
 // more.
-fn best_proposal(edit seeds: Heap<Seed>, evidence: Evidence, grouping: Grouping) -> Proposal? {
-  proved require evidence.is_about(grouping) and are_candidates(seeds.items(), evidence)
+fn best_proposal(edit seeds: Heap<Seed>, space: SearchSpace, grouping: Grouping) -> Proposal? {
+  proved require space.is_about(grouping) and are_candidates(seeds.items(), space)
 
-  claim are_candidates(seeds.items(), evidence)
-  claim if result is some(proposal) { proposal.is_sound(evidence, grouping) }
+  claim are_candidates(seeds.items(), space)
+  claim if result is some(proposal) { proposal.is_sound(space, grouping) }
 
   var set_aside = List<Seed>(), best: (Seed, Proposal)? = none
   while seeds.pop(goes_first) is some(seed) {
     decreases seeds.size
-    invariant are_candidates(seeds.items(), evidence) and are_candidates(set_aside, evidence)
+    invariant are_candidates(seeds.items(), space) and are_candidates(set_aside, space)
 
     leader = best?.0
     if leader is some(rival) and goes_first(rival, seed) {
@@ -179,7 +179,7 @@ fn best_proposal(edit seeds: Heap<Seed>, evidence: Evidence, grouping: Grouping)
       break
     }
 
-    proposal = propose(seed.affix, evidence, grouping) else continue
+    proposal = propose(seed.affix, space, grouping) else continue
     tried = Seed { affix: seed.affix, priority: proposal.worth.priority }
     set_aside.push(tried)
     is_best = is_no_better(leader, tried) and is_no_better(seeds.peek(), tried)
@@ -240,15 +240,15 @@ fn make_links(links: Map<Text, Link>, plan: ProofOnly<Plan>, edit grouping: Grou
 
 fn goes_first(a: Seed, b: Seed) -> Bool { (-a.priority, a.affix) < (-b.priority, b.affix) }
 
-fn pattern_of(proposal: Proposal, evidence: Evidence) -> Pattern {
+fn pattern_of(proposal: Proposal, space: SearchSpace) -> Pattern {
   proved require proposal.affixes.size >= 1
-    and every affix in proposal.affixes { affix < evidence.candidates.affixes.size }
+    and every affix in proposal.affixes { affix < space.candidates.affixes.size }
 
-  claim result.is_made_of(proposal, evidence)
+  claim result.is_made_of(proposal, space)
   claim result.stems.size == proposal.links.size
   claim identical(result.saved_bits, proposal.worth.saved_bits)
 
-  candidates = evidence.candidates
+  candidates = space.candidates
   Pattern {
     side: candidates.affixes[proposal.affixes[0]].affix.side,
     affixes: proposal.affixes.map(affix => candidates.affixes[affix].affix.text).sorted(),

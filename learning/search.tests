@@ -11,19 +11,19 @@ import ./vocabulary { Vocabulary }
 
 // Keeps every seed in one list, and tries the first again until it's still the best.
 fn plain_patterns(
-  evidence: Evidence,
+  space: SearchSpace,
   edit referee: Referee,
   edit grouping: Grouping,
 ) -> List<Pattern> {
-  var seeds = List.filled_by(evidence.candidates.affixes.size, affix => (F64.infinity(), affix))
+  var seeds = List.filled_by(space.candidates.affixes.size, affix => (F64.infinity(), affix))
   var accepted = List<Pattern>()
   while seeds.find_min_by(((priority, affix)) => (-priority, affix)) is some(first) {
     (_, affix) = seeds.remove(first)
-    proposal = propose(affix, evidence, grouping) else continue
+    proposal = propose(affix, space, grouping) else continue
     is_best = seeds.all(((priority, _)) => priority <= proposal.worth.priority)
     if is_best and referee.approves(proposal, edit grouping) {
       for _, link in proposal.links { grouping.unite(link.anchors) }
-      accepted.push(pattern_of(proposal, evidence))
+      accepted.push(pattern_of(proposal, space))
     }
 
     seeds.push((proposal.worth.priority, affix))
@@ -36,42 +36,42 @@ fn plain_patterns(
   })
 }
 
-fn Trial.start(self) -> (Vocabulary, Evidence, Grouping) {
+fn Trial.start(self) -> (Vocabulary, SearchSpace, Grouping) {
   options = @options()
   vocabulary = Vocabulary(Map.of_pairs(@language().counts), options.min_count)
   candidates = Candidates(vocabulary, options)
-  evidence = Evidence { candidates, spelling: Spelling(vocabulary.words), options }
-  (vocabulary, evidence, Grouping(vocabulary, Kinship(vocabulary.words.size)))
+  space = SearchSpace { candidates, spelling: Spelling(vocabulary.words), options }
+  (vocabulary, space, Grouping(vocabulary, Kinship(vocabulary.words.size)))
 }
 
 test "the search accepts the same patterns as a plain one" (trial: Trial) {
-  (vocabulary, evidence, start) = trial.start()
+  (vocabulary, space, start) = trial.start()
   var occurrences = Occurrences()
   for document in trial.language().documents {
     occurrences.add_document(document.map(word => word[..]))
   }
 
   ties = Ties()
-  scales = Scales(occurrences, vocabulary, evidence, ties)
+  scales = Scales(occurrences, vocabulary, space, ties)
   close = CloseForms(scales)
   var referee = Referee(scales, close)
   var grouping = copy start, plain = copy start, plain_referee = copy referee
-  expect find_patterns(evidence, edit referee, edit grouping)
-    == plain_patterns(evidence, edit plain_referee, edit plain)
+  expect find_patterns(space, edit referee, edit grouping)
+    == plain_patterns(space, edit plain_referee, edit plain)
   expect referee.found == plain_referee.found
   expect grouping.partition == plain.partition and grouping.stems == plain.stems
 }
 
 test "a link takes credit only for the stem that its families have in common" (trial: Trial) {
-  (vocabulary, evidence, start) = trial.start()
+  (vocabulary, space, start) = trial.start()
   var grouping = copy start
-  for seed in 0..evidence.candidates.affixes.size {
-    proposal = propose(seed, evidence, grouping) else continue
+  for seed in 0..space.candidates.affixes.size {
+    proposal = propose(seed, space, grouping) else continue
     make_links(proposal.links, proposal.plan, edit grouping)
     for _, link in proposal.links {
       word = link.anchors[0].word
       stem = pieces_of(vocabulary.words.key_at(word), grouping.stems[word]).stem
-      expect link.bits == evidence.spelling.stem_bits(stem)
+      expect link.bits == space.spelling.stem_bits(stem)
     }
   }
 }

@@ -16,12 +16,12 @@ pub proof fn new_word_follows_commonest_link(model: Model, word: Str) {
     }
   }
 
-  spec reading = model.read_unseen(word)
+  spec interpretation = model.interpret_new_word(word)
   prove if expansion.basis is :inferred {
-    reading.basis is :inferred and reading.relatives == expansion.words[1..]
+    interpretation.basis is :inferred and interpretation.relatives == expansion.words[1..]
   }
 
-  prove if expansion.basis is :inferred { model.pieces(word).stem == reading.stem.of(word) }
+  prove if expansion.basis is :inferred { model.pieces(word).stem == interpretation.stem.of(word) }
 }
 
 // Two separated words never get the same family, whether or not they were learned from.
@@ -36,17 +36,17 @@ pub proof fn separated_words_get_different_families(model: Model, first: Text, s
   }
 
   prove if one.basis is :learned | :inferred {
-    model.nearest_family(first) is some(at)
+    model.own_or_linked_family(first) is some(at)
       and every word in one.words { word == first or model.family_of.get(word) == at }
   }
 
   prove if other.basis is :learned | :inferred {
-    model.nearest_family(second) is some(at)
+    model.own_or_linked_family(second) is some(at)
       and every word in other.words { word == second or model.family_of.get(word) == at }
   }
 
   prove if one.basis is :learned | :inferred and other.basis is :learned | :inferred {
-    model.nearest_family(first) != model.nearest_family(second)
+    model.own_or_linked_family(first) != model.own_or_linked_family(second)
   }
 }
 

@@ -37,19 +37,19 @@ fn learn_without_limit(corpus: Corpus, options: Options) -> Model {
   ties = corpus.ties
   vocabulary = Vocabulary(corpus.counts, options.min_count, words_in(ties.joins))
   candidates = Candidates(vocabulary, options)
-  evidence = Evidence { candidates, spelling: Spelling(vocabulary.words), options }
-  Outcome { patterns, grouping, lookalikes } =
-    take find_families(vocabulary, evidence, ties, corpus.occurrences)
+  space = SearchSpace { candidates, spelling: Spelling(vocabulary.words), options }
+  SearchResult { patterns, grouping, lookalikes } =
+    take find_families(vocabulary, space, ties, corpus.occurrences)
 
   var families = families_of(vocabulary, grouping)
-  prove are_apart(ties.separations, families) and are_apart(lookalikes, families)
+  prove are_apart_in_list(ties.separations, families) and are_apart_in_list(lookalikes, families)
   prove every (first, second) in ties.joins {
     vocabulary.words.has(first)
       and vocabulary.words.has(second)
       and number_of(first, vocabulary, grouping) == number_of(second, vocabulary, grouping)
   }
 
-  prove are_together(ties.joins, families)
+  prove are_together_in_list(ties.joins, families)
   prove every family in families {
     has_joined_word(family, ties.joins) or has_stems(family, vocabulary, grouping.stems)
   }
@@ -60,8 +60,8 @@ fn learn_without_limit(corpus: Corpus, options: Options) -> Model {
 
   family_of = index_of(families)
   credit_patterns(edit families, patterns, family_of)
-  prove are_together(ties.joins, families)
-  analogies = Analogies(evidence, patterns)
+  prove are_together_in_list(ties.joins, families)
+  analogies = Analogies(space, patterns)
   Model {
     families,
     patterns,

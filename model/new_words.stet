@@ -3,9 +3,9 @@
 part of model
 
 // What the patterns make of a word that wasn't learned from.
-data Reading { basis: Basis, stem: Span, relatives: List<Text> = [] }
+data Interpretation { basis: Basis, stem: Span, relatives: List<Text> = [] }
 
-fn Model.read_unseen(self, word: Str) -> Reading {
+fn Model.interpret_new_word(self, word: Str) -> Interpretation {
   claim result.stem.fits(word) and result.basis is not :learned
   claim has_no_repeats(result.relatives)
   claim if result.basis is :guessed {
@@ -27,13 +27,13 @@ fn Model.read_unseen(self, word: Str) -> Reading {
       and not @is_separated_from_family(word, @family_of[link.form])
   }
 
-  alone = Reading { basis: :unknown, stem: Span { start: 0, end: word.size } }
+  alone = Interpretation { basis: :unknown, stem: Span { start: 0, end: word.size } }
   prove alone.stem.fits(word)
   analogies = @analogies.for_word(word)
   if @commonest_link(analogies) is some(link) {
     family = @family_of[link.form]
     if @is_separated_from_family(word, family) { return alone }
-    return Reading { basis: :inferred, stem: link.stem, relatives: @families[family].words }
+    return Interpretation { basis: :inferred, stem: link.stem, relatives: @families[family].words }
   }
 
   // The longest affix is the most telling: "flurries" is likelier from "flurry" than "flurrie".
@@ -48,7 +48,7 @@ fn Model.read_unseen(self, word: Str) -> Reading {
     return alone
   }
 
-  Reading { basis: :guessed, stem, relatives }
+  Interpretation { basis: :guessed, stem, relatives }
 }
 
 // Leaves out both words of each separation that's between two of these.
@@ -61,12 +61,12 @@ fn Model.without_separated_pairs(self, words: Set<Text>) -> List<Text> {
 
 // Whether a word is separated from one that's in a family, or from a new one that's linked to it.
 fn Model.is_separated_from_family(self, word: Str, family: Size) -> Bool {
-  @tie_index.separates_from_any(word, other => @nearest_family(other) == family)
+  @tie_index.separates_from_any(word, other => @own_or_linked_family(other) == family)
 }
 
 // Returns the position of a word's family. For a new word, that's the one that it would be linked
 // to if it had no separations.
-fn Model.nearest_family(self, word: Str) -> Size? {
+fn Model.own_or_linked_family(self, word: Str) -> Size? {
   @family_of.get(word) else @family_of.get((try @commonest_link(@analogies.for_word(word))).form)
 }
 

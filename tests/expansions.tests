@@ -76,7 +76,7 @@ test "a word that was too rare to learn from still finds its family" {
   expect model.expand("kings").words == ["kings", "king"] and model.expand("king").words == ["king"]
 }
 
-test "separations hold for words that were never seen" {
+test "separations hold for new words" {
   var corpus = corpus_of("{english()} explain explains")
   corpus.separate("explaining", "explains")
   corpus.separate("zebra", "zebras")

@@ -28,7 +28,7 @@ fn drawn_separations(model: Model, seed: u32) -> List<(Text, Text)> {
   pairs
 }
 
-fn partners_of(word: Str, pairs: [(Text, Text)]) -> List<Text> {
+fn separated_from(word: Str, pairs: [(Text, Text)]) -> List<Text> {
   pairs.filter_map(((a, b)) => if a == word { b } else if b == word { a } else { none })
 }
 
@@ -36,8 +36,8 @@ fn partners_of(word: Str, pairs: [(Text, Text)]) -> List<Text> {
 fn relatives_left(word: Str, plain: Model, pairs: [(Text, Text)]) -> List<Text> {
   expansion = plain.expand(word)
   offered = expansion.words[1..]
-  kept = offered.filter(form => not partners_of(form, pairs).any(other => offered.has(other)))
-  is_alone = partners_of(word, pairs).any(other => {
+  kept = offered.filter(form => not separated_from(form, pairs).any(other => offered.has(other)))
+  is_alone = separated_from(word, pairs).any(other => {
     theirs = plain.expand(other)
     kept.has(other) or theirs.basis is :inferred and theirs.words[1..] == offered
   })

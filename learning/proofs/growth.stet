@@ -3,16 +3,16 @@
 part of proposals
 
 // Whether a span of a form's stem is empty, or is inside the stem of its word's group.
-spec fn is_in_group_stem(span: Span, form: Form, evidence: Evidence, grouping: Grouping) -> Bool {
-  candidate = evidence.candidates.affixes.get(form.affix) else return false
+spec fn is_in_group_stem(span: Span, form: Form, space: SearchSpace, grouping: Grouping) -> Bool {
+  candidate = space.candidates.affixes.get(form.affix) else return false
   group_stem = grouping.stems.get(form.word) else return false
   offset = candidate.affix.stem_start()
   span.start == span.end
     or group_stem.start <= span.start + offset and span.end + offset <= group_stem.end
 }
 
-spec fn Draft.is_sound(self, affixes: [Size], evidence: Evidence, grouping: Grouping) -> Bool {
-  candidates = evidence.candidates
+spec fn Draft.is_sound(self, affixes: [Size], space: SearchSpace, grouping: Grouping) -> Bool {
+  candidates = space.candidates
   @stem < candidates.stems.size
     and @shared.fits(candidates.stems[@stem].text)
     and 1 <= @forms.size <= affixes.size
@@ -22,38 +22,38 @@ spec fn Draft.is_sound(self, affixes: [Size], evidence: Evidence, grouping: Grou
         and form.stem == @stem
         and form.affix == affixes[at]
         and @groups.has(grouping.group(form.word))
-        and is_in_group_stem(@shared, form, evidence, grouping)
+        and is_in_group_stem(@shared, form, space, grouping)
     })
     and every i, form in @forms {
       every j in 0..i { grouping.may_link(form.word, @forms[j].word) }
     }
 }
 
-spec fn Growth.is_sound(self, evidence: Evidence, grouping: Grouping) -> Bool {
-  candidates = evidence.candidates.affixes
-  evidence.is_about(grouping)
+spec fn Growth.is_sound(self, space: SearchSpace, grouping: Grouping) -> Bool {
+  candidates = space.candidates.affixes
+  space.is_about(grouping)
     and @affixes.size >= 1
     and (every affix in @affixes { affix < candidates.size })
     and @drafts.size <= candidates[@affixes[0]].carriers
-    and every draft in @drafts { draft.is_sound(@affixes, evidence, grouping) }
+    and every draft in @drafts { draft.is_sound(@affixes, space, grouping) }
 }
 
-spec fn Growth.is_open(self, opening: Opening, affix: Int, evidence: Evidence) -> Bool {
+spec fn Growth.is_open(self, opening: Opening, affix: Int, space: SearchSpace) -> Bool {
   opening.draft < @drafts.size
-    and evidence.candidates.is_real(opening.form)
+    and space.candidates.is_real(opening.form)
     and opening.form.stem == @drafts[opening.draft].stem
     and opening.form.affix == affix
 }
 
 // Whether these are forms with one affix, for different drafts.
-spec fn Growth.are_open(self, openings: [Opening], affix: Int, evidence: Evidence) -> Bool {
+spec fn Growth.are_open(self, openings: [Opening], affix: Int, space: SearchSpace) -> Bool {
   openings.all_distinct(opening => opening.draft)
-    and every opening in openings { @is_open(opening, affix, evidence) }
+    and every opening in openings { @is_open(opening, affix, space) }
 }
 
-spec fn Growth.can_try(self, partner: Partner, evidence: Evidence) -> Bool {
-  partner.affix < evidence.candidates.affixes.size
-    and @are_open(partner.openings, partner.affix, evidence)
+spec fn Growth.can_try(self, partner: Partner, space: SearchSpace) -> Bool {
+  partner.affix < space.candidates.affixes.size
+    and @are_open(partner.openings, partner.affix, space)
 }
 
 // Whether a draft would still be sound with this extension.
@@ -61,16 +61,16 @@ spec fn Growth.can_take(
   self,
   extension: Extension,
   affix: Int,
-  evidence: Evidence,
+  space: SearchSpace,
   grouping: Grouping,
 ) -> Bool {
   form = extension.opening.form
   draft = @drafts.get(extension.opening.draft) else return false
-  stem = evidence.candidates.stems.get(draft.stem) else return false
-  @is_open(extension.opening, affix, evidence)
+  stem = space.candidates.stems.get(draft.stem) else return false
+  @is_open(extension.opening, affix, space)
     and draft.forms.size == @affixes.size
     and extension.shared.fits(stem.text)
     and draft.shared.start <= extension.shared.start < extension.shared.end <= draft.shared.end
-    and is_in_group_stem(extension.shared, form, evidence, grouping)
+    and is_in_group_stem(extension.shared, form, space, grouping)
     and every other in draft.forms { grouping.may_link(form.word, other.word) }
 }

@@ -8,34 +8,34 @@ proof fn stays_shared(pattern: Pattern, before: Grouping, after: Grouping) {
   claim is_shared(pattern, after)
 }
 
-spec fn Pattern.is_made_of(self, proposal: Proposal, evidence: Evidence) -> Bool {
-  candidates = evidence.candidates.affixes
+spec fn Pattern.is_made_of(self, proposal: Proposal, space: SearchSpace) -> Bool {
+  candidates = space.candidates.affixes
   proposal.affixes.size >= 1
     and (every affix in proposal.affixes { affix < candidates.size })
     and @side == candidates[proposal.affixes[0]].affix.side
-    and is_permutation(@affixes, texts_of(proposal.affixes, evidence))
+    and is_permutation(@affixes, texts_of(proposal.affixes, space))
     and (every stem in @stems { proposal.links.has(stem) })
     and every stem, _ in proposal.links { @stems.has(stem) }
 }
 
-spec fn texts_of(affixes: [Size], evidence: Evidence) -> [Text] {
-  affixes.map(affix => evidence.candidates.affixes.get(affix)?.affix.text else "")
+spec fn texts_of(affixes: [Size], space: SearchSpace) -> [Text] {
+  affixes.map(affix => space.candidates.affixes.get(affix)?.affix.text else "")
 }
 
 proof fn is_shared_once_linked(
   proposal: Proposal,
   pattern: Pattern,
-  evidence: Evidence,
+  space: SearchSpace,
   before: Grouping,
   after: Grouping,
 ) {
-  require proposal.is_sound(evidence, before), pattern.is_made_of(proposal, evidence)
+  require proposal.is_sound(space, before), pattern.is_made_of(proposal, space)
   require after.grew_from(before),
     every _, link in proposal.links { after.has_united(link.anchors) }
 
-  claim is_shared(pattern, after) and has_candidates(pattern, evidence)
+  claim is_shared(pattern, after) and has_candidates(pattern, space)
 
-  spec texts = texts_of(proposal.affixes, evidence)
+  spec texts = texts_of(proposal.affixes, space)
   prove every stem, link in proposal.links {
     every at, text in texts {
       after.word_at(link.anchors[at].word) == attached(stem, pattern.side, text)
@@ -80,11 +80,11 @@ spec fn all_respect(links: Map<Text, Link>, grouping: Grouping, boundary: [Text]
 proof fn links_respect(
   proposal: Proposal,
   pattern: Pattern,
-  evidence: Evidence,
+  space: SearchSpace,
   grouping: Grouping,
   boundary: [Text],
 ) {
-  require proposal.is_sound(evidence, grouping), pattern.is_made_of(proposal, evidence)
+  require proposal.is_sound(space, grouping), pattern.is_made_of(proposal, space)
 
   claim if pattern.respects(boundary) { all_respect(proposal.links, grouping, boundary) }
 }

@@ -17,8 +17,14 @@ pub fn first_families(vocabulary: Vocabulary, ties: Ties, apart: [(Text, Text)])
   proved require every (first, second) in apart { not ties.are_joined(first, second) }
 
   claim result.word_count() == vocabulary.words.size
-  claim every (first, second) in apart { is_kept_apart(first, second, vocabulary, result.apart) }
-  claim every (first, second) in ties.joins { is_kept_together(first, second, vocabulary, result) }
+  claim every (first, second) in apart {
+    is_recorded_as_apart(first, second, vocabulary, result.apart)
+  }
+
+  claim every (first, second) in ties.joins {
+    are_together_in_kinship(first, second, vocabulary, result)
+  }
+
   claim has_only_joins(result, vocabulary, ties) and follows_joins(result, vocabulary, ties)
 
   var kinship = Kinship(vocabulary.words.size)
@@ -26,7 +32,9 @@ pub fn first_families(vocabulary: Vocabulary, ties: Ties, apart: [(Text, Text)])
     invariant kinship.word_count() == vocabulary.words.size and kinship.apart.is_empty()
     invariant has_only_joins(kinship, vocabulary, ties)
     invariant follows_joins(kinship, vocabulary, ties)
-    invariant every (a, b) in ties.joins[..at] { is_kept_together(a, b, vocabulary, kinship) }
+    invariant every (a, b) in ties.joins[..at] {
+      are_together_in_kinship(a, b, vocabulary, kinship)
+    }
 
     if pair_of(first, second, vocabulary) is some(pair) {
       prove text_at(vocabulary.words, pair.first) == first
@@ -38,7 +46,7 @@ pub fn first_families(vocabulary: Vocabulary, ties: Ties, apart: [(Text, Text)])
   spec joined = kinship.partition
   for at, (first, second) in apart {
     invariant identical(kinship.partition, joined)
-    invariant every (a, b) in apart[..at] { is_kept_apart(a, b, vocabulary, kinship.apart) }
+    invariant every (a, b) in apart[..at] { is_recorded_as_apart(a, b, vocabulary, kinship.apart) }
 
     if pair_of(first, second, vocabulary) is some(pair) { kinship.keep_apart(pair) }
   }
@@ -78,7 +86,7 @@ pub spec fn follows_joins(kinship: Kinship, vocabulary: Vocabulary, ties: Ties) 
   }
 }
 
-pub spec fn is_kept_together(
+pub spec fn are_together_in_kinship(
   first: Text,
   second: Text,
   vocabulary: Vocabulary,
@@ -89,7 +97,9 @@ pub spec fn is_kept_together(
     and kinship.family(a) == kinship.family(b)
 }
 
-pub spec fn is_kept_apart(
+// Whether two words are among the pairs that a Kinship has to keep apart from now on, or one of
+// them isn't in the vocabulary.
+pub spec fn is_recorded_as_apart(
   first: Text,
   second: Text,
   vocabulary: Vocabulary,

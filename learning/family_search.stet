@@ -1,4 +1,5 @@
-// Searches for patterns, within what the caller's ties and the documents allow.
+// Finds the families that the caller's ties and the documents allow, with as many searches for
+// patterns as that takes.
 
 must only panic explicitly
 
@@ -7,17 +8,26 @@ import ./documents { Occurrences }
 import ./lookalikes { CloseForms, Referee, Scales }
 import ./family_list { number_of }
 import ./grouping { Grouping }
-import ./proposals { Evidence }
+import ./proposals { SearchSpace }
 import ./search {
   Pattern, find_patterns, has_candidates, is_justified, is_shared, patterns_respect,
 }
-import ./start { first_families, is_in, is_kept_apart, is_kept_together }
+import ./first_families { first_families, is_in, is_recorded_as_apart, are_together_in_kinship }
 import ./ties { Ties }
 import ./vocabulary { Vocabulary }
 
-pub data Outcome { patterns: List<Pattern>, grouping: Grouping, lookalikes: List<(Text, Text)> }
+pub data SearchResult {
+  patterns: List<Pattern>,
+  grouping: Grouping,
+  lookalikes: List<(Text, Text)>,
+}
 
-spec fn are_parted(pairs: [(Text, Text)], vocabulary: Vocabulary, grouping: Grouping) -> Bool {
+// Whether a grouping has no pair's words in one family at present.
+spec fn are_apart_in_grouping(
+  pairs: [(Text, Text)],
+  vocabulary: Vocabulary,
+  grouping: Grouping,
+) -> Bool {
   every (first, second) in pairs {
     number_of(first, vocabulary, grouping) < 0
       or number_of(first, vocabulary, grouping) != number_of(second, vocabulary, grouping)
@@ -26,20 +36,20 @@ spec fn are_parted(pairs: [(Text, Text)], vocabulary: Vocabulary, grouping: Grou
 
 pub fn find_families(
   vocabulary: Vocabulary,
-  evidence: Evidence,
+  space: SearchSpace,
   ties: Ties,
   occurrences: Occurrences,
-) -> Outcome {
-  proved require identical(evidence.candidates.words, vocabulary.words)
+) -> SearchResult {
+  proved require identical(space.candidates.words, vocabulary.words)
   proved require every (first, second) in ties.joins {
     vocabulary.words.has(first) and vocabulary.words.has(second)
   }
 
   claim identical(result.grouping.words, vocabulary.words)
-  claim are_parted(ties.separations, vocabulary, result.grouping)
-  claim are_parted(result.lookalikes, vocabulary, result.grouping)
+  claim are_apart_in_grouping(ties.separations, vocabulary, result.grouping)
+  claim are_apart_in_grouping(result.lookalikes, vocabulary, result.grouping)
   claim every (first, second) in ties.joins {
-    is_kept_together(first, second, vocabulary, result.grouping.kinship)
+    are_together_in_kinship(first, second, vocabulary, result.grouping.kinship)
   }
 
   claim every word in vocabulary.words {
@@ -49,9 +59,9 @@ pub fn find_families(
   }
 
   claim every pattern in result.patterns {
-    is_justified(pattern, evidence.options.min_stems)
+    is_justified(pattern, space.options.min_stems)
       and is_shared(pattern, result.grouping)
-      and has_candidates(pattern, evidence)
+      and has_candidates(pattern, space)
   }
 
   claim every boundary: List<Text> {
@@ -60,7 +70,7 @@ pub fn find_families(
     }
   }
 
-  scales = Scales(occurrences, vocabulary, evidence, ties)
+  scales = Scales(occurrences, vocabulary, space, ties)
   close = CloseForms(scales)
   var referee = Referee(scales, close)
 
@@ -77,35 +87,35 @@ pub fn find_families(
     }
 
     prove every (first, second) in referee.lookalikes() {
-      is_kept_apart(first, second, vocabulary, grouping.kinship.apart)
+      is_recorded_as_apart(first, second, vocabulary, grouping.kinship.apart)
     }
 
-    proof oversees_means_kept_apart(referee, grouping)
-    patterns = find_patterns(evidence, edit referee, edit grouping)
+    proof overseen_pairs_are_recorded(referee, grouping)
+    patterns = find_patterns(space, edit referee, edit grouping)
     if referee.was_too_late {
       referee.start_again()
       continue
     }
 
     prove every (first, second) in apart {
-      is_kept_apart(first, second, vocabulary, grouping.kinship.apart)
+      is_recorded_as_apart(first, second, vocabulary, grouping.kinship.apart)
     }
 
-    proof oversees_means_kept_apart(referee, grouping)
-    prove are_parted(apart, vocabulary, grouping)
-    prove are_parted(referee.lookalikes(), vocabulary, grouping)
+    proof overseen_pairs_are_recorded(referee, grouping)
+    prove are_apart_in_grouping(apart, vocabulary, grouping)
+    prove are_apart_in_grouping(referee.lookalikes(), vocabulary, grouping)
     lookalikes = (copy close.lookalikes + referee.lookalikes()).sorted()
-    return Outcome { patterns, grouping, lookalikes }
+    return SearchResult { patterns, grouping, lookalikes }
   }
 }
 
 // The referee has its pairs as numbers, and the rest of this file has them as words.
-proof fn oversees_means_kept_apart(referee: Referee, grouping: Grouping) {
+proof fn overseen_pairs_are_recorded(referee: Referee, grouping: Grouping) {
   require identical(referee.scales.vocabulary.words, grouping.words), not referee.was_too_late
 
   spec pairs = referee.lookalikes()
 
   claim referee.oversees(grouping) == every (first, second) in pairs {
-    is_kept_apart(first, second, referee.scales.vocabulary, grouping.kinship.apart)
+    is_recorded_as_apart(first, second, referee.scales.vocabulary, grouping.kinship.apart)
   }
 }
