@@ -4,13 +4,15 @@
 import random
 import wordfamilies { Corpus, Model }
 
+import /tests/samples { padded }
+
+import ./checks { require_that }
+
 const stems: List<Text> = ["genome", "marker", "sample", "plasmid"]
 const letters: List<Char> = "abcdefghijklmn".char_list()
 
 // This takes about 0.3 s. It took 15 s when each pair was weighed again for every third form.
 const time_limit = 5s
-
-data Mismatch { what: Text }
 
 fn forms_of(stem: Str) -> List<Text> {
   letters.flat_map(first => letters.map(second => "{stem}{first}{second}"))
@@ -19,7 +21,7 @@ fn forms_of(stem: Str) -> List<Text> {
 // Each document draws its words from one of the topics, and has enough others to be a long one.
 fn learn(topics: [List<Text>]) -> Model {
   var rng = random.new(1), corpus = Corpus.new()
-  others = List.filled_by(128, at => "{at}")
+  others = padded([], 128)
   for _ in 0..4_000 {
     topic = topics[rng.below(topics.size)]
     words = List.filled_by(39, _ => topic[rng.below(topic.size)][..])
@@ -33,10 +35,6 @@ fn learn(topics: [List<Text>]) -> Model {
   Console.print("{model.families.size} families, {model.lookalikes.size} lookalikes in {elapsed}")
   require_that("learning takes less than {time_limit}", elapsed < time_limit)
   model
-}
-
-fn require_that(what: Str, is_true: Bool) {
-  if not is_true { fail Mismatch { what } }
 }
 
 fn main() {

@@ -3,34 +3,19 @@
 import random
 import wordfamilies { Corpus, Model, Options }
 
+import /tests/samples { example, made_up_stem }
+
+import ./checks { require_that }
+
 const join_count = 100_000
 const separation_count = 10_000
 
 // The limit is the owner's.
 const time_limit = 10s
 
-data Mismatch { what: Text }
-
 type Order = joins_first | separations_first
 
 data Dictionary { joins: List<(Text, Text)>, separations: List<(Text, Text)> }
-
-fn require_that(what: Str, is_true: Bool) {
-  if not is_true { fail Mismatch { what } }
-}
-
-fn example() -> Corpus {
-  var corpus = Corpus.new()
-  for stem in ["walk", "jump", "climb", "paint"] {
-    for ending in ["", "s", "ed", "ing"] { corpus.add_word(stem + ending, 10) }
-  }
-
-  for stem in ["explain", "garden", "river", "table", "new"] {
-    for ending in ["", "s"] { corpus.add_word(stem + ending, 3) }
-  }
-
-  corpus
-}
 
 fn learn(name: Str, take corpus: Corpus, dictionary: Dictionary, order: Order) -> Model {
   start = Clock.monotonic()
@@ -63,13 +48,7 @@ fn check_chain(order: Order) {
 
 fn made_up_stems() -> List<Text> {
   var rng = random.new(1), stems = Set<Text>()
-  letters = "bdfgklmnprtvzaeiou".char_list()
-  while stems.size < join_count + 1 {
-    var stem = ""
-    for _ in 0..9 { stem.push_char(letters[rng.below(letters.size)]) }
-    stems.add(stem)
-  }
-
+  while stems.size < join_count + 1 { stems.add(made_up_stem(edit rng, 9)) }
   stems.keys()
 }
 

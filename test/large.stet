@@ -3,28 +3,21 @@
 import random
 import wordfamilies { Corpus, Model }
 
+import /tests/samples { made_up_stem }
+
+import ./checks { require_that }
+
 const word_count = 100_000
 const consonants = "bdfgklmnprstvz"
 const vowels = "aeiou"
 const paradigms: List<Text> = [",s,ek,ni", "a,e,om,ami,ach,u", "ir,is,it,imos,ian,ido,irá,iría"]
 
-data Mismatch { what: Text, percent: Int }
-
-fn made_up_stem(edit rng: random.Rng) -> Text {
-  var stem = ""
-  for at in 0..7 + 2 * rng.below(2) {
-    letters = if at % 2 == 0 { consonants } else { vowels }
-    stem.push_char(Char(letters[rng.below(letters.size)]))
-  }
-
-  stem
-}
-
 // Returns each word's true stem. A third of the forms are missing, as they would be from real text.
 fn made_up_language() -> Map<Text, Text> {
   var rng = random.new(1), stem_of = Map<Text, Text>()
   while stem_of.size < word_count {
-    stem = made_up_stem(edit rng)
+    size = 7 + 2 * rng.below(2)
+    stem = made_up_stem(edit rng, size, [consonants, vowels])
     for ending in paradigms[rng.below(paradigms.size)].split(',') {
       if rng.below(3) > 0 { stem_of[stem + ending] = stem }
     }
@@ -36,7 +29,7 @@ fn made_up_language() -> Map<Text, Text> {
 fn require_most(what: Str, part: Int, whole: Int) {
   percent = 100 * part / whole
   Console.print("{what}: {percent}%")
-  if percent < 95 { fail Mismatch { what, percent } }
+  require_that("{what} are at least 95%", percent >= 95)
 }
 
 fn main() {

@@ -4,6 +4,10 @@
 import random
 import wordfamilies { Corpus, Model }
 
+import /tests/samples { made_up_stem, padded }
+
+import ./checks { require_that }
+
 const stem_count = 500
 const topic_count = 3
 
@@ -13,19 +17,6 @@ const page_count = 4_000
 
 // This takes about a second.
 const time_limit = 10s
-
-data Mismatch { what: Text }
-
-fn require_that(what: Str, is_true: Bool) {
-  if not is_true { fail Mismatch { what } }
-}
-
-fn made_up_stem(edit rng: random.Rng) -> Text {
-  letters = "bdfgklmnprtvzaeiou".char_list()
-  var stem = ""
-  for _ in 0..7 { stem.push_char(letters[rng.below(letters.size)]) }
-  stem
-}
 
 fn forms_of(stem: Str) -> List<Text> {
   var forms = List<Text>()
@@ -40,12 +31,12 @@ fn forms_of(stem: Str) -> List<Text> {
 
 fn main() {
   var rng = random.new(1), corpus = Corpus.new(), topic_of = Map<Text, Int>()
-  var pages = List.filled(page_count, List.filled_by(129, at => "{at}"))
+  var pages = List.filled(page_count, padded([], 129))
 
   // Half of a stem's forms are on every page of one of its topics, and the rest are on no page.
   for _ in 0..stem_count {
     start = rng.below(page_count - topic_count * pages_per_topic)
-    for word in forms_of(made_up_stem(edit rng)) {
+    for word in forms_of(made_up_stem(edit rng, 7)) {
       corpus.add_word(word)
       if rng.below(2) == 0 { continue }
       topic = rng.below(topic_count)

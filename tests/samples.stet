@@ -1,5 +1,7 @@
-// Small languages for the tests to learn.
+// Words and documents for the tests to learn from. This isn't a .tests file, since the scripts in
+// test/ use it too.
 
+import random
 import wordfamilies { Corpus, Model }
 
 // Returns a corpus that has each word as many times as the text does.
@@ -40,6 +42,21 @@ pub fn example(more: [(Text, Int)] = []) -> Corpus {
 // Returns the README's example, and `count` uses of each word of a text.
 pub fn example_with(text: Str, count: Int) -> Corpus {
   example(text.words().map(word => (Text(word), count)))
+}
+
+// Returns random letters, taken from each of the alphabets in turn.
+pub fn made_up_stem(
+  edit rng: random.Rng,
+  size: Size,
+  alphabets: [Str] = ["bdfgklmnprtvzaeiou"],
+) -> Text {
+  var stem = ""
+  for at in 0..size {
+    letters = alphabets[at % alphabets.size]
+    stem.push_char(Char(letters[rng.below(letters.size)]))
+  }
+
+  stem
 }
 
 // Returns a document that has these words, and enough numbers beside them to reach a size.
