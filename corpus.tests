@@ -1,9 +1,5 @@
 import /tests/languages { links_of, reached }
-
-// With these beside it, a word is in a document that's long enough to be recorded.
-const others: List<Text> = List.filled_by(31, at => "{at}")
-
-fn long_document(words: List<Str>) -> List<Str> { words + others.map(word => word[..]) }
+import /tests/samples { borrowed, padded }
 
 test "a word's counts are added up" {
   var corpus = Corpus.new()
@@ -21,15 +17,15 @@ test "a word that's refused changes nothing" {
   expect corpus.add_word("walk", 1) fails :counts_too_large
   expect corpus.add_document(["walk"]) fails :counts_too_large
   expect corpus.add_occurrences(["walk", ""]) fails :empty_word
-  expect corpus.add_document(long_document(["walk"])) fails :counts_too_large
-  expect corpus.add_occurrences(long_document(["walk", ""])) fails :empty_word
+  expect corpus.add_document(borrowed(padded(["walk"], 32))) fails :counts_too_large
+  expect corpus.add_occurrences(borrowed(padded(["walk", ""], 33))) fails :empty_word
   expect corpus.counts.keys() == ["the"] and corpus.occurrences == Occurrences()
 }
 
 test "a document with an empty word is refused whole" {
   var corpus = Corpus.new()
   expect corpus.add_document(["walk", "", "walks"]) fails :empty_word
-  expect corpus.add_document(long_document(["walk", "", "walks"])) fails :empty_word
+  expect corpus.add_document(borrowed(padded(["walk", "", "walks"], 34))) fails :empty_word
   expect corpus == Corpus.new()
 }
 

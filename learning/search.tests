@@ -1,4 +1,5 @@
 import /tests/languages { Trial }
+import /tests/samples { borrowed }
 
 import ./bits { Spelling }
 import ./candidates { Candidates }
@@ -47,9 +48,7 @@ fn Trial.start(self) -> (Vocabulary, SearchSpace, Grouping) {
 test "the search accepts the same patterns as a plain one" (trial: Trial) {
   (vocabulary, space, start) = trial.start()
   var occurrences = Occurrences()
-  for document in trial.language().documents {
-    occurrences.add_document(document.map(word => word[..]))
-  }
+  for document in trial.language().documents { occurrences.add_document(borrowed(document)) }
 
   ties = Ties()
   scales = Scales(occurrences, vocabulary, space, ties)

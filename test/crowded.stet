@@ -4,7 +4,7 @@
 import random
 import wordfamilies { Corpus, Model }
 
-import /tests/samples { padded }
+import /tests/samples { borrowed, padded }
 
 import ./checks { require_that }
 
@@ -26,7 +26,7 @@ fn learn(topics: [List<Text>]) -> Model {
     topic = topics[rng.below(topics.size)]
     words = List.filled_by(39, _ => topic[rng.below(topic.size)][..])
     for word in words { corpus.add_word(word) }
-    corpus.add_occurrences(words + others.map(word => word[..]))
+    corpus.add_occurrences(words + borrowed(others))
   }
 
   start = Clock.monotonic()

@@ -4,7 +4,7 @@
 import random
 import wordfamilies { Corpus, Model }
 
-import /tests/samples { made_up_stem, padded }
+import /tests/samples { borrowed, made_up_stem, padded }
 
 import ./checks { require_that }
 
@@ -45,7 +45,7 @@ fn main() {
     }
   }
 
-  for page in pages { corpus.add_occurrences(page.map(word => word[..])) }
+  for page in pages { corpus.add_occurrences(borrowed(page)) }
 
   start = Clock.monotonic()
   model = Model.learn(corpus)

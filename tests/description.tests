@@ -7,7 +7,7 @@
 
 import wordfamilies { Model, Options, Pattern }
 
-import ./languages { Trial, words_made }
+import ./languages { Trial, links_made }
 import ./samples { corpus_of, english, inflected }
 
 data Lexicon { words: List<Text>, symbol_uses: Map<Char?, Int>, min_stem_size: Int }
@@ -46,8 +46,7 @@ fn Lexicon.pattern_bits(self, pattern: Pattern) -> F64 {
 fn Lexicon.groups(self, patterns: [Pattern]) -> List<List<Text>> {
   var groups: List<List<Text>> = @words.map(word => [word])
   for pattern in patterns {
-    for stem in pattern.stems {
-      linked = words_made(pattern, stem)
+    for linked in links_made(pattern) {
       united = groups.filter(group => group.any(word => linked.has(word))).flat_map(group => group)
       groups.retain(group => not united.has(group[0]))
       groups.push(united)

@@ -2,23 +2,15 @@
 
 import wordfamilies { Corpus, Model, Options }
 
-import ./samples { add_copies, example, inflected, padded }
-
-fn counted(stems: Str, frames: Str) -> Corpus {
-  var corpus = Corpus.new()
-  for word in inflected(stems, frames).words() { corpus.add_word(word, 5) }
-  corpus
-}
+import ./samples { add_copies, corpus_of, example, inflected, page }
 
 fn organs() -> Corpus {
-  counted("organ modern normal legal local", "_ _ize _ization")
+  corpus_of(inflected("organ modern normal legal local", "_ _ize _ization"), 5)
 }
 
 // Adds 300 pages for each text, which have its words.
 fn with_pages(take corpus: Corpus, texts: [Str]) -> Corpus {
-  for text in texts {
-    add_copies(edit corpus, 300, padded(text.words().list(), 152))
-  }
+  for text in texts { add_copies(edit corpus, 300, page(text)) }
 
   corpus
 }
@@ -42,7 +34,9 @@ test "forms that are two suffixes apart are weighed, whatever the longest affix"
 }
 
 test "forms that are a prefix and a suffix apart are weighed" {
-  corpus = with_pages(counted("lock load pack cover", "_ _ed un_ un_ed"), ["lock", "unlocked"])
+  corpus = with_pages(corpus_of(inflected("lock load pack cover", "_ _ed un_ un_ed"), 5), [
+    "lock", "unlocked",
+  ])
   model = Model.learn(corpus, Options { sides: :both, max_affix_size: each(5, 9) })
   expect_split(model, "lock", "unlocked")
 }
@@ -74,7 +68,7 @@ test "joining a word to the form between doesn't keep it from being weighed" {
 
 test "a third form counts even if it's distant too, and is linked last" {
   frames = "_ _ize _izes _ized _izing _ization _izations _izationally"
-  corpus = counted("organ modern normal legal local", frames)
+  corpus = corpus_of(inflected("organ modern normal legal local", frames), 5)
   pages: List<Str> = ["organ organizationally", "organization organizationally", "", ""]
   model = Model.learn(with_pages(corpus, pages))
   expect model.lookalikes.is_empty() and model.family("organ")?.words.size == 8
@@ -88,7 +82,7 @@ test "a word that only starts alike isn't a third form" {
 
 test "distant forms in a few documents aren't split" {
   var corpus = organs()
-  for word in ["organ", "organization"] { add_copies(edit corpus, 10, padded([word], 151)) }
+  for word in ["organ", "organization"] { add_copies(edit corpus, 10, page(word)) }
   expect_whole(corpus)
 }
 

@@ -4,7 +4,7 @@
 import random
 import wordfamilies { Corpus, Model }
 
-import ./languages { Language, Trial, links_of, reached, words_made }
+import ./languages { Language, Trial, links_made, links_of, reached }
 import ./samples { add_copies, padded }
 
 const topic_count = 4
@@ -51,7 +51,7 @@ fn expect_no_lookalikes_together(trial: Trial, has_joins: Bool, has_go_betweens:
   topics = Topics(language, trial.seed, has_go_betweens)
   model = topics.learn(language, trial)
   joins = links_of(language.joins)
-  links = model.patterns.flat_map(pattern => pattern.stems.map(stem => words_made(pattern, stem)))
+  links = model.patterns.flat_map(pattern => links_made(pattern))
 
   for family in model.families {
     common = family.words.filter(word => topics.of_word.has(word))

@@ -1,16 +1,14 @@
 import wordfamilies { Corpus, Model }
 
-import ./samples { add_copies, corpus_of, english, example, padded, relatives }
-
-fn page(words: [Str]) -> List<Text> { padded(words, 150) }
+import ./samples { add_copies, borrowed, corpus_of, english, example, padded, page, relatives }
 
 // "new" and "news" never meet, while "river" and "rivers" often do.
 fn with_documents(rounds: Int) -> Corpus {
   var corpus = corpus_of(english())
-  add_copies(edit corpus, rounds, page(["new", "garden", "table"]))
-  add_copies(edit corpus, rounds, page(["news", "king"]))
-  add_copies(edit corpus, rounds, page(["river", "rivers"]))
-  add_copies(edit corpus, rounds, page(["river", "not_a_word_of_the_corpus"]))
+  add_copies(edit corpus, rounds, page("new garden table"))
+  add_copies(edit corpus, rounds, page("news king"))
+  add_copies(edit corpus, rounds, page("river rivers"))
+  add_copies(edit corpus, rounds, page("river not_a_word_of_the_corpus"))
   corpus
 }
 
@@ -32,8 +30,8 @@ test "a few documents aren't enough to separate words" {
 test "every copy of a document counts" {
   var once = example(), repeated = example()
   for word in ["walk", "walked"] {
-    add_copies(edit once, 1, page([word]))
-    add_copies(edit repeated, 50, page([word]))
+    add_copies(edit once, 1, page(word))
+    add_copies(edit repeated, 50, page(word))
   }
 
   whole = Model.learn(once)
@@ -53,8 +51,8 @@ test "a document's words can be counted as it's added" {
 
 test "documents that are counted separate lookalikes too" {
   var corpus = corpus_of(english())
-  for document in [page(["new", "garden"]), page(["news", "king"])] {
-    for _ in 0..100 { corpus.add_document(document.map(word => word[..])) }
+  for document in [page("new garden"), page("news king")] {
+    for _ in 0..100 { corpus.add_document(borrowed(document)) }
   }
 
   expect Model.learn(corpus).lookalikes == [("new", "news")]
@@ -63,7 +61,7 @@ test "documents that are counted separate lookalikes too" {
 test "lookalikes are listed in order" {
   var corpus = corpus_of(english())
   for word in ["walks", "walked", "walk", "new", "news"] {
-    add_copies(edit corpus, 100, page([word]))
+    add_copies(edit corpus, 100, page(word))
   }
 
   expect Model.learn(corpus).lookalikes
@@ -72,8 +70,8 @@ test "lookalikes are listed in order" {
 
 test "two forms that never meet stay together if each goes with a third" {
   var corpus = with_documents(100)
-  add_copies(edit corpus, 100, page(["walk", "walked"]))
-  add_copies(edit corpus, 100, page(["walk", "walking"]))
+  add_copies(edit corpus, 100, page("walk walked"))
+  add_copies(edit corpus, 100, page("walk walking"))
   expect Model.learn(corpus).lookalikes == [("new", "news")]
 }
 

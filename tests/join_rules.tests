@@ -1,13 +1,9 @@
 // Checks the rules for joins on made-up languages.
 
 import random
-import wordfamilies { Corpus, Model, Options, Pattern }
+import wordfamilies { Corpus, Model, Options }
 
-import ./languages { Language, Trial, all_forms, links_of, reached, words_made }
-
-fn links_made(pattern: Pattern) -> List<List<Text>> {
-  pattern.stems.map(stem => words_made(pattern, stem))
-}
+import ./languages { Language, Trial, all_forms, fixed_trials, links_made, links_of, reached }
 
 // The same language with no joins, but with the counts that they give.
 fn only_counted(language: Language, min_count: Int) -> Language {
@@ -131,17 +127,7 @@ test "the order of joins and separations doesn't matter, and nor do repeats" (tr
 
 // The tests above would say little if joins and separations never got in a pattern's way.
 test "the made-up languages have patterns that give way to joins" {
-  trials = List.filled_by(8, seed => Trial {
-    seed: u32(seed),
-    sides: :both,
-    min_stems: 2,
-    min_stem_size: 3,
-    max_affix_size: 5,
-    min_count: 2,
-    caution: 1,
-  })
-
-  giving_way = trials.count(trial => {
+  giving_way = fixed_trials().count(trial => {
     language = trial.joined_language()
     plain = only_counted(language, trial.min_count)
     language.learn(trial.options()).patterns != plain.learn(trial.options()).patterns

@@ -1,6 +1,6 @@
 import wordfamilies { Corpus, Expansion, Model, Options, Pieces }
 
-import ./samples { add_copies, example, example_counts, inflected, relatives }
+import ./samples { add_copies, example, example_counts, padded, relatives }
 
 fn suffixed(stem: Str, suffix: Str) -> Pieces { Pieces { prefix: "", stem, suffix } }
 
@@ -121,14 +121,9 @@ test "of two stems that are each harmless alone, the same one gives way in any o
   expect Model.learn(reversed).families == model.families
 }
 
-fn add_documents_apart(edit corpus: Corpus, words: [Str]) {
-  others = List.filled_by(31, at => "x{at + 1}")
-  for word in words { add_copies(edit corpus, 1_000, [Text(word)] + others) }
-}
-
 test "words that count as joined aren't lookalikes" {
   var corpus = example()
-  add_documents_apart(edit corpus, ["river", "rivers"])
+  for word in ["river", "rivers"] { add_copies(edit corpus, 1_000, padded([word], 32)) }
   expect Model.learn(corpus).lookalikes == [("river", "rivers")]
 
   corpus.join("river", "stream")
@@ -141,7 +136,7 @@ test "words that count as joined aren't lookalikes" {
 
 test "other lookalikes stay apart, even if a join and a pattern would link them" {
   var corpus = example()
-  add_documents_apart(edit corpus, ["river", "rivers"])
+  for word in ["river", "rivers"] { add_copies(edit corpus, 1_000, padded([word], 32)) }
   corpus.join("river", "garden")
   corpus.join("rivers", "gardens")
 

@@ -4,7 +4,7 @@
 import random
 import wordfamilies { Corpus, Model, Options, Pattern, Sides }
 
-import ./samples { padded }
+import ./samples { borrowed, padded }
 
 const stems: List<Text> = [
   "pas", "pass", "passé", "répa", "sas", "ssss", "жук", "жуки", "x2", "tomb",
@@ -33,6 +33,19 @@ pub data Language {
   joins: List<(Text, Text)> = [],
   separations: List<(Text, Text)> = [],
   documents: List<List<Text>> = [],
+}
+
+// A few fixed trials, for showing that the made-up languages have what the other tests look for.
+pub fn fixed_trials() -> List<Trial> {
+  List.filled_by(8, seed => Trial {
+    seed: u32(seed),
+    sides: :both,
+    min_stems: 2,
+    min_stem_size: 3,
+    max_affix_size: 5,
+    min_count: 2,
+    caution: 1,
+  })
 }
 
 pub fn Trial.options(self) -> Options {
@@ -71,7 +84,7 @@ pub fn Trial.language(self) -> Language {
   // Repeating a few documents makes their words common enough to be judged.
   for _ in 0..rng.below(4) {
     document = List.filled_by(12, _ => pick(edit rng, forms))
-    language.documents.grow_by(60, padded(document.map(word => word[..]), rng.below(250)))
+    language.documents.grow_by(60, padded(borrowed(document), rng.below(250)))
   }
 
   language
@@ -119,7 +132,7 @@ pub fn Language.add_to(self, edit corpus: Corpus) {
   for (word, count) in @counts { corpus.add_word(word, count) }
   for (first, second) in @joins { corpus.join(first, second) }
   for (first, second) in @separations { corpus.separate(first, second) }
-  for document in @documents { corpus.add_occurrences(document.map(word => word[..])) }
+  for document in @documents { corpus.add_occurrences(borrowed(document)) }
 }
 
 pub fn Language.learn(self, options: Options) -> Model {
@@ -130,4 +143,9 @@ pub fn Language.learn(self, options: Options) -> Model {
 
 pub fn words_made(pattern: Pattern, stem: Str) -> List<Text> {
   pattern.affixes.map(affix => if pattern.side is :suffix { stem + affix } else { affix + stem })
+}
+
+// Returns the words that a pattern links, for each of its stems.
+pub fn links_made(pattern: Pattern) -> List<List<Text>> {
+  pattern.stems.map(stem => words_made(pattern, stem))
 }

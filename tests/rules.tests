@@ -3,7 +3,7 @@
 import random
 import wordfamilies { Corpus, Model, Options }
 
-import ./languages { Trial, all_forms, forms_of, words_made }
+import ./languages { Trial, all_forms, fixed_trials, forms_of, links_made, reached, words_made }
 
 test "each word that was learned from is in one family, and has its stem" (trial: Trial) {
   language = trial.language()
@@ -43,18 +43,8 @@ test "a family is held together by its own patterns and nothing else" (trial: Tr
   model = trial.language().learn(trial.options())
   for family in model.families {
     expect Set.of(family.patterns).size == family.patterns.size
-    links = family.patterns.flat_map(at => {
-      model.patterns[at].stems.map(stem => words_made(model.patterns[at], stem))
-    })
-
-    var reached = Set.of(family.words[..1])
-    for _ in family.words {
-      for link in links {
-        if link.any(word => reached.has(word)) { reached.extend(link) }
-      }
-    }
-
-    expect reached == Set.of(family.words)
+    links = family.patterns.flat_map(at => links_made(model.patterns[at]))
+    expect reached(family.words[0], links) == Set.of(family.words)
   }
 }
 
@@ -130,20 +120,7 @@ test "a list of arbitrary words can be learned from" (words: List<Text>, options
 
 // The tests above would pass if nothing were ever learned.
 test "the made-up languages have patterns, lookalikes and every kind of expansion" {
-  models = List.filled_by(8, seed => {
-    trial = Trial {
-      seed: u32(seed),
-      sides: :both,
-      min_stems: 2,
-      min_stem_size: 3,
-      max_affix_size: 5,
-      min_count: 2,
-      caution: 1,
-    }
-
-    trial.language().learn(trial.options())
-  })
-
+  models = fixed_trials().map(trial => trial.language().learn(trial.options()))
   expect models.all(model => not model.patterns.is_empty())
   expect models.any(model => not model.lookalikes.is_empty())
   bases = models.flat_map(model => (all_forms() + ["zebras"]).map(word => model.expand(word).basis))

@@ -4,10 +4,10 @@
 import random
 import wordfamilies { Corpus, Model }
 
-// Returns a corpus that has each word as many times as the text does.
-pub fn corpus_of(text: Str) -> Corpus {
+// Returns a corpus that has `count` uses of a word for each time that the text has it.
+pub fn corpus_of(text: Str, count: Int = 1) -> Corpus {
   var corpus = Corpus.new()
-  for word in text.words() { corpus.add_word(word) }
+  for word in text.words() { corpus.add_word(word, count) }
   corpus
 }
 
@@ -64,8 +64,14 @@ pub fn padded(words: [Str], size: Size) -> List<Text> {
   List.filled_by(max(size, words.size), at => if at < words.size { words[at] } else { "{at}" })
 }
 
+// Returns a long document that has the words of a text.
+pub fn page(text: Str) -> List<Text> { padded(text.words().list(), 150) }
+
+// Returns a document in the form that a corpus takes it.
+pub fn borrowed(document: [Text]) -> List<Str> { document.map(word => word[..]) }
+
 pub fn add_copies(edit corpus: Corpus, copies: Int, document: [Text]) {
-  words = document.map(word => word[..])
+  words = borrowed(document)
   for _ in 0..copies { corpus.add_occurrences(words) }
 }
 

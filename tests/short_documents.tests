@@ -4,15 +4,10 @@ import random
 import wordfamilies { Corpus, Model }
 
 import ./languages { Trial, all_forms }
-import ./samples { add_copies, inflected, padded }
+import ./samples { add_copies, borrowed, corpus_of, inflected, padded }
 
 fn shop() -> Corpus {
-  var corpus = Corpus.new()
-  for word in inflected("shirt table garden river window basket", "_ _s").words() {
-    corpus.add_word(word, 10)
-  }
-
-  corpus
+  corpus_of(inflected("shirt table garden river window basket", "_ _s"), 10)
 }
 
 fn expect_together(corpus: Corpus) {
@@ -28,11 +23,10 @@ fn expect_apart(corpus: Corpus) {
 }
 
 // "shirt" and "shirts" each have their own documents, which use every word `repeats` times.
-fn never_meeting(copies: Int, filler_count: Size, repeats: Size = 1) -> Corpus {
+fn never_meeting(copies: Int, size: Size, repeats: Size = 1) -> Corpus {
   var corpus = shop()
-  fillers = List.filled_by(filler_count, at => "x{at + 1}")
   for form in ["shirt", "shirts"] {
-    document = ([Text(form)] + fillers).flat_map(word => List.filled(repeats, word))
+    document = padded([form], size).flat_map(word => List.filled(repeats, word))
     add_copies(edit corpus, copies, document)
   }
 
@@ -50,15 +44,15 @@ test "titles don't split a singular from its plural, however many there are" {
 }
 
 test "documents of 31 different words are no evidence, however often they repeat them" {
-  expect_together(never_meeting(1_000, filler_count: 30, repeats: each(1, 10)))
+  expect_together(never_meeting(1_000, size: 31, repeats: each(1, 10)))
 }
 
 test "documents of 32 different words are evidence, even if most aren't learned from" {
-  expect_apart(never_meeting(1_000, filler_count: 31))
+  expect_apart(never_meeting(1_000, size: 32))
 }
 
 test "meeting in short documents doesn't clear two words" {
-  var corpus = never_meeting(200, filler_count: 128)
+  var corpus = never_meeting(200, size: 129)
   add_copies(edit corpus, 5_000, ["shirt", "shirts"])
   expect_apart(corpus)
 }
@@ -106,7 +100,7 @@ fn Titles.words(self) -> List<Text> {
 
 fn Titles.add_to(self, edit corpus: Corpus) {
   document = @words()
-  words = document.map(word => word[..])
+  words = borrowed(document)
   for _ in 0..@copies {
     if @is_counted { corpus.add_document(words) } else { corpus.add_occurrences(words) }
   }
