@@ -1,11 +1,52 @@
-// Checks, on made-up languages, that no family has two words that the documents show to be
-// lookalikes. The documents leave no doubt, so this needs none of the learner's arithmetic.
+// Checks the rules for documents, on made-up documents and languages.
 
 import random
 import wordfamilies { Corpus, Model }
 
-import ./languages { Language, Trial, links_made, links_of, reached }
-import ./samples { add_copies, padded }
+import ./languages { Language, Trial, all_forms, links_made, links_of, reached }
+import ./samples { add_copies, borrowed, corpus_of, english, padded, relatives }
+
+// The size of a document decides how much it counts.
+
+type UpTo200 = Int where 1 <= it <= 200
+
+// Documents of one size, anywhere from a query to a page. Each word of a pair is in `count`.
+data Batch { size: UpTo200, count: UpTo200 }
+
+fn Batch.add_to(self, edit corpus: Corpus, first: Str, second: Str, meetings: Int) {
+  add_copies(edit corpus, meetings, padded([first, second], @size))
+  add_copies(edit corpus, @count - meetings, padded([first], @size))
+  add_copies(edit corpus, @count - meetings, padded([second], @size))
+  add_copies(edit corpus, 20 * @count, padded(["about", "others"], 32))
+}
+
+test "forms that meet as often as real ones do stay together, in documents of any size" (
+  batches: [Batch; 2],
+) {
+  var corpus = corpus_of(english())
+  for batch in batches {
+    // In Spanish and Russian messages, about 1 in 500 of the words beside a form is its relative.
+    // They meet more often than that in English and Finnish ones.
+    meetings = batch.count * (batch.size - 1) / 500
+    batch.add_to(edit corpus, "river", "rivers", meetings)
+  }
+
+  expect relatives(Model.learn(corpus), "river") == "river rivers"
+}
+
+test "words that never meet in long documents are split, whatever other ones they're in" (
+  batch: Batch,
+) {
+  var corpus = corpus_of(english())
+  for each in [Batch { size: 200, count: 100 }, batch] {
+    each.add_to(edit corpus, "new", "news", meetings: 0)
+  }
+
+  expect Model.learn(corpus).lookalikes == [("new", "news")]
+}
+
+// No family has two words that the documents show to be lookalikes. These documents leave no doubt,
+// so the check needs none of the learner's arithmetic.
 
 const topic_count = 4
 
@@ -96,4 +137,53 @@ test "two words that are cleared as forms of one stem are still weighed as forms
   }
 
   expect_no_lookalikes_together(trial, has_joins: false, has_go_betweens: true)
+}
+
+// Short documents are nothing but counts.
+
+type ShortSize = Int where 0 <= it < 32
+type Repeats = Int where 1 <= it <= 2
+type Copies = Int where 1 <= it <= 500
+
+// Copies of one short document, which uses each of its `size` different words `repeats` times.
+data Titles { seed: u32, size: ShortSize, repeats: Repeats, copies: Copies, is_counted: Bool }
+
+fn Titles.words(self) -> List<Text> {
+  var rng = random.new(@seed), forms = all_forms()
+  rng.shuffle(edit forms)
+  List.filled_by(@size * @repeats, at => forms[at / @repeats])
+}
+
+fn Titles.add_to(self, edit corpus: Corpus) {
+  document = @words()
+  words = borrowed(document)
+  for _ in 0..@copies {
+    if @is_counted { corpus.add_document(words) } else { corpus.add_occurrences(words) }
+  }
+}
+
+fn Titles.add_counts_to(self, edit corpus: Corpus) {
+  if not @is_counted { return }
+  for word in @words() { corpus.add_word(word, @copies) }
+}
+
+test "short documents teach just what their counts would, before or after long ones" (
+  trial: Trial,
+  before: Titles,
+  after: Titles,
+) {
+  var language = trial.language(), with_titles = Corpus.new(), with_counts = Corpus.new()
+  before.add_to(edit with_titles)
+  language.add_to(edit with_titles)
+  after.add_to(edit with_titles)
+
+  language.documents.retain(document => Set.of(document).size >= 32)
+  language.add_to(edit with_counts)
+  for titles in [before, after] { titles.add_counts_to(edit with_counts) }
+
+  model = Model.learn(with_titles, trial.options())
+  expected = Model.learn(with_counts, trial.options())
+  expect model.lookalikes == expected.lookalikes
+  expect model.families == expected.families and model.patterns == expected.patterns
+  expect all_forms().all(word => model.expand(word) == expected.expand(word))
 }
