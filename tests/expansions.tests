@@ -76,22 +76,6 @@ test "a word that was too rare to learn from still finds its family" {
   expect model.expand("kings").words == ["kings", "king"] and model.expand("king").words == ["king"]
 }
 
-test "separations hold for new words" {
-  var corpus = corpus_of("{english()} explain explains")
-  corpus.separate("explaining", "explains")
-  corpus.separate("zebra", "zebras")
-  model = Model.learn(corpus)
-  expect model.expand("explaining").words == ["explaining"]
-  expect model.expand("zebras").words == ["zebras"]
-}
-
-test "words that were separated are never offered as guesses together" {
-  var corpus = corpus_of(english())
-  expect Model.learn(corpus).expand("zooming").words == ["zooming", "zoom", "zoomed", "zooms"]
-  corpus.separate("zoom", "zoomed")
-  expect Model.learn(corpus).expand("zooming").words == ["zooming", "zooms"]
-}
-
 test "a new word that barely passes the learner's test isn't linked to a family" {
   model = Model.learn(corpus_of("{english()} ten explain"), Options { caution: 7 })
 

@@ -1,7 +1,6 @@
-// Checks the rules for joins on made-up languages.
+// Checks the rules for joins on made-up languages. rules.tests has those that hold with or without.
 
-import random
-import wordfamilies { Corpus, Model, Options }
+import wordfamilies { Options }
 
 import ./languages { Language, Trial, all_forms, fixed_trials, links_made, links_of, reached }
 
@@ -13,25 +12,6 @@ fn only_counted(language: Language, min_count: Int) -> Language {
   }
 
   Language { ..language, counts: counts.into_list(), joins: [] }
-}
-
-test "joined words expand to each other, and separated ones are in no expansion together" (
-  trial: Trial,
-) {
-  language = trial.joined_language()
-  model = language.learn(trial.options())
-  for word in all_forms() + ["odd", "other"] {
-    pieces = model.pieces(word)
-    expect "{pieces.prefix}{pieces.stem}{pieces.suffix}" == word
-
-    expansion = model.expand(word).words
-    words = Set.of(expansion)
-    expect expansion[0] == word and words.size == expansion.size
-    expect language.joins.all(((first, second)) => words.has(first) == words.has(second))
-    for (first, second) in language.separations + model.lookalikes {
-      expect not (words.has(first) and words.has(second))
-    }
-  }
 }
 
 test "a family is all that joins and patterns lead to, and lists just those patterns" (
@@ -98,31 +78,6 @@ test "the close lookalikes are those that the counts give, less the joined ones"
   lookalikes = language.learn(trial.options()).lookalikes
   expect lookalikes.filter(pair => found.has(pair)) == expected
   expect lookalikes.all(((first, second)) => not reached(first, links).has(second))
-}
-
-test "the order of joins and separations doesn't matter, and nor do repeats" (trial: Trial) {
-  var rng = random.new(trial.seed)
-  language = trial.joined_language()
-  model = language.learn(trial.options())
-
-  var calls = language.separations.map(pair => (false, pair))
-  calls.append((language.joins + language.joins).map(pair => (true, pair)))
-  rng.shuffle(edit calls)
-
-  var corpus = Corpus.new()
-  for (is_join, (a, b)) in calls {
-    (first, second) = if rng.below(2) == 0 { (a, b) } else { (b, a) }
-    if is_join { corpus.join(first, second) } else { corpus.separate(first, second) }
-  }
-
-  Language { counts: language.counts.reversed(), documents: language.documents }.add_to(edit corpus)
-  shuffled = Model.learn(corpus, trial.options())
-  expect shuffled.families == model.families and shuffled.patterns == model.patterns
-  expect shuffled.lookalikes == model.lookalikes
-  for word in all_forms() {
-    expect shuffled.expand(word) == model.expand(word)
-      and shuffled.pieces(word) == model.pieces(word)
-  }
 }
 
 // The tests above would say little if joins and separations never got in a pattern's way.

@@ -3,7 +3,9 @@
 import random
 import wordfamilies { Corpus, Model, Options }
 
-import ./languages { Trial, all_forms, fixed_trials, forms_of, links_made, reached, words_made }
+import ./languages {
+  Language, Trial, all_forms, fixed_trials, forms_of, links_made, reached, words_made,
+}
 
 test "each word that was learned from is in one family, and has its stem" (trial: Trial) {
   language = trial.language()
@@ -48,20 +50,23 @@ test "a family is held together by its own patterns and nothing else" (trial: Tr
   }
 }
 
-test "any word's pieces join, and its expansion has it and no separated pair" (
+test "any word's pieces spell it, and its expansion has it and keeps to joins and separations" (
   trial: Trial,
   stranger: Text,
 ) {
-  language = trial.language()
-  model = language.learn(trial.options())
-  for word in all_forms() + forms_of(stranger) {
-    pieces = model.pieces(word)
-    expect "{pieces.prefix}{pieces.stem}{pieces.suffix}" == word
+  for language in [trial.language(), trial.joined_language()] {
+    model = language.learn(trial.options())
+    for word in all_forms() + forms_of(stranger) + ["odd", "other"] {
+      pieces = model.pieces(word)
+      expect "{pieces.prefix}{pieces.stem}{pieces.suffix}" == word
 
-    words = model.expand(word).words
-    expect words[0] == word and Set.of(words).size == words.size
-    for (first, second) in language.separations + model.lookalikes {
-      expect not (words.has(first) and words.has(second))
+      expansion = model.expand(word).words
+      words = Set.of(expansion)
+      expect expansion[0] == word and words.size == expansion.size
+      expect language.joins.all(((first, second)) => words.has(first) == words.has(second))
+      for (first, second) in language.separations + model.lookalikes {
+        expect not (words.has(first) and words.has(second))
+      }
     }
   }
 }
@@ -92,19 +97,39 @@ test "at least half of the words with a new word's affix have each guessed form"
   }
 }
 
-test "the order of the input doesn't matter" (trial: Trial) {
-  var language = trial.language(), rng = random.new(trial.seed)
-  model = language.learn(trial.options())
-  rng.shuffle(edit language.counts)
-  rng.shuffle(edit language.documents)
-  language.separations = language.separations.reversed().map(((first, second)) => (second, first))
+// Gives a language in another order, with each join twice, and with its pairs either way around.
+fn shuffled_corpus(language: Language, edit rng: random.Rng) -> Corpus {
+  var words = Language { counts: language.counts, documents: language.documents }
+  rng.shuffle(edit words.counts)
+  rng.shuffle(edit words.documents)
 
-  shuffled = language.learn(trial.options())
-  expect shuffled.families == model.families and shuffled.patterns == model.patterns
-  expect shuffled.lookalikes == model.lookalikes and model.lookalikes.is_sorted()
-  for word in all_forms() {
-    expect shuffled.expand(word) == model.expand(word)
-      and shuffled.pieces(word) == model.pieces(word)
+  var calls = language.separations.map(pair => (false, pair))
+  calls.append((language.joins + language.joins).map(pair => (true, pair)))
+  rng.shuffle(edit calls)
+
+  var corpus = Corpus.new()
+  are_words_first = rng.below(2) == 0
+  if are_words_first { words.add_to(edit corpus) }
+  for (is_join, (a, b)) in calls {
+    (first, second) = if rng.below(2) == 0 { (a, b) } else { (b, a) }
+    if is_join { corpus.join(first, second) } else { corpus.separate(first, second) }
+  }
+
+  if not are_words_first { words.add_to(edit corpus) }
+  corpus
+}
+
+test "the order of the input doesn't matter, and nor do repeated joins" (trial: Trial) {
+  var rng = random.new(trial.seed)
+  for language in [trial.language(), trial.joined_language()] {
+    model = language.learn(trial.options())
+    shuffled = Model.learn(shuffled_corpus(language, edit rng), trial.options())
+    expect shuffled.families == model.families and shuffled.patterns == model.patterns
+    expect shuffled.lookalikes == model.lookalikes and model.lookalikes.is_sorted()
+    for word in all_forms() {
+      expect shuffled.expand(word) == model.expand(word)
+        and shuffled.pieces(word) == model.pieces(word)
+    }
   }
 }
 
