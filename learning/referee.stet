@@ -36,11 +36,10 @@ pub spec fn Referee.oversees(self, grouping: Grouping) -> Bool {
     and (@was_too_late or every pair in @found { grouping.kinship.apart.has(pair) })
 }
 
-// Whether the input is the same as before, and either more pairs have been found or nothing has.
+// Whether the input is the same as before, and either more pairs have been found or the same ones.
 pub spec fn Referee.grew_from(self, before: Referee) -> Bool {
   identical(@scales, before.scales)
-    and (@found.size > before.found.size
-      or identical(@found, before.found) and @was_too_late == before.was_too_late)
+    and (@found.size > before.found.size or identical(@found, before.found))
 }
 
 pub fn Referee.new(scales: Scales, close: CloseForms) -> Referee {
@@ -74,34 +73,43 @@ pub fn Referee.approves(edit self, proposal: Proposal, edit grouping: Grouping) 
 
   claim @grew_from(old self) and @oversees(grouping)
   claim grouping.grew_from(old grouping) and grouping.has_moved_no_word(old grouping)
-  claim if result { identical(grouping, old grouping) } else { @found.size > old @found.size }
+  claim if result { identical(grouping, old grouping) }
+
+  // The search's loops end because of these. They have to stay short and quick to prove, or a
+  // program that adds the package can't use them to show that it terminates.
+  claim @found.size >= old @found.size
+  claim if result { @was_too_late == old @was_too_late } else { @found.size > old @found.size }
 
   if @scales.presences.is_empty() { return true }
 
   var pairs = List<Pair>()
   for _, link in proposal.links {
-    invariant identical(self, Referee { ..old self, companions: @companions })
-    invariant every pair in pairs { @scales.may_part(pair) }
+    invariant @found.size == old @found.size and @was_too_late == old @was_too_late
+    invariant @grew_from(old self) and every pair in pairs { @scales.may_part(pair) }
 
     pairs.append(@lookalikes_in(link.anchors, grouping))
   }
 
-  // A pair that was found too late can come up again, and objecting again would change nothing.
-  pairs.retain(pair => not @found.has(pair))
-  for at, pair in pairs {
-    invariant @grew_from(old self) and @oversees(grouping)
-    invariant grouping.grew_from(old grouping) and grouping.has_moved_no_word(old grouping)
-    invariant if at == 0 {
-      identical(@found, old @found) and identical(grouping, old grouping)
+  var is_approved = true
+  for pair in pairs {
+    invariant @found.size >= old @found.size
+    invariant if is_approved {
+      @was_too_late == old @was_too_late
     } else {
       @found.size > old @found.size
     }
 
-    @found.add(pair)
+    invariant if is_approved { identical(grouping, old grouping) }
+    invariant @grew_from(old self) and @oversees(grouping)
+    invariant grouping.grew_from(old grouping) and grouping.has_moved_no_word(old grouping)
+
+    // A pair that was found too late can come up again, and objecting again would change nothing.
+    if not @found.add(pair) { continue }
+    is_approved = false
     if not grouping.try_keep_apart(pair) { @was_too_late = true }
   }
 
-  pairs.is_empty()
+  is_approved
 }
 
 // Returns the lookalikes that one link would put in a group.

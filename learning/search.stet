@@ -81,6 +81,12 @@ pub fn find_patterns(
   proved require space.is_about(grouping) and referee.oversees(grouping)
 
   claim referee.grew_from(old referee) and referee.oversees(grouping)
+
+  // These are for the loops to end by, as `Referee.approves` explains.
+  claim referee.found.size >= old referee.found.size
+  claim referee.was_too_late == old referee.was_too_late
+    or referee.found.size > old referee.found.size
+
   claim every pattern in result { is_justified(pattern, space.options.min_stems) }
   claim every pattern in result {
     is_shared(pattern, grouping) and has_candidates(pattern, space)
@@ -147,6 +153,12 @@ fn next_proposal(
 
   claim are_candidates(seeds.items(), space)
   claim referee.grew_from(old referee) and referee.oversees(grouping)
+
+  // These are for the loops to end by, as `Referee.approves` explains.
+  claim referee.found.size >= old referee.found.size
+  claim referee.was_too_late == old referee.was_too_late
+    or referee.found.size > old referee.found.size
+
   claim grouping.grew_from(old grouping) and grouping.has_moved_no_word(old grouping)
   claim if result is some(proposal) { proposal.is_sound(space, grouping) }
 
