@@ -1,12 +1,22 @@
 # wordfamilies
 
-A Stet package that learns stems and affixes from a counted word list, so that a search can treat
-related forms alike in a language that it has no stemmer for. It needs no rules about the language,
-and uses no files, clock or network.
+This Stet package finds the forms of a word, so that a search for "walked" can also match "walk" and
+"walking". It's meant for a small language or a technical jargon that has no stemmer. You give it a
+list of words with their counts, and it learns the stems and affixes from their spelling. It needs no
+rules about the language, and uses no files, clock or network.
 
 ## Using it
 
-Add this folder to your project with `stet add FOLDER local/wordfamilies`.
+You collect words in a `Corpus`, learn a `Model` from it, and ask the model to expand each query. To
+try that, create a project and add this package to it, with the path of this folder as FOLDER:
+
+```sh
+stet new search tool empty
+cd search
+stet add FOLDER local/wordfamilies
+```
+
+Put this program in src/main.stet, and `stet run` prints the five lines below it.
 
 ```stet
 import local/wordfamilies { Corpus, Model }
@@ -39,9 +49,15 @@ learned: news
 learned: stream river rivers
 ```
 
+A *pattern* is a set of affixes that several stems take, such as -s, -ed and -ing. A *family* is the
+words that patterns and your joins put together, and an *expansion* is the words to search for. A *new
+word* is one that the model didn't learn from. Where this page says "the example", it means the 26
+counted words above, without the separation and the join.
+
 Words are compared exactly, so fold the case and accents of your words and your queries in the same
-way. demo/main.stet does that. Build it with `stet build demo/main.stet -o tmp/demo`, and run
-`tmp/demo` for a sample, or `tmp/demo FILE WORD…` to learn from a text with a document on each line.
+way. demo/main.stet does that. Build it in this folder with `stet build demo/main.stet -o tmp/demo`.
+Then run `tmp/demo` for a sample, or `tmp/demo FILE WORD…` to learn from a text that has a document on
+each line.
 
 | Call | What it does |
 |-|-|
@@ -54,9 +70,9 @@ way. demo/main.stet does that. Build it with `stet build demo/main.stet -o tmp/d
 | `model.expand(word)` | Returns the word, then its relatives with the commonest first, their basis, and how many words a limit left out. |
 | `model.pieces(word)` | Returns a prefix, a stem and a suffix. |
 | `model.family(word)` | Returns a learned word's family: its stem, its words and the patterns behind it. |
-| `model.families`, `model.patterns` | All that was learned. A pattern has its affixes, its stems and the bits that it saved. |
-| `model.lookalikes` | The pairs of words that the documents kept apart. |
-| `model.joins`, `model.separations` | The pairs that you joined or separated, in the order that you gave them, with any repeats. |
+| `model.families`, `model.patterns` | List all that was learned. A pattern has its affixes, its stems and the bits that it saved. |
+| `model.lookalikes` | Lists the pairs of words that the documents kept apart. |
+| `model.joins`, `model.separations` | List the pairs that you joined or separated, in the order that you gave them, with any repeats. |
 
 A corpus refuses an empty word, a negative count, counts whose total overflows, and a word that's
 joined to itself or separated from itself. It also refuses a join or a separation that would leave two
@@ -70,20 +86,22 @@ An expansion's basis says how far to trust it, so a search can weigh or drop the
 | `learned` | The word was learned from, and these are from its family. |
 | `inferred` | The word is new, and a pattern links it to this family. |
 | `guessed` | The word is new, and so are these forms. At least half of the words with its affix have each. |
-| `unknown` | Only the word itself. |
+| `unknown` | Nothing is known about the word, so it stands alone. |
 
 Patterns can link a new word to several learned words. The one with the highest count decides its
 family and its pieces, and in a tie the link that's likeliest to hold does.
 
+You can pass `Options` to `Model.learn`, with any of these fields:
+
 | Option | Default | Meaning |
 |-|-|-|
-| `sides` | `:suffixes` | Or `:prefixes` or `:both`, for a language such as Swahili or Indonesian. |
-| `min_stems` | 4 | How many different stems have to share a pattern. At least 2. |
-| `min_stem_size` | 3 | The shortest stem, in code points. |
-| `max_affix_size` | 5 | The longest affix of one pattern, in code points. A word can have several. A value over 64 counts as 64. |
+| `sides` | `:suffixes` | Choose `:prefixes` or `:both` for a language such as Swahili or Indonesian. In most others a prefix changes the meaning. |
+| `min_stems` | 4 | This many different stems have to share a pattern. It has to be at least 2. |
+| `min_stem_size` | 3 | A stem has at least this many code points. |
+| `max_affix_size` | 5 | One affix has at most this many code points, though a word can have several. A value over 64 counts as 64. |
 | `min_count` | 1 | A rarer word is treated as a new one, unless you joined it. That keeps typos out of families. |
-| `caution` | 2 | Higher gives smaller and surer families, and 1 gives larger ones. |
-| `max_expansion_size` | `none` | The most words in an expansion, counting the one that you asked about. At least 1. Only your joins can exceed it. |
+| `caution` | 2 | A higher number gives smaller and surer families, and 1 gives larger ones. |
+| `max_expansion_size` | `none` | An expansion has at most this many words, counting the one that you asked about. It has to be at least 1, and only your joins can exceed it. |
 
 ## Separating new words
 
@@ -96,7 +114,8 @@ a word with no guess left stands alone.
 
 With `max_expansion_size`, a longer expansion keeps the word that you asked about, and then its
 commonest relatives, or the first of its guessed forms. `left_out` says how many more there are, so
-that a search can offer "more forms". With the corpus above, and `Options` imported too:
+that a search can offer "more forms". To try it, add `Options` to the import of the program above, and
+put these lines in place of those from `model =` to the end of the loop:
 
 ```stet
 model = Model.learn(corpus, Options { max_expansion_size: 2 })
@@ -122,7 +141,7 @@ against a pattern. Each word keeps the stem that patterns give it, and the famil
 its first word.
 
 Each joined word brings along the relatives that patterns give it. To shed one that you don't want,
-separate it from one of the joined words:
+separate it from one of the joined words. Suppose that find, finds, found and founds are all counted:
 
 ```stet
 corpus.join("find", "found")       // "find" expands to find, found, finds and founds.
@@ -141,19 +160,24 @@ The vocabulary starts as a list in which every word is spelled out. A pattern su
 stems is then spelled once and not four times. The learner accepts the most useful pattern, and
 repeats until it finds none that saves anything. A later pattern can unite whole families, if they
 still have a stem in common. A short stem saves little, so only a pattern that usually holds can
-claim it, and that's what keeps "car" from "card". Documents keep apart two common words that meet
-no more often than chance would have it, such as "port" and "portion", unless a third form of their
-stem goes with both. That holds however many affixes lie between them, on either side, as with "organ"
-and "organization". Words that are related only through your joins aren't weighed.
+claim it, and that's what keeps "car" from "card".
+
+No affix has a character that Unicode classes as a number, such as 7, Ⅱ, ² or ½, though a stem may.
+So sha256 and sha512 aren't relatives, and nor are meter² and meter³.
+
+## Adding documents
+
+Documents are optional. They keep apart *lookalikes*, which are two common words that look related but
+meet no more often than chance would have it, such as "port" and "portion". Two words aren't lookalikes
+if a third form of their stem goes with both. That holds however many affixes lie between them, on
+either side, as with "organ" and "organization". Words that are related only through your joins aren't
+weighed.
 
 A document with fewer than 32 different words, such as a title, is no evidence for or against any
 two words, and has no effect on how longer ones are weighed. `add_document` still counts its words.
 Its size includes words that aren't learned from, and repeats add nothing. From 32 words on, a
 document counts in proportion to its size, and in full once a word has 128 others beside it. So pass
 whole pages if you have them, with all of their words.
-
-No affix has a character that Unicode classes as a number, such as 7, Ⅱ, ² or ½, though a stem may.
-So sha256 and sha512 aren't relatives, and nor are meter² and meter³.
 
 ## Limits
 
@@ -180,6 +204,8 @@ So sha256 and sha512 aren't relatives, and nor are meter² and meter³.
   all but 128 of the 4,117 pairs.
 - The search tries an affix with only the 256 commonest affixes of each stem, so a stem that has
   thousands of endings may be left as several families.
+
+### How it compares
 
 Here is how its families compared with Snowball's hand-written stemmers, on 8,000 to 20,000 words of
 software manuals and messages, with no documents. Snowball makes mistakes too, and leaves many
@@ -209,16 +235,18 @@ weren't all taken on one machine.
 - Stems with many endings are slow even with no documents. With documents, every two common forms of a
   stem are weighed against each other, and nothing limits that work. So time and memory grow at least
   with the square of a stem's endings.
-- Weighing the forms that are several affixes apart takes about a tenth of the time for real text, and
+- Weighing the forms that are several affixes apart adds about a tenth to the time for real text, and
   more if most of a stem's forms are that far apart.
 - If your joins put two such lookalikes in one family before they're weighed, the search starts again.
   With five joins among the forms of every stem, a made-up language needed ten searches.
 - Asking about a new word looks up each new word that it's separated from. With 10,000 of those, it
   takes about a tenth of a second.
+- A program's first `stet prove` also checks the package's claims that rule out panics, which takes
+  from one to three minutes.
 
 ## What's proved
 
-For every corpus, every option and every word that's asked about:
+The compiler proves these rules for every corpus, every option and every word that's asked about:
 - A word's pieces join back into exactly that word, whether or not it was learned from. A family's
   stem is that of its first word. If none of its words was joined, they all have that stem.
 - Every pattern has two or more different affixes, and at least `min_stems` different stems. Each
@@ -258,37 +286,38 @@ For every corpus, every option and every word that's asked about:
 
 The last proof doesn't cover running out of memory, or a panic inside the standard library, such as
 a map that's given 2^32 entries. Nor does it say how long a call takes. `stet add` lists the three
-counters as guards. A program's first `stet prove` also checks the claims that rule out the other
-guards, which takes about a minute.
+counters as guards.
 
 A learner that found no patterns would keep all of these rules, so the rest is left to tests.
 
 ## What's only tested
 
-- **That a pattern shortens the description.** tests/description.tests measures the description with
-  and without each pattern, using none of the learner's code. On made-up languages each pattern saves
-  at least the learner's figure, and still saves something once all the others are accepted. The
-  measure counts ideal bits for spelled words and for patterns. It isn't the size of an encoded file.
-- **That good families are found,** on examples and on a made-up language of 100,000 words. The order
-  in which patterns are accepted is compared with a plain version of the search.
-- **That a family lists just the patterns behind its words,** and that stems and affixes keep to
-  `sides`, `min_stem_size` and `max_affix_size`. That no affix has a number is tried for every one.
-- **That a join is no evidence.** With nothing to keep apart, the patterns and pieces are compared with
-  those of a corpus that had only the counts. Which stem gives way to a separation, that the other
-  lookalikes that are one affix from a stem are still found, and which words a refusal names are
-  tested too.
-- **Which words the documents keep apart,** on examples and against a plain version. Forms that meet
-  as often as real ones do stay together, in documents of 1 to 200 words among many about other things.
+- Each pattern shortens the description. tests/description.tests measures the description with and
+  without each pattern, using none of the learner's code. On made-up languages each pattern saves at
+  least the learner's figure, and still saves something once all the others are accepted. The measure
+  counts ideal bits for spelled words and for patterns, and isn't the size of an encoded file.
+- Good families are found, on examples and on a made-up language of 100,000 words. The order in which
+  patterns are accepted is compared with a plain version of the search.
+- A family lists just the patterns behind its words, and has its commonest word first. Stems and
+  affixes keep to `sides`, `min_stem_size` and `max_affix_size`. No affix has a number, which is tried
+  for every one.
+- A join is no evidence. With nothing to keep apart, the patterns and pieces are compared with those of
+  a corpus that had only the counts. Tests also check which stem gives way to a separation, that the
+  other lookalikes that are one affix from a stem are still found, and which words a refusal names.
+- Documents keep the right words apart, on examples and against a plain version. Forms that meet as
+  often as real ones do stay together, in documents of 1 to 200 words among many about other things.
   A model that's learned with short documents is compared with one that had only their counts.
-- **That no lookalikes are missed,** however many affixes lie between them. On made-up languages, every
-  two common words that patterns put in a family have to meet, or each meet a third with their stem.
-- **Which words a new word is linked to,** that half of the words with its affix have each guessed form,
-  and the order of a family's words.
-- **That a separated new word loses no more than it has to,** against a plain version of the rules.
-- **That the order of the input doesn't matter.**
-- **Memory with a long word.** test/long_word.stet fails if a word of 40,000 letters takes 100 MB, to
-  ask about or to learn from, with the largest `max_affix_size`.
-- **Speed with many documents.** test/crowded.stet fails if its 4,000 documents take 5 seconds, and
-  test/stacked.stet if its words with several endings take 10.
-- **Speed with many joins.** test/dictionary.stet fails if 100,000 joins and 10,000 separations take
-  10 seconds, with learning.
+- No lookalikes are missed, however many affixes lie between them. On made-up languages, every two
+  common words that patterns put in a family have to meet, or each meet a third with their stem.
+- A new word is linked to the right words, and at least half of the words with its affix have each form
+  that's guessed for it.
+- A separated new word loses no more than it has to. That's compared with a plain version of the rules.
+- The order of the input doesn't matter.
+- A word of 40,000 letters takes less than 100 MB to ask about or to learn from, with the largest
+  `max_affix_size` (test/long_word.stet).
+- Learning takes less than 5 seconds for the 4,000 documents of test/crowded.stet, and less than 10 for
+  the words with several endings of test/stacked.stet. Adding 100,000 joins and 10,000 separations, and
+  learning from them, also takes less than 10 (test/dictionary.stet).
+
+To check all of this, run `stet prove --thorough` and then `stet test --thorough --scripts` in this
+folder. AGENTS.md shows a programmer around the code.
