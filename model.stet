@@ -12,11 +12,11 @@ import ./learning/family_list {
   Family, credit_patterns, families_of, families_respect, has_first_stem, has_no_repeats, has_stems,
   index_of, is_followed, is_index, number_of, shared_is_followed,
 }
-import ./learning/options { Options, Positive }
 import ./learning/family_search { SearchResult, find_families }
+import ./learning/first_families { is_in }
+import ./learning/options { Options, Positive }
 import ./learning/proposals { SearchSpace }
 import ./learning/search { Pattern, patterns_respect }
-import ./learning/first_families { is_in }
 import ./learning/ties { TieIndex }
 import ./learning/vocabulary { Vocabulary, text_at }
 import ./limit { is_part_of, keeps_right_words, shortened }

@@ -5,14 +5,14 @@ must only panic explicitly
 
 import ./chains { pairs_respect }
 import ./documents { Occurrences }
-import ./lookalikes { CloseForms, Referee, Scales }
 import ./family_list { number_of }
+import ./first_families { first_families, is_in, is_recorded_as_apart, are_together_in_kinship }
 import ./grouping { Grouping }
+import ./lookalikes { CloseForms, Referee, Scales }
 import ./proposals { SearchSpace }
 import ./search {
   Pattern, find_patterns, has_candidates, is_justified, is_shared, patterns_respect,
 }
-import ./first_families { first_families, is_in, is_recorded_as_apart, are_together_in_kinship }
 import ./ties { Ties }
 import ./vocabulary { Vocabulary }
 

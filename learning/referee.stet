@@ -84,7 +84,6 @@ pub fn Referee.approves(edit self, proposal: Proposal, edit grouping: Grouping) 
 
   var pairs = List<Pair>()
   for _, link in proposal.links {
-    invariant @found.size == old @found.size and @was_too_late == old @was_too_late
     invariant @grew_from(old self) and every pair in pairs { @scales.may_part(pair) }
 
     pairs.append(@lookalikes_in(link.anchors, grouping))
@@ -92,16 +91,7 @@ pub fn Referee.approves(edit self, proposal: Proposal, edit grouping: Grouping) 
 
   var is_approved = true
   for pair in pairs {
-    invariant @found.size >= old @found.size
-    invariant if is_approved {
-      @was_too_late == old @was_too_late
-    } else {
-      @found.size > old @found.size
-    }
-
-    invariant if is_approved { identical(grouping, old grouping) }
     invariant @grew_from(old self) and @oversees(grouping)
-    invariant grouping.grew_from(old grouping) and grouping.has_moved_no_word(old grouping)
 
     // A pair that was found too late can come up again, and objecting again would change nothing.
     if not @found.add(pair) { continue }

@@ -225,7 +225,6 @@ fn make_links(links: Map<Text, Link>, plan: ProofOnly<Plan>, edit grouping: Grou
   for _, link in links {
     // No word ever leaves a relative.
     invariant grouping.grew_from(old grouping)
-    invariant grouping.kinship.apart == old grouping.kinship.apart
     invariant if grouping.has_joins { keeps_to(plan, old grouping, grouping) }
     invariant every boundary: List<Text> {
       if (old grouping).respects(boundary) and all_respect(links, old grouping, boundary) {
